@@ -1,0 +1,102 @@
+// The two ways to change the county's figures. A precinct is known by its row in the list.
+import ./figures { Count, Figure, Figures, max_count }
+import ./tally { column_total }
+
+// `from` is what the clerk saw, so a correction can't overwrite a figure that has changed since.
+pub data Correction { row: Size, figure: Figure, from: Count?, to: Count? }
+
+pub data Reassignment { from: Size, to: Size, figure: Figure, count: Count }
+
+// A paste corrects several figures at once.
+pub type Change = correct(List<Correction>) | reassign(Reassignment)
+
+pub fn Correction.fits(self, rows: [Figures]) -> Bool {
+  @row < rows.size and rows[@row].get(@figure) == @from and @to != @from
+}
+
+pub type Obstacle = unknown_precinct | same_precinct | nothing_to_move | blank | too_few | too_many
+
+pub fn Reassignment.obstacle(self, rows: [Figures]) -> Obstacle? {
+  if @from >= rows.size or @to >= rows.size { return :unknown_precinct }
+  if @from == @to { return :same_precinct }
+  giver = rows[@from].get(@figure) else return :blank
+  taker = rows[@to].get(@figure) else return :blank
+  if @count == 0 { return :nothing_to_move }
+  if @count > giver { return :too_few }
+  if taker + @count > max_count { return :too_many }
+  none
+}
+
+pub fn Change.fits(self, rows: [Figures]) -> Bool {
+  match self {
+    :correct(corrections) => not corrections.is_empty() and corrections.all(it => it.fits(rows))
+    :reassign(move) => move.obstacle(rows) is none
+  }
+}
+
+// Returns the county's figures as they'd be after this change.
+pub fn Change.applied_to(self, rows: [Figures]) -> List<Figures> {
+  require @fits(rows)
+  claim result.size == rows.size
+
+  match self {
+    :correct(corrections) => corrected(rows, corrections)
+    :reassign(move) => reassigned(rows, move)
+  }
+}
+
+fn corrected(rows: [Figures], corrections: [Correction]) -> List<Figures> {
+  proved require every it in corrections { it.row < rows.size }
+  claim result.size == rows.size
+
+  // Each figure is either as it was, or what a correction of that very figure asked for.
+  claim every row in 0..rows.size {
+    every figure: Figure {
+      result[row].get(figure) == rows[row].get(figure) or any it in corrections {
+        it.row == row and it.figure == figure and it.to == result[row].get(figure)
+      }
+    }
+  }
+
+  // Each correction is made, unless a later one is of the same figure.
+  claim every at, it in corrections {
+    result[it.row].get(it.figure) == it.to or any later in at + 1..corrections.size {
+      corrections[later].row == it.row and corrections[later].figure == it.figure
+    }
+  }
+
+  var after: List<Figures> = rows
+  for it in corrections { after[it.row] = after[it.row].having(it.figure, it.to) }
+  after
+}
+
+fn reassigned(rows: [Figures], move: Reassignment) -> List<Figures> {
+  proved require move.obstacle(rows) is none
+  claim result.size == rows.size
+
+  // The county's total stays the same in every column.
+  claim every figure: Figure { column_total(result, figure) == column_total(rows, figure) }
+
+  // The ballots do arrive, and no third precinct is touched.
+  claim rows[move.to].get(move.figure) is some(had)
+    and result[move.to].get(move.figure) is some(has)
+    and has == had + move.count
+  claim every row in 0..rows.size {
+    row == move.from or row == move.to or result[row] == rows[row]
+  }
+
+  giver = rows[move.from].get(move.figure) else panic("a blank is an obstacle")
+  taker = rows[move.to].get(move.figure) else panic("a blank is an obstacle")
+  var after: List<Figures> = rows
+  after[move.from] = rows[move.from].having(move.figure, giver - move.count)
+  after[move.to] = rows[move.to].having(move.figure, taker + move.count)
+  after
+}
+
+// The rows that it changes, each once.
+pub fn Change.rows(self) -> List<Size> {
+  match self {
+    :correct(corrections) => Set.of(corrections.map(it => it.row)).keys()
+    :reassign(move) => [move.from, move.to]
+  }
+}
