@@ -1,4 +1,5 @@
 // The two ways to change the county's figures. A precinct is known by its row in the list.
+import json { Json }
 import ./figures { Count, Figure, Figures, max_count }
 import ./tally { column_total }
 
@@ -9,6 +10,7 @@ pub data Reassignment { from: Size, to: Size, figure: Figure, count: Count }
 
 // A paste corrects several figures at once.
 pub type Change = correct(List<Correction>) | reassign(Reassignment)
+pub Change is Json
 
 pub fn Correction.fits(self, rows: [Figures]) -> Bool {
   @row < rows.size and rows[@row].get(@figure) == @from and @to != @from

@@ -1,4 +1,5 @@
 // One precinct's six figures, and the two checks that they have to pass.
+import json { Json }
 
 pub const max_count = 999_999
 
@@ -13,6 +14,8 @@ pub table Figure | label: Str    | unit: Str {
   check_ins      | "Check-ins"   | "check-in"
 }
 
+pub Figure is Json
+
 // A figure that's none was left blank, which is not the same as 0.
 pub data Figures {
   issued: Count?,
@@ -22,6 +25,8 @@ pub data Figures {
   unused: Count?,
   check_ins: Count?,
 }
+
+pub Figures is Json
 
 pub fn Figures.get(self, figure: Figure) -> Count? {
   match figure {
