@@ -1,0 +1,40 @@
+// The countywide verdict, set as a front-page headline.
+import ../desk
+import ../rules/tally { Tally, Verdict }
+
+pub view Headline() {
+  <hgroup class="verdict" class.reconciled={desk.verdict == :reconciled} aria-live="polite">
+    <p class="kicker">"Countywide verdict"</p>
+    <h1>{headline(desk.verdict, desk.totals)}</h1>
+    <p class="deck">{deck(desk.verdict, desk.totals)}</p>
+  </hgroup>
+}
+
+fn headline(verdict: Verdict, totals: Tally) -> Text {
+  match verdict {
+    :unexplained => "{totals.unexplained.with_noun("ballot", "ballots")} unexplained"
+    :incomplete => "{totals.incomplete.with_noun("precinct", "precincts")} incomplete"
+    :reconciled => "Every ballot accounted for"
+  }
+}
+
+fn deck(verdict: Verdict, totals: Tally) -> Text {
+  match verdict {
+    :unexplained => "{overs_and_shorts(totals)} {progress(totals)}"
+    :incomplete => "Nothing is over or short so far, but a blank isn't a zero. {progress(totals)}"
+    :reconciled => "The paper and the poll books agree in all {totals.precincts} precincts."
+  }
+}
+
+fn overs_and_shorts(totals: Tally) -> Text {
+  sides = "{totals.over.with_commas()} over and {totals.short.with_commas()} short"
+  found = "{sides} in {totals.off.with_noun("precinct", "precincts")}"
+  if totals.over == 0 or totals.short == 0 { return "{found}." }
+  "{found}, which an ordinary total would pass off as {(totals.over - totals.short).abs().with_commas()}."
+}
+
+fn progress(totals: Tally) -> Text {
+  balanced = "{totals.balanced} of {totals.precincts} balance"
+  if totals.incomplete == 0 { return "{balanced}." }
+  "{balanced}, and blanks in {totals.incomplete} could hide more."
+}
