@@ -1,4 +1,5 @@
 @import "stet/look";
+@import "./table.css";
 
 @palette { color: #1f5f8b; gray: warm; buttons: ink }
 
@@ -44,3 +45,10 @@
 .nameplate { font: italic 700 1.45rem / 1 var(--font-heading); white-space: nowrap; }
 
 .front { display: grid; gap: 0.5rem 2rem; padding-block: 0.7rem; }
+
+/* Marks that mean the same thing all over the page. */
+.gap, .unexplained { font-weight: 700; }
+.over { color: var(--over); }
+.short { color: var(--short); }
+.quiet { font-weight: 400; color: var(--muted-foreground); }
+.blank { padding: 0 0.3em; border: 1px dashed; color: var(--blank); font-style: italic; }

@@ -1,3 +1,4 @@
+import ./views/returns { Returns }
 import ./views/verdict { Headline }
 
 view Page() {
@@ -10,6 +11,7 @@ view Page() {
     </header>
     <main>
       <section class="front" aria-label="Countywide verdict"><Headline/></section>
+      <Returns/>
     </main>
   </div>
 }

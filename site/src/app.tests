@@ -8,6 +8,6 @@ test "the verdict adds overs to shorts, and owns up to the blanks" {
   expect tab.texts(css("h1")) == ["814 ballots unexplained"]
   expect tab.texts(css(".deck")) == [
     "408 over and 406 short in 39 precincts, which an ordinary total would pass off as 2. "
-      + "244 of 288 balance, and blanks in 5 could hide more.",
+      + "So far 244 of 288 balance, and blanks in 5 could hide more.",
   ]
 }

@@ -21,7 +21,7 @@ fn headline(verdict: Verdict, totals: Tally) -> Text {
 fn deck(verdict: Verdict, totals: Tally) -> Text {
   match verdict {
     :unexplained => "{overs_and_shorts(totals)} {progress(totals)}"
-    :incomplete => "Nothing is over or short so far, but a blank isn't a zero. {progress(totals)}"
+    :incomplete => "Nothing is over or short yet, but a blank isn't a zero. {progress(totals)}"
     :reconciled => "The paper and the poll books agree in all {totals.precincts} precincts."
   }
 }
@@ -34,7 +34,7 @@ fn overs_and_shorts(totals: Tally) -> Text {
 }
 
 fn progress(totals: Tally) -> Text {
-  balanced = "{totals.balanced} of {totals.precincts} balance"
+  balanced = "So far {totals.balanced} of {totals.precincts} balance"
   if totals.incomplete == 0 { return "{balanced}." }
   "{balanced}, and blanks in {totals.incomplete} could hide more."
 }

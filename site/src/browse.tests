@@ -1,0 +1,37 @@
+import test_tabs { css, open_tab }
+import ./clerk { group_totals, in_precinct, precincts_shown }
+
+with test_tabs
+
+test "a row shows its figures, both checks and what's unexplained" {
+  tab = open_tab("/")
+  expect tab.texts(in_precinct(103, "[data-cell]")) == ["1,200", "666", "9", "1", "510", "681"]
+  expect tab.texts(in_precinct(103, ":is(.unexplained, .gap)")) == ["14", "−14", "−14"]
+  expect tab.texts(in_precinct(101, ":is(.unexplained, .gap)")) == ["0", "✓", "✓"]
+  expect tab.texts(in_precinct(105, "[data-cell]")) == ["700", "473", "blank", "2", "212", "475"]
+  expect tab.texts(in_precinct(105, ":is(.unexplained, .gap)")) == ["?", "?", "✓"]
+}
+
+test "a hall's heading adds its over to its short, and marks the totals that have a blank" {
+  tab = open_tab("/")
+  expect group_totals(tab)[..2] == ["≥28", "45"]
+  expect tab.texts(css(".subtotal"))[..6] == ["6,600", "4,349", "≥52", "23", "2,163", "4,372"]
+}
+
+test "grouping by scanner or by style gathers small errors" {
+  tab = open_tab("/")
+  tab.type("Group by", "Scanner")
+  tab.type("Search", "21B")
+  expect precincts_shown(tab) == "220 222 224 226" and group_totals(tab) == ["20"]
+  tab.type("Group by", "Ballot style")
+  tab.type("Search", "253")
+  expect precincts_shown(tab) == "253" and group_totals(tab) == ["10"]
+}
+
+test "sorting brings the largest errors to the top, whichever way they go" {
+  tab = open_tab("/")
+  tab.type("Group by", "Nothing")
+  tab.click(css("th button", text: "Unexplained"))
+  tab.click(css("th button", text: "Unexplained"))
+  expect precincts_shown(tab).starts_with("234 113 288 355 108 322 174 175")
+}

@@ -1,0 +1,14 @@
+// Steps and questions that the page's tests share.
+import test_tabs { BrowserTab, css }
+
+pub fn cell(number: Int, figure: Str) -> Text { css("[data-cell='{number}-{figure}']") }
+
+pub fn in_precinct(number: Int, selector: Str) -> Text {
+  css("tr:has([data-cell='{number}-issued']) {selector}")
+}
+
+pub fn headline(tab: BrowserTab) -> Text { tab.texts(css("h1")).join("") }
+
+pub fn precincts_shown(tab: BrowserTab) -> Text { tab.texts(css(".precinct-number")).join(" ") }
+
+pub fn group_totals(tab: BrowserTab) -> List<Text> { tab.texts(css(".table-group .unexplained")) }

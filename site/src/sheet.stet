@@ -1,0 +1,81 @@
+// The table's rows and columns.
+import fields
+import extra/data_table { Column, FilterOption, column }
+import ./county/county
+import ./rules/figures { Count, Figure, Figures }
+
+// The table sorts, filters and edits by a record's fields, so all that it shows is spelled out.
+pub data Line {
+  row: Size,
+  number: Text,
+  place: Text,
+  style: Text,
+  scanner: Text,
+  figures: Figures,
+  paper_gap: Int?,
+  voter_gap: Int?,
+  unexplained: Int?,
+}
+
+pub Line is fields.Fields
+
+pub fn lines_of(rows: [Figures]) -> List<Line> {
+  List.filled_by(rows.size, row => line_of(row, rows[row]))
+}
+
+fn line_of(row: Size, figures: Figures) -> Line {
+  precinct = county.all[row]
+  is_unknown = figures.has_blank() and figures.unexplained() == 0
+  Line {
+    row,
+    number: "{precinct.number}",
+    place: precinct.place,
+    style: "Style {precinct.style}",
+    scanner: "Scanner {precinct.scanner}",
+    figures,
+    paper_gap: figures.paper_gap(),
+    voter_gap: figures.voter_gap(),
+    unexplained: if is_unknown { none } else { figures.unexplained() },
+  }
+}
+
+pub table Grouping | label: Str      | field: Str {
+  place            | "Polling place" | "place"
+  style            | "Ballot style"  | "style"
+  scanner          | "Scanner"       | "scanner"
+  ungrouped        | "Nothing"       | ""
+}
+
+pub fn Line.group(self, grouping: Grouping) -> Str {
+  match grouping {
+    :place => @place
+    :style => @style
+    :scanner => @scanner
+    :ungrouped => ""
+  }
+}
+
+// The figure that a column shows, if it shows one.
+pub fn figure_in(field: Str) -> Figure? { Figure.from_name(try field.strip_prefix("figures.")) }
+
+fn figure_column(figure: Figure, width: data_table.Width) -> Column {
+  column("figures.{figure.name}", figure.label, width: width, searchable: false)
+}
+
+pub fn columns() -> List<Column> {
+  [
+    column("number", "Precinct", width: 190, also_shows: ["place", "style", "scanner"]),
+    column("place", "Polling place", filter: true, hidden: true, width: 160),
+    column("style", "Ballot style", filter: true, hidden: true, width: 96),
+    column("scanner", "Scanner", filter: true, hidden: true, width: 104),
+    column("unexplained", "Unexplained", width: 96, searchable: false),
+    figure_column(:issued, 66),
+    figure_column(:scanned, 76),
+    figure_column(:spoiled, 68),
+    figure_column(:provisional, 88),
+    figure_column(:unused, 70),
+    figure_column(:check_ins, 82),
+    column("paper_gap", "Paper", width: 60, searchable: false),
+    column("voter_gap", "Voters", width: 64, searchable: false),
+  ]
+}

@@ -1,0 +1,68 @@
+// What's in each cell of the table.
+import extra/data_table { Group }
+import ../browse
+import ../county/county
+import ../rules/figures { Figure }
+import ../rules/tally { Tally, column_total }
+import ../sheet { Grouping, Line, figure_in }
+import ../words
+
+pub view LineCell(line: Line, field: Str) {
+  if figure_in(field) is some(figure) {
+    <FigureCell line={line} figure={figure}/>
+    return
+  }
+
+  match field {
+    "number" => <Name line={line}/>
+    "unexplained" => <Unexplained tally={Tally.of([line.figures])}/>
+    "paper_gap" => <Gap amount={line.paper_gap}/>
+    "voter_gap" => <Gap amount={line.voter_gap}/>
+    else => "{browse.table.cell_text(line, field)}"
+  }
+}
+
+// The two checks get no subtotal, since adding up their signed gaps would let them cancel.
+pub view GroupCell(group: Group, field: Str) {
+  live members = browse.members_of(group.name)
+
+  if figure_in(field) is some(figure) {
+    <span class="subtotal">{words.total(column_total(@members, figure))}</span>
+  } else if field == "unexplained" {
+    <Unexplained tally={Tally.of(@members)}/>
+  }
+}
+
+// Beside the number goes whatever the group's heading doesn't already say.
+view Name(line: Line) {
+  <b class="precinct-number">{line.number}</b>
+  " "
+  <small>
+    if browse.grouping == :place { "{line.style} · {line.scanner}" } else { {line.place} }
+  </small>
+}
+
+view FigureCell(line: Line, figure: Figure) {
+  count = line.figures.get(figure)
+
+  <span data-cell="{county.all[line.row].number}-{figure.name}" class.blank={count is none}>
+    {words.count(count)}
+  </span>
+}
+
+view Unexplained(tally: Tally) {
+  <span class="unexplained" class.quiet={tally.balanced == tally.precincts}>
+    {words.unexplained(tally)}
+  </span>
+}
+
+pub view Gap(amount: Int?) {
+  <span
+    class="gap"
+    class.over={amount is some(gap) and gap > 0}
+    class.short={amount is some(gap) and gap < 0}
+    class.quiet={amount == 0}
+  >
+    {words.gap(amount)}
+  </span>
+}

@@ -1,0 +1,23 @@
+// The table of every precinct's returns, with its toolbar.
+import extra/data_table
+import extra/data_table/grid
+import ../browse
+import ../sheet { Grouping }
+import ./cells { GroupCell, LineCell }
+
+pub view Returns() {
+  <section class="returns" aria-label="Returns">
+    <data_table.Toolbar table={browse.table}>
+      <label class="picker">
+        "Group by"
+        <select value={browse.grouping} on.change={browse.group_by(value)}>
+          for grouping in Grouping.all { <option value={grouping.name}>{grouping.label}</option> }
+        </select>
+      </label>
+    </data_table.Toolbar>
+    <grid.Grid table={browse.table} cursor={browse.cursor} label="Precincts" class="pin-first">
+      view cell(line, field) { <LineCell line={line} field={field}/> }
+      view subtotal(group, field) { <GroupCell group={group} field={field}/> }
+    </grid.Grid>
+  </section>
+}

@@ -1,0 +1,32 @@
+/* Stet's data grid, restyled as the agate type of a results page. */
+.returns { display: flex; flex-direction: column; gap: 0.4rem; min-width: 0; min-height: 0; }
+
+.returns .table-toolbar { gap: 0.35rem 0.5rem; }
+.returns .table-toolbar :is(button, input, select, label) { font-size: 0.8rem; }
+.returns .table-toolbar > input { flex: 1 1 7rem; width: 7rem; max-width: 16rem; }
+.returns .picker { display: flex; align-items: center; gap: 0.4rem; white-space: nowrap; }
+.returns .picker select { width: auto; }
+
+.returns .data-grid {
+  flex: 1;
+  max-height: 80dvh;
+  margin: 0;
+  padding: 0;
+  border-block: 1px solid var(--foreground);
+}
+
+.data-grid table { font-size: 0.82rem; font-variant-numeric: tabular-nums; }
+.data-grid :is(th, td) { height: 1.85rem; padding: 0 0.4rem; }
+.data-grid th { width: var(--width); color: var(--foreground); font-size: 0.72rem; }
+.data-grid th .table-sort { position: relative; font-weight: 700; }
+.data-grid small { color: var(--muted-foreground); font-size: 0.72rem; }
+
+/* The sort arrow sits under its label, which leaves narrow columns room for their names. */
+.data-grid th { height: 2.4rem; }
+.data-grid th .table-icon { position: absolute; inset: auto 0 -0.3rem; margin: auto; width: 0.7rem; height: 0.7rem; }
+
+.data-grid .table-group { --row-background: var(--tint); }
+.data-grid .table-group td { border-top: 1px solid var(--muted-foreground); }
+.data-grid .table-group .table-sort { justify-content: start; font: 700 0.95rem var(--font-heading); }
+.data-grid .table-group .table-count { display: none; }
+.data-grid .subtotal { font-weight: 400; color: var(--muted-foreground); }
