@@ -19,6 +19,8 @@
 .data-grid :is(th, td) { height: 1.85rem; padding: 0 0.4rem; }
 .data-grid th { width: var(--width); color: var(--foreground); font-size: 0.72rem; }
 .data-grid th .table-sort { position: relative; font-weight: 700; }
+.data-grid th:last-child { width: 3.25rem; }
+.data-grid th:nth-child(2) { text-align: center; }
 .data-grid small { color: var(--muted-foreground); font-size: 0.72rem; }
 
 /* The sort arrow sits under its label, which leaves narrow columns room for their names. */
@@ -27,6 +29,7 @@
 
 .data-grid .table-group { --row-background: var(--tint); }
 .data-grid .table-group td { border-top: 1px solid var(--muted-foreground); }
-.data-grid .table-group .table-sort { justify-content: start; font: 700 0.95rem var(--font-heading); }
+.data-grid .table-group .table-sort { justify-content: start; gap: 0.15rem; margin: 0; padding: 0; font: 700 0.92rem var(--font-heading); }
+.data-grid .table-group .table-icon { opacity: 0.6; }
 .data-grid .table-group .table-count { display: none; }
 .data-grid .subtotal { font-weight: 400; color: var(--muted-foreground); }

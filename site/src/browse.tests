@@ -35,3 +35,19 @@ test "sorting brings the largest errors to the top, whichever way they go" {
   tab.click(css("th button", text: "Unexplained"))
   expect precincts_shown(tab).starts_with("234 113 288 355 108 322 174 175")
 }
+
+test "overs and shorts are drawn to scale on their own sides, and a hall has both" {
+  tab = open_tab("/")
+  expect tab.attribute(in_precinct(102, ".bars"), "aria-label")
+    == "0 short, 14 over. wrong scanner?"
+  expect tab.texts(in_precinct(108, ".half")) == ["45", "swapped digits?"]
+  expect tab.count(in_precinct(105, ".bar")) == 0 and tab.is_visible("incomplete")
+  expect tab.texts(css(".table-group .half"))[..4] == ["14", "14", "45", ""]
+
+  right_half = tab.bounding_box(in_precinct(102, ".half.over"))
+  over = tab.bounding_box(in_precinct(102, ".bar"))
+  short = tab.bounding_box(in_precinct(108, ".bar"))
+  expect (over.x - right_half.x).abs() < 1.0 and (short.x + short.width - right_half.x).abs() < 1.0
+  expect (over.width - right_half.width * 14.0 / 50.0).abs() < 1.0
+  expect (short.width - right_half.width * 45.0 / 50.0).abs() < 1.0
+}

@@ -15,6 +15,8 @@ pub data Line {
   paper_gap: Int?,
   voter_gap: Int?,
   unexplained: Int?,
+  // The longer of its two bars, which is negative for a short. The bars are sorted by this.
+  lean: Int?,
 }
 
 pub Line is fields.Fields
@@ -26,6 +28,7 @@ pub fn lines_of(rows: [Figures]) -> List<Line> {
 fn line_of(row: Size, figures: Figures) -> Line {
   precinct = county.all[row]
   is_unknown = figures.has_blank() and figures.unexplained() == 0
+  lean = if figures.over() >= figures.short() { figures.over() } else { -figures.short() }
   Line {
     row,
     number: "{precinct.number}",
@@ -36,6 +39,7 @@ fn line_of(row: Size, figures: Figures) -> Line {
     paper_gap: figures.paper_gap(),
     voter_gap: figures.voter_gap(),
     unexplained: if is_unknown { none } else { figures.unexplained() },
+    lean: if is_unknown { none } else { lean },
   }
 }
 
@@ -64,18 +68,19 @@ fn figure_column(figure: Figure, width: data_table.Width) -> Column {
 
 pub fn columns() -> List<Column> {
   [
-    column("number", "Precinct", width: 190, also_shows: ["place", "style", "scanner"]),
+    column("number", "Precinct", width: 168, also_shows: ["place", "style", "scanner"]),
     column("place", "Polling place", filter: true, hidden: true, width: 160),
     column("style", "Ballot style", filter: true, hidden: true, width: 96),
     column("scanner", "Scanner", filter: true, hidden: true, width: 104),
-    column("unexplained", "Unexplained", width: 96, searchable: false),
-    figure_column(:issued, 66),
-    figure_column(:scanned, 76),
-    figure_column(:spoiled, 68),
-    figure_column(:provisional, 88),
-    figure_column(:unused, 70),
-    figure_column(:check_ins, 82),
-    column("paper_gap", "Paper", width: 60, searchable: false),
-    column("voter_gap", "Voters", width: 64, searchable: false),
+    column("lean", "◂ Short | Over ▸", width: 212, searchable: false),
+    column("unexplained", "Unexplained", width: 84, searchable: false),
+    figure_column(:issued, 60),
+    figure_column(:scanned, 64),
+    figure_column(:spoiled, 58),
+    figure_column(:provisional, 78),
+    figure_column(:unused, 60),
+    figure_column(:check_ins, 72),
+    column("paper_gap", "Paper", width: 50, searchable: false),
+    column("voter_gap", "Voters", width: 52, searchable: false),
   ]
 }

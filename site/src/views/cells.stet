@@ -6,6 +6,9 @@ import ../rules/figures { Figure }
 import ../rules/tally { Tally, column_total }
 import ../sheet { Grouping, Line, figure_in }
 import ../words
+import ../desk
+import ../hint_words
+import ./bars { Bars }
 
 pub view LineCell(line: Line, field: Str) {
   if figure_in(field) is some(figure) {
@@ -15,6 +18,11 @@ pub view LineCell(line: Line, field: Str) {
 
   match field {
     "number" => <Name line={line}/>
+    "lean" => <Bars
+      short={line.figures.short()}
+      over={line.figures.over()}
+      remark={remark_on(line)}
+    />
     "unexplained" => <Unexplained tally={Tally.of([line.figures])}/>
     "paper_gap" => <Gap amount={line.paper_gap}/>
     "voter_gap" => <Gap amount={line.voter_gap}/>
@@ -25,12 +33,20 @@ pub view LineCell(line: Line, field: Str) {
 // The two checks get no subtotal, since adding up their signed gaps would let them cancel.
 pub view GroupCell(group: Group, field: Str) {
   live members = browse.members_of(group.name)
+  live tally = Tally.of(@members)
 
   if figure_in(field) is some(figure) {
     <span class="subtotal">{words.total(column_total(@members, figure))}</span>
   } else if field == "unexplained" {
-    <Unexplained tally={Tally.of(@members)}/>
+    <Unexplained tally={@tally}/>
+  } else if field == "lean" {
+    <Bars short={@tally.short} over={@tally.over}/>
   }
+}
+
+fn remark_on(line: Line) -> Text {
+  if desk.hints_for(line.row).first() is some(hint) { return hint_words.remark(hint) }
+  if line.figures.has_blank() { "incomplete" } else { "" }
 }
 
 // Beside the number goes whatever the group's heading doesn't already say.
