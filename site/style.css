@@ -19,6 +19,8 @@
   --font-sans: "Helvetica Neue", Helvetica, Arial, "Liberation Sans", sans-serif;
 }
 
+p { margin: 0; }
+
 .kicker {
   font: 700 0.69rem / 1.3 var(--font-sans);
   letter-spacing: 0.08em;
@@ -26,7 +28,10 @@
   color: var(--muted-foreground);
 }
 
+/* The page fits the window. If it could scroll, the grid would pull itself into view at the first
+   half of a double click, and the second half would edit another precinct. */
 .page {
+  height: 100dvh;
   display: grid;
   grid-template: auto minmax(0, 1fr) / minmax(0, 1fr);
   max-width: 110rem;
@@ -44,6 +49,8 @@
 
 .nameplate { font: italic 700 1.45rem / 1 var(--font-heading); white-space: nowrap; }
 
+main { display: flex; flex-direction: column; }
+
 .front { display: grid; gap: 0.5rem 2rem; padding-block: 0.7rem; }
 
 /* Marks that mean the same thing all over the page. */
@@ -52,3 +59,9 @@
 .short { color: var(--short); }
 .quiet { font-weight: 400; color: var(--muted-foreground); }
 .blank { padding: 0 0.3em; border: 1px dashed; color: var(--blank); font-style: italic; }
+
+mark, .corrected { background: var(--marker); color: inherit; font-weight: 700; box-shadow: 0 0 0 1px var(--marker); }
+del { color: var(--muted-foreground); }
+
+dialog { width: min(34rem, 100vw - 1.5rem); background: var(--background); }
+dialog h2 { font: 700 1.5rem / 1.15 var(--font-heading); }

@@ -1,5 +1,5 @@
 /* Stet's data grid, restyled as the agate type of a results page. */
-.returns { display: flex; flex-direction: column; gap: 0.4rem; min-width: 0; min-height: 0; }
+.returns { flex: 1; display: flex; flex-direction: column; gap: 0.4rem; min-width: 0; min-height: 0; }
 
 .returns .table-toolbar { gap: 0.35rem 0.5rem; }
 .returns .table-toolbar :is(button, input, select, label) { font-size: 0.8rem; }
@@ -8,8 +8,8 @@
 .returns .picker select { width: auto; }
 
 .returns .data-grid {
-  flex: 1;
-  max-height: 80dvh;
+  flex: 1 1 0;
+  max-height: 100dvh;
   margin: 0;
   padding: 0;
   border-block: 1px solid var(--foreground);
@@ -21,6 +21,7 @@
 .data-grid th .table-sort { position: relative; font-weight: 700; }
 .data-grid th:last-child { width: 3.25rem; }
 .data-grid th:nth-child(2) { text-align: center; }
+.data-grid td input { height: 1.6rem; min-height: 0; padding: 0; }
 .data-grid small { color: var(--muted-foreground); font-size: 0.72rem; }
 
 /* The sort arrow sits under its label, which leaves narrow columns room for their names. */
@@ -33,3 +34,7 @@
 .data-grid .table-group .table-icon { opacity: 0.6; }
 .data-grid .table-group .table-count { display: none; }
 .data-grid .subtotal { font-weight: 400; color: var(--muted-foreground); }
+
+/* The figure first reported is struck out above its correction. */
+.data-grid td:has(del) { line-height: 1; }
+.data-grid del { display: block; margin-bottom: 2px; font-size: 0.66rem; }

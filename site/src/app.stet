@@ -1,3 +1,7 @@
+import widgets/toasts
+import ./desk
+import ./review
+import ./views/review_dialog { ReviewDialog }
 import ./views/returns { Returns }
 import ./views/verdict { Headline }
 
@@ -10,8 +14,15 @@ view Page() {
       </span>
     </header>
     <main>
+      if desk.is_save_unreadable {
+        <p class="alert warning" role="alert">
+          "Your saved work couldn't be read, so these are the figures as first reported."
+        </p>
+      }
       <section class="front" aria-label="Countywide verdict"><Headline/></section>
       <Returns/>
     </main>
+    if review.pending is some(proposal) { <ReviewDialog proposal={proposal}/> }
+    <toasts.ToastList/>
   </div>
 }

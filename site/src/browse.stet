@@ -2,8 +2,11 @@
 import extra/data_table
 import extra/data_table/grid
 import ./desk
-import ./rules/figures { Figures }
-import ./sheet { Grouping }
+import ./words
+import ./rules/figures { Figure, Figures }
+import ./sheet { Grouping, Line, figure_in }
+import ./review
+import ./rules/change { Correction }
 
 pub var grouping = Grouping.place
 
@@ -17,11 +20,37 @@ pub live table = data_table.table(
   is_paged: false,
 )
 
-pub live cursor = grid.cursor(@table, can_edit: (_, _) => false, group_by: @grouping.field)
+pub live cursor = grid.cursor(
+  @table,
+  can_edit: (_, field) => figure_in(field) is not none,
+  group_by: @grouping.field,
+  on.edit: propose_edits(value),
+)
 
 pub fn group_by(choice: Grouping) { @grouping = choice }
 
 // This includes the precincts that a filter hides, so that no filter can make a group look clean.
 pub fn members_of(group: Str) -> List<Figures> {
   @lines.filter(line => line.group(@grouping) == group).map(line => line.figures)
+}
+
+// The grid doesn't read the commas that the page writes in its figures.
+pub fn drop_typed_commas() {
+  if @cursor.editing is some(editing) { @cursor.set_text(words.without_commas(editing.text)) }
+}
+
+fn propose_edits(edits: [grid.Edit<Line>]) {
+  var corrections = List<Correction>()
+  for it in edits {
+    for figure in Figure.all {
+      (from, to) = (it.before.figures.get(figure), it.after.figures.get(figure))
+      if from != to {
+        corrections.push(Correction { row: it.before.row, figure, from, to })
+      }
+    }
+  }
+
+  if not corrections.is_empty() {
+    review.propose(review.Proposal { change: :correct(corrections), origin: "{@cursor.id}" })
+  }
 }

@@ -12,3 +12,19 @@ pub fn headline(tab: BrowserTab) -> Text { tab.texts(css("h1")).join("") }
 pub fn precincts_shown(tab: BrowserTab) -> Text { tab.texts(css(".precinct-number")).join(" ") }
 
 pub fn group_totals(tab: BrowserTab) -> List<Text> { tab.texts(css(".table-group .unexplained")) }
+
+pub fn enter(tab: BrowserTab, number: Int, figure: Str, typed: Str) {
+  tab.double_click(cell(number, figure))
+  tab.type(css("[role=grid] input"), typed)
+  tab.press("enter")
+}
+
+pub fn give_reason(tab: BrowserTab, reason: Str) {
+  tab.type("Reason", reason)
+  tab.click("Record")
+}
+
+pub fn correct(tab: BrowserTab, number: Int, figure: Str, typed: Str) {
+  enter(tab, number, figure, typed)
+  give_reason(tab, "Recounted")
+}

@@ -1,11 +1,28 @@
-// The clerk's work, and all that follows from it. Nothing here knows how the table is filtered.
+// The clerk's work, which is saved in the browser, and all that follows from it. Nothing here knows
+// how the table is filtered.
+import json { Json }
+import storage
 import ./county/county
+import ./rules/change { Change }
 import ./rules/hints { Hint }
-import ./rules/ledger { Ledger }
+import ./rules/ledger { Entry, Ledger, Reason }
 import ./rules/tally { Tally, verdict_on }
 
-pub var books = Ledger(county.reported)
+data Work { books: Ledger }
+Work is Json
 
+fn fresh_work() -> Work { Work { books: Ledger(county.reported) } }
+
+// A journal only makes sense over the figures that it was written against.
+fn read_work(text: Str) -> Work? {
+  work = try json.try_decode<Work>(text)
+  if work.books.reported == county.reported and work.books.is_sound() { work } else { none }
+}
+
+live store = storage.slot("canvass", fresh_work(), from_text: read_work, area: :unsent)
+
+pub live is_save_unreadable = @store.is_unreadable
+pub live books = @store.value.books
 pub live figures = @books.figures()
 pub live totals = Tally.of(@figures)
 pub live verdict = verdict_on(@figures)
@@ -13,4 +30,10 @@ pub live open_hints = hints.find(@figures, county.halls)
 
 pub fn hints_for(row: Size) -> List<Hint> {
   @open_hints.filter(hint => hint.change().rows().has(row))
+}
+
+// Returns false if the change no longer fits, as when another tab got there first.
+pub fn record(change: Change, reason: Reason) -> Bool {
+  entry = Entry { change, reason, at: Clock.now() }
+  @store.change(work => work.books.record(entry))
 }

@@ -1,8 +1,16 @@
 // How figures are written, wherever they appear.
-import ./rules/figures { Count }
+import ./county/county
+import ./rules/change { Change, Correction }
+import ./rules/figures { Count, Figure, Figures }
 import ./rules/tally { ColumnTotal, Tally }
 
 pub fn count(figure: Count?) -> Text { figure?.with_commas() else "blank" }
+
+// Turns "1,150" into "1150". It leaves "1,15" alone, which may be half typed, or a slip.
+pub fn without_commas(typed: Str) -> Text {
+  digits = typed.replace(",", "")
+  if digits.to_int()?.with_commas() == typed { digits } else { typed }
+}
 
 pub fn gap(amount: Int?) -> Text {
   known = amount else return "?"
@@ -23,4 +31,32 @@ pub fn unexplained(tally: Tally) -> Text {
   total(
     if tally.incomplete > 0 { :at_least(tally.unexplained) } else { :exactly(tally.unexplained) }
   )
+}
+
+pub fn standing(figures: Figures) -> Text {
+  var parts = List<Text>()
+  if figures.over() > 0 { parts.push("{figures.over().with_commas()} over") }
+  if figures.short() > 0 { parts.push("{figures.short().with_commas()} short") }
+  if figures.has_blank() { parts.push("incomplete") }
+  if parts.is_empty() { "balanced" } else { parts.join(", ") }
+}
+
+// As in "14 scanned ballots".
+pub fn amount_of(amount: Int, figure: Figure) -> Text {
+  amount.with_noun(figure.unit, "{figure.unit}s")
+}
+
+pub fn summary(change: Change) -> Text {
+  match change {
+    :reassign(move) => {
+      (from, to) = (county.all[move.from].number, county.all[move.to].number)
+      "Moved {amount_of(move.count, move.figure)} from {from} to {to}"
+    }
+    :correct([only]) => "Corrected {revision(only)}"
+    :correct(several) => "Corrected {several.size} figures"
+  }
+}
+
+pub fn revision(it: Correction) -> Text {
+  "{it.figure.label.lower_ascii()} in {county.all[it.row].number} from {count(it.from)} to {count(it.to)}"
 }

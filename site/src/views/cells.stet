@@ -60,8 +60,14 @@ view Name(line: Line) {
 
 view FigureCell(line: Line, figure: Figure) {
   count = line.figures.get(figure)
+  reported = desk.books.reported[line.row].get(figure)
 
-  <span data-cell="{county.all[line.row].number}-{figure.name}" class.blank={count is none}>
+  if count != reported { <del title="First reported">{words.count(reported)}</del> }
+  <span
+    data-cell="{county.all[line.row].number}-{figure.name}"
+    class.blank={count is none}
+    class.corrected={count != reported}
+  >
     {words.count(count)}
   </span>
 }

@@ -15,7 +15,13 @@ pub view Returns() {
         </select>
       </label>
     </data_table.Toolbar>
-    <grid.Grid table={browse.table} cursor={browse.cursor} label="Precincts" class="pin-first">
+    <grid.Grid
+      table={browse.table}
+      cursor={browse.cursor}
+      label="Precincts"
+      class="pin-first"
+      on.input={browse.drop_typed_commas()}
+    >
       view cell(line, field) { <LineCell line={line} field={field}/> }
       view subtotal(group, field) { <GroupCell group={group} field={field}/> }
     </grid.Grid>

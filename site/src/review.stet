@@ -1,0 +1,13 @@
+// A change that's waiting for its reason. Until it has one, it's in no figure and no total.
+import ./rules/change { Change }
+
+// `origin` is the id of the element that gets the focus back afterward.
+pub data Proposal { change: Change, origin: Text, suggested_reason: Text = "" }
+
+pub var pending: Proposal? = none
+
+pub fn propose(take proposal: Proposal) { @pending = proposal }
+
+pub fn close() {
+  if @pending.take() is some(proposal) { Window.focus(proposal.origin) }
+}

@@ -1,0 +1,95 @@
+import test_tabs { css, open_tab, role }
+import ./clerk { cell, correct, enter, give_reason, headline, in_precinct }
+
+with test_tabs
+
+test "a correction changes nothing until it has a reason" {
+  tab = open_tab("/")
+  enter(tab, 108, "scanned", "583")
+  expect tab.texts(css(".preview p")) == ["Precinct 108 45 short → balanced", "Scanned 538 → 583"]
+  give_reason(tab, "   ")
+  expect tab.is_visible("Every change needs a reason.")
+  expect tab.texts(cell(108, "scanned")) == ["538"] and headline(tab) == "814 ballots unexplained"
+  tab.click("Checked the scanner tape")
+  tab.press("enter")
+  expect tab.texts(cell(108, "scanned")) == ["583"] and headline(tab) == "769 ballots unexplained"
+  expect tab.is_focused(css("[role=grid]"))
+}
+
+test "the figure first reported outlasts a second correction and a reload" {
+  tab = open_tab("/")
+  correct(tab, 108, "scanned", "580")
+  correct(tab, 108, "scanned", "583")
+  tab.reload()
+  expect tab.texts(cell(108, "scanned")) == ["583"]
+  expect tab.texts(in_precinct(108, "del")) == ["538"]
+}
+
+test "a canceled correction leaves neither its figure nor its reason" {
+  tab = open_tab("/")
+  enter(tab, 108, "scanned", "583")
+  tab.type("Reason", "Half a thou")
+  tab.press("escape")
+  expect tab.texts(cell(108, "scanned")) == ["538"]
+  enter(tab, 101, "unused", "400")
+  expect tab.value("Reason") == ""
+}
+
+test "what isn't a count, or isn't a change, isn't proposed" {
+  tab = open_tab("/")
+  for typed in ["-3", "5.5", "5,5", "many", "1000000", "538"] {
+    enter(tab, 108, "scanned", typed)
+    expect not tab.is_visible("Record")
+    tab.press("escape")
+  }
+
+  enter(tab, 108, "scanned", "0")
+  expect tab.is_visible("Record")
+}
+
+test "a count can be typed as it's shown, with a comma" {
+  tab = open_tab("/")
+  correct(tab, 101, "issued", "1,150")
+  expect tab.texts(cell(101, "issued")) == ["1,150"]
+}
+
+test "a cleared figure is a blank, and a typed 0 is a zero" {
+  tab = open_tab("/")
+  tab.click(cell(101, "spoiled"))
+  tab.press("delete")
+  give_reason(tab, "Illegible")
+  expect tab.texts(cell(101, "spoiled")) == ["blank"] and headline(tab) == "814 ballots unexplained"
+  correct(tab, 101, "spoiled", "0")
+  expect headline(tab) == "819 ballots unexplained"
+}
+
+test "a paste is one change, with one reason" {
+  tab = open_tab("/")
+  tab.click(cell(102, "scanned"))
+  tab.paste(css("[role=grid]"), "802\n680")
+  expect tab.texts(css(".revision")) == ["Scanned 816 → 802", "Scanned 666 → 680"]
+  give_reason(tab, "Recounted")
+  expect headline(tab) == "786 ballots unexplained"
+}
+
+test "two tabs keep each other's work, and can't both correct one figure" {
+  (first, second) = (open_tab("/"), open_tab("/"))
+  enter(first, 102, "scanned", "802")
+  correct(second, 103, "scanned", "680")
+  give_reason(first, "Recounted")
+  expect headline(second) == "786 ballots unexplained"
+
+  enter(first, 108, "scanned", "500")
+  correct(second, 108, "scanned", "583")
+  expect first.has_text(css("dialog"), "another tab") and first.is_disabled("Record")
+}
+
+test "a damaged save is owned up to" {
+  tab = open_tab("/")
+  correct(tab, 108, "scanned", "583")
+  saved = tab.stored(:unsent, "canvass") else panic("it was just saved")
+  tab.store(:unsent, "canvass", saved.replace(`"from":538`, `"from":1`))
+  tab.reload()
+  expect tab.has_text(role(:alert), "couldn't be read")
+    and headline(tab) == "814 ballots unexplained"
+}

@@ -1,0 +1,115 @@
+// What a change would do, and the form that records it.
+import widgets/toasts
+import ../county/county
+import ../desk
+import ../rules/change { Change }
+import ../rules/figures { Figure, Figures }
+import ../rules/ledger { reason_from }
+import ../words
+
+const usual_reasons: List<Text> = [
+  "Recounted",
+  "Checked the scanner tape",
+  "Per the poll workers' log",
+  "Keyed in wrong",
+]
+
+// `children` has any fields that describe the change, which is none until they're filled in.
+pub view ChangeForm(
+  change: Change?,
+  children: view(),
+  suggested_reason: Str = "",
+  starts_at_reason: Bool = true,
+  on.close,
+) {
+  var typed: Text = suggested_reason
+  var lacks_reason = false
+  live fits = change?.fits(desk.figures) else false
+
+  fn submit() {
+    reason = reason_from(@typed) else {
+      @lacks_reason = true
+      return Window.focus("reason")
+    }
+
+    if change is some(ready) and desk.record(ready, reason) {
+      toasts.show("{words.summary(ready)}.", kind: :success)
+      on.close()
+    }
+  }
+
+  <form class="stack" on.submit={submit()}>
+    children()
+    if change is some(ready) and @fits { <Preview change={ready}/> }
+    <label>
+      "Reason"
+      <input id="reason" autocomplete="off" autofocus={starts_at_reason} value={edit @typed}/>
+    </label>
+    if @lacks_reason and reason_from(@typed) is none {
+      <p class="danger" role="alert">"Every change needs a reason."</p>
+    }
+    <div class="usual-reasons" role="group" aria-label="Usual reasons">
+      for reason in usual_reasons {
+        <button
+          type="button"
+          class="small"
+          on.click={
+            @typed = reason
+            Window.focus("reason")
+          }
+        >
+          {reason}
+        </button>
+      }
+    </div>
+    <footer>
+      <button type="button" on.click={on.close()}>"Cancel"</button>
+      <button class="primary" disabled={not @fits}>"Record"</button>
+    </footer>
+  </form>
+}
+
+view Preview(change: Change) {
+  after = change.applied_to(desk.figures)
+
+  <ul class="preview" aria-label="What would change">
+    for row in change.rows() {
+      <RowPreview row={row} before={desk.figures[row]} after={after[row]}/>
+    }
+  </ul>
+}
+
+view RowPreview(row: Size, before: Figures, after: Figures) {
+  <li>
+    <p class="outcome">
+      <b>"Precinct {county.all[row].number}"</b>
+      " "
+      <span>
+        "{words.standing(before)} → "
+        <b
+          class.success={after.is_balanced()}
+          class.danger={after.unexplained() > before.unexplained()}
+        >
+          {words.standing(after)}
+        </b>
+      </span>
+    </p>
+    for figure in Figure.all {
+      if before.get(figure) == after.get(figure) { continue }
+      <p class="revision">
+        "{figure.label} "
+        <del>{words.count(before.get(figure))}</del>
+        " → "
+        <mark>{words.count(after.get(figure))}</mark>
+      </p>
+    }
+    <PollLog row={row}/>
+  </li>
+}
+
+// What a precinct's poll workers wrote, if anything.
+pub view PollLog(row: Size) {
+  for note in county.log_of(row) {
+    <blockquote>"“{note}” " <cite>"Poll workers' log, {county.all[row].number}"</cite></blockquote>
+  }
+}
