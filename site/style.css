@@ -1,5 +1,6 @@
 @import "stet/look";
 @import "./table.css";
+@import "./sidebar.css";
 
 @palette { color: #1f5f8b; gray: warm; buttons: ink }
 

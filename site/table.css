@@ -17,6 +17,7 @@
 
 .data-grid table { font-size: 0.82rem; font-variant-numeric: tabular-nums; }
 .data-grid :is(th, td) { height: 1.85rem; padding: 0 0.4rem; }
+.data-grid .numeric { padding-left: 0; }
 .data-grid th { width: var(--width); color: var(--foreground); font-size: 0.72rem; }
 .data-grid th .table-sort { position: relative; font-weight: 700; }
 .data-grid th:last-child { width: 3.25rem; }

@@ -3,6 +3,7 @@ import ./desk
 import ./review
 import ./views/review_dialog { ReviewDialog }
 import ./views/returns { Returns }
+import ./views/side { Sidebar }
 import ./views/verdict { Headline }
 
 view Page() {
@@ -20,7 +21,7 @@ view Page() {
         </p>
       }
       <section class="front" aria-label="Countywide verdict"><Headline/></section>
-      <Returns/>
+      <div class="workspace"><Returns/><Sidebar/></div>
     </main>
     if review.pending is some(proposal) { <ReviewDialog proposal={proposal}/> }
     <toasts.ToastList/>

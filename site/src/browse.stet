@@ -1,5 +1,6 @@
 // How the clerk is looking at the table. It reads the desk, and never changes it.
 import extra/data_table
+import extra/data_table/cells { Cell }
 import extra/data_table/grid
 import ./desk
 import ./words
@@ -33,6 +34,27 @@ pub fn group_by(choice: Grouping) { @grouping = choice }
 pub fn members_of(group: Str) -> List<Figures> {
   @lines.filter(line => line.group(@grouping) == group).map(line => line.figures)
 }
+
+// Puts the cursor on a precinct, first clearing any filter or fold that hides it.
+pub action go_to(row: Size) {
+  restart if running
+
+  if not @table.matching_rows().any(line => line.row == row) { @table.show(@table.shown_query.unfiltered()) }
+  name = copy @lines[row].group(@grouping)
+  if @cursor.groups.first_where(group => group.name == name) is some(group) { @cursor.set_folded(group, false) }
+
+  await next_draw()
+  line = @cursor.lines.find_where(line => row_on(line) == row) else return
+  Window.focus(@cursor.id)
+  @cursor.go_to(Cell { line, column: 0 })
+
+  // The grid would leave it at the very edge, away from its neighbors.
+  await next_draw()
+  Window.scroll_to_row("returns-grid", @cursor.key_of(@cursor.lines.get(line) else return), -160.0)
+}
+
+// A group's heading has no row.
+fn row_on(line: data_table.Line) -> Size? { @table.row_at(try line.position())?.record.row }
 
 // The grid doesn't read the commas that the page writes in its figures.
 pub fn drop_typed_commas() {

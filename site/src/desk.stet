@@ -8,7 +8,7 @@ import ./rules/hints { Hint }
 import ./rules/ledger { Entry, Ledger, Reason }
 import ./rules/tally { Tally, verdict_on }
 
-data Work { books: Ledger }
+data Work { books: Ledger, set_aside: List<Hint> = [] }
 Work is Json
 
 fn fresh_work() -> Work { Work { books: Ledger(county.reported) } }
@@ -26,11 +26,24 @@ pub live books = @store.value.books
 pub live figures = @books.figures()
 pub live totals = Tally.of(@figures)
 pub live verdict = verdict_on(@figures)
-pub live open_hints = hints.find(@figures, county.halls)
+
+live all_hints = hints.find(@figures, county.halls)
+pub live open_hints = @all_hints.filter(hint => not @store.value.set_aside.has(hint))
+pub live hints_set_aside = @all_hints.size - @open_hints.size
 
 pub fn hints_for(row: Size) -> List<Hint> {
   @open_hints.filter(hint => hint.change().rows().has(row))
 }
+
+// How many other hints would explain one of the same precincts.
+pub fn rivals_of(hint: Hint) -> Int {
+  rows = hint.change().rows()
+  @open_hints.count(other => other != hint and other.change().rows().any(row => rows.has(row)))
+}
+
+pub fn set_aside(hint: Hint) { @store.change(work => work.set_aside.push(hint)) }
+
+pub fn bring_back_hints() { @store.change(work => work.set_aside.clear()) }
 
 // Returns false if the change no longer fits, as when another tab got there first.
 pub fn record(change: Change, reason: Reason) -> Bool {

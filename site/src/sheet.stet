@@ -72,14 +72,14 @@ pub fn columns() -> List<Column> {
     column("place", "Polling place", filter: true, hidden: true, width: 160),
     column("style", "Ballot style", filter: true, hidden: true, width: 96),
     column("scanner", "Scanner", filter: true, hidden: true, width: 104),
-    column("lean", "◂ Short | Over ▸", width: 212, searchable: false),
-    column("unexplained", "Unexplained", width: 84, searchable: false),
-    figure_column(:issued, 60),
-    figure_column(:scanned, 64),
-    figure_column(:spoiled, 58),
-    figure_column(:provisional, 78),
-    figure_column(:unused, 60),
-    figure_column(:check_ins, 72),
+    column("lean", "◂ Short | Over ▸", width: 208, searchable: false),
+    column("unexplained", "Unexplained", width: 80, searchable: false),
+    figure_column(:issued, 56),
+    figure_column(:scanned, 60),
+    figure_column(:spoiled, 54),
+    figure_column(:provisional, 74),
+    figure_column(:unused, 56),
+    figure_column(:check_ins, 68),
     column("paper_gap", "Paper", width: 50, searchable: false),
     column("voter_gap", "Voters", width: 52, searchable: false),
   ]

@@ -19,7 +19,7 @@ pub view Returns() {
       table={browse.table}
       cursor={browse.cursor}
       label="Precincts"
-      class="pin-first"
+      id="returns-grid" class="pin-first"
       on.input={browse.drop_typed_commas()}
     >
       view cell(line, field) { <LineCell line={line} field={field}/> }

@@ -1,0 +1,6 @@
+// Which of the sidebar's tabs is showing.
+pub type Tab = hints
+
+pub var tab = Tab.hints
+
+pub fn open(choice: Tab) { @tab = choice }

@@ -1,0 +1,53 @@
+// Hints, set as a column of news briefs.
+import ../browse
+import ../county/county
+import ../desk
+import ../hint_words
+import ../review { Proposal }
+import ../rules/hints { Hint }
+
+pub view HintList() {
+  <p class="standfirst">
+    if not desk.open_hints.is_empty() {
+      "Guesses from the arithmetic alone. None changes a figure until you've reviewed and recorded it."
+    } else if desk.verdict == :reconciled {
+      "There's nothing left to explain."
+    } else {
+      "The arithmetic has no more guesses. Click a precinct to read its poll workers' log, or group by scanner or ballot style to look for a pattern."
+    }
+  </p>
+  if desk.hints_set_aside > 0 {
+    <button class="link" on.click={desk.bring_back_hints()}>
+      "Bring back {desk.hints_set_aside.with_noun("hint", "hints")}"
+    </button>
+  }
+  for hint in desk.open_hints key hint { <HintBrief hint={hint}/> }
+}
+
+pub view HintBrief(hint: Hint) {
+  live row = hint.change().rows()[0]
+  live rivals = desk.rivals_of(hint)
+
+  fn propose() {
+    reason = hint_words.reason(hint)
+    review.propose(Proposal {
+      change: hint.change(),
+      origin: "sidebar-content",
+      suggested_reason: reason,
+    })
+  }
+
+  <article class="brief" data-hint={county.all[@row].number}>
+    <p class="kicker">{county.all[@row].place}</p>
+    <h3>{hint_words.remark(hint)}</h3>
+    <p class="evidence">{hint_words.evidence(hint, desk.figures)}</p>
+    if @rivals > 0 {
+      <p class="warning">"{@rivals.with_noun("other hint fits", "other hints fit")} too."</p>
+    }
+    <div class="row">
+      <button class="small" on.click={propose()}>"Review…"</button>
+      <button class="small ghost" on.click={browse.go_to(@row)}>"Show in table"</button>
+      <button class="small ghost end" on.click={desk.set_aside(hint)}>"Set aside"</button>
+    </div>
+  </article>
+}

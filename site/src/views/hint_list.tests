@@ -1,0 +1,75 @@
+import test_tabs { BrowserTab, css, open_tab }
+import ../clerk { cell, correct, headline, in_precinct }
+
+with test_tabs
+
+fn press(tab: BrowserTab, number: Int, button: Str) {
+  tab.click(css("[data-hint='{number}'] button", text: button))
+}
+
+fn evidence(tab: BrowserTab, number: Int) -> List<Text> {
+  tab.texts(css("[data-hint='{number}'] .evidence"))
+}
+
+test "each kind of hint gives its evidence" {
+  tab = open_tab("/")
+  expect evidence(tab, 151) == [
+    "Precinct 151 is 23 over, and its neighbor 148 is 23 short. Perhaps 23 scanned ballots belong to 148.",
+  ]
+  expect evidence(tab, 300) == [
+    "Precinct 300 is 6 short, and its neighbor 301 is 6 over. Perhaps 6 check-ins belong to 301.",
+  ]
+  expect evidence(tab, 108)
+    == ["Precinct 108 is 45 short. It balances with 583 scanned ballots in place of 538."]
+  expect evidence(tab, 234) == [
+    "Precinct 234 is 150 over, which is 3 packs of 50. It balances with 225 unused ballots in place of 375.",
+  ]
+}
+
+test "a hint changes nothing until it's recorded" {
+  tab = open_tab("/")
+  press(tab, 102, "Review…")
+  tab.click("Cancel")
+  expect headline(tab) == "814 ballots unexplained" and tab.stored(:unsent, "canvass") is none
+  press(tab, 102, "Review…")
+  expect tab.value("Reason") == "Ballots went into the wrong scanner"
+  tab.click("Record")
+  expect tab.texts(cell(102, "scanned")) + tab.texts(cell(103, "scanned")) == ["802", "680"]
+  expect headline(tab) == "786 ballots unexplained" and evidence(tab, 102).is_empty()
+}
+
+test "setting a hint aside explains nothing, and it can be brought back" {
+  tab = open_tab("/")
+  press(tab, 102, "Set aside")
+  tab.reload()
+  expect evidence(tab, 102).is_empty() and headline(tab) == "814 ballots unexplained"
+  tab.click("Bring back 1 hint")
+  expect evidence(tab, 102).size == 1
+}
+
+test "a double click doesn't also set aside the hint that moves up" {
+  tab = open_tab("/")
+  tab.double_click(css("[data-hint='102'] button", text: "Set aside"))
+  expect tab.is_visible("Bring back 1 hint")
+}
+
+test "hints follow the clerk's own corrections, and say when they compete" {
+  tab = open_tab("/")
+  correct(tab, 104, "unused", "171")
+  expect evidence(tab, 104)
+    == ["Precinct 104 is 72 short. It balances with 91 spoiled ballots in place of 19."]
+  expect tab.count(css("[data-hint='102'] .warning")) == 0
+  correct(tab, 101, "scanned", "671")
+  expect tab.texts(css("[data-hint='102'] .warning"))
+    == ["1 other hint fits too.", "1 other hint fits too."]
+}
+
+test "Show in table gets past a search and a folded group" {
+  tab = open_tab("/")
+  tab.type("Search", "344")
+  tab.click(css(".table-group button"))
+  tab.type("Search", "Armory")
+  press(tab, 344, "Show in table")
+  expect tab.texts(css(".is-current .precinct-number")) == ["344"]
+  expect tab.bounding_box(in_precinct(344, ".bars")).overlaps(tab.bounding_box(css(".data-grid")))
+}
