@@ -48,6 +48,7 @@ p { margin: 0; }
   border-bottom: 3px double var(--foreground);
 }
 
+.masthead .tools { display: flex; gap: 0.2rem; margin-left: auto; }
 .nameplate { font: italic 700 1.45rem / 1 var(--font-heading); white-space: nowrap; }
 
 main { display: flex; flex-direction: column; }

@@ -1,4 +1,6 @@
 import widgets/toasts
+import ./commands
+import ./views/masthead { Masthead }
 import ./desk
 import ./review
 import ./views/review_dialog { ReviewDialog }
@@ -7,13 +9,8 @@ import ./views/side { Sidebar }
 import ./views/verdict { Headline }
 
 view Page() {
-  <div class="page">
-    <header class="masthead">
-      <span class="nameplate">"The Canvass"</span>
-      <span class="kicker wide-only">
-        "Larkin County · General election · Ballot reconciliation"
-      </span>
-    </header>
+  <div class="page" on.keydown={commands.press(event)}>
+    <Masthead/>
     <main>
       if desk.is_save_unreadable {
         <p class="alert warning" role="alert">

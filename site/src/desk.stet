@@ -50,3 +50,7 @@ pub fn record(change: Change, reason: Reason) -> Bool {
   entry = Entry { change, reason, at: Clock.now() }
   @store.change(work => work.books.record(entry))
 }
+
+pub fn undo() { @store.change(work => work.books.undo()) }
+
+pub fn redo() { @store.change(work => work.books.redo()) }

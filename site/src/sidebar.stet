@@ -1,5 +1,5 @@
 // Which of the sidebar's tabs is showing.
-pub type Tab = hints
+pub type Tab = hints | journal
 
 pub var tab = Tab.hints
 

@@ -3,6 +3,7 @@ import widgets/tabs
 import ../desk
 import ../sidebar { Tab }
 import ./hint_list { HintList }
+import ./journal { Journal }
 
 pub view Sidebar() {
   <aside class="sidebar" aria-label="Casework">
@@ -13,6 +14,7 @@ pub view Sidebar() {
       <div id="sidebar-content" tabindex="-1" key={sidebar.tab}>
         match sidebar.tab {
           :hints => <HintList/>
+          :journal => <Journal/>
         }
       </div>
     </tabs.Panel>
@@ -22,5 +24,6 @@ pub view Sidebar() {
 fn label_of(tab: Tab) -> Text {
   match tab {
     :hints => "Hints ({desk.open_hints.size})"
+    :journal => "Journal ({desk.books.entries.size})"
   }
 }
