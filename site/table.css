@@ -23,6 +23,7 @@
 .data-grid th:last-child { width: 3.25rem; }
 .data-grid th:nth-child(2) { text-align: center; }
 .data-grid td input { height: 1.6rem; min-height: 0; padding: 0; }
+.data-grid .line-cell { align-content: center; min-height: 1.85rem; }
 .data-grid small { color: var(--muted-foreground); font-size: 0.72rem; }
 
 /* The sort arrow sits under its label, which leaves narrow columns room for their names. */

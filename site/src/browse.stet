@@ -3,6 +3,7 @@ import extra/data_table
 import extra/data_table/cells { Cell }
 import extra/data_table/grid
 import ./desk
+import ./sidebar
 import ./words
 import ./rules/figures { Figure, Figures }
 import ./sheet { Grouping, Line, figure_in }
@@ -26,7 +27,10 @@ pub live cursor = grid.cursor(
   can_edit: (_, field) => figure_in(field) is not none,
   group_by: @grouping.field,
   on.edit: propose_edits(value),
+  on.open: sidebar.open(:precinct),
 )
+
+pub live current_row = row_at_cursor()
 
 pub fn group_by(choice: Grouping) { @grouping = choice }
 
@@ -39,9 +43,14 @@ pub fn members_of(group: Str) -> List<Figures> {
 pub action go_to(row: Size) {
   restart if running
 
-  if not @table.matching_rows().any(line => line.row == row) { @table.show(@table.shown_query.unfiltered()) }
+  if not @table.matching_rows().any(line => line.row == row) {
+    @table.show(@table.shown_query.unfiltered())
+  }
+
   name = copy @lines[row].group(@grouping)
-  if @cursor.groups.first_where(group => group.name == name) is some(group) { @cursor.set_folded(group, false) }
+  if @cursor.groups.first_where(group => group.name == name) is some(group) {
+    @cursor.set_folded(group, false)
+  }
 
   await next_draw()
   line = @cursor.lines.find_where(line => row_on(line) == row) else return
@@ -52,6 +61,8 @@ pub action go_to(row: Size) {
   await next_draw()
   Window.scroll_to_row("returns-grid", @cursor.key_of(@cursor.lines.get(line) else return), -160.0)
 }
+
+fn row_at_cursor() -> Size? { row_on(try @cursor.lines.get(try @cursor.cell?.line)) }
 
 // A group's heading has no row.
 fn row_on(line: data_table.Line) -> Size? { @table.row_at(try line.position())?.record.row }

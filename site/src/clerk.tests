@@ -28,3 +28,5 @@ pub fn correct(tab: BrowserTab, number: Int, figure: Str, typed: Str) {
   enter(tab, number, figure, typed)
   give_reason(tab, "Recounted")
 }
+
+pub fn open_hints(tab: BrowserTab) { tab.click(css("[role=tab]", showing: "Hints")) }

@@ -31,7 +31,9 @@ pub fn evidence(hint: Hint, rows: [Figures]) -> Text {
   }
 }
 
-fn standing(row: Size, rows: [Figures]) -> Text { "{county.all[row].number} is {words.standing(rows[row])}" }
+fn standing(row: Size, rows: [Figures]) -> Text {
+  "{county.all[row].number} is {words.standing(rows[row])}"
+}
 
 fn remedy(fix: Correction) -> Text {
   count = fix.to else panic("a blank never balances")

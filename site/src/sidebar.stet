@@ -1,5 +1,5 @@
 // Which of the sidebar's tabs is showing.
-pub type Tab = hints | journal
+pub type Tab = hints | precinct | journal
 
 pub var tab = Tab.hints
 

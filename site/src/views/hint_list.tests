@@ -1,5 +1,5 @@
 import test_tabs { BrowserTab, css, open_tab }
-import ../clerk { cell, correct, headline, in_precinct }
+import ../clerk { cell, correct, headline, in_precinct, open_hints }
 
 with test_tabs
 
@@ -56,10 +56,12 @@ test "a double click doesn't also set aside the hint that moves up" {
 test "hints follow the clerk's own corrections, and say when they compete" {
   tab = open_tab("/")
   correct(tab, 104, "unused", "171")
+  open_hints(tab)
   expect evidence(tab, 104)
     == ["Precinct 104 is 72 short. It balances with 91 spoiled ballots in place of 19."]
   expect tab.count(css("[data-hint='102'] .warning")) == 0
   correct(tab, 101, "scanned", "671")
+  open_hints(tab)
   expect tab.texts(css("[data-hint='102'] .warning"))
     == ["1 other hint fits too.", "1 other hint fits too."]
 }

@@ -1,5 +1,5 @@
 import test_tabs { css, open_tab }
-import ../clerk { cell, correct, enter, give_reason, headline }
+import ../clerk { cell, correct, enter, give_reason, headline, open_hints }
 
 with test_tabs
 
@@ -12,6 +12,7 @@ test "the journal lists each change with its reason, newest first" {
   tab.click(cell(102, "scanned"))
   tab.paste(css("[role=grid]"), "802\n680")
   give_reason(tab, "Sorted the bins")
+  tab.click("Journal (2)")
   expect tab.texts(css(".entry :is(b, li, .standfirst)")) == [
     "Corrected 2 figures",
     "scanned in 102 from 816 to 802",
@@ -26,6 +27,7 @@ test "one Undo takes back both sides of a reassignment and no more, even after a
   tab = open_tab("/")
   expect tab.is_disabled("Undo") and tab.is_disabled("Redo")
   correct(tab, 108, "scanned", "583")
+  open_hints(tab)
   tab.click(css("[data-hint='102'] button", text: "Review…"))
   tab.click("Record")
   tab.reload()

@@ -7,10 +7,20 @@ pub view Masthead() {
     <span class="nameplate">"The Canvass"</span>
     <span class="kicker dateline">"Larkin County · General election · Ballot reconciliation"</span>
     <div class="tools">
-      <button class="small ghost" aria-label="Undo" disabled={desk.books.entries.is_empty()} on.click={commands.undo()}>
+      <button
+        class="small ghost"
+        aria-label="Undo"
+        disabled={desk.books.entries.is_empty()}
+        on.click={commands.undo()}
+      >
         <Icon name={icons.undo_2}/><span class="wide-only">"Undo"</span>
       </button>
-      <button class="small ghost" aria-label="Redo" disabled={desk.books.undone.is_empty()} on.click={commands.redo()}>
+      <button
+        class="small ghost"
+        aria-label="Redo"
+        disabled={desk.books.undone.is_empty()}
+        on.click={commands.redo()}
+      >
         <Icon name={icons.redo_2}/><span class="wide-only">"Redo"</span>
       </button>
     </div>

@@ -2,6 +2,7 @@
 import extra/data_table
 import extra/data_table/grid
 import ../browse
+import ../sidebar
 import ../sheet { Grouping }
 import ./cells { GroupCell, LineCell }
 
@@ -19,10 +20,15 @@ pub view Returns() {
       table={browse.table}
       cursor={browse.cursor}
       label="Precincts"
-      id="returns-grid" class="pin-first"
+      id="returns-grid"
+      class="pin-first"
       on.input={browse.drop_typed_commas()}
     >
-      view cell(line, field) { <LineCell line={line} field={field}/> }
+      view cell(line, field) {
+        <div class="line-cell" on.pointerdown={sidebar.open(:precinct)}>
+          <LineCell line={line} field={field}/>
+        </div>
+      }
       view subtotal(group, field) { <GroupCell group={group} field={field}/> }
     </grid.Grid>
   </section>

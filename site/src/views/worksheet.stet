@@ -1,0 +1,59 @@
+// All that's known about one precinct: its sums, its log, its hints and its changes.
+import ../county/county
+import ../desk
+import ../rules/figures { Figure }
+import ../words
+import ./cells { Gap }
+import ./changes { PollLog }
+import ./hint_list { HintBrief }
+import ./journal { JournalEntry }
+
+pub view Worksheet(row: Size) {
+  precinct = county.all[row]
+  figures = desk.figures[row]
+
+  <header class="worksheet">
+    <p class="kicker">{precinct.place}</p>
+    <h2>"Precinct {precinct.number} is {words.standing(figures)}"</h2>
+    <p class="muted">"Style {precinct.style} · Scanner {precinct.scanner}"</p>
+  </header>
+  <PollLog row={row}/>
+  <dl aria-label="Paper check">
+    for figure in [Figure.scanned, :spoiled, :provisional, :unused] {
+      <Term row={row} figure={figure}/>
+    }
+    <div class="sum">
+      <dt>"Came back"</dt><dd>{figures.paper_back()?.with_commas() else "?"}</dd>
+    </div>
+    <Term row={row} figure={:issued}/>
+    <div class="answer"><dt>"Paper check"</dt><dd><Gap amount={figures.paper_gap()}/></dd></div>
+  </dl>
+  <dl aria-label="Voter check">
+    <div>
+      <dt>"Scanned + provisional"</dt><dd>{figures.ballots_cast()?.with_commas() else "?"}</dd>
+    </div>
+    <Term row={row} figure={:check_ins}/>
+    <div class="answer"><dt>"Voter check"</dt><dd><Gap amount={figures.voter_gap()}/></dd></div>
+  </dl>
+  for hint in desk.hints_for(row) key hint { <HintBrief hint={hint}/> }
+  for at, entry in reverse desk.books.entries key at {
+    if entry.change.rows().has(row) { <JournalEntry number={at + 1} entry={entry}/> }
+  }
+}
+
+view Term(row: Size, figure: Figure) {
+  count = desk.figures[row].get(figure)
+  reported = desk.books.reported[row].get(figure)
+
+  <div>
+    <dt>{figure.label}</dt>
+    <dd>
+      if count != reported {
+        <del title="First reported">{words.count(reported)}</del> " "
+      }
+      <span class.blank={count is none} class.corrected={count != reported}>
+        {words.count(count)}
+      </span>
+    </dd>
+  </div>
+}
