@@ -4,6 +4,7 @@ import ./views/masthead { Masthead }
 import ./desk
 import ./review
 import ./views/review_dialog { ReviewDialog }
+import ./views/reassign { ReassignDialog }
 import ./views/returns { Returns }
 import ./views/side { Sidebar }
 import ./views/verdict { Headline }
@@ -21,6 +22,7 @@ view Page() {
       <div class="workspace"><Returns/><Sidebar/></div>
     </main>
     if review.pending is some(proposal) { <ReviewDialog proposal={proposal}/> }
+    if review.reassigning is some(row) { <ReassignDialog row={row} on.close={review.end_reassigning()}/> }
     <toasts.ToastList/>
   </div>
 }

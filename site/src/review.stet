@@ -6,8 +6,15 @@ pub data Proposal { change: Change, origin: Text, suggested_reason: Text = "" }
 
 pub var pending: Proposal? = none
 
+// The row for which the clerk is filling in a reassignment.
+pub var reassigning: Size? = none
+
 pub fn propose(take proposal: Proposal) { @pending = proposal }
 
 pub fn close() {
   if @pending.take() is some(proposal) { Window.focus(proposal.origin) }
 }
+
+pub fn begin_reassigning(row: Size) { @reassigning = row }
+
+pub fn end_reassigning() { @reassigning = none }

@@ -1,6 +1,7 @@
 // All that's known about one precinct: its sums, its log, its hints and its changes.
 import ../county/county
 import ../desk
+import ../review
 import ../rules/figures { Figure }
 import ../words
 import ./cells { Gap }
@@ -35,6 +36,7 @@ pub view Worksheet(row: Size) {
     <Term row={row} figure={:check_ins}/>
     <div class="answer"><dt>"Voter check"</dt><dd><Gap amount={figures.voter_gap()}/></dd></div>
   </dl>
+  <button class="small" on.click={review.begin_reassigning(row)}>"Reassign ballots…"</button>
   for hint in desk.hints_for(row) key hint { <HintBrief hint={hint}/> }
   for at, entry in reverse desk.books.entries key at {
     if entry.change.rows().has(row) { <JournalEntry number={at + 1} entry={entry}/> }

@@ -1,0 +1,39 @@
+import test_tabs { BrowserTab, css, open_tab, role }
+import ../clerk { cell, give_reason, headline }
+
+with test_tabs
+
+fn reassign_at(number: Int) -> BrowserTab {
+  tab = open_tab("/")
+  tab.click(cell(number, "issued"))
+  tab.click("Reassign ballots…")
+  tab
+}
+
+test "a short precinct is offered its neighbors' ballots, and can take just some" {
+  tab = reassign_at(103)
+  expect tab.value("To precinct") == "103" and tab.value("How many") == "14"
+  expect tab.is_disabled("Record")
+  tab.press_in("From precinct", "down")
+  expect tab.texts(css("[role=option] b")) == ["101", "102", "104", "105", "106"]
+  tab.click(css("[role=option]", showing: "102"))
+  tab.type("How many", "10")
+  tab.click("Record")
+  expect tab.is_visible("Every change needs a reason.")
+  give_reason(tab, "Found ten in the wrong bin")
+  expect tab.texts(cell(102, "scanned")) + tab.texts(cell(103, "scanned")) == ["806", "676"]
+  expect headline(tab) == "794 ballots unexplained"
+}
+
+test "a reassignment that can't be made says why" {
+  tab = reassign_at(102)
+  tab.type("To precinct", "102")
+  expect tab.texts(role(:alert)) == ["Choose two different precincts."]
+  tab.type("To precinct", "105")
+  tab.type("How many", "817")
+  expect tab.texts(role(:alert)) == ["That's more than the precinct has."]
+  tab.type("How many", "1")
+  expect tab.is_enabled("Record")
+  tab.type("Counted as", "Spoiled")
+  expect tab.has_text(role(:alert), "a blank isn't a zero") and tab.is_disabled("Record")
+}
