@@ -69,3 +69,5 @@ dialog { width: min(37rem, 100vw - 1.5rem); background: var(--background); }
 dialog h2 { font: 700 1.5rem / 1.15 var(--font-heading); }
 
 .field-pairs { display: grid; grid-template-columns: repeat(2, minmax(0, 1fr)); gap: 0.7rem; align-items: start; }
+
+.toasts { --toasts-inset: auto auto 2rem 1.5rem; }

@@ -4,6 +4,7 @@
 .returns .table-toolbar { gap: 0.35rem 0.5rem; }
 .returns .table-toolbar :is(button, input, select, label) { font-size: 0.8rem; }
 .returns .table-toolbar > input { flex: 1 1 7rem; width: 7rem; max-width: 16rem; }
+.returns .filters { display: flex; gap: 0.3rem; margin-left: auto; }
 .returns .picker { display: flex; align-items: center; gap: 0.4rem; white-space: nowrap; }
 .returns .picker select { width: auto; }
 
@@ -40,3 +41,17 @@
 /* The figure first reported is struck out above its correction. */
 .data-grid td:has(del) { line-height: 1; }
 .data-grid del { display: block; margin-bottom: 2px; font-size: 0.66rem; }
+
+.data-grid .log-mark { display: inline-block; width: 0.55em; color: var(--blank); font-weight: 700; }
+.data-grid .log-mark abbr { text-decoration: none; }
+
+/* This note runs back into the empty cell before it. */
+.data-grid td:has(.left-out) { overflow: visible; }
+.data-grid .left-out { float: right; font-style: italic; font-weight: 400; }
+
+/* The grid's own news, such as why an entry was refused, takes no room until there is some. */
+.returns .grid-news { min-height: 0; margin: 0; }
+.returns .grid-news:empty { position: absolute; }
+.returns :is(.footnote, .grid-news:not(:empty)) { padding: 0 0 0.4rem; font-size: 0.74rem; }
+.returns .grid-news:not(:empty) { color: var(--foreground); font-weight: 700; }
+.returns .footnote { color: var(--muted-foreground); }

@@ -6,20 +6,29 @@ import ./desk
 import ./sidebar
 import ./words
 import ./rules/figures { Figure, Figures }
-import ./sheet { Grouping, Line, figure_in }
+import ./sheet { Grouping, Line, Showing, figure_in }
 import ./review
 import ./rules/change { Correction }
 
 pub var grouping = Grouping.place
 
+var query = data_table.Query {}
+
+pub live showing = Showing.from_name(@query.filter_value("showing")) else Showing.everything
+pub live is_filtered = @query.is_filtered()
+
+live columns = sheet.columns()
 live lines = sheet.lines_of(desk.figures)
 
 pub live table = data_table.table(
-  @lines,
+  @lines.filter(line => @showing.includes(line)),
   line => line.number,
-  sheet.columns(),
+  @columns,
+  query: @query,
   default_sort: "number",
   is_paged: false,
+  own_filters: ["showing"],
+  on.query: @query = value,
 )
 
 pub live cursor = grid.cursor(
@@ -34,6 +43,14 @@ pub live current_row = row_at_cursor()
 
 pub fn group_by(choice: Grouping) { @grouping = choice }
 
+pub fn show(choice: Showing) {
+  @table.show(
+    @query.with_filter_value("showing", if choice == :everything { "" } else { choice.name })
+  )
+}
+
+pub fn clear_filters() { @table.show(@query.unfiltered()) }
+
 // This includes the precincts that a filter hides, so that no filter can make a group look clean.
 pub fn members_of(group: Str) -> List<Figures> {
   @lines.filter(line => line.group(@grouping) == group).map(line => line.figures)
@@ -43,9 +60,7 @@ pub fn members_of(group: Str) -> List<Figures> {
 pub action go_to(row: Size) {
   restart if running
 
-  if not @table.matching_rows().any(line => line.row == row) {
-    @table.show(@table.shown_query.unfiltered())
-  }
+  if not @table.matching_rows().any(line => line.row == row) { clear_filters() }
 
   name = copy @lines[row].group(@grouping)
   if @cursor.groups.first_where(group => group.name == name) is some(group) {

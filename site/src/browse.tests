@@ -1,5 +1,5 @@
 import test_tabs { css, open_tab }
-import ./clerk { group_totals, in_precinct, precincts_shown }
+import ./clerk { correct, group_totals, headline, in_precinct, precincts_shown }
 
 with test_tabs
 
@@ -50,4 +50,43 @@ test "overs and shorts are drawn to scale on their own sides, and a hall has bot
   expect (over.x - right_half.x).abs() < 1.0 and (short.x + short.width - right_half.x).abs() < 1.0
   expect (over.width - right_half.width * 14.0 / 50.0).abs() < 1.0
   expect (short.width - right_half.width * 45.0 / 50.0).abs() < 1.0
+}
+
+test "each choice under Show lists its own precincts" {
+  tab = open_tab("/")
+  correct(tab, 108, "scanned", "583")
+  tab.type("Show", "Unresolved")
+  expect precincts_shown(tab).starts_with("102 103 105 113 121 133")
+  tab.type("Show", "Over")
+  expect precincts_shown(tab).starts_with("102 151 174 205")
+  tab.type("Show", "Short")
+  expect precincts_shown(tab).starts_with("103 113 121 133")
+  tab.type("Show", "Incomplete")
+  expect precincts_shown(tab) == "105 157 241 306 373"
+  tab.type("Show", "Corrected")
+  expect precincts_shown(tab) == "108"
+}
+
+test "no filter alters the verdict, or makes a group look clean" {
+  tab = open_tab("/")
+  verdict = tab.texts(css(".front"))
+  tab.type("Search", "107")
+  expect precincts_shown(tab) == "107" and group_totals(tab) == ["45"]
+  expect tab.is_visible("with 3 hidden") and tab.is_visible("Showing 1 of 288 precincts.")
+  expect tab.texts(css(".front")) == verdict
+  tab.type("Show", "Over")
+  expect precincts_shown(tab) == "" and tab.texts(css(".front")) == verdict
+  tab.click("Show all")
+  tab.click("Filter by Ballot style")
+  tab.click(css("label", showing: "Style M"))
+  expect precincts_shown(tab) == "121 186 253 314 366" and tab.texts(css(".front")) == verdict
+}
+
+test "a filter still applies when Show leaves it nothing" {
+  tab = open_tab("/")
+  tab.click("Filter by Polling place")
+  tab.click(css("label", showing: "Armory"))
+  tab.press("escape")
+  tab.type("Show", "Incomplete")
+  expect tab.is_visible("Showing 0 of 288 precincts.")
 }

@@ -59,6 +59,26 @@ pub fn Line.group(self, grouping: Grouping) -> Str {
   }
 }
 
+pub table Showing | label: Str {
+  everything | "All precincts"
+  unresolved | "Unresolved"
+  over | "Over"
+  short | "Short"
+  incomplete | "Incomplete"
+  corrected | "Corrected"
+}
+
+pub fn Showing.includes(self, line: Line) -> Bool {
+  match self {
+    :everything => true
+    :unresolved => not line.figures.is_balanced()
+    :over => line.figures.over() > 0
+    :short => line.figures.short() > 0
+    :incomplete => line.figures.has_blank()
+    :corrected => line.figures != county.reported[line.row]
+  }
+}
+
 // The figure that a column shows, if it shows one.
 pub fn figure_in(field: Str) -> Figure? { Figure.from_name(try field.strip_prefix("figures.")) }
 
@@ -66,12 +86,20 @@ fn figure_column(figure: Figure, width: data_table.Width) -> Column {
   column("figures.{figure.name}", figure.label, width: width, searchable: false)
 }
 
+// These are only for grouping and filtering. Their options come from the whole county, or the table
+// would drop a filter as soon as the choice under Show left it no rows.
+fn group_column(grouping: Grouping) -> Column {
+  names = Set.of(lines_of(county.reported).map(line => Text(line.group(grouping)))).keys().sorted()
+  options = names.map(name => FilterOption { value: name, label: name })
+  column(grouping.field, grouping.label, options: options, hidden: true)
+}
+
 pub fn columns() -> List<Column> {
   [
     column("number", "Precinct", width: 168, also_shows: ["place", "style", "scanner"]),
-    column("place", "Polling place", filter: true, hidden: true, width: 160),
-    column("style", "Ballot style", filter: true, hidden: true, width: 96),
-    column("scanner", "Scanner", filter: true, hidden: true, width: 104),
+    group_column(:place),
+    group_column(:style),
+    group_column(:scanner),
     column("lean", "◂ Short | Over ▸", width: 208, searchable: false),
     column("unexplained", "Unexplained", width: 80, searchable: false),
     figure_column(:issued, 56),

@@ -41,6 +41,8 @@ pub view GroupCell(group: Group, field: Str) {
     <Unexplained tally={@tally}/>
   } else if field == "lean" {
     <Bars short={@tally.short} over={@tally.over}/>
+  } else if field == "voter_gap" and @members.size > group.positions.size {
+    <small class="left-out">"with {@members.size - group.positions.size} hidden"</small>
   }
 }
 
@@ -52,6 +54,7 @@ fn remark_on(line: Line) -> Text {
 // Beside the number goes whatever the group's heading doesn't already say.
 view Name(line: Line) {
   <b class="precinct-number">{line.number}</b>
+  <span class="log-mark">if not county.log_of(line.row).is_empty() { <abbr title="Has a note in the log">"†"</abbr> }</span>
   " "
   <small>
     if browse.grouping == :place { "{line.style} · {line.scanner}" } else { {line.place} }
