@@ -7,7 +7,9 @@ pub const all: List<Precinct> = invent_precincts()
 pub const halls: List<Text> = all.map(precinct => precinct.place)
 pub const reported: List<Figures> = all.map(precinct => reported_by(precinct.number))
 
-pub fn row_of(number: Str) -> Size? { all.find_where(precinct => precinct.number == number.trim().to_int()) }
+pub fn row_of(number: Str) -> Size? {
+  all.find_where(precinct => precinct.number == number.trim().to_int())
+}
 
 fn mistakes_at(number: Int) -> List<Mistake> {
   mistakes.all.filter(mistake => mistake.number == number)

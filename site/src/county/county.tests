@@ -27,3 +27,7 @@ test "every mistake can be traced, by a hint, a log or a pattern" {
     expect is_hinted or is_in_pattern or not log_of(row).is_empty()
   }
 }
+
+test "every precinct reports that it was issued whole packs" {
+  expect reported.all(figures => figures.issued is some(count) and count % hints.pack_size == 0)
+}

@@ -91,7 +91,8 @@ fn letter(index: Int) -> Text { "ABCDEFGHIJKL"[index..index + 1] }
 // Figures that balance, and are the same on every visit.
 pub fn true_figures(number: Int) -> Figures {
   var rng = random.stream(1848, number)
-  issued = rng.between(10, 28) * pack_size
+  kept_by_printer = if levee_district.has(number) { 2 } else { 0 }
+  issued = rng.between(10, 28) * pack_size - kept_by_printer
   scanned = issued * rng.between(480, 740) / 1000
   spoiled = rng.between(2, 19)
   provisional = rng.between(0, 14)
