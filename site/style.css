@@ -53,7 +53,7 @@ p { margin: 0; }
 
 main { display: flex; flex-direction: column; }
 
-.front { display: grid; gap: 0.5rem 2rem; padding-block: 0.7rem; }
+.front { display: grid; grid-template-columns: minmax(0, 2fr) minmax(0, 3fr); gap: 0.5rem 2rem; padding-block: 0.7rem; }
 
 /* Marks that mean the same thing all over the page. */
 .gap, .unexplained { font-weight: 700; }

@@ -1,4 +1,5 @@
 import widgets/toasts
+import widgets/tooltips
 import ./commands
 import ./views/masthead { Masthead }
 import ./desk
@@ -7,6 +8,7 @@ import ./views/review_dialog { ReviewDialog }
 import ./views/reassign { ReassignDialog }
 import ./views/returns { Returns }
 import ./views/side { Sidebar }
+import ./views/skyline { Skyline }
 import ./views/verdict { Headline }
 
 view Page() {
@@ -18,11 +20,12 @@ view Page() {
           "Your saved work couldn't be read, so these are the figures as first reported."
         </p>
       }
-      <section class="front" aria-label="Countywide verdict"><Headline/></section>
+      <section class="front" aria-label="Countywide verdict"><Headline/><Skyline/></section>
       <div class="workspace"><Returns/><Sidebar/></div>
     </main>
     if review.pending is some(proposal) { <ReviewDialog proposal={proposal}/> }
     if review.reassigning is some(row) { <ReassignDialog row={row} on.close={review.end_reassigning()}/> }
     <toasts.ToastList/>
+    <tooltips.Tooltips delay={80ms}/>
   </div>
 }
