@@ -1,6 +1,8 @@
+import widgets/dialog
 import widgets/toasts
 import widgets/tooltips
 import ./commands
+import ./views/changes { ChangeForm }
 import ./views/masthead { Masthead }
 import ./desk
 import ./review
@@ -10,6 +12,10 @@ import ./views/returns { Returns }
 import ./views/side { Sidebar }
 import ./views/skyline { Skyline }
 import ./views/verdict { Headline }
+
+// No hint, filter or edit can record a change by itself. Only the form that asks for a reason does.
+claim never uses desk.record except [ChangeForm]
+claim before desk.start_over() { dialog.confirm returned true }
 
 view Page() {
   <div class="page" on.keydown={commands.press(event)}>
@@ -25,6 +31,7 @@ view Page() {
     </main>
     if review.pending is some(proposal) { <ReviewDialog proposal={proposal}/> }
     if review.reassigning is some(row) { <ReassignDialog row={row} on.close={review.end_reassigning()}/> }
+    <dialog.ConfirmDialog/>
     <toasts.ToastList/>
     <tooltips.Tooltips delay={80ms}/>
   </div>

@@ -1,7 +1,10 @@
 // What the masthead's buttons and the keyboard's shortcuts do.
+import browser
+import widgets/dialog
 import widgets/shortcuts
 import widgets/toasts
 import ./desk
+import ./report
 import ./words
 
 pub type Shortcut = undo | redo
@@ -32,4 +35,29 @@ pub fn redo() {
   summary = words.summary(desk.books.undone.last()?.change else return)
   desk.redo()
   toasts.show("Redone: {summary}.")
+}
+
+pub fn download_returns() {
+  download("larkin-returns.csv", report.returns_csv(desk.books))
+}
+
+pub fn download_journal() {
+  download("larkin-journal.csv", report.journal_csv(desk.books))
+}
+
+// Excel needs the byte-order mark to read UTF-8.
+fn download(name: Str, text: Str) { Files.download(File(["\u{feff}{text}"], name)) }
+
+pub action ask_to_start_over() {
+  skip if running
+
+  detail = "Every figure goes back to what was first reported. This can't be undone."
+  if await dialog.confirm(
+    "Start over?",
+    detail: detail,
+    accept: "Erase the journal",
+    is_destructive: true,
+  ) {
+    desk.start_over()
+  }
 }

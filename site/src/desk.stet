@@ -54,3 +54,5 @@ pub fn record(change: Change, reason: Reason) -> Bool {
 pub fn undo() { @store.change(work => work.books.undo()) }
 
 pub fn redo() { @store.change(work => work.books.redo()) }
+
+pub fn start_over() { @store.set(fresh_work()) }

@@ -16,7 +16,7 @@ const usual_reasons: List<Text> = [
 
 // `children` has any fields that describe the change, which is none until they're filled in.
 pub view ChangeForm(
-  change: Change?,
+  change: read Change?,
   children: view(),
   suggested_reason: Str = "",
   starts_at_reason: Bool = true,

@@ -1,4 +1,5 @@
 import icons { Icon }
+import widgets/menus
 import ../commands
 import ../desk
 
@@ -23,6 +24,12 @@ pub view Masthead() {
       >
         <Icon name={icons.redo_2}/><span class="wide-only">"Redo"</span>
       </button>
+      <menus.Menu class="small ghost" aria-label="More">
+        view label() { <Icon name={icons.ellipsis}/> }
+        <menus.MenuItem on.click={commands.download_returns()}>"Download the returns"</menus.MenuItem>
+        <menus.MenuItem on.click={commands.download_journal()}>"Download the journal"</menus.MenuItem>
+        <menus.MenuItem on.click={commands.ask_to_start_over()}>"Start over…"</menus.MenuItem>
+      </menus.Menu>
     </div>
   </header>
 }
