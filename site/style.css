@@ -66,7 +66,7 @@ mark, .corrected { background: var(--marker); color: inherit; font-weight: 700; 
 del { color: var(--muted-foreground); }
 
 dialog { width: min(37rem, 100vw - 1.5rem); background: var(--background); }
-dialog h2 { font: 700 1.5rem / 1.15 var(--font-heading); }
+dialog h2 { outline: none; font: 700 1.5rem / 1.15 var(--font-heading); }
 
 .field-pairs { display: grid; grid-template-columns: repeat(2, minmax(0, 1fr)); gap: 0.7rem; align-items: start; }
 

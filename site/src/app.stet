@@ -30,7 +30,9 @@ view Page() {
       <div class="workspace"><Returns/><Sidebar/></div>
     </main>
     if review.pending is some(proposal) { <ReviewDialog proposal={proposal}/> }
-    if review.reassigning is some(row) { <ReassignDialog row={row} on.close={review.end_reassigning()}/> }
+    if review.reassigning is some(row) {
+      <ReassignDialog row={row} on.close={review.end_reassigning()}/>
+    }
     <dialog.ConfirmDialog/>
     <toasts.ToastList/>
     <tooltips.Tooltips delay={80ms}/>

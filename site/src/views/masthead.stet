@@ -2,8 +2,11 @@ import icons { Icon }
 import widgets/menus
 import ../commands
 import ../desk
+import ./guide { Guide }
 
 pub view Masthead() {
+  var shows_guide = false
+
   <header class="masthead">
     <span class="nameplate">"The Canvass"</span>
     <span class="kicker dateline">"Larkin County · General election · Ballot reconciliation"</span>
@@ -24,6 +27,7 @@ pub view Masthead() {
       >
         <Icon name={icons.redo_2}/><span class="wide-only">"Redo"</span>
       </button>
+      <button class="small ghost" aria-label="Guide" on.click={@shows_guide = true}><Icon name={icons.book_open}/><span class="wide-only">"Guide"</span></button>
       <menus.Menu class="small ghost" aria-label="More">
         view label() { <Icon name={icons.ellipsis}/> }
         <menus.MenuItem on.click={commands.download_returns()}>"Download the returns"</menus.MenuItem>
@@ -32,4 +36,5 @@ pub view Masthead() {
       </menus.Menu>
     </div>
   </header>
+  if @shows_guide { <Guide on.close={@shows_guide = false}/> }
 }

@@ -1,0 +1,33 @@
+// How to read the page.
+import widgets/dialog
+import widgets/shortcuts
+import ../commands
+import ../rules/hints { pack_size }
+
+pub view Guide(on.close) {
+  <dialog.Dialog aria-label="How to read this page" on.close={on.close()}>
+    <div class="stack guide">
+      <h2 tabindex="-1" autofocus>"How to read this page"</h2>
+      <p class="standfirst">"You're the deputy clerk of Larkin County, which is made up. Account for every ballot that it sent out."</p>
+      <p><b>"The paper check."</b> " Scanned, spoiled, provisional and unused ballots should add up to those issued."</p>
+      <p><b>"The voter check."</b> " Scanned and provisional ballots should add up to the voters who checked in."</p>
+      <p>
+        <b>"Over and short."</b>
+        " Too many ballots is over, and too few is short. A ballot that fails both checks counts once. "
+        "An over never cancels a short, and a blank is never a zero."
+      </p>
+      <p>
+        <b>"Hints are guesses."</b>
+        " They look for neighbors whose errors mirror each other, swapped digits, and packs of {pack_size}. "
+        "Some are wrong, so read the poll workers' log (†). Small errors may share a scanner or a ballot style."
+      </p>
+      <p>
+        <b>"To correct a figure,"</b>
+        " double-click it, or arrow to it and type. Delete makes it blank, and you can paste from a spreadsheet. "
+        "To move ballots, click a precinct and choose Reassign. Your work is saved in this browser."
+      </p>
+      <shortcuts.Sheet commands={commands.all}/>
+      <button class="primary" on.click={on.close()}>"Back to the returns"</button>
+    </div>
+  </dialog.Dialog>
+}
