@@ -28,6 +28,7 @@
 .standfirst { font: italic 0.95rem / 1.3 var(--font-heading); color: var(--muted-foreground); }
 
 .brief { display: grid; gap: 0.2rem; padding-top: 0.7rem; border-top: 1px solid var(--rule); overflow-wrap: anywhere; }
+.brief:first-child { padding-top: 0; border-top: 0; }
 .brief h3 { margin: 0; font: 700 1.12rem / 1.15 var(--font-heading); }
 .brief h3::first-letter { text-transform: uppercase; }
 .brief .row { --gap: 0.1rem; margin-top: 0.2rem; }

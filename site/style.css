@@ -1,6 +1,7 @@
 @import "stet/look";
 @import "./table.css";
 @import "./sidebar.css";
+@import "./narrow.css";
 
 @palette { color: #1f5f8b; gray: warm; buttons: ink }
 
@@ -53,7 +54,7 @@ p { margin: 0; }
 
 main { display: flex; flex-direction: column; }
 
-.front { display: grid; grid-template-columns: minmax(0, 2fr) minmax(0, 3fr); gap: 0.5rem 2rem; padding-block: 0.7rem; }
+.front { display: grid; grid-template-columns: minmax(0, 3fr) minmax(0, 4fr); gap: 0.5rem 2rem; padding-block: 0.7rem; }
 
 /* Marks that mean the same thing all over the page. */
 .gap, .unexplained { font-weight: 700; }
@@ -62,7 +63,7 @@ main { display: flex; flex-direction: column; }
 .quiet { font-weight: 400; color: var(--muted-foreground); }
 .blank { padding: 0 0.3em; border: 1px dashed; color: var(--blank); font-style: italic; }
 
-mark, .corrected { background: var(--marker); color: inherit; font-weight: 700; box-shadow: 0 0 0 1px var(--marker); }
+mark, .corrected { background: var(--marker); color: var(--foreground); font-weight: 700; box-shadow: 0 0 0 1px var(--marker); }
 del { color: var(--muted-foreground); }
 
 dialog { width: min(37rem, 100vw - 1.5rem); background: var(--background); }
@@ -70,4 +71,4 @@ dialog h2 { outline: none; font: 700 1.5rem / 1.15 var(--font-heading); }
 
 .field-pairs { display: grid; grid-template-columns: repeat(2, minmax(0, 1fr)); gap: 0.7rem; align-items: start; }
 
-.toasts { --toasts-inset: auto auto 2rem 1.5rem; }
+.toasts { --toasts-inset: auto auto 3rem 1rem; }

@@ -59,3 +59,15 @@ test "clicking and typing at random breaks nothing" {
   tab = open_tab("/")
   expect tab.run_random_steps(60) succeeds
 }
+
+test "on a phone, the sidebar is a drawer over the table" {
+  tab = open_tab("/")
+  tab.resize(390, 800)
+  expect not tab.overflows_horizontally(css("html")) and not tab.is_visible(css("#sidebar-content"))
+  open_hints(tab)
+  expect tab.is_visible(css("#sidebar-content"))
+  tab.click(css("[data-hint='151'] button", text: "Show in table"))
+  expect not tab.is_visible(css("#sidebar-content"))
+  correct(tab, 151, "scanned", "506")
+  expect headline(tab) == "791 ballots unexplained"
+}

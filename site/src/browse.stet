@@ -60,6 +60,7 @@ pub fn members_of(group: Str) -> List<Figures> {
 pub action go_to(row: Size) {
   restart if running
 
+  sidebar.set_raised(false)
   if not @table.matching_rows().any(line => line.row == row) { clear_filters() }
 
   name = copy @lines[row].group(@grouping)

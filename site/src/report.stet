@@ -7,19 +7,27 @@ import ./rules/tally { Tally }
 import ./words
 
 // A spreadsheet's arithmetic reads an empty cell as 0, so a blank is spelled out.
-fn cell(count: Int?) -> Text { if count is some(known) { "{known}" } else { "blank" } }
+fn cell(count: Int?) -> Text {
+  if count is some(known) { "{known}" } else { "blank" }
+}
 
 // A line for each precinct, with today's figures and then those first reported.
 pub fn returns_csv(books: Ledger) -> Text {
   var out = csv.Writer.for_people(',')
-  for name in ["Precinct", "Polling place", "Ballot style", "Scanner", "Standing", "Unexplained"] { out.write_cell(name) }
+  for name in ["Precinct", "Polling place", "Ballot style", "Scanner", "Standing", "Unexplained"] {
+    out.write_cell(name)
+  }
+
   for figure in Figure.all { out.write_cell(figure.label) }
   for figure in Figure.all { out.write_cell("{figure.label} as first reported") }
 
   for row, figures in books.figures() {
     out.end_row()
     precinct = county.all[row]
-    for text in ["{precinct.number}", precinct.place, precinct.style, precinct.scanner] { out.write_cell(text) }
+    for text in ["{precinct.number}", precinct.place, precinct.style, precinct.scanner] {
+      out.write_cell(text)
+    }
+
     out.write_cell(words.standing(figures))
     out.write_cell(words.unexplained(Tally.of([figures])))
     for figure in Figure.all { out.write_cell(cell(figures.get(figure))) }

@@ -60,12 +60,12 @@ pub fn Line.group(self, grouping: Grouping) -> Str {
 }
 
 pub table Showing | label: Str {
-  everything | "All precincts"
-  unresolved | "Unresolved"
-  over | "Over"
-  short | "Short"
-  incomplete | "Incomplete"
-  corrected | "Corrected"
+  everything      | "All precincts"
+  unresolved      | "Unresolved"
+  over            | "Over"
+  short           | "Short"
+  incomplete      | "Incomplete"
+  corrected       | "Corrected"
 }
 
 pub fn Showing.includes(self, line: Line) -> Bool {

@@ -54,7 +54,9 @@ fn remark_on(line: Line) -> Text {
 // Beside the number goes whatever the group's heading doesn't already say.
 view Name(line: Line) {
   <b class="precinct-number">{line.number}</b>
-  <span class="log-mark">if not county.log_of(line.row).is_empty() { <abbr title="Has a note in the log">"†"</abbr> }</span>
+  <span class="log-mark">
+    if not county.log_of(line.row).is_empty() { <abbr title="Has a note in the log">"†"</abbr> }
+  </span>
   " "
   <small>
     if browse.grouping == :place { "{line.style} · {line.scanner}" } else { {line.place} }

@@ -8,9 +8,17 @@ pub view Guide(on.close) {
   <dialog.Dialog aria-label="How to read this page" on.close={on.close()}>
     <div class="stack guide">
       <h2 tabindex="-1" autofocus>"How to read this page"</h2>
-      <p class="standfirst">"You're the deputy clerk of Larkin County, which is made up. Account for every ballot that it sent out."</p>
-      <p><b>"The paper check."</b> " Scanned, spoiled, provisional and unused ballots should add up to those issued."</p>
-      <p><b>"The voter check."</b> " Scanned and provisional ballots should add up to the voters who checked in."</p>
+      <p class="standfirst">
+        "You're the deputy clerk of Larkin County, which is made up. Account for every ballot that it sent out."
+      </p>
+      <p>
+        <b>"The paper check."</b>
+        " Scanned, spoiled, provisional and unused ballots should add up to those issued."
+      </p>
+      <p>
+        <b>"The voter check."</b>
+        " Scanned and provisional ballots should add up to the voters who checked in."
+      </p>
       <p>
         <b>"Over and short."</b>
         " Too many ballots is over, and too few is short. A ballot that fails both checks counts once. "

@@ -27,11 +27,17 @@ pub view Masthead() {
       >
         <Icon name={icons.redo_2}/><span class="wide-only">"Redo"</span>
       </button>
-      <button class="small ghost" aria-label="Guide" on.click={@shows_guide = true}><Icon name={icons.book_open}/><span class="wide-only">"Guide"</span></button>
+      <button class="small ghost" aria-label="Guide" on.click={@shows_guide = true}>
+        <Icon name={icons.book_open}/><span class="wide-only">"Guide"</span>
+      </button>
       <menus.Menu class="small ghost" aria-label="More">
         view label() { <Icon name={icons.ellipsis}/> }
-        <menus.MenuItem on.click={commands.download_returns()}>"Download the returns"</menus.MenuItem>
-        <menus.MenuItem on.click={commands.download_journal()}>"Download the journal"</menus.MenuItem>
+        <menus.MenuItem on.click={commands.download_returns()}>
+          "Download the returns"
+        </menus.MenuItem>
+        <menus.MenuItem on.click={commands.download_journal()}>
+          "Download the journal"
+        </menus.MenuItem>
         <menus.MenuItem on.click={commands.ask_to_start_over()}>"Start over…"</menus.MenuItem>
       </menus.Menu>
     </div>

@@ -19,7 +19,9 @@ pub view Returns() {
       on.input={browse.drop_typed_commas()}
     >
       view cell(line, field) {
-        <div class="line-cell" on.pointerdown={sidebar.open(:precinct)}><LineCell line={line} field={field}/></div>
+        <div class="line-cell" on.pointerdown={sidebar.turn_to(:precinct)}>
+          <LineCell line={line} field={field}/>
+        </div>
       }
       view subtotal(group, field) { <GroupCell group={group} field={field}/> }
     </grid.Grid>
@@ -44,7 +46,9 @@ view Toolbar() {
       </select>
     </label>
     <div class="filters">
-      for field in ["place", "style", "scanner"] { <data_table.Filter table={browse.table} field={field}/> }
+      for field in ["place", "style", "scanner"] {
+        <data_table.Filter table={browse.table} field={field}/>
+      }
     </div>
   </div>
 }
@@ -56,7 +60,10 @@ view Footnote() {
       " Group totals and the verdict still count the rest. "
       <button class="link" on.click={browse.clear_filters()}>"Show all"</button>
     } else {
-      "Double-click a figure, or type over it, to correct it. Bars are ruled every 10 ballots. ≥ marks a total with a blank in it, and † a note in the log."
+      <span class="instructions">
+        "Double-click a figure, or type over it, to correct it. Bars are ruled every 10 ballots. "
+        "≥ marks a total with a blank in it, and † a note in the log."
+      </span>
     }
   </p>
 }

@@ -1,4 +1,5 @@
 // The column beside the table.
+import icons { Icon }
 import widgets/tabs
 import ../desk
 import ../sidebar { Tab }
@@ -8,7 +9,7 @@ import ../browse
 import ./journal { Journal }
 
 pub view Sidebar() {
-  <aside class="sidebar" aria-label="Casework">
+  <aside class="sidebar" class.raised={sidebar.is_raised} aria-label="Casework">
     <tabs.Tabs
       id="casework"
       aria-label="Casework"
@@ -16,8 +17,22 @@ pub view Sidebar() {
       selected={sidebar.tab}
       on.select={sidebar.open(value)}
     >
-      view label(tab) { {label_of(tab)} }
+      // The tab that's already selected sends no `on.select`, but should still raise the drawer.
+      view label(tab) {
+        <span class="tab-label" on.click={sidebar.open(tab)}>{label_of(tab)}</span>
+      }
     </tabs.Tabs>
+    <button
+      class="ghost icon drawer-handle"
+      aria-label={if sidebar.is_raised { "Back to the table" } else { "Open the drawer" }}
+      on.click={sidebar.set_raised(not sidebar.is_raised)}
+    >
+      if sidebar.is_raised {
+        <Icon name={icons.chevron_down}/>
+      } else {
+        <Icon name={icons.chevron_up}/>
+      }
+    </button>
     <tabs.Panel id="casework">
       <div id="sidebar-content" tabindex="-1" key={sidebar.tab}>
         match sidebar.tab {

@@ -1,0 +1,51 @@
+/* Tablets, phones and short windows. */
+.sidebar .drawer-handle { display: none; }
+
+@media screen and (max-width: 74rem) {
+  .page .workspace { position: relative; padding-bottom: 2.75rem; }
+
+  .page .sidebar {
+    position: absolute;
+    inset: auto 0 0;
+    z-index: 10;
+    width: auto;
+    padding: 0;
+    border: 0;
+    border-top: 3px double var(--foreground);
+    background: var(--background);
+  }
+
+  .page .sidebar.raised { top: 0; }
+  .sidebar:not(.raised) [role=tabpanel] { display: none; }
+  .sidebar [role=tablist] { height: 2.55rem; }
+  .sidebar [role=tab] { position: relative; }
+  .sidebar .tab-label::before { content: ""; position: absolute; inset: 0; }
+  .sidebar .drawer-handle { display: flex; position: absolute; top: 0.3rem; right: 0; }
+
+  .page .returns .table-toolbar { flex: none; flex-wrap: nowrap; overflow-x: auto; }
+  .page .returns .table-toolbar > * { flex-shrink: 0; }
+}
+
+@media (max-width: 48rem) {
+  .page .front { grid-template-columns: minmax(0, 1fr); }
+  .page :is(.dateline, .verdict .kicker, .instructions) { display: none; }
+  .page .verdict .deck { font-size: 0.95rem; }
+
+  /* The pinned column gives up its detail, to leave room for the bars. */
+  .page .data-grid table { width: 52.5rem; min-width: 0; }
+  .page .data-grid th:first-child { width: 5.4rem; }
+  .page .data-grid th:nth-child(2) { width: 12.2rem; }
+  .page .data-grid td:first-child small { display: none; }
+  .page .data-grid .table-group .table-sort { font-size: 0.75rem; line-height: 1; }
+  .page .data-grid .table-group .table-icon { display: none; }
+  .page .data-grid .table-group .table-sort span { white-space: normal; text-align: left; }
+}
+
+@media (max-height: 34rem), (max-width: 48rem) and (max-height: 46rem) {
+  .page .front { grid-template-columns: minmax(0, 1fr); padding-block: 0.3rem; }
+  .page .front figure { display: none; }
+}
+
+@media (max-height: 28rem) {
+  .page .verdict :is(.kicker, .deck), .page .instructions { display: none; }
+}
