@@ -1,6 +1,7 @@
 // How the clerk is looking at the table. It reads the desk, and never changes it.
 import extra/data_table
 import extra/data_table/cells { Cell }
+import extra/data_table/clipboard_text
 import extra/data_table/grid
 import ./desk
 import ./sidebar
@@ -40,6 +41,13 @@ pub live cursor = grid.cursor(
 )
 
 pub live current_row = row_at_cursor()
+
+// The grid announces an edit as a change, though it's only been proposed. This takes that back.
+task retract_news {
+  run while review.pending is not none
+
+  @cursor.cancel()
+}
 
 pub fn group_by(choice: Grouping) { @grouping = choice }
 
@@ -86,6 +94,14 @@ fn row_on(line: data_table.Line) -> Size? { @table.row_at(try line.position())?.
 // The grid doesn't read the commas that the page writes in its figures.
 pub fn drop_typed_commas() {
   if @cursor.editing is some(editing) { @cursor.set_text(words.without_commas(editing.text)) }
+}
+
+// By now the grid has refused such a paste, so this offers it again without them.
+pub fn drop_pasted_commas(paste: TextEvent) {
+  if paste.in_text_field { return }
+  pasted = clipboard_text.read(paste.text)
+  plain = pasted.map(cells => cells.map(text => words.without_commas(text)))
+  if plain != pasted { @cursor.paste(TextEvent { ..paste, text: clipboard_text.write(plain) }) }
 }
 
 fn propose_edits(edits: [grid.Edit<Line>]) {

@@ -9,12 +9,17 @@ pub var pending: Proposal? = none
 // The row for which the clerk is filling in a reassignment.
 pub var reassigning: Size? = none
 
-pub fn propose(take proposal: Proposal) { @pending = proposal }
+// One tap can both finish an edit and press a button, and then the edit comes first.
+pub fn propose(take proposal: Proposal) {
+  if @pending is none { @pending = proposal }
+}
 
 pub fn close() {
   if @pending.take() is some(proposal) { Window.focus(proposal.origin) }
 }
 
-pub fn begin_reassigning(row: Size) { @reassigning = row }
+pub fn begin_reassigning(row: Size) {
+  if @pending is none { @reassigning = row }
+}
 
 pub fn end_reassigning() { @reassigning = none }

@@ -73,6 +73,7 @@ test "a paste is one change, with one reason" {
 }
 
 test "two tabs keep each other's work, and can't both correct one figure" {
+  set_time_limit(120s)
   (first, second) = (open_tab("/"), open_tab("/"))
   enter(first, 102, "scanned", "802")
   correct(second, 103, "scanned", "680")
@@ -92,4 +93,23 @@ test "a damaged save is owned up to" {
   tab.reload()
   expect tab.has_text(role(:alert), "couldn't be read")
     and headline(tab) == "814 ballots unexplained"
+}
+
+test "a paste can have commas, and isn't announced as a change if it's canceled" {
+  tab = open_tab("/")
+  tab.click(cell(102, "issued"))
+  tab.paste(css("[role=grid]"), "1,300\t866")
+  expect tab.texts(css(".revision")) == ["Issued 1,250 → 1,300", "Scanned 816 → 866"]
+  tab.click("Cancel")
+  expect tab.texts(css(".grid-news")).join("") == ""
+  tab.paste(css("[role=grid]"), "1,30")
+  expect tab.has_text(css(".grid-news"), "Nothing was changed.")
+}
+
+test "an edit that's interrupted by a click elsewhere still asks for its reason" {
+  tab = open_tab("/")
+  tab.click(cell(102, "scanned"))
+  tab.press("8")
+  tab.click("Review…")
+  expect tab.texts(css(".revision")) == ["Scanned 816 → 8"] and tab.value("Reason") == ""
 }

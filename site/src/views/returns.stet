@@ -17,6 +17,7 @@ pub view Returns() {
       id="returns-grid"
       class="pin-first"
       on.input={browse.drop_typed_commas()}
+      on.paste={browse.drop_pasted_commas(event)}
     >
       view cell(line, field) {
         <div class="line-cell" on.pointerdown={sidebar.turn_to(:precinct)}>

@@ -19,7 +19,7 @@ pub view Sidebar() {
     >
       // The tab that's already selected sends no `on.select`, but should still raise the drawer.
       view label(tab) {
-        <span class="tab-label" on.click={sidebar.open(tab)}>{label_of(tab)}</span>
+        <span class="tab-label" role="presentation" on.click={sidebar.open(tab)}>{label_of(tab)}</span>
       }
     </tabs.Tabs>
     <button

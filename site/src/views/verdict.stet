@@ -30,7 +30,7 @@ fn overs_and_shorts(totals: Tally) -> Text {
   sides = "{totals.over.with_commas()} over and {totals.short.with_commas()} short"
   found = "{sides} in {totals.off.with_noun("precinct", "precincts")}"
   if totals.over == 0 or totals.short == 0 { return "{found}." }
-  "{found}, which an ordinary total would pass off as {(totals.over - totals.short).abs().with_commas()}."
+  "{found}, which an ordinary total would pass off as\u{a0}{(totals.over - totals.short).abs().with_commas()}."
 }
 
 fn progress(totals: Tally) -> Text {
