@@ -2,13 +2,13 @@ import widgets/dialog
 import widgets/toasts
 import widgets/tooltips
 import ./commands
-import ./views/changes { ChangeForm }
-import ./views/masthead { Masthead }
 import ./desk
 import ./review
-import ./views/review_dialog { ReviewDialog }
+import ./views/changes { ChangeForm }
+import ./views/masthead { Masthead }
 import ./views/reassign { ReassignDialog }
 import ./views/returns { Returns }
+import ./views/review_dialog { ReviewDialog }
 import ./views/side { Sidebar }
 import ./views/skyline { Skyline }
 import ./views/verdict { Headline }

@@ -4,12 +4,12 @@ import extra/data_table/cells { Cell }
 import extra/data_table/clipboard_text
 import extra/data_table/grid
 import ./desk
-import ./sidebar
-import ./words
-import ./rules/figures { Figure, Figures }
-import ./sheet { Grouping, Line, Showing, figure_in }
 import ./review
 import ./rules/change { Correction }
+import ./rules/figures { Figure, Figures }
+import ./sheet { Grouping, Line, Showing, figure_in }
+import ./sidebar
+import ./words
 
 pub var grouping = Grouping.place
 
@@ -101,7 +101,9 @@ pub fn drop_pasted_commas(paste: TextEvent) {
   if paste.in_text_field { return }
   pasted = clipboard_text.read(paste.text)
   plain = pasted.map(cells => cells.map(text => words.without_commas(text)))
-  if plain != pasted { @cursor.paste(TextEvent { ..paste, text: clipboard_text.write(plain) }) }
+  if plain != pasted {
+    @cursor.paste(TextEvent { ..paste, text: clipboard_text.write(plain) })
+  }
 }
 
 fn propose_edits(edits: [grid.Edit<Line>]) {

@@ -2,12 +2,12 @@
 import extra/data_table { Group }
 import ../browse
 import ../county/county
+import ../desk
+import ../hint_words
 import ../rules/figures { Figure }
 import ../rules/tally { Tally, column_total }
 import ../sheet { Grouping, Line, figure_in }
 import ../words
-import ../desk
-import ../hint_words
 import ./bars { Bars }
 
 pub view LineCell(line: Line, field: Str) {

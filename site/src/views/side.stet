@@ -1,12 +1,12 @@
 // The column beside the table.
 import icons { Icon }
 import widgets/tabs
+import ../browse
 import ../desk
 import ../sidebar { Tab }
 import ./hint_list { HintList }
-import ./worksheet { Worksheet }
-import ../browse
 import ./journal { Journal }
+import ./worksheet { Worksheet }
 
 pub view Sidebar() {
   <aside class="sidebar" class.raised={sidebar.is_raised} aria-label="Casework">
@@ -19,7 +19,9 @@ pub view Sidebar() {
     >
       // The tab that's already selected sends no `on.select`, but should still raise the drawer.
       view label(tab) {
-        <span class="tab-label" role="presentation" on.click={sidebar.open(tab)}>{label_of(tab)}</span>
+        <span class="tab-label" role="presentation" on.click={sidebar.open(tab)}>
+          {label_of(tab)}
+        </span>
       }
     </tabs.Tabs>
     <button
