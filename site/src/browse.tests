@@ -90,3 +90,19 @@ test "a filter still applies when Show leaves it nothing" {
   tab.type("Show", "Incomplete")
   expect tab.is_visible("Showing 0 of 288 precincts.")
 }
+
+test "the bars sort from the most short to the most over" {
+  tab = open_tab("/")
+  tab.type("Group by", "Nothing")
+  tab.click(css("th button", showing: "Short"))
+  expect precincts_shown(tab).starts_with("113 288 355 108 175 163")
+  tab.click(css("th button", showing: "Short"))
+  expect precincts_shown(tab).starts_with("234 322 174 268 379 151")
+}
+
+test "a precinct leaves the unresolved list once it balances" {
+  tab = open_tab("/")
+  tab.type("Show", "Unresolved")
+  correct(tab, 105, "spoiled", "13")
+  expect precincts_shown(tab).starts_with("102 103 108") and group_totals(tab)[0] == "28"
+}

@@ -89,7 +89,8 @@ test "a damaged save is owned up to" {
   tab = open_tab("/")
   correct(tab, 108, "scanned", "583")
   saved = tab.stored(:unsent, "canvass") else panic("it was just saved")
-  tab.store(:unsent, "canvass", saved.replace(`"from":538`, `"from":1`))
+  field = each(`"from":538`, `"scanned":816`)
+  tab.store(:unsent, "canvass", saved.replace(field, "{field}0"))
   tab.reload()
   expect tab.has_text(role(:alert), "couldn't be read")
     and headline(tab) == "814 ballots unexplained"
