@@ -33,6 +33,7 @@
 
 .data-grid .table-group { --row-background: var(--tint); }
 .data-grid .table-group td { border-top: 1px solid var(--muted-foreground); }
+.data-grid .table-group td:first-child { position: sticky; left: 0; z-index: 1; background: var(--tint); }
 .data-grid .table-group .table-sort { position: static; justify-content: start; gap: 0.15rem; margin: 0; padding: 0; font: 700 0.92rem var(--font-heading); }
 .data-grid .table-group .table-icon { opacity: 0.6; }
 .data-grid .table-group .table-count { display: none; }
