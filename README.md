@@ -30,7 +30,7 @@ Work is saved in the browser. The ⋯ menu downloads the returns and the journal
 
 | Rule | Proved | Only tested |
 |-|-|-|
-| Opposite errors never cancel | A precinct's unexplained ballots are at least the gap in either check, and none is counted twice. A group's are the sum of its precincts'. | The two checks' sums, and which precincts are in a group |
+| Opposite errors never cancel | A precinct's unexplained ballots are at least the gap in either check, and none is counted twice. A group's are the sum of its precincts'. | The sums of the two checks and of each column, and which precincts are in a group |
 | A blank is never zero | A check that needs a blank has no answer, and its column's total is only a floor. A blank never adds to what's unexplained. The county is reconciled just when every precinct balances, with no blanks. | That ballots can't be moved into a blank or out of one |
 | Each correction needs a reason, and keeps the first figure | Recording, undoing and redoing leave the first figures alone. A correction sets the figures that it names, and no others. | That the form refuses an empty reason. The journal's type doesn't allow one either. |
 | Reassigning preserves the county total, and undoes as one step | Every column's total stays the same, the ballots arrive, and no third precinct changes. One undo after a change restores every figure. | Redo, and undo after a reload |

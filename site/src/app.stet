@@ -4,6 +4,7 @@ import widgets/tooltips
 import ./commands
 import ./desk
 import ./review
+import ./rules/ledger { Ledger }
 import ./views/changes { ChangeForm }
 import ./views/masthead { Masthead }
 import ./views/reassign { ReassignDialog }
@@ -14,7 +15,7 @@ import ./views/skyline { Skyline }
 import ./views/verdict { Headline }
 
 // No hint, filter or edit can record a change by itself. Only the form that asks for a reason does.
-claim never uses desk.record except [ChangeForm]
+claim never uses Ledger.record except [ChangeForm]
 claim before desk.start_over() { dialog.confirm returned true }
 
 view Page() {

@@ -40,6 +40,15 @@ pub fn Change.fits(self, rows: [Figures]) -> Bool {
 pub fn Change.applied_to(self, rows: [Figures]) -> List<Figures> {
   require @fits(rows)
   claim result.size == rows.size
+  claim if self is :correct(corrections) { result == corrected(rows, corrections) }
+  claim if self is :reassign(move) { result == reassigned(rows, move) }
+
+  // No ballot is made or lost by being reassigned. This doesn't rest on `column_total`.
+  claim if self is :reassign(_) {
+    every figure: Figure {
+      result.sum(row => row.get(figure) else 0) == rows.sum(row => row.get(figure) else 0)
+    }
+  }
 
   match self {
     :correct(corrections) => corrected(rows, corrections)
