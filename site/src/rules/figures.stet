@@ -39,6 +39,16 @@ pub fn Figures.get(self, figure: Figure) -> Count? {
   }
 }
 
+// Most claims read a figure through `get`, and wouldn't notice if it mixed two of them up.
+pub proof fn each_figure_has_its_field(figures: Figures) {
+  claim figures.get(:issued) == figures.issued
+  claim figures.get(:scanned) == figures.scanned
+  claim figures.get(:spoiled) == figures.spoiled
+  claim figures.get(:provisional) == figures.provisional
+  claim figures.get(:unused) == figures.unused
+  claim figures.get(:check_ins) == figures.check_ins
+}
+
 pub fn Figures.having(self, figure: Figure, count: Count?) -> Figures {
   claim result.get(figure) == count
   claim every other: Figure { other == figure or result.get(other) == @get(other) }
@@ -55,15 +65,31 @@ pub fn Figures.having(self, figure: Figure, count: Count?) -> Figures {
 
 // All the paper that came back, used or not.
 pub fn Figures.paper_back(self) -> Int? {
+  claim match (@scanned, @spoiled, @provisional, @unused) {
+    (some(scanned), some(spoiled), some(provisional), some(unused)) =>
+      result is some(back) and back == scanned + spoiled + provisional + unused
+    else => result is none
+  }
+
   (try @scanned) + (try @spoiled) + (try @provisional) + (try @unused)
 }
 
 // A provisional voter signs the poll book like any other, and a spoiled ballot is replaced.
-pub fn Figures.ballots_cast(self) -> Int? { (try @scanned) + (try @provisional) }
+pub fn Figures.ballots_cast(self) -> Int? {
+  claim match (@scanned, @provisional) {
+    (some(scanned), some(provisional)) => result is some(cast) and cast == scanned + provisional
+    else => result is none
+  }
+
+  (try @scanned) + (try @provisional)
+}
 
 // The paper check. It's positive if more ballots came back than were issued.
 pub fn Figures.paper_gap(self) -> Int? {
   claim (result is none) == any figure: Figure { figure != :check_ins and @get(figure) is none }
+  claim if result is some(gap) {
+    @paper_back() is some(back) and @issued is some(issued) and back == issued + gap
+  }
 
   (try @paper_back()) - (try @issued)
 }
@@ -71,6 +97,9 @@ pub fn Figures.paper_gap(self) -> Int? {
 // The voter check. It's positive if more ballots were cast than voters checked in.
 pub fn Figures.voter_gap(self) -> Int? {
   claim (result is none) == (@scanned is none or @provisional is none or @check_ins is none)
+  claim if result is some(gap) {
+    @ballots_cast() is some(cast) and @check_ins is some(voters) and cast == voters + gap
+  }
 
   (try @ballots_cast()) - (try @check_ins)
 }
@@ -81,21 +110,39 @@ pub fn Figures.has_blank(self) -> Bool {
   @paper_gap() is none or @voter_gap() is none
 }
 
+// Whether either check is off by just this much.
+spec fn Figures.has_gap(self, amount: Int) -> Bool {
+  (@paper_gap() is some(paper) and paper == amount)
+    or (@voter_gap() is some(voters) and voters == amount)
+}
+
 // A stray ballot shows up in both checks, so it's the larger gap that counts and not their sum. A
 // check that a blank prevents finds nothing, and `has_blank` keeps that precinct from balancing.
 pub fn Figures.over(self) -> Int {
   claim 0 <= result <= 4 * max_count
+  claim result == 0 or @has_gap(result)
+  claim every gap: Int { gap <= result or not @has_gap(gap) }
 
   max(0, max(@paper_gap() else 0, @voter_gap() else 0))
 }
 
 pub fn Figures.short(self) -> Int {
   claim 0 <= result <= max_count
+  claim result == 0 or @has_gap(-result)
+  claim every gap: Int { -gap <= result or not @has_gap(gap) }
 
   -min(0, min(@paper_gap() else 0, @voter_gap() else 0))
 }
 
 pub fn Figures.unexplained(self) -> Int {
+  // Gaps on opposite sides add up, and of two on one side, the larger counts.
+  claim result == match (@paper_gap(), @voter_gap()) {
+    (some(paper), some(voters)) if (paper > 0) != (voters > 0) => paper.abs() + voters.abs()
+    (some(paper), some(voters)) => max(paper.abs(), voters.abs())
+    (some(gap), none) | (none, some(gap)) => gap.abs()
+    (none, none) => 0
+  }
+
   // Neither check can hide what the other one finds.
   claim if @paper_gap() is some(gap) { result >= gap.abs() }
   claim if @voter_gap() is some(gap) { result >= gap.abs() }

@@ -32,3 +32,22 @@ test "a column with a blank has only a floor" {
   expect column_total([sound, blank], :unused) == :at_least(375)
   expect column_total([sound, blank], :scanned) == :exactly(1224)
 }
+
+test "each column has its own total" {
+  other = Figures {
+    issued: 500,
+    scanned: 300,
+    spoiled: 20,
+    provisional: 1,
+    unused: 179,
+    check_ins: 301,
+  }
+
+  expect Figure.all.map(figure => column_total([sound, other], figure))
+    == [1500, 912, 28, 6, 554, 918].map(total => ColumnTotal.exactly(total))
+}
+
+test "a column of no precincts is 0, and a column of blanks isn't" {
+  expect column_total([], :unused) == :exactly(0)
+  expect column_total([blank, blank], :unused) == :at_least(0)
+}
