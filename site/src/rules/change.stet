@@ -19,6 +19,17 @@ pub fn Correction.fits(self, rows: [Figures]) -> Bool {
 pub type Obstacle = unknown_precinct | same_precinct | nothing_to_move | blank | too_few | too_many
 
 pub fn Reassignment.obstacle(self, rows: [Figures]) -> Obstacle? {
+  // A move can be made just when both figures are filled in, and both would still be counts.
+  claim (result is none)
+    == (@from != @to
+      and @count > 0
+      and rows.get(@from) is some(source)
+      and source.get(@figure) is some(spare)
+      and spare >= @count
+      and rows.get(@to) is some(target)
+      and target.get(@figure) is some(held)
+      and held + @count <= max_count)
+
   if @from >= rows.size or @to >= rows.size { return :unknown_precinct }
   if @from == @to { return :same_precinct }
   giver = rows[@from].get(@figure) else return :blank
@@ -30,6 +41,16 @@ pub fn Reassignment.obstacle(self, rows: [Figures]) -> Obstacle? {
 }
 
 pub fn Change.fits(self, rows: [Figures]) -> Bool {
+  // Ballots never move into a blank, or out of one.
+  claim if result and self is :reassign(move) {
+    rows[move.from].get(move.figure) is not none and rows[move.to].get(move.figure) is not none
+  }
+
+  // No correction overwrites a figure that the clerk hasn't seen, even as one of several.
+  claim if result and self is :correct(corrections) {
+    every it in corrections { rows[it.row].get(it.figure) == it.from }
+  }
+
   match self {
     :correct(corrections) => not corrections.is_empty() and corrections.all(it => it.fits(rows))
     :reassign(move) => move.obstacle(rows) is none
@@ -47,6 +68,15 @@ pub fn Change.applied_to(self, rows: [Figures]) -> List<Figures> {
   claim if self is :reassign(_) {
     every figure: Figure {
       result.sum(row => row.get(figure) else 0) == rows.sum(row => row.get(figure) else 0)
+    }
+  }
+
+  // No reassignment fills in a blank, or leaves one behind.
+  claim if self is :reassign(_) {
+    every row in 0..rows.size {
+      every figure: Figure {
+        (result[row].get(figure) is none) == (rows[row].get(figure) is none)
+      }
     }
   }
 
@@ -88,12 +118,21 @@ fn reassigned(rows: [Figures], move: Reassignment) -> List<Figures> {
   // The county's total stays the same in every column.
   claim every figure: Figure { column_total(result, figure) == column_total(rows, figure) }
 
-  // The ballots do arrive, and no third precinct is touched.
+  // The ballots do leave and arrive, and no third precinct or other column is touched.
+  claim rows[move.from].get(move.figure) is some(had)
+    and result[move.from].get(move.figure) is some(has)
+    and has == had - move.count
   claim rows[move.to].get(move.figure) is some(had)
     and result[move.to].get(move.figure) is some(has)
     and has == had + move.count
   claim every row in 0..rows.size {
     row == move.from or row == move.to or result[row] == rows[row]
+  }
+
+  claim every row in 0..rows.size {
+    every other: Figure {
+      other == move.figure or result[row].get(other) == rows[row].get(other)
+    }
   }
 
   giver = rows[move.from].get(move.figure) else panic("a blank is an obstacle")

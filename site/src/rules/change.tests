@@ -23,6 +23,12 @@ test "ballots can't be moved into a blank, or out of one" {
   expect move_seven.obstacle([blank, sound]) == :blank
 }
 
+test "a zero isn't a blank, and a blank in another column is no obstacle" {
+  rows = [Figures { ..sound, scanned: 7 }, Figures { ..sound, scanned: 0, unused: none }]
+  expect Change.reassign(move_seven).applied_to(rows)
+    == [Figures { ..sound, scanned: 0 }, Figures { ..sound, scanned: 7, unused: none }]
+}
+
 test "several corrections are made together" {
   erase = Correction { row: 0, figure: :spoiled, from: 8, to: none }
   change = Change.correct([fix_scanned, erase])
