@@ -24,6 +24,11 @@ pub fn find(rows: [Figures], halls: [Text]) -> List<Hint> {
   require halls.size == rows.size
   claim every hint in result { is_helpful(hint, rows, halls) }
 
+  // Every mirrored pair in a hall gets its hint, however many other pairs there are.
+  claim every move: Reassignment {
+    if is_called_for(move, rows, halls) { result.has(:mix_up(move)) }
+  }
+
   var hints = mix_ups(rows, halls).map(move => Hint.mix_up(move))
   for row, figures in rows {
     for correction in balancing(rows, row, digit_swaps(figures)) {
@@ -47,14 +52,70 @@ spec fn is_helpful(hint: Hint, rows: [Figures], halls: [Text]) -> Bool {
   }
 }
 
+// `is_helpful` shares its helpers with the search, so this says what accepting such a hint does
+// without them.
+pub proof fn accepting_a_hint_helps(hint: Hint, rows: [Figures], halls: [Text]) {
+  require is_helpful(hint, rows, halls)
+  claim hint.change().fits(rows)
+  claim if hint.change().applied_to(rows) returns after {
+    match hint {
+      :mix_up(_) => after.sum(row => row.unexplained()) < rows.sum(row => row.unexplained())
+      :swapped_digits(fix) | :miscounted_packs(fix) => after[fix.row].is_balanced()
+    }
+  }
+}
+
+// The move can be made, and is the one that would balance two neighbors who mirror each other.
+spec fn is_called_for(move: Reassignment, rows: [Figures], halls: [Text]) -> Bool {
+  halls.get(move.from) == halls.get(move.to) and mends_a_mirror(move, rows)
+}
+
+spec fn mends_a_mirror(move: Reassignment, rows: [Figures]) -> Bool {
+  if move.obstacle(rows) is not none { return false }
+  (giver, taker, gap) = (rows[move.from], rows[move.to], move.count)
+  match move.figure {
+    :scanned => has_gaps(giver, gap, gap) and has_gaps(taker, -gap, -gap)
+    :unused => has_gaps(giver, gap, 0) and has_gaps(taker, -gap, 0)
+    :check_ins => has_gaps(giver, 0, -gap) and has_gaps(taker, 0, gap)
+    else => false
+  }
+}
+
+// Whenever ballots stray between two precincts that would have balanced, moving them back mends a
+// mirror. So `find` offers that move, if the two share a hall.
+pub proof fn strays_leave_a_mirror(truth: [Figures], stray: Reassignment) {
+  require stray.obstacle(truth) is none and stray.figure is :scanned | :unused | :check_ins
+  require truth[stray.from].is_balanced() and truth[stray.to].is_balanced()
+  claim if Change.reassign(stray).applied_to(truth) returns reported {
+    mends_a_mirror(Reassignment { ..stray, from: stray.to, to: stray.from }, reported)
+  }
+}
+
+spec fn has_gaps(figures: Figures, paper: Int, voters: Int) -> Bool {
+  figures.paper_gap() == paper and figures.voter_gap() == voters
+}
+
 fn mix_ups(rows: [Figures], halls: [Text]) -> List<Reassignment> {
   require halls.size == rows.size
   claim every move in result { is_helpful(:mix_up(move), rows, halls) }
+  claim every move: Reassignment {
+    if is_called_for(move, rows, halls) { result.has(move) }
+  }
 
   var moves = List<Reassignment>()
   for over in 0..rows.size {
+    invariant every move: Reassignment {
+      if is_called_for(move, rows, halls) and over_and_short(move).0 < over { moves.has(move) }
+    }
+
     if rows[over].over() == 0 { continue }
     for short in 0..rows.size {
+      invariant every move: Reassignment {
+        if is_called_for(move, rows, halls) and over_and_short(move) < (over, short) {
+          moves.has(move)
+        }
+      }
+
       if halls[over] == halls[short] and mix_up(rows, over, short) is some(move) {
         moves.push(move)
       }
@@ -64,12 +125,21 @@ fn mix_ups(rows: [Figures], halls: [Text]) -> List<Reassignment> {
   moves
 }
 
+// The row that a move's hint finds over, and the one that it finds short.
+spec fn over_and_short(move: Reassignment) -> (Int, Int) {
+  if move.figure == :check_ins { (move.to, move.from) } else { (move.from, move.to) }
+}
+
 // If one precinct is over by as much as the other is short, this returns the move that explains
 // the most. Scanned ballots win a tie.
 fn mix_up(rows: [Figures], over: Size, short: Size) -> Reassignment? {
   require over < rows.size and short < rows.size
   claim if are_mirrored(rows[over], rows[short]) {
     result is some(move) and move.figure == :scanned and move.count == rows[over].over()
+  }
+
+  claim every move: Reassignment {
+    if mends_a_mirror(move, rows) and over_and_short(move) == (over, short) { result == move }
   }
 
   count = try Count.of(rows[over].over())

@@ -29,6 +29,12 @@ test "if two neighbors match, both are offered" {
     == [moved(0, 1, :scanned, 7), moved(0, 2, :scanned, 7)]
 }
 
+test "every pair is offered, even from the two ends of the list" {
+  rows = [seven_short, seven_over, seven_over, seven_short, seven_over]
+  expect find(rows, ["Grange", "Armory", "Grange", "Armory", "Grange"])
+    == [moved(1, 3, :scanned, 7), moved(2, 0, :scanned, 7), moved(4, 0, :scanned, 7)]
+}
+
 test "if only one check is off, it isn't the scanner" {
   expect in_one_hall([Figures { ..sound, unused: 378 }, Figures { ..sound, unused: 372 }])
     == [moved(0, 1, :unused, 3)]
