@@ -18,11 +18,17 @@ pub type Ledger {
   pub readonly entries: List<Entry> = [],
   pub readonly undone: List<Entry> = [],
 }
+  // These cover any run of records, undos and redos, and any method that's added later.
+  claim every method { @reported == old @reported }
+  claim every method {
+    if old @holds_together() { @holds_together() }
+  }
 
 pub Ledger is Json
 
 pub fn Ledger.new(take reported: List<Figures>) -> Ledger {
   claim result.reported == reported and result.figures() == reported
+  claim result.holds_together()
 
   Ledger { reported }
 }
@@ -48,12 +54,24 @@ spec fn replayed(reported: List<Figures>, entries: [Entry]) -> List<Figures> {
   after(replayed(reported, entries[..entries.size - 1]), last.change)
 }
 
+// Every entry, undone or not, in the order in which they were recorded.
+spec fn Ledger.history(self) -> [Entry] { @entries + @undone.reversed() }
+
+// Each entry fits the figures that those before it leave.
+spec fn follow_on(reported: List<Figures>, entries: [Entry]) -> Bool {
+  require reported.size <= Size.max_items()
+
+  every at, entry in entries { entry.change.fits(replayed(reported, entries[..at])) }
+}
+
+pub spec fn Ledger.holds_together(self) -> Bool { follow_on(@reported, @history()) }
+
 // Returns false if the change doesn't fit today's figures.
 pub fn Ledger.record(edit self, entry: Entry) -> Bool {
-  claim @reported == old @reported
   claim result == entry.change.fits(old @figures())
   claim if result { @entries == old @entries + [entry] } else { identical(self, old self) }
   claim if result { @figures() == entry.change.applied_to(old @figures()) }
+  claim if result { @undone.is_empty() }
 
   if not entry.change.fits(@figures()) { return false }
   @entries.push(entry)
@@ -62,21 +80,39 @@ pub fn Ledger.record(edit self, entry: Entry) -> Bool {
 }
 
 pub fn Ledger.undo(edit self) {
-  claim @reported == old @reported
+  claim @history() == old @history()
+  claim @entries.size == max(0, old @entries.size - 1)
+
+  // The figures are those from before the latest entry, however long ago that was made.
+  claim @figures() == replayed(@reported, (old @entries)[..@entries.size])
+  claim if old @holds_together() and (old @entries).last() is some(latest) {
+    latest.change.fits(@figures()) and latest.change.applied_to(@figures()) == old @figures()
+  }
 
   if @entries.pop() is some(entry) { @undone.push(entry) }
 }
 
 pub fn Ledger.redo(edit self) {
-  claim @reported == old @reported
+  claim @history() == old @history()
+  claim @undone.size == max(0, old @undone.size - 1)
+
+  // The change that was undone last is made again, in full.
+  claim if old @holds_together() and (old @undone).last() is some(next) {
+    next.change.fits(old @figures()) and @figures() == next.change.applied_to(old @figures())
+  }
 
   if @undone.pop() is some(entry) { @entries.push(entry) }
 }
 
 // Whether each entry, undone or not, follows from those before it.
 pub fn Ledger.is_sound(self) -> Bool {
+  claim result == @holds_together()
+
   var rows = @reported
-  for entry in @entries + @undone.reversed() {
+  for done, entry in @entries + @undone.reversed() {
+    invariant rows == replayed(@reported, @history()[..done])
+    invariant follow_on(@reported, @history()[..done])
+
     if not entry.change.fits(rows) { return false }
     rows = entry.change.applied_to(rows)
   }

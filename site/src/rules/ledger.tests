@@ -53,3 +53,58 @@ test "a journal with a missing step isn't sound" {
   expect not Ledger { reported: [seven_over], entries: [second] }.is_sound()
   expect not Ledger { reported: [seven_over], undone: [second] }.is_sound()
 }
+
+// There are few rows and counts, so that steps often meet, and are often refused.
+type Row = Int where 0 <= it <= 2
+type Few = Int where 0 <= it <= 4
+type Step = correct(Row, Few?) | move(Row, Row, Few) | undo | redo | reload
+
+test "any run of steps agrees with a plain stack of copies" (steps: List<Step>) {
+  first: List<Count?> = [4, 0, none]
+  reported = first.map(scanned => Figures { ..sound, scanned })
+  var ledger = Ledger(reported)
+  var versions: List<List<Count?>> = [first], current = 0
+  for step in steps {
+    var counts = versions[current], is_change = false
+    match step {
+      :correct(row, to) => {
+        fix = Correction { row, figure: :scanned, from: counts[row], to }
+        is_change = counts[row] != to
+        counts[row] = to
+        expect ledger.record(entry_for(:correct([fix]))) == is_change
+      }
+      :move(from, to, count) => {
+        if from != to
+            and counts[from] is some(spare)
+            and counts[to] is some(held)
+            and 0 < count <= spare {
+          counts[from] = spare - count
+          counts[to] = held + count
+          is_change = true
+        }
+
+        move = Reassignment { from, to, figure: :scanned, count }
+        expect ledger.record(entry_for(:reassign(move))) == is_change
+      }
+      :undo => {
+        ledger.undo()
+        current = max(current - 1, 0)
+      }
+      :redo => {
+        ledger.redo()
+        current = min(current + 1, versions.size - 1)
+      }
+      :reload => ledger = json.decode<Ledger>(json.encode(ledger))
+    }
+
+    if is_change {
+      current += 1
+      versions.truncate(current)
+      versions.push(counts)
+    }
+
+    expect ledger.figures() == versions[current].map(scanned => Figures { ..sound, scanned })
+    expect (ledger.entries.size, ledger.undone.size) == (current, versions.size - 1 - current)
+    expect ledger.is_sound() and ledger.reported == reported
+  }
+}
