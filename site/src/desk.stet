@@ -11,12 +11,29 @@ import ./rules/tally { Tally, verdict_on }
 data Work { books: Ledger, set_aside: List<Hint> = [] }
 Work is Json
 
-fn fresh_work() -> Work { Work { books: Ledger(county.reported) } }
+// A journal only makes sense over the figures that it was written against. Each of the ledger's
+// methods keeps both halves of this true.
+spec fn is_usable(work: Work) -> Bool {
+  work.books.reported == county.reported and work.books.holds_together()
+}
 
-// A journal only makes sense over the figures that it was written against.
+fn fresh_work() -> Work {
+  claim is_usable(result)
+
+  Work { books: Ledger(county.reported) }
+}
+
 fn read_work(text: Str) -> Work? {
+  claim if result is some(work) { is_usable(work) }
+
   work = try json.try_decode<Work>(text)
   if work.books.reported == county.reported and work.books.is_sound() { work } else { none }
+}
+
+// A save is refused whole, so a mistaken refusal would cost the clerk all of her work.
+pub proof fn usable_work_reads_back(work: Work) {
+  require is_usable(work)
+  claim read_work(json.encode(work)) == work
 }
 
 live store = storage.slot("canvass", fresh_work(), from_text: read_work, area: :unsent)

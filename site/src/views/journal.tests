@@ -50,3 +50,33 @@ test "the keys undo and redo, but not from inside a dialog" {
   tab.press_in("Cancel", "ctrl+z")
   expect headline(tab) == "769 ballots unexplained"
 }
+
+test "entries that were undone outlast a reload, and are redone in order" {
+  tab = open_tab("/")
+  correct(tab, 108, "scanned", "580")
+  correct(tab, 108, "scanned", "583")
+  tab.click("Undo")
+  tab.click("Undo")
+  tab.reload()
+  expect tab.texts(cell(108, "scanned")) == ["538"]
+  tab.click("Redo")
+  expect tab.texts(cell(108, "scanned")) == ["580"]
+  tab.click("Redo")
+  expect tab.texts(cell(108, "scanned")) == ["583"]
+}
+
+test "two tabs that undo, redo and record by turns leave a save that can be read" {
+  set_time_limit(120s)
+  (first, second) = (open_tab("/"), open_tab("/"))
+  correct(first, 108, "scanned", "580")
+  enter(first, 108, "scanned", "583")
+  second.click("Undo")
+  expect first.is_disabled("Record")
+  second.click("Redo")
+  give_reason(first, "Recounted")
+  second.click("Undo")
+  correct(first, 108, "scanned", "581")
+  expect second.is_disabled("Redo")
+  second.reload()
+  expect second.texts(cell(108, "scanned")) == ["581"] and second.is_visible("Journal (2)")
+}
