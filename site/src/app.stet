@@ -16,7 +16,21 @@ import ./views/verdict { Headline }
 
 // No hint, filter or edit can record a change by itself. Only the form that asks for a reason does.
 claim never uses Ledger.record except [ChangeForm]
+
+// Nor can one undo, redo or start over.
+claim never uses Ledger.undo except [masthead.UndoAndRedo, commands.press]
+claim never uses Ledger.redo except [masthead.UndoAndRedo, commands.press]
+claim never uses desk.start_over except [Masthead]
 claim before desk.start_over() { dialog.confirm returned true }
+
+// And nothing can go around those to write to the saved work.
+claim never uses Storage.set except [
+  desk.record,
+  desk.undo,
+  desk.redo,
+  desk.start_over,
+  desk.change_set_aside,
+]
 
 view Page() {
   <div class="page" on.keydown={commands.press(event)}>

@@ -1,5 +1,7 @@
 import test_tabs { css, open_tab }
-import ./clerk { correct, group_totals, headline, in_precinct, precincts_shown }
+import ./clerk {
+  correct, group_totals, headline, in_precinct, open_mid_work, precincts_shown, saved_books,
+}
 
 with test_tabs
 
@@ -80,6 +82,26 @@ test "no filter alters the verdict, or makes a group look clean" {
   tab.click("Filter by Ballot style")
   tab.click(css("label", showing: "Style M"))
   expect precincts_shown(tab) == "121 186 253 314 366" and tab.texts(css(".front")) == verdict
+}
+
+test "no filter, sort or grouping touches the books, and nor does undoing a search" {
+  set_time_limit(120s)
+  tab = open_mid_work()
+  books = saved_books(tab)
+  for (field, typed) in [("Show", "Short"), ("Group by", "Scanner"), ("Search", "103")] {
+    tab.type(field, typed)
+    expect saved_books(tab) == books
+  }
+
+  for keys in ["ctrl+z", "ctrl+shift+z"] {
+    tab.press_in("Search", keys)
+    expect saved_books(tab) == books
+  }
+
+  tab.click(css("th button", text: "Unexplained"))
+  expect saved_books(tab) == books
+  tab.click("Show all")
+  expect saved_books(tab) == books
 }
 
 test "a filter still applies when Show leaves it nothing" {

@@ -1,5 +1,7 @@
 // Steps and questions that the page's tests share.
-import test_tabs { BrowserTab, css }
+import json { Json }
+import test_tabs { BrowserTab, css, open_tab }
+import ./rules/ledger { Ledger }
 
 pub fn cell(number: Int, figure: Str) -> Text { css("[data-cell='{number}-{figure}']") }
 
@@ -30,3 +32,19 @@ pub fn correct(tab: BrowserTab, number: Int, figure: Str, typed: Str) {
 }
 
 pub fn open_hints(tab: BrowserTab) { tab.click(css("[role=tab]", showing: "Hints")) }
+
+// One correction stands and another is undone, so a stray undo or redo would show.
+pub fn open_mid_work() -> BrowserTab {
+  tab = open_tab("/")
+  correct(tab, 108, "scanned", "583")
+  correct(tab, 101, "spoiled", "6")
+  tab.click("Undo")
+  tab
+}
+
+data Save { books: Ledger }
+Save is Json
+
+pub fn saved_books(tab: BrowserTab) -> Ledger {
+  json.decode<Save>(tab.stored(:unsent, "canvass") else panic("nothing has been saved")).books
+}

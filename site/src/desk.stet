@@ -58,9 +58,14 @@ pub fn rivals_of(hint: Hint) -> Int {
   @open_hints.count(other => other != hint and other.change().rows().any(row => rows.has(row)))
 }
 
-pub fn set_aside(hint: Hint) { @store.change(work => work.set_aside.push(hint)) }
+pub fn set_aside(hint: Hint) { change_set_aside(list => list.push(hint)) }
 
-pub fn bring_back_hints() { @store.change(work => work.set_aside.clear()) }
+pub fn bring_back_hints() { change_set_aside(list => list.clear()) }
+
+// This is the only write that a hint's buttons can reach, and it doesn't hand them the books.
+fn change_set_aside(make_change: pure fn(edit List<Hint>)) {
+  @store.change(work => make_change(edit work.set_aside))
+}
 
 // Returns false if the change no longer fits, as when another tab got there first.
 pub fn record(change: Change, reason: Reason) -> Bool {

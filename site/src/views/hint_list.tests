@@ -1,5 +1,5 @@
 import test_tabs { BrowserTab, css, open_tab }
-import ../clerk { cell, correct, headline, in_precinct, open_hints }
+import ../clerk { cell, correct, headline, in_precinct, open_hints, open_mid_work, saved_books }
 
 with test_tabs
 
@@ -45,6 +45,25 @@ test "setting a hint aside explains nothing, and it can be brought back" {
   expect evidence(tab, 102).is_empty() and headline(tab) == "814 ballots unexplained"
   tab.click("Bring back 1 hint")
   expect evidence(tab, 102).size == 1
+}
+
+test "no hint's button touches the books, even with something to undo and to redo" {
+  set_time_limit(120s)
+  tab = open_mid_work()
+  books = saved_books(tab)
+  for button in ["Show in table", "Set aside"] {
+    open_hints(tab)
+    press(tab, 102, button)
+    expect saved_books(tab) == books
+  }
+
+  tab.click("Bring back 1 hint")
+  expect saved_books(tab) == books
+  press(tab, 102, "Review…")
+  tab.click("Recounted")
+  expect saved_books(tab) == books and headline(tab) == "769 ballots unexplained"
+  tab.click("Cancel")
+  expect saved_books(tab) == books
 }
 
 test "a double click doesn't also set aside the hint that moves up" {

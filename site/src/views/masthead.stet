@@ -11,22 +11,7 @@ pub view Masthead() {
     <span class="nameplate">"The Canvass"</span>
     <span class="kicker dateline">"Larkin County · General election · Ballot reconciliation"</span>
     <div class="tools">
-      <button
-        class="small ghost"
-        aria-label="Undo"
-        disabled={desk.books.entries.is_empty()}
-        on.click={commands.undo()}
-      >
-        <Icon name={icons.undo_2}/><span class="wide-only">"Undo"</span>
-      </button>
-      <button
-        class="small ghost"
-        aria-label="Redo"
-        disabled={desk.books.undone.is_empty()}
-        on.click={commands.redo()}
-      >
-        <Icon name={icons.redo_2}/><span class="wide-only">"Redo"</span>
-      </button>
+      <UndoAndRedo/>
       <button class="small ghost" aria-label="Guide" on.click={@shows_guide = true}>
         <Icon name={icons.book_open}/><span class="wide-only">"Guide"</span>
       </button>
@@ -43,4 +28,23 @@ pub view Masthead() {
     </div>
   </header>
   if @shows_guide { <Guide on.close={@shows_guide = false}/> }
+}
+
+view UndoAndRedo() {
+  <button
+    class="small ghost"
+    aria-label="Undo"
+    disabled={desk.books.entries.is_empty()}
+    on.click={commands.undo()}
+  >
+    <Icon name={icons.undo_2}/><span class="wide-only">"Undo"</span>
+  </button>
+  <button
+    class="small ghost"
+    aria-label="Redo"
+    disabled={desk.books.undone.is_empty()}
+    on.click={commands.redo()}
+  >
+    <Icon name={icons.redo_2}/><span class="wide-only">"Redo"</span>
+  </button>
 }
