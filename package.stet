@@ -7,4 +7,7 @@ limits site
   // The claims in app.stet let the shortcuts undo and redo, so no control may press one itself.
   only site/src/app may use site/src/commands.press
 
+  // The claims in views/front.stet name today's filters. This also covers one that's added later.
+  only site/src/views/returns, site/src/views/cells may use site/src/browse.stet except site/src/browse.go_to, site/src/browse.current_row
+
 ui site/

@@ -6,13 +6,12 @@ import ./desk
 import ./review
 import ./rules/ledger { Ledger }
 import ./views/changes { ChangeForm }
+import ./views/front { Front }
 import ./views/masthead { Masthead }
 import ./views/reassign { ReassignDialog }
 import ./views/returns { Returns }
 import ./views/review_dialog { ReviewDialog }
 import ./views/side { Sidebar }
-import ./views/skyline { Skyline }
-import ./views/verdict { Headline }
 
 // No hint, filter or edit can record a change by itself. Only the form that asks for a reason does.
 claim never uses Ledger.record except [ChangeForm]
@@ -41,7 +40,7 @@ view Page() {
           "Your saved work couldn't be read, so these are the figures as first reported."
         </p>
       }
-      <section class="front" aria-label="Countywide verdict"><Headline/><Skyline/></section>
+      <Front/>
       <div class="workspace"><Returns/><Sidebar/></div>
     </main>
     if review.pending is some(proposal) { <ReviewDialog proposal={proposal}/> }

@@ -37,12 +37,21 @@ pub view Skyline() {
   </figure>
 }
 
-// The keyboard reaches the same precincts through the table, so these aren't tab stops.
 view Spike(row: Size, figures: Figures) {
   precinct = county.all[row]
   reported = desk.books.reported[row]
   label = "{precinct.number}, {precinct.place}: {words.standing(figures)}"
 
+  <SpikeButton row={row} label={label}>
+    <span class="side over"><Column ballots={figures.over()} at_first={reported.over()}/></span>
+    <span class="side short"><Column ballots={figures.short()} at_first={reported.short()}/></span>
+    if figures.has_blank() { <i class="ring"></i> }
+  </SpikeButton>
+}
+
+// This follows and moves the table's cursor, so it's the one part of the chart that may read the
+// filters. The keyboard reaches the same precincts through the table, so it isn't a tab stop.
+view SpikeButton(row: Size, label: Str, children: view()) {
   <button
     class="plain spike"
     class.chosen={browse.current_row == row}
@@ -55,9 +64,7 @@ view Spike(row: Size, figures: Figures) {
       sidebar.open(:precinct)
     }
   >
-    <span class="side over"><Column ballots={figures.over()} at_first={reported.over()}/></span>
-    <span class="side short"><Column ballots={figures.short()} at_first={reported.short()}/></span>
-    if figures.has_blank() { <i class="ring"></i> }
+    children()
   </button>
 }
 

@@ -1,0 +1,80 @@
+import test_tabs { BoundingBox, BrowserTab, css, open_tab }
+import ../clerk { cell, correct, give_reason, headline, precincts_shown }
+
+with test_tabs
+
+// Each of these shows precinct 108, and hides most of the county's errors.
+table Filter | precincts_left: Int {
+  search     | 1
+  show       | 21
+  place      | 4
+  style      | 23
+  scanner    | 2
+}
+
+fn apply(tab: BrowserTab, filter: Filter) {
+  match filter {
+    :search => tab.type("Search", "108")
+    :show => tab.type("Show", "Short")
+    :place => tick(tab, "Polling place", "Armory")
+    :style => tick(tab, "Ballot style", "Style A")
+    :scanner => tick(tab, "Scanner", "Scanner 02B")
+  }
+}
+
+fn tick(tab: BrowserTab, column: Str, option: Str) {
+  tab.click("Filter by {column}")
+  tab.click(css(".filters label", showing: option))
+  tab.press("escape")
+}
+
+// The verdict's words and totals, and the place and size of every mark on its chart.
+fn verdict(tab: BrowserTab) -> (List<Text>, List<BoundingBox>) {
+  marks = tab.bounding_boxes(css(".front .spike i"))
+  expect marks.size >= 44
+  (tab.texts(css(".front")), marks)
+}
+
+fn scanned_total(tab: BrowserTab) -> Text { tab.texts(css(".county-totals dd"))[1] }
+
+test "no filter alters the verdict, before or after a correction that's made under it" {
+  set_time_limit(120s)
+  filter = each(Filter.search, Filter.show, Filter.place, Filter.style, Filter.scanner)
+  tab = open_tab("/")
+  at_first = verdict(tab)
+  apply(tab, filter)
+  expect tab.texts(css(".footnote mark")) == ["Showing {filter.precincts_left} of 288 precincts."]
+  expect verdict(tab) == at_first and scanned_total(tab) == "≥170,133"
+
+  correct(tab, 108, "scanned", "583")
+  expect headline(tab) == "769 ballots unexplained" and scanned_total(tab) == "≥170,178"
+  corrected = verdict(tab)
+  tab.click("Undo")
+  expect verdict(tab) == at_first
+  tab.click("Redo")
+  tab.click("Show all")
+  expect verdict(tab) == corrected
+}
+
+test "all the filters at once don't alter the verdict, even when they leave nothing" {
+  set_time_limit(120s)
+  tab = open_tab("/")
+  at_first = verdict(tab)
+  for filter in Filter.all { apply(tab, filter) }
+  expect precincts_shown(tab) == "108" and verdict(tab) == at_first
+  for showing in ["Over", "Incomplete", "Corrected"] {
+    tab.type("Show", showing)
+    expect precincts_shown(tab) == "" and verdict(tab) == at_first
+  }
+}
+
+test "a paste under a filter skips the precincts that are hidden" {
+  tab = open_tab("/")
+  apply(tab, :show)
+  tab.click(cell(103, "scanned"))
+  tab.paste(css("[role=grid]"), "680\n583")
+  expect tab.texts(css(".outcome"))
+    == ["Precinct 103 14 short → balanced", "Precinct 108 45 short → balanced"]
+  give_reason(tab, "Recounted")
+  expect headline(tab) == "755 ballots unexplained"
+}
