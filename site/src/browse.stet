@@ -61,7 +61,7 @@ pub fn clear_filters() { @table.show(@query.unfiltered()) }
 
 // This includes the precincts that a filter hides, so that no filter can make a group look clean.
 pub fn members_of(group: Str) -> List<Figures> {
-  @lines.filter(line => line.group(@grouping) == group).map(line => line.figures)
+  sheet.members_of(@lines, @grouping, group).map(line => line.figures)
 }
 
 // Puts the cursor on a precinct, first clearing any filter or fold that hides it.

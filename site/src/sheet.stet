@@ -3,6 +3,7 @@ import fields
 import extra/data_table { Column, FilterOption, column }
 import ./county/county
 import ./rules/figures { Count, Figure, Figures }
+import ./rules/tally { Tally }
 
 // The table sorts, filters and edits by a record's fields, so all that it shows is spelled out.
 pub data Line {
@@ -22,6 +23,10 @@ pub data Line {
 pub Line is fields.Fields
 
 pub fn lines_of(rows: [Figures]) -> List<Line> {
+  // Every precinct has one line, with its own figures.
+  claim result.map(line => line.figures) == rows
+  claim every row, line in result { line.row == row }
+
   List.filled_by(rows.size, row => line_of(row, rows[row]))
 }
 
@@ -57,6 +62,44 @@ pub fn Line.group(self, grouping: Grouping) -> Str {
     :scanner => @scanner
     :ungrouped => ""
   }
+}
+
+// The precincts that a group's heading adds up.
+pub fn members_of(lines: [Line], grouping: Grouping, name: Str) -> List<Line> {
+  claim every line: Line {
+    result.has(line) == (lines.has(line) and line.group(grouping) == name)
+  }
+
+  claim Tally.of(result.map(line => line.figures)).unexplained == share_of(lines, grouping, name)
+
+  lines.filter(line => line.group(grouping) == name)
+}
+
+// A group's share of the unexplained ballots.
+spec fn share_of(lines: [Line], grouping: Grouping, name: Str) -> Int {
+  lines.sum(line => if line.group(grouping) == name { line.figures.unexplained() } else { 0 })
+}
+
+// However the county is grouped, every precinct is in just one group, and the groups' unexplained
+// ballots add up to the county's. It's the grid that draws one heading for each name.
+pub proof fn groups_divide_the_county(lines: [Line], grouping: Grouping, names: [Text]) {
+  require every line in lines { names.count(name => name == line.group(grouping)) == 1 }
+  claim every line in lines {
+    names.count(name => members_of(lines, grouping, name).has(line)) == 1
+  }
+
+  claim names.sum(name => share_of(lines, grouping, name))
+    == Tally.of(lines.map(line => line.figures)).unexplained
+
+  shares_add_up(lines, grouping, names)
+}
+
+proof fn shares_add_up(lines: [Line], grouping: Grouping, names: [Text]) {
+  claim names.sum(name => share_of(lines, grouping, name)) == lines.sum(
+    line => names.count(name => name == line.group(grouping)) * line.figures.unexplained()
+  )
+
+  if names.size > 0 { shares_add_up(lines, grouping, names[..names.size - 1]) }
 }
 
 pub table Showing | label: Str {

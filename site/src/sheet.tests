@@ -1,0 +1,98 @@
+import test_tabs { BrowserTab, css, open_tab }
+import ./clerk { correct, group_totals, headline }
+import ./county/precincts { Precinct }
+
+with test_tabs
+
+fn name_for(precinct: Precinct, grouping: Str) -> Text {
+  match grouping {
+    "Polling place" => precinct.place
+    "Ballot style" => "Style {precinct.style}"
+    else => "Scanner {precinct.scanner}"
+  }
+}
+
+fn written(total: Int, has_blank: Bool) -> Text {
+  if not has_blank {
+    total.with_commas()
+  } else if total == 0 {
+    "?"
+  } else {
+    "≥{total.with_commas()}"
+  }
+}
+
+// What a group's heading should say, worked out without `members_of`, `Tally` or `column_total`.
+fn heading_for(name: Str, members: [Figures]) -> Text {
+  (short, over) = (members.sum(it => it.short()), members.sum(it => it.over()))
+  var parts: List<Text> = [name]
+  for bar in [short, over] {
+    if bar > 0 { parts.push(bar.with_commas()) }
+  }
+
+  parts.push(written(short + over, members.any(it => it.has_blank())))
+  for figure in Figure.all {
+    known = members.filter_map(it => it.get(figure))
+    parts.push(written(known.sum(count => Int(count)), known.size < members.size))
+  }
+
+  parts.join(" ")
+}
+
+// A group whose only trouble is a blank shows "?", and adds nothing.
+fn ballots_in(named_total: Str) -> Int {
+  total = named_total.cut_text(": ").1 else panic("it has no name")
+  if total == "?" { 0 } else { total.replace("≥", "").to_int() else panic("not a total") }
+}
+
+// The grid draws only the rows in view, and even the tallest window doesn't fit them all. So this
+// reads both ends, and joins them where they overlap.
+fn read_through(tab: BrowserTab, read_view: fn() -> List<Text>) -> List<Text> {
+  top = read_view()
+  tab.scroll_by(css("#returns-grid"), 0.0, 20_000.0)
+  bottom = read_view()
+  tab.scroll_by(css("#returns-grid"), 0.0, -20_000.0)
+  seam = bottom.find(top[top.size - 1]) else panic("the two ends don't overlap")
+  top + bottom[seam + 1..]
+}
+
+// Each is like "Armory: 45".
+fn named_totals(tab: BrowserTab) -> List<Text> {
+  (names, totals) = (tab.texts(css(".table-group button")), group_totals(tab))
+  List.filled_by(names.size, at => "{names[at]}: {totals[at]}")
+}
+
+test "each grouping has every precinct once, and its headings add up to the verdict" {
+  set_time_limit(120s)
+  grouping = each("Polling place", "Ballot style", "Scanner")
+  tab = open_tab("/")
+  correct(tab, 108, "scanned", "580")
+  var rows = county.reported
+  rows[7].scanned = 580
+
+  tab.type("Group by", grouping)
+  tab.resize(1400, 10_000)
+
+  totals = read_through(tab, () => named_totals(tab))
+  expect totals.sum(total => ballots_in(total)) == 772
+  expect headline(tab) == "772 ballots unexplained"
+
+  names = totals.map(total => Text(total.cut(':').0))
+  expect names.sorted() == Set.of(county.all.map(it => name_for(it, grouping))).keys().sorted()
+  var outline = List<Text>(), headings = List<Text>()
+  for name in names {
+    var members = List<Figures>()
+    outline.push(name)
+    for row, precinct in county.all {
+      if name_for(precinct, grouping) != name { continue }
+      outline.push("{precinct.number}")
+      members.push(rows[row])
+    }
+
+    headings.push(heading_for(name, members))
+  }
+
+  expect outline.size == names.size + 288
+  expect read_through(tab, () => tab.texts(css(".table-group button, .precinct-number"))) == outline
+  expect read_through(tab, () => tab.texts(css(".table-group"))) == headings
+}
