@@ -96,6 +96,19 @@ test "a damaged save is owned up to" {
     and headline(tab) == "814 ballots unexplained"
 }
 
+test "a save whose entry has lost its reason is refused, and a copy of it is kept" {
+  tab = open_tab("/")
+  correct(tab, 108, "scanned", "583")
+  saved = tab.stored(:unsent, "canvass") else panic("it was just saved")
+  damaged = saved.replace("Recounted", " ")
+  tab.store(:unsent, "canvass", damaged)
+  tab.reload()
+  expect tab.has_text(role(:alert), "couldn't be read")
+  expect headline(tab) == "814 ballots unexplained"
+  correct(tab, 105, "spoiled", "13")
+  expect tab.stored(:unsent, "canvass.unread") == damaged
+}
+
 test "a paste can have commas, and isn't announced as a change if it's canceled" {
   tab = open_tab("/")
   tab.click(cell(102, "issued"))

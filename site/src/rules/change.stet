@@ -51,6 +51,14 @@ pub fn Change.fits(self, rows: [Figures]) -> Bool {
     every it in corrections { rows[it.row].get(it.figure) == it.from }
   }
 
+  // No fair change is refused, which would keep all the other rules too.
+  claim if self is :reassign(move) and move.obstacle(rows) is none { result }
+  claim if self is :correct(corrections) and not corrections.is_empty() {
+    result or any it in corrections {
+      it.row >= rows.size or rows[it.row].get(it.figure) != it.from or it.to == it.from
+    }
+  }
+
   match self {
     :correct(corrections) => not corrections.is_empty() and corrections.all(it => it.fits(rows))
     :reassign(move) => move.obstacle(rows) is none
