@@ -104,6 +104,7 @@ fn mix_ups(rows: [Figures], halls: [Text]) -> List<Reassignment> {
 
   var moves = List<Reassignment>()
   for over in 0..rows.size {
+    // Pairs are tried in order, and none of those passed so far has been missed.
     invariant every move: Reassignment {
       if is_called_for(move, rows, halls) and over_and_short(move).0 < over { moves.has(move) }
     }
