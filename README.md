@@ -28,16 +28,42 @@ Work is saved in the browser. The ⋯ menu downloads the returns and the journal
 
 ## The rules, and how they're kept
 
-| Rule | Proved | Only tested |
-|-|-|-|
-| Opposite errors never cancel | A precinct's unexplained ballots are at least the gap in either check, and none is counted twice. A group's are the sum of its precincts'. | The sums of the two checks and of each column, and which precincts are in a group |
-| A blank is never zero | A check that needs a blank has no answer, and its column's total is only a floor. A blank never adds to what's unexplained. The county is reconciled just when every precinct balances, with no blanks. | That ballots can't be moved into a blank or out of one |
-| Each correction needs a reason, and keeps the first figure | Recording, undoing and redoing leave the first figures alone. A correction sets the figures that it names, and no others. | That the form refuses an empty reason. The journal's type doesn't allow one either. |
-| Reassigning preserves the county total, and undoes as one step | Every column's total stays the same, the ballots arrive, and no third precinct changes. One undo after a change restores every figure. | Redo, and undo after a reload |
-| Hints change nothing until accepted | The compiler checks that only the form that asks for a reason records a change. A hinted correction balances its precinct. A hinted move stays in one hall, and leaves less unexplained. | That the hints that should be found are found |
-| Filters never alter the verdict | | All of it. The verdict comes from a module that doesn't import the filters. |
+The proofs are about calls that return. All that's drawn and downloaded is only tested, and so is that the page passes today's figures to the proved functions.
 
-All that's drawn, saved and downloaded is only tested. The proofs are about calls that return.
+**Opposite errors never cancel.**
+
+- Proved: The paper check and the voter check are the sums given above. A precinct's unexplained ballots are its larger gap, or both gaps if they're on opposite sides, and none is counted twice. Any total of overs, shorts or unexplained ballots is the sum of its precincts', and a column's total is the sum of the figures that are filled in.
+- Proved, given one heading for each group's name: In each grouping, every precinct is in just one group, and the groups' unexplained ballots add up to the county's.
+- Only tested: That the grid draws those headings, and that a precinct's group is its own hall, style or scanner. One test reads back every heading, and the precincts under it, in all three groupings.
+
+**A blank is never zero.**
+
+- Proved: A check that needs a blank has no answer, and its column's total is only a floor, which is never too high. A blank never adds to what's unexplained. The county is reconciled just when every precinct balances, with no blanks. Ballots never move into a blank or out of one, and no move leaves one behind.
+- Only tested: That a cleared cell becomes a blank.
+
+**Each correction needs a reason, and keeps the first figure.**
+
+- Proved: No entry in the journal has an empty reason. Recording, undoing and redoing leave the first figures alone. A correction sets the figures that it names, and no others. It's refused if one of them has changed since the clerk saw it, and is otherwise accepted if it changes each of them.
+- Only tested: That the form asks for the reason, and refuses one that's only spaces from outside ASCII.
+
+**Reassigning preserves the county total, and undoes as one step.**
+
+- Proved: A move of at least one ballot between two precincts is accepted just when both figures are filled in, and would stay from 0 to 999,999. The ballots leave and arrive, no other figure changes, and every column's total stays the same.
+- Proved: After any run of records, undos and redos, Undo takes back the whole of the latest change and no more, and Redo makes the whole of the one undone last. The ledger also stays *sound*, which means that each entry, undone or not, fits the figures that those before it leave. Sound work on this county's figures reads back from its JSON as it was written.
+- Checked at run time, whenever a save is read: That it's sound, has this county's first figures and has its reasons. If not, all of it is refused, and the page says so.
+- Only tested: That the browser keeps the save through a reload, and shares it between tabs. Browsers have no lock for that, so of two changes that two tabs save within a few milliseconds, one may be lost.
+
+**Hints change nothing until accepted.**
+
+- Checked by the compiler: Only the form that asks for a reason records a change. Only the Undo and Redo buttons and the keyboard's shortcuts undo or redo, and only the masthead starts over. The one other write to the saved work is for setting hints aside and bringing them back.
+- Proved: Starting over waits for a yes in a dialog. Every hint can be accepted. A hinted correction balances its precinct. A hinted move stays in one hall, and leaves the county with less unexplained.
+- Proved: Every mirrored pair in a hall gets its hint, if the move can be made. That's two precincts with no blanks, one over and the other short by the same amount, in both checks or in one while the other is even.
+- Only tested: That setting a hint aside leaves the figures alone, and that the form records only when it's submitted. Also, that swapped digits and miscounted packs are found, and so is a mix-up beside a blank or a second mistake.
+
+**Filters never alter the verdict.**
+
+- Checked by the compiler: The headline, the chart and the county's totals never read the search, the filters, the sort or the grouping, even through other code. The one exception is the button around each of the chart's spikes, which follows and moves the table's cursor.
+- Only tested: That the button doesn't hide its spike, and that no filter reaches the verdict by changing something else that it reads. The tests compare the words, the totals and every mark on the chart under the search, Show and each of the three column filters, before and after a correction, and under all five at once.
 
 ## The code
 
@@ -45,9 +71,13 @@ All that's drawn, saved and downloaded is only tested. The proofs are about call
 |-|-|
 | rules/ | The checks, totals, changes, ledger and hints, with their claims |
 | county/ | The invented county. mistakes.stet gives away the answers. |
+| app.stet | The page, with its claims about what may change the saved work |
+| sheet.stet | The table's rows, columns and groups |
 | desk.stet | The saved work, and all that follows from it |
 | browse.stet, review.stet, sidebar.stet | What the clerk is looking at, and any change that awaits its reason |
-| views/ | What's drawn |
+| views/ | What's drawn. front.stet has the claims that keep filters out of the verdict. |
+
+package.stet limits which modules may read the filters, or run a shortcut.
 
 A save is tied to the figures first reported, so after a change to the county's figures, the page says that older saves couldn't be read.
 
