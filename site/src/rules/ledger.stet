@@ -13,9 +13,7 @@ pub fn reason_from(typed: Str) -> Reason? { Reason.of(unicode.trim(typed)) }
 pub data Entry { change: Change, reason: Reason, at: Moment }
 
 // This rests on the type alone, so it covers an entry that's read from a save too.
-pub proof fn every_entry_has_a_reason(entry: Entry) {
-  claim not entry.reason.is_blank()
-}
+pub proof fn every_entry_has_a_reason(entry: Entry) { claim not entry.reason.is_blank() }
 
 // `undone` has the entries that can be redone, with the next one last.
 pub type Ledger {
