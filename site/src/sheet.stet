@@ -72,6 +72,8 @@ pub fn members_of(lines: [Line], grouping: Grouping, name: Str) -> List<Line> {
 
   claim Tally.of(result.map(line => line.figures)).unexplained == share_of(lines, grouping, name)
 
+  // Without this step, the proof takes a long search.
+  proof filter_sum(lines, line => line.group(grouping) == name, line => line.figures.unexplained())
   lines.filter(line => line.group(grouping) == name)
 }
 
