@@ -94,3 +94,22 @@ test "Show in table gets past a search and a folded group" {
   expect tab.texts(css(".is-current .precinct-number")) == ["344"]
   expect tab.bounding_box(in_precinct(344, ".bars")).overlaps(tab.bounding_box(css(".data-grid")))
 }
+
+test "a hint that's under review in two tabs moves its ballots once" {
+  (first, second) = (open_tab("/"), open_tab("/"))
+  press(first, 102, "Review…")
+  press(second, 102, "Review…")
+  first.click("Record")
+  second.press_in("Reason", "enter")
+  expect second.texts(cell(102, "scanned")) + second.texts(cell(103, "scanned")) == ["802", "680"]
+  expect second.has_text(css("dialog"), "another tab") and second.is_disabled("Record")
+}
+
+test "a hint can't be recorded once another tab has explained its precinct some other way" {
+  (first, second) = (open_tab("/"), open_tab("/"))
+  press(first, 113, "Review…")
+  correct(second, 113, "issued", "1200")
+  first.press_in("Reason", "enter")
+  expect headline(first) == "764 ballots unexplained"
+  expect first.has_text(css("dialog"), "another tab") and first.is_disabled("Record")
+}

@@ -1,5 +1,5 @@
 import test_tabs { BrowserTab, css, open_tab, role }
-import ../clerk { cell, give_reason, headline }
+import ../clerk { cell, correct, give_reason, headline }
 
 with test_tabs
 
@@ -36,4 +36,14 @@ test "a reassignment that can't be made says why" {
   expect tab.is_enabled("Record")
   tab.type("Counted as", "Spoiled")
   expect tab.has_text(role(:alert), "a blank isn't a zero") and tab.is_disabled("Record")
+}
+
+test "another tab's change stops a reassignment only if it's to one of the same precincts" {
+  set_time_limit(120s)
+  (first, second) = (reassign_at(102), open_tab("/"))
+  first.type("To precinct", "103")
+  correct(second, 108, "scanned", "583")
+  expect first.is_enabled("Record")
+  correct(second, 103, "scanned", "680")
+  expect first.is_disabled("Record") and first.has_text(role(:alert), "another tab")
 }
