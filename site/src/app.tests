@@ -27,7 +27,8 @@ fn open_with_only(left: [Int]) -> BrowserTab {
     (row, figure) = (mistake.number - first_number, mistake.figure)
     (from, to) = (county.reported[row].get(figure), true_figures(mistake.number).get(figure))
     fix = Correction { row, figure, from, to }
-    expect books.record(Entry { change: :correct([fix]), reason: "Recounted", at: Clock.now() })
+    entry = Entry { change: :correct([fix]), reason: "Recounted", at: Clock.now() }
+    expect books.record(entry, books.figures())
   }
 
   tab = open_tab("/")

@@ -4,6 +4,7 @@ import json { Json }
 import storage
 import ./county/county
 import ./rules/change { Change }
+import ./rules/figures { Figures }
 import ./rules/hints { Hint }
 import ./rules/ledger { Entry, Ledger, Reason }
 import ./rules/tally { Tally, verdict_on }
@@ -68,9 +69,9 @@ fn change_set_aside(make_change: pure fn(edit List<Hint>)) {
 }
 
 // Returns false if the change no longer fits, as when another tab got there first.
-pub fn record(change: Change, reason: Reason) -> Bool {
+pub fn record(change: Change, reason: Reason, seen: [Figures]) -> Bool {
   entry = Entry { change, reason, at: Clock.now() }
-  @store.change(work => work.books.record(entry))
+  @store.change(work => work.books.record(entry, seen))
 }
 
 pub fn undo() { @store.change(work => work.books.undo()) }

@@ -153,6 +153,13 @@ fn reassigned(rows: [Figures], move: Reassignment) -> List<Figures> {
 
 // The rows that it changes, each once.
 pub fn Change.rows(self) -> List<Size> {
+  claim every row: Size {
+    result.has(row) == match self {
+      :correct(corrections) => any it in corrections { it.row == row }
+      :reassign(move) => row == move.from or row == move.to
+    }
+  }
+
   match self {
     :correct(corrections) => Set.of(corrections.map(it => it.row)).keys()
     :reassign(move) => [move.from, move.to]

@@ -69,9 +69,18 @@ spec fn follow_on(reported: List<Figures>, entries: [Entry]) -> Bool {
 
 pub spec fn Ledger.holds_together(self) -> Bool { follow_on(@reported, @history()) }
 
-// Returns false if the change doesn't fit today's figures.
-pub fn Ledger.record(edit self, entry: Entry) -> Bool {
-  claim result == entry.change.fits(old @figures())
+// `seen` has the figures on which the clerk decided. Returns false if the change doesn't fit
+// today's, or if one of its precincts has changed since.
+pub fn Ledger.record(edit self, entry: Entry, seen: [Figures]) -> Bool {
+  // Whatever the kind of change, it alters no precinct that the clerk hasn't seen as it stands.
+  claim every row, figures in old @figures() {
+    @figures()[row] == figures or seen.get(row) == figures
+  }
+
+  claim result
+    == (entry.change.fits(old @figures())
+      and every row in entry.change.rows() { seen.get(row) == (old @figures()).get(row) })
+
   claim if result { @entries == old @entries + [entry] } else { identical(self, old self) }
   claim if result { @figures() == entry.change.applied_to(old @figures()) }
   claim if result { @undone.is_empty() }
@@ -129,6 +138,6 @@ pub fn record_and_undo(start: Ledger, entry: Entry) -> Ledger {
   claim result.figures() == start.figures() and result.entries == start.entries
 
   var ledger = start
-  if ledger.record(entry) { ledger.undo() }
+  if ledger.record(entry, start.figures()) { ledger.undo() }
   ledger
 }

@@ -8,6 +8,8 @@ fn rescan(from: Count?, to: Count?) -> Entry {
   entry_for(:correct([Correction { row: 0, figure: :scanned, from, to }]))
 }
 
+fn record_now(edit ledger: Ledger, entry: Entry) -> Bool { ledger.record(entry, ledger.figures()) }
+
 test "a reason has to say something" {
   expect reason_from(each("", " \t\n", "\u{a0}\u{3000}")) is none
   expect reason_from("  Recounted ") == "Recounted"
@@ -15,22 +17,22 @@ test "a reason has to say something" {
 
 test "a second correction still keeps the figure first reported" {
   var ledger = Ledger([seven_over])
-  expect ledger.record(rescan(619, 615))
-  expect ledger.record(rescan(615, 612))
+  expect record_now(edit ledger, rescan(619, 615))
+  expect record_now(edit ledger, rescan(615, 612))
   expect ledger.figures() == [sound] and ledger.reported == [seven_over]
 }
 
 test "the same correction can't be recorded twice" {
   var ledger = Ledger([seven_over])
-  expect ledger.record(rescan(619, 612))
-  expect not ledger.record(rescan(619, 612))
+  expect record_now(edit ledger, rescan(619, 612))
+  expect not record_now(edit ledger, rescan(619, 612))
   expect ledger.entries.size == 1
 }
 
 test "a reassignment is undone and redone as one step" {
   var ledger = Ledger([seven_over, seven_short])
   move = Reassignment { from: 0, to: 1, figure: :scanned, count: 7 }
-  expect ledger.record(entry_for(:reassign(move)))
+  expect record_now(edit ledger, entry_for(:reassign(move)))
   ledger.undo()
   expect ledger.figures() == [seven_over, seven_short]
   ledger.undo()
@@ -41,9 +43,9 @@ test "a reassignment is undone and redone as one step" {
 
 test "a new change leaves nothing to redo" {
   var ledger = Ledger([seven_over])
-  expect ledger.record(rescan(619, 600))
+  expect record_now(edit ledger, rescan(619, 600))
   ledger.undo()
-  expect ledger.record(rescan(619, 612))
+  expect record_now(edit ledger, rescan(619, 612))
   expect ledger.undone.is_empty()
 }
 
@@ -71,7 +73,7 @@ test "any run of steps agrees with a plain stack of copies" (steps: List<Step>) 
         fix = Correction { row, figure: :scanned, from: counts[row], to }
         is_change = counts[row] != to
         counts[row] = to
-        expect ledger.record(entry_for(:correct([fix]))) == is_change
+        expect record_now(edit ledger, entry_for(:correct([fix]))) == is_change
       }
       :move(from, to, count) => {
         if from != to
@@ -84,7 +86,7 @@ test "any run of steps agrees with a plain stack of copies" (steps: List<Step>) 
         }
 
         move = Reassignment { from, to, figure: :scanned, count }
-        expect ledger.record(entry_for(:reassign(move))) == is_change
+        expect record_now(edit ledger, entry_for(:reassign(move))) == is_change
       }
       :undo => {
         ledger.undo()

@@ -24,6 +24,7 @@ pub view ChangeForm(
 ) {
   var typed: Text = suggested_reason
   var lacks_reason = false
+  var seen = desk.figures
   live fits = change?.fits(desk.figures) else false
 
   fn submit() {
@@ -32,7 +33,7 @@ pub view ChangeForm(
       return Window.focus("reason")
     }
 
-    if change is some(ready) and desk.record(ready, reason) {
+    if change is some(ready) and desk.record(ready, reason, @seen) {
       toasts.show("{words.summary(ready)}.", kind: :success)
       on.close()
     }
