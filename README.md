@@ -28,7 +28,7 @@ Work is saved in the browser. The ⋯ menu downloads the returns and the journal
 
 ## The rules, and how they're kept
 
-The proofs are about calls that return. All that's drawn and downloaded is only tested, and so is that the page passes today's figures to the proved functions.
+The proofs are about calls that return. All that's drawn and downloaded is only tested, and so is that the page passes the right figures to the proved functions: today's, and those that the clerk saw when she opened a form.
 
 **Opposite errors never cancel.**
 
@@ -43,12 +43,12 @@ The proofs are about calls that return. All that's drawn and downloaded is only 
 
 **Each correction needs a reason, and keeps the first figure.**
 
-- Proved: No entry in the journal has an empty reason. Recording, undoing and redoing leave the first figures alone. A correction sets the figures that it names, and no others. It's refused if one of them has changed since the clerk saw it, and is otherwise accepted if it changes each of them.
+- Proved: No entry in the journal has an empty reason. Recording, undoing and redoing leave the first figures alone. A correction sets the figures that it names, and no others. It's refused if any figure in one of its precincts has changed since the clerk saw it, and is otherwise accepted if it changes each figure that it names.
 - Only tested: That the form asks for the reason, and refuses one that's only spaces from outside ASCII.
 
 **Reassigning preserves the county total, and undoes as one step.**
 
-- Proved: A move of at least one ballot between two precincts is accepted just when both figures are filled in, and would stay from 0 to 999,999. The ballots leave and arrive, no other figure changes, and every column's total stays the same.
+- Proved: A move of at least one ballot between two precincts is accepted just when both figures are filled in and would stay from 0 to 999,999, and neither precinct has changed since the clerk saw it. The ballots leave and arrive, no other figure changes, and every column's total stays the same.
 - Proved: After any run of records, undos and redos, Undo takes back the whole of the latest change and no more, and Redo makes the whole of the one undone last. The ledger also stays *sound*, which means that each entry, undone or not, fits the figures that those before it leave. Sound work on this county's figures reads back from its JSON as it was written.
 - Checked at run time, whenever a save is read: That it's sound, has this county's first figures and has its reasons. If not, all of it is refused, and the page says so.
 - Only tested: That the browser keeps the save through a reload, and shares it between tabs. Browsers have no lock for that, so of two changes that two tabs save within a few milliseconds, one may be lost.

@@ -85,7 +85,8 @@ pub fn Ledger.record(edit self, entry: Entry, seen: [Figures]) -> Bool {
   claim if result { @figures() == entry.change.applied_to(old @figures()) }
   claim if result { @undone.is_empty() }
 
-  if not entry.change.fits(@figures()) { return false }
+  today = @figures()
+  if entry.change.is_overtaken(seen, today) or not entry.change.fits(today) { return false }
   @entries.push(entry)
   @undone.clear()
   true

@@ -25,7 +25,8 @@ pub view ChangeForm(
   var typed: Text = suggested_reason
   var lacks_reason = false
   var seen = desk.figures
-  live fits = change?.fits(desk.figures) else false
+  live is_outdated = change is some(ready) and was_overtaken(ready, @seen)
+  live can_record = change is some(ready) and ready.fits(desk.figures) and not @is_outdated
 
   fn submit() {
     reason = reason_from(@typed) else {
@@ -41,7 +42,12 @@ pub view ChangeForm(
 
   <form class="stack" on.submit={submit()}>
     children()
-    if change is some(ready) and @fits { <Preview change={ready}/> }
+    if change is some(ready) and @can_record { <Preview change={ready}/> }
+    if @is_outdated {
+      <p class="alert danger" role="alert">
+        "These figures were just changed in another tab. Cancel, and look again."
+      </p>
+    }
     <label>
       "Reason"
       <input id="reason" autocomplete="off" autofocus={starts_at_reason} value={edit @typed}/>
@@ -65,9 +71,15 @@ pub view ChangeForm(
     </div>
     <footer>
       <button type="button" on.click={on.close()}>"Cancel"</button>
-      <button class="primary" disabled={not @fits}>"Record"</button>
+      <button class="primary" disabled={not @can_record}>"Record"</button>
     </footer>
   </form>
+}
+
+// A correction is typed before its form opens, so it may have stopped fitting by then.
+fn was_overtaken(change: Change, seen: [Figures]) -> Bool {
+  change.is_overtaken(seen, desk.figures)
+    or (change is :correct(_) and not change.fits(desk.figures))
 }
 
 view Preview(change: Change) {

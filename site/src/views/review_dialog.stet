@@ -1,6 +1,5 @@
 // Asks for the reason for a proposed change.
 import widgets/dialog
-import ../desk
 import ../review { Proposal }
 import ./changes { ChangeForm }
 
@@ -16,11 +15,6 @@ pub view ReviewDialog(proposal: Proposal) {
         <h2>"Record this change?"</h2>
         <p>"The figures first reported are kept, and your reason goes in the journal."</p>
       </hgroup>
-      if not proposal.change.fits(desk.figures) {
-        <p class="alert danger" role="alert">
-          "These figures were just changed in another tab. Cancel, and look again."
-        </p>
-      }
     </ChangeForm>
   </dialog.AlertDialog>
 }
