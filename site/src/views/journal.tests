@@ -80,3 +80,16 @@ test "two tabs that undo, redo and record by turns leave a save that can be read
   second.reload()
   expect second.texts(cell(108, "scanned")) == ["581"] and second.is_visible("Journal (2)")
 }
+
+test "Undo names what it took back, even in a tab that slept through another's change" {
+  tab = open_tab("/")
+  correct(tab, 108, "scanned", "583")
+  correct(tab, 105, "spoiled", "13")
+  both = tab.stored(:unsent, "canvass") else panic("it was just saved")
+  tab.click("Undo")
+  tab.reload()
+  tab.store(:unsent, "canvass", both, is_heard: false)
+  tab.click("Undo")
+  expect tab.texts(cell(105, "spoiled")) + tab.texts(cell(108, "scanned")) == ["blank", "583"]
+  expect tab.texts(css(".toasts")) == ["Undone: Corrected spoiled in 105 from blank to 13. ×"]
+}
