@@ -1,6 +1,6 @@
 import csv
-import test_tabs { BrowserTab, css, open_tab }
-import ./clerk { correct, enter, give_reason, headline }
+import test_tabs { BrowserTab, css, open_tab, wait }
+import ./clerk { correct, enter, give_reason, headline, saved_books }
 
 with test_tabs
 
@@ -48,4 +48,38 @@ test "starting over asks first" {
   tab.click("Start over…")
   tab.click("Erase the journal")
   expect headline(tab) == "814 ballots unexplained" and tab.is_disabled("Undo")
+}
+
+test "undo and redo say just what they did, however far behind the tab is" {
+  set_time_limit(120s)
+  tab = open_tab("/")
+  correct(tab, 108, "scanned", "583")
+  correct(tab, 105, "spoiled", "13")
+  changes = ["scanned in 108 from 538 to 583", "spoiled in 105 from blank to 13"]
+
+  // The same journal, with none, one and both of its entries standing.
+  var saves = List<Text>()
+  for _ in 0..3 {
+    saves.insert(0, tab.stored(:unsent, "canvass") else panic("it was just saved"))
+    tab.press("ctrl+z")
+  }
+
+  for shown in reverse saves {
+    for standing, newest in saves {
+      for (keys, verb, step) in [("ctrl+z", "Undone", -1), ("ctrl+shift+z", "Redone", 1)] {
+        wait(10s)  // Earlier toasts go away.
+        tab.store(:unsent, "canvass", shown)
+        tab.store(:unsent, "canvass", newest, is_heard: false)
+        tab.press(keys)
+        left = (standing + step).clamp(0, 2)
+        expect saved_books(tab).entries.size == left
+        expect tab.texts(css(".toasts")).join("")
+          == if left == standing {
+            ""
+          } else {
+            "{verb}: Corrected {changes[min(left, standing)]}. ×"
+          }
+      }
+    }
+  }
 }
