@@ -49,7 +49,7 @@ The proofs are about calls that return. All that's drawn and downloaded is only 
 **Reassigning preserves the county total, and undoes as one step.**
 
 - Proved: A move of at least one ballot between two precincts is accepted just when both figures are filled in and would stay from 0 to 999,999, and neither precinct has changed since the clerk saw it. The ballots leave and arrive, no other figure changes, and every column's total stays the same.
-- Proved: After any run of records, undos and redos, Undo takes back the whole of the latest change and no more, and Redo makes the whole of the one undone last. The ledger also stays *sound*, which means that each entry, undone or not, fits the figures that those before it leave. Sound work on this county's figures reads back from its JSON as it was written.
+- Proved: After any run of records, undos and redos, Undo takes back the whole of the latest change and no more, and Redo makes the whole of the one undone last. Each tells the page which change that was. The ledger also stays *sound*, which means that each entry, undone or not, fits the figures that those before it leave. Sound work on this county's figures reads back from its JSON as it was written.
 - Checked at run time, whenever a save is read: That it's sound, has this county's first figures and has its reasons. If not, all of it is refused, and the page says so.
 - Only tested: That the browser keeps the save through a reload, and shares it between tabs. Browsers have no lock for that, so of two changes that two tabs save within a few milliseconds, one may be lost.
 

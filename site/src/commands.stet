@@ -26,15 +26,11 @@ pub fn press(key: KeyEvent) {
 
 // The rows that change may be out of sight, so these say what they did.
 pub fn undo() {
-  summary = words.summary(desk.books.entries.last()?.change else return)
-  desk.undo()
-  toasts.show("Undone: {summary}.")
+  if desk.undo() is some(entry) { toasts.show("Undone: {words.summary(entry.change)}.") }
 }
 
 pub fn redo() {
-  summary = words.summary(desk.books.undone.last()?.change else return)
-  desk.redo()
-  toasts.show("Redone: {summary}.")
+  if desk.redo() is some(entry) { toasts.show("Redone: {words.summary(entry.change)}.") }
 }
 
 pub fn download_returns() {

@@ -74,8 +74,9 @@ pub fn record(change: Change, reason: Reason, seen: [Figures]) -> Bool {
   @store.change(work => work.books.record(entry, seen))
 }
 
-pub fn undo() { @store.change(work => work.books.undo()) }
+// These act on the newest save, which this tab may not have heard of, so they return their entry.
+pub fn undo() -> Entry? { @store.change(work => work.books.undo()) }
 
-pub fn redo() { @store.change(work => work.books.redo()) }
+pub fn redo() -> Entry? { @store.change(work => work.books.redo()) }
 
 pub fn start_over() { @store.set(fresh_work()) }

@@ -92,7 +92,8 @@ pub fn Ledger.record(edit self, entry: Entry, seen: [Figures]) -> Bool {
   true
 }
 
-pub fn Ledger.undo(edit self) {
+pub fn Ledger.undo(edit self) -> ignorable Entry? {
+  claim result == (old @entries).last()
   claim @history() == old @history()
   claim @entries.size == max(0, old @entries.size - 1)
 
@@ -102,10 +103,13 @@ pub fn Ledger.undo(edit self) {
     latest.change.fits(@figures()) and latest.change.applied_to(@figures()) == old @figures()
   }
 
-  if @entries.pop() is some(entry) { @undone.push(entry) }
+  entry = try @entries.pop()
+  @undone.push(entry)
+  entry
 }
 
-pub fn Ledger.redo(edit self) {
+pub fn Ledger.redo(edit self) -> ignorable Entry? {
+  claim result == (old @undone).last()
   claim @history() == old @history()
   claim @undone.size == max(0, old @undone.size - 1)
 
@@ -114,7 +118,9 @@ pub fn Ledger.redo(edit self) {
     next.change.fits(old @figures()) and @figures() == next.change.applied_to(old @figures())
   }
 
-  if @undone.pop() is some(entry) { @entries.push(entry) }
+  entry = try @undone.pop()
+  @entries.push(entry)
+  entry
 }
 
 // Whether each entry, undone or not, follows from those before it.
