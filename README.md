@@ -15,7 +15,7 @@ It's a web page with no server, written in Stet. Stet's pages are experimental, 
 - **Reassign.** Click a precinct, and then "Reassign ballots…".
 - **Review the hints.** A few are wrong on purpose, and the log says so. Two sets of small errors make sense only by scanner or by ballot style.
 
-Work is saved in the browser. The ⋯ menu downloads the returns and the journal as CSV, or starts over.
+Work is saved in the browser. If a save fails, the page says so until one works. It asks before it's left with anything unsaved or half entered. The ⋯ menu downloads the returns and the journal as CSV, or starts over.
 
 ## Where the brief was silent
 

@@ -1,3 +1,4 @@
+import router
 import widgets/dialog
 import widgets/toasts
 import widgets/tooltips
@@ -31,6 +32,12 @@ claim never uses Storage.set except [
   desk.change_set_aside,
 ]
 
+task guard_unsaved_work {
+  run while desk.has_unsaved_work or review.pending is not none or review.reassigning is not none
+
+  await router.ask_before_leaving("Leave, and lose what hasn't been saved?")
+}
+
 view Page() {
   <div class="page" on.keydown={commands.press(event)}>
     <Masthead/>
@@ -38,6 +45,11 @@ view Page() {
       if desk.is_save_unreadable {
         <p class="alert warning" role="alert">
           "Your saved work couldn't be read, so these are the figures as first reported."
+        </p>
+      }
+      if desk.has_unsaved_work {
+        <p class="alert danger" role="alert">
+          "Your latest changes couldn't be saved in this browser. Download the journal from the ⋯ menu before you leave."
         </p>
       }
       <Front/>

@@ -1,4 +1,5 @@
 // How the clerk is looking at the table. It reads the desk, and never changes it.
+import router
 import extra/data_table
 import extra/data_table/cells { Cell }
 import extra/data_table/clipboard_text
@@ -47,6 +48,12 @@ task retract_news {
   run while review.pending is not none
 
   @cursor.cancel()
+}
+
+task guard_typed_figure {
+  run while @cursor.editing is not none
+
+  await router.ask_before_leaving("Leave, and lose the figure that you're typing?")
 }
 
 pub fn group_by(choice: Grouping) { @grouping = choice }

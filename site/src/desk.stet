@@ -37,9 +37,13 @@ pub proof fn usable_work_reads_back(work: Work) {
   claim read_work(json.encode(work)) == work
 }
 
-live store = storage.slot("canvass", fresh_work(), from_text: read_work, area: :unsent)
+// The slot's own notice of a failed save doesn't come back once it's dismissed, so the page draws
+// one.
+live store =
+  storage.slot("canvass", fresh_work(), from_text: read_work, area: :unsent, shows_notice: false)
 
 pub live is_save_unreadable = @store.is_unreadable
+pub live has_unsaved_work = @store.has_failed
 pub live books = @store.value.books
 pub live figures = @books.figures()
 pub live totals = Tally.of(@figures)
