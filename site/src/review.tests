@@ -127,3 +127,11 @@ test "an edit that's interrupted by a click elsewhere still asks for its reason"
   tab.click("Review…")
   expect tab.texts(css(".revision")) == ["Scanned 816 → 8"] and tab.value("Reason") == ""
 }
+
+test "a reason that can't be seen is no reason" {
+  tab = open_tab("/")
+  enter(tab, 108, "scanned", "583")
+  give_reason(tab, "\u{200e}")
+  expect headline(tab) == "814 ballots unexplained"
+    and tab.is_visible("Every change needs a reason.")
+}
