@@ -7,8 +7,17 @@ import ./figures { Figures }
 
 pub type Reason = Text where not it.is_blank()
 
-// This also refuses a reason that's only spaces from outside ASCII.
-pub fn reason_from(typed: Str) -> Reason? { Reason.of(unicode.trim(typed)) }
+// A new reason needs something that can be seen. The type doesn't ask for that, since one entry
+// that lacked it would make the whole save unreadable.
+pub fn reason_from(typed: Str) -> Reason? {
+  claim if result is some(reason) { reason.chars.any(char => is_visible(char)) }
+
+  Reason.of(unicode.trim(typed))
+}
+
+fn is_visible(char: Char) -> Bool {
+  unicode.is_printable(char) and not char.is_space() and not unicode.is_default_ignorable(char)
+}
 
 pub data Entry { change: Change, reason: Reason, at: Moment }
 

@@ -15,6 +15,17 @@ test "a reason has to say something" {
   expect reason_from("  Recounted ") == "Recounted"
 }
 
+const invisible = " \t\u{7}\u{a0}\u{ad}\u{200b}\u{200e}\u{202e}\u{2060}\u{3164}\u{fe0f}\u{feff}"
+
+test "invisible characters never make a reason, and never spoil one" (picks: List<u8>) {
+  chars = invisible.chars.list()
+  padding = picks.map(pick => "{chars[Int(pick) % chars.size]}").join("")
+  expect reason_from(padding) is none
+  for text in ["Recounted", "7", "?", "重新计票"] {
+    expect reason_from("{padding}{text}{padding}") is some(reason) and reason.contains(text)
+  }
+}
+
 test "a second correction still keeps the figure first reported" {
   var ledger = Ledger([seven_over])
   expect record_now(edit ledger, rescan(619, 615))
