@@ -43,8 +43,8 @@ The proofs are about calls that return. All that's drawn and downloaded is only 
 
 **Each correction needs a reason, and keeps the first figure.**
 
-- Proved: No entry in the journal has an empty reason. Recording, undoing and redoing leave the first figures alone. A correction sets the figures that it names, and no others. It's refused if any figure in one of its precincts has changed since the clerk saw it, and is otherwise accepted if it changes each figure that it names.
-- Only tested: That the form asks for the reason, and refuses one that's only spaces from outside ASCII.
+- Proved: No entry in the journal has an empty reason, and a typed reason is refused unless it has a character that can be seen. Recording, undoing and redoing leave the first figures alone. A correction sets the figures that it names, and no others. It's refused if any figure in one of its precincts has changed since the clerk saw it, and is otherwise accepted if it changes each figure that it names.
+- Only tested: That the form asks for the reason, and takes any that can be seen. Also, which characters count as invisible.
 
 **Reassigning preserves the county total, and undoes as one step.**
 

@@ -12,7 +12,8 @@ pub type Reason = Text where not it.is_blank()
 pub fn reason_from(typed: Str) -> Reason? {
   claim if result is some(reason) { reason.chars.any(char => is_visible(char)) }
 
-  Reason.of(unicode.trim(typed))
+  reason = try Reason.of(unicode.trim(typed))
+  if reason.chars.any(char => is_visible(char)) { reason } else { none }
 }
 
 fn is_visible(char: Char) -> Bool {
