@@ -78,3 +78,15 @@ test "a paste under a filter skips the precincts that are hidden" {
   give_reason(tab, "Recounted")
   expect headline(tab) == "755 ballots unexplained"
 }
+
+test "in a short window, the verdict still owns up to the blanks" {
+  tab = open_tab("/")
+  tab.resize(844, 390)
+  expect tab.has_text(css(".front"), "could hide more")
+}
+
+test "a screen reader isn't told that a hall with a blank has nothing over or short" {
+  tab = open_tab("/")
+  tab.type("Search", "157")
+  expect tab.name_of(css(".table-group .bars")) == "0 short, 0 over, and a blank could hide more."
+}
