@@ -1,5 +1,6 @@
 import test_tabs { BoundingBox, BrowserTab, css, open_tab }
-import ../clerk { cell, correct, give_reason, headline, precincts_shown }
+import ../clerk { cell, correct, give_reason, headline, in_precinct, precincts_shown }
+import ../rules/figures { Figure }
 
 with test_tabs
 
@@ -89,4 +90,38 @@ test "a screen reader isn't told that a hall with a blank has nothing over or sh
   tab = open_tab("/")
   tab.type("Search", "157")
   expect tab.name_of(css(".table-group .bars")) == "0 short, 0 over, and a blank could hide more."
+}
+
+// Every account that the page gives of precinct 107, of its hall and of the county.
+fn accounts(tab: BrowserTab) -> List<Text> {
+  var found: List<Text> = [
+    tab.texts(css(".worksheet h2")).join(""),
+    tab.texts(in_precinct(107, ".unexplained")).join(""),
+    tab.name_of(in_precinct(107, ".bars")),
+    tab.texts(css(".table-group .unexplained")).join(""),
+    tab.name_of(css(".table-group .bars")),
+  ]
+
+  // There's a size for each of the layouts in narrow.css, and then the usual one.
+  for (width, height) in [(390, 800), (390, 660), (1000, 500), (844, 390), (1280, 800)] {
+    tab.resize(width, height)
+    found.push(tab.texts(css(".front")).join(""))
+  }
+
+  found
+}
+
+test "no account reads the same with a blank as with figures that balance, in any window" {
+  set_time_limit(120s)
+  tab = open_tab("/")
+  tab.type("Search", "107")
+  tab.click(cell(107, "issued"))
+  balanced = accounts(tab)
+  for figure in Figure.all {
+    tab.click(cell(107, figure.name))
+    tab.press("delete")
+    give_reason(tab, "Illegible")
+    for at, account in accounts(tab) { expect account != balanced[at] }
+    tab.click("Undo")
+  }
 }
