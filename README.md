@@ -39,7 +39,7 @@ The proofs are about calls that return. All that's drawn and downloaded is only 
 **A blank is never zero.**
 
 - Proved: A check that needs a blank has no answer, and its column's total is only a floor, which is never too high. A blank never adds to what's unexplained. The county is reconciled just when every precinct balances, with no blanks. Ballots never move into a blank or out of one, and no move leaves one behind.
-- Only tested: That a cleared cell becomes a blank.
+- Only tested: That a cleared cell becomes a blank, and that its precinct, its group and the verdict then say so, in each layout and in the bars' spoken labels.
 
 **Each correction needs a reason, and keeps the first figure.**
 

@@ -1,5 +1,5 @@
 /* Tablets, phones and short windows. */
-.sidebar .drawer-handle { display: none; }
+.sidebar .drawer-handle, .verdict .caveat { display: none; }
 
 @media screen and (max-width: 74rem) {
   .page .workspace { position: relative; padding-bottom: 2.75rem; }
@@ -48,4 +48,8 @@
 
 @media (max-height: 28rem) {
   .page .verdict :is(.kicker, .deck), .page .instructions { display: none; }
+
+  /* Without its deck, the headline would pass for an exact count. */
+  .page .front .verdict { display: flex; flex-wrap: wrap; align-items: baseline; gap: 0 0.7rem; }
+  .page .verdict .caveat { display: block; }
 }

@@ -1,12 +1,16 @@
 // Shorts to the left of a center line and overs to the right, over a rule at every ten ballots.
 import ../rules/hints { pack_size }
+import ../rules/tally { Tally }
 
 // Every bar has one fixed scale, so that bars can be compared, and shrink as they're explained.
 pub const full_scale = pack_size
 
 // `remark` is written on whichever side is free.
-pub view Bars(short: Int, over: Int, remark: Str = "") {
-  <span class="bars" role="img" aria-label={"{short} short, {over} over. {remark}".trim()}>
+pub view Bars(tally: Tally, remark: Str = "") {
+  (short, over) = (tally.short, tally.over)
+  caveat = if tally.incomplete > 0 { ", and a blank could hide more" } else { "" }
+
+  <span class="bars" role="img" aria-label={"{short} short, {over} over{caveat}. {remark}".trim()}>
     <span class="half short">
       <Bar ballots={short} remark={if over > 0 { remark } else { "" }}/>
     </span>

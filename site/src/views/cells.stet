@@ -18,11 +18,7 @@ pub view LineCell(line: Line, field: Str) {
 
   match field {
     "number" => <Name line={line}/>
-    "lean" => <Bars
-      short={line.figures.short()}
-      over={line.figures.over()}
-      remark={remark_on(line)}
-    />
+    "lean" => <Bars tally={Tally.of([line.figures])} remark={remark_on(line)}/>
     "unexplained" => <Unexplained tally={Tally.of([line.figures])}/>
     "paper_gap" => <Gap amount={line.paper_gap}/>
     "voter_gap" => <Gap amount={line.voter_gap}/>
@@ -40,7 +36,7 @@ pub view GroupCell(group: Group, field: Str) {
   } else if field == "unexplained" {
     <Unexplained tally={@tally}/>
   } else if field == "lean" {
-    <Bars short={@tally.short} over={@tally.over}/>
+    <Bars tally={@tally}/>
   } else if field == "voter_gap" and @members.size > group.positions.size {
     <small class="left-out">"with {@members.size - group.positions.size} hidden"</small>
   }

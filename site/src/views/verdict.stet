@@ -7,6 +7,11 @@ pub view Headline() {
     <p class="kicker">"Countywide verdict"</p>
     <h1>{headline(desk.verdict, desk.totals)}</h1>
     <p class="deck">{deck(desk.verdict, desk.totals)}</p>
+    if desk.verdict == :unexplained and desk.totals.incomplete > 0 {
+      <p class="standfirst caveat">
+        "Blanks in {desk.totals.incomplete.with_noun("precinct", "precincts")} could hide more."
+      </p>
+    }
   </hgroup>
 }
 
