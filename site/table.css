@@ -27,6 +27,12 @@
 .data-grid .line-cell { align-content: center; min-height: 1.85rem; }
 .data-grid small { color: var(--muted-foreground); font-size: 0.72rem; }
 
+/* A column widens for a long number, which would read as another if it were cut off. A name or a
+   field doesn't widen its column. */
+.returns .data-grid table { table-layout: auto; }
+.data-grid th:nth-child(-n + 2) { min-width: var(--width); }
+.data-grid td:is(:first-child, :has(input, .left-out)) { max-width: 0; }
+
 /* The sort arrow sits under its label, which leaves narrow columns room for their names. */
 .data-grid th { height: 2.4rem; }
 .data-grid th .table-icon { position: absolute; inset: auto 0 -0.3rem; margin: auto; width: 0.7rem; height: 0.7rem; }

@@ -27,6 +27,10 @@
 
 b { font-size: 0.72rem; }
 
+/* The tip has room for three digits, so a longer number goes over the break in its bar. */
+.half:has(.long) { position: relative; justify-content: center; }
+.long { position: absolute; padding-inline: 0.15rem; background: var(--row-background, var(--background)); }
+
 i {
   margin-inline: 0.2rem;
   padding-inline: 0.15rem;

@@ -25,7 +25,7 @@ view Bar(ballots: Int, remark: Str) {
       class.off-scale={ballots > full_scale}
       style.width="{percent_of_scale(ballots)}%"
     ></span>
-    <b>{ballots.with_commas()}</b>
+    <b class.long={ballots >= 1000}>{ballots.with_commas()}</b>
   } else if not remark.is_empty() {
     <i>{remark}</i>
   }
