@@ -70,6 +70,46 @@ test "any swap of neighboring digits is found" (unused: u16, place: u8) {
   expect in_one_hall([figures]).has(:swapped_digits(fix(:unused, typed, unused)))
 }
 
+// Four of these add up to a count.
+type Part = Int where 0 <= it <= 249_999
+
+fn balanced_with(scanned: Part, spoiled: Part, provisional: Part, unused: Part) -> Figures {
+  issued = scanned + spoiled + provisional + unused
+  Figures { issued, scanned, spoiled, provisional, unused, check_ins: scanned + provisional }
+}
+
+test "every swap is found, in every figure and at every length" (
+  a: Part,
+  b: Part,
+  c: Part,
+  d: Part,
+) {
+  truth = balanced_with(a, b, c, d)
+  for figure in Figure.all {
+    count = truth.get(figure) else panic("none is blank")
+    for at in 1.."{count}".size {
+      var digits = "{count}".into_bytes()
+      digits.swap(at - 1, at)
+      typed = Count(digits.utf8_lossy().to_int() else panic("those are digits"))
+      hints = in_one_hall([truth.having(figure, typed)])
+      expect hints.has(:swapped_digits(fix(figure, typed, count))) == (typed != count)
+    }
+  }
+}
+
+test "every miscount of up to three unused packs is found" (
+  a: Part,
+  b: Part,
+  c: Part,
+  unused: Part,
+) {
+  for packs in [-3, -2, -1, 1, 2, 3] {
+    counted = Count.of(unused + packs * 50) else continue
+    figures = Figures { ..balanced_with(a, b, c, unused), unused: counted }
+    expect in_one_hall([figures]).has(:miscounted_packs(fix(:unused, counted, unused)))
+  }
+}
+
 test "paper that's off by up to three whole packs suggests a miscount" {
   unused = Count(each(225, 325, 425, 525))
   expect in_one_hall([Figures { ..sound, unused }])
