@@ -8,6 +8,19 @@ It's a web page with no server, written in Stet. Stet's pages are experimental, 
     stet test           # the page's tests need Chromium
     stet prove
 
+## Questions for the owner
+
+The brief doesn't settle these. Each says what the page does today.
+
+1. **Should an undone change leave a trace?** Undo takes the latest entry out of the journal, even one made in another tab, and the next change erases it for good. An audit log would keep it, marked as undone.
+2. **Should only one tab be able to edit?** Browsers have no lock on storage, so of two changes that two tabs save within a few milliseconds, one may be lost without a word.
+3. **Should the clerk be able to recover a save that can't be read?** All of it is refused. At her next change the warning goes, and the old text is kept under the key `canvass.unread`, which the page offers no way to open.
+4. **Should erasing a wrong figure lower the verdict?** Clearing precinct 108's scanned ballots takes it from 814 to 769, with one more precinct incomplete. It could go on counting the last known gap.
+5. **Should there be more hints, at the cost of more wrong ones?** A precinct with a blank gets none for digits or packs. A pack is blamed on the unused ballots, and on those issued only if too few are unused. Neighbors who are over in one check and short in the other get none, since no move would help.
+6. **Or fewer?** A hinted move only has to lower the pair's unexplained ballots, so it can turn one's 7 short into 7 over. "Wrong scanner?" is also offered for neighbors who share a scanner.
+7. **Should sorting order the groups too?** It orders the precincts within each group, so the worst hall doesn't come to the top.
+8. **Should a copied blank be spelled out?** It's copied as an empty cell, which pastes back as a blank, but which a spreadsheet adds up as 0. The downloads say "blank", which can't be pasted back.
+
 ## Using it
 
 - **Look.** Sort, search, filter, and group by polling place, ballot style or scanner. Click a precinct for its sums and its poll workers' log (†).
@@ -22,7 +35,7 @@ Work is saved in the browser. If a save fails, the page says so until one works.
 - A precinct has two checks. **Paper:** scanned + spoiled + provisional + unused = issued. **Voters:** scanned + provisional = check-ins. That takes provisional voters to sign the poll book, which not every county has them do.
 - A ballot that fails both checks counts once, so +7 and +7 is 7 unexplained. Gaps on opposite sides add up, so +7 and −7 is 14.
 - A group's totals include the precincts that a filter hides, and its heading says how many those are.
-- Undo takes the latest entry out of the journal, even one made in another tab. So the journal lists the changes that stand, and isn't a tamper-proof audit log.
+- The journal lists the changes that stand, and isn't a tamper-proof audit log (question 1).
 - Hints look for two neighboring digits that were swapped, and for up to three packs of 50. If neighbors mirror each other in only one check, the hint is about unused ballots or check-ins, and not the scanner.
 - A figure is a whole number up to 999,999.
 
@@ -51,14 +64,14 @@ The proofs are about calls that return. All that's drawn and downloaded is only 
 - Proved: A move of at least one ballot between two precincts is accepted just when both figures are filled in and would stay from 0 to 999,999, and neither precinct has changed since the clerk saw it. The ballots leave and arrive, no other figure changes, and every column's total stays the same.
 - Proved: After any run of records, undos and redos, Undo takes back the whole of the latest change and no more, and Redo makes the whole of the one undone last. Each tells the page which change that was. The ledger also stays *sound*, which means that each entry, undone or not, fits the figures that those before it leave. Sound work on this county's figures reads back from its JSON as it was written.
 - Checked at run time, whenever a save is read: That it's sound, has this county's first figures and has its reasons. If not, all of it is refused, and the page says so.
-- Only tested: That the browser keeps the save through a reload, and shares it between tabs. Browsers have no lock for that, so of two changes that two tabs save within a few milliseconds, one may be lost.
+- Only tested: That the browser keeps the save through a reload, and shares it between tabs (question 2). Also, that the page warns of a failed save, and asks before it's left.
 
 **Hints change nothing until accepted.**
 
 - Checked by the compiler: Only the form that asks for a reason records a change. Only the Undo and Redo buttons and the keyboard's shortcuts undo or redo, and only the masthead starts over. The one other write to the saved work is for setting hints aside and bringing them back.
 - Proved: Starting over waits for a yes in a dialog. Every hint can be accepted. A hinted correction balances its precinct. A hinted move stays in one hall, and leaves the county with less unexplained.
 - Proved: Every mirrored pair in a hall gets its hint, if the move can be made. That's two precincts with no blanks, one over and the other short by the same amount, in both checks or in one while the other is even.
-- Only tested: That setting a hint aside leaves the figures alone, and that the form records only when it's submitted. Also, that swapped digits and miscounted packs are found, and so is a mix-up beside a blank or a second mistake.
+- Only tested: That setting a hint aside leaves the figures alone, and that the form records only when it's submitted. Also, that swapped digits and miscounted packs are found, and so is a mix-up beside a blank or a second mistake, if the two are still over and short by the same amount.
 
 **Filters never alter the verdict.**
 
