@@ -72,7 +72,7 @@ fn change_set_aside(make_change: pure fn(edit List<Hint>)) {
   @store.change(work => make_change(edit work.set_aside))
 }
 
-// Returns false if the change no longer fits, as when another tab got there first.
+// Returns false if another tab got to one of its precincts first.
 pub fn record(change: Change, reason: Reason, seen: [Figures]) -> Bool {
   entry = Entry { change, reason, at: Clock.now() }
   @store.change(work => work.books.record(entry, seen))

@@ -135,3 +135,13 @@ test "a reason that can't be seen is no reason" {
   expect headline(tab) == "814 ballots unexplained"
     and tab.is_visible("Every change needs a reason.")
 }
+
+test "the form says so if another tab corrected the figure while it was being typed" {
+  set_time_limit(120s)
+  (first, second) = (open_tab("/"), open_tab("/"))
+  first.click(cell(108, "scanned"))
+  first.press("5")
+  correct(second, 108, "scanned", "583")
+  first.press("enter")
+  expect first.has_text(css("dialog"), "another tab") and first.is_disabled("Record")
+}

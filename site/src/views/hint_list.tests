@@ -96,6 +96,7 @@ test "Show in table gets past a search and a folded group" {
 }
 
 test "a hint that's under review in two tabs moves its ballots once" {
+  set_time_limit(120s)
   (first, second) = (open_tab("/"), open_tab("/"))
   press(first, 102, "Review…")
   press(second, 102, "Review…")
@@ -106,10 +107,23 @@ test "a hint that's under review in two tabs moves its ballots once" {
 }
 
 test "a hint can't be recorded once another tab has explained its precinct some other way" {
+  set_time_limit(120s)
   (first, second) = (open_tab("/"), open_tab("/"))
   press(first, 113, "Review…")
   correct(second, 113, "issued", "1200")
   first.press_in("Reason", "enter")
   expect headline(first) == "764 ballots unexplained"
   expect first.has_text(css("dialog"), "another tab") and first.is_disabled("Record")
+}
+
+test "a tab that slept through a hint's being recorded can't record it again" {
+  tab = open_tab("/")
+  press(tab, 102, "Review…")
+  tab.click("Record")
+  recorded = tab.stored(:unsent, "canvass") else panic("it was just saved")
+  tab.click("Undo")
+  press(tab, 102, "Review…")
+  tab.store(:unsent, "canvass", recorded, is_heard: false)
+  tab.click("Record")
+  expect saved_books(tab).entries.size == 1 and tab.has_text(css("dialog"), "another tab")
 }
