@@ -8,19 +8,6 @@ It's a web page with no server, written in Stet. Stet's pages are experimental, 
     stet test           # the page's tests need Chromium
     stet prove
 
-## Questions for the owner
-
-The brief doesn't settle these. Each says what the page does today.
-
-1. **Should an undone change leave a trace?** Undo takes the latest entry out of the journal, even one made in another tab, and the next change erases it for good. An audit log would keep it, marked as undone.
-2. **Should only one tab be able to edit?** Browsers have no lock on storage, so of two changes that two tabs save within a few milliseconds, one may be lost without a word.
-3. **Should the clerk be able to recover a save that can't be read?** All of it is refused. At her next change the warning goes, and the old text is kept under the key `canvass.unread`, which the page offers no way to open.
-4. **Should erasing a wrong figure lower the verdict?** Clearing precinct 108's scanned ballots takes it from 814 to 769, with one more precinct incomplete. It could go on counting the last known gap.
-5. **Should there be more hints, at the cost of more wrong ones?** A precinct with a blank gets none for digits or packs. A pack is blamed on the unused ballots, and on those issued only if too few are unused. Neighbors who are over in one check and short in the other get none, since no move would help.
-6. **Or fewer?** A hinted move only has to lower the pair's unexplained ballots, so it can turn one's 7 short into 7 over. "Wrong scanner?" is also offered for neighbors who share a scanner.
-7. **Should sorting order the groups too?** It orders the precincts within each group, so the worst hall doesn't come to the top.
-8. **Should a copied blank be spelled out?** It's copied as an empty cell, which pastes back as a blank, but which a spreadsheet adds up as 0. The downloads say "blank", which can't be pasted back.
-
 ## Using it
 
 - **Look.** Sort, search, filter, and group by polling place, ballot style or scanner. Click a precinct for its sums and its poll workers' log (†).
@@ -30,12 +17,35 @@ The brief doesn't settle these. Each says what the page does today.
 
 Work is saved in the browser. If a save fails, the page says so until one works. It asks before it's left with anything unsaved or half entered. The ⋯ menu downloads the returns and the journal as CSV, or starts over.
 
+## What the owner has settled
+
+**The journal shows every figure that ever stood.**
+
+- Nothing but Start over removes a line or renumbers one. A change keeps its number, time and reason, and is marked "Undone" while it doesn't stand, in the journal and under its precinct.
+- Each Undo or Redo that does something adds a numbered, timed line, such as "Undid No. 1", and asks for no reason. A new change ends the chance to redo. The Journal tab counts the changes that stand.
+- In the download, an Undo or Redo has a row for each figure that it changed. Applying all the rows in order to the figures first reported gives today's.
+- A save from before these lines were kept gets an Undo line for each of its undone changes. Those come last, and their time is "unknown".
+
+**Several tabs may edit.** Browsers have no lock on storage, so of two changes that two tabs save within a few milliseconds, one may be lost without a word.
+
+**A save that can't be read is kept.** Its warning stays through changes, reloads and Start over, until the clerk discards it, which asks first. She can download its exact text. Neither touches her new work. Only one is kept: if another save becomes unreadable, the later one takes its place.
+
+**Blanks are spelled out.** A blank figure, or a cell that shows "?", is copied as "blank". Typing or pasting "blank", in any letter case, makes a figure blank, as an empty cell does. An erased figure's gap stops counting, and its precinct is incomplete.
+
+**A hint helps every precinct that it touches.**
+
+- Accepting one leaves each of them with fewer unexplained ballots. Of the moves that would, the one that explains the most is hinted.
+- A move of scanned ballots is "Wrong scanner?", or "Wrong precinct?" if the two share a scanner.
+- A precinct with a blank gets no hint for digits or packs. A pack is blamed on the unused ballots, and on those issued only if too few are unused. Neighbors who are over in one check and short in the other get none.
+
+**Sorting first by Unexplained orders the groups too,** by their headings' totals and in the same direction. A total with a blank in it counts as just more than the same total without, so "?" lies between 0 and 1. Ties go by name, A to Z, in both directions. Under any other sort, the groups go by name.
+
 ## Where the brief was silent
 
 - A precinct has two checks. **Paper:** scanned + spoiled + provisional + unused = issued. **Voters:** scanned + provisional = check-ins. That takes provisional voters to sign the poll book, which not every county has them do.
 - A ballot that fails both checks counts once, so +7 and +7 is 7 unexplained. Gaps on opposite sides add up, so +7 and −7 is 14.
 - A group's totals include the precincts that a filter hides, and its heading says how many those are.
-- The journal lists the changes that stand, and isn't a tamper-proof audit log (question 1).
+- The journal is kept in the browser, and isn't tamper-proof.
 - Hints look for two neighboring digits that were swapped, and for up to three packs of 50. If neighbors mirror each other in only one check, the hint is about unused ballots or check-ins, and not the scanner.
 - A figure is a whole number up to 999,999.
 
@@ -64,7 +74,7 @@ The proofs are about calls that return. All that's drawn and downloaded is only 
 - Proved: A move of at least one ballot between two precincts is accepted just when both figures are filled in and would stay from 0 to 999,999, and neither precinct has changed since the clerk saw it. The ballots leave and arrive, no other figure changes, and every column's total stays the same.
 - Proved: After any run of records, undos and redos, Undo takes back the whole of the latest change and no more, and Redo makes the whole of the one undone last. Each tells the page which change that was. The ledger also stays *sound*, which means that each entry, undone or not, fits the figures that those before it leave. Sound work on this county's figures reads back from its JSON as it was written.
 - Checked at run time, whenever a save is read: That it's sound, has this county's first figures and has its reasons. If not, all of it is refused, and the page says so.
-- Only tested: That the browser keeps the save through a reload, and shares it between tabs (question 2). Also, that the page warns of a failed save, and asks before it's left.
+- Only tested: That the browser keeps the save through a reload, and shares it between tabs. Also, that the page warns of a failed save, and asks before it's left.
 
 **Hints change nothing until accepted.**
 
