@@ -1,6 +1,7 @@
-import test_tabs { css, open_tab }
+import test_tabs { BrowserTab, css, open_tab }
+import extra/data_table/clipboard_text
 import ./clerk {
-  correct, group_totals, headline, in_precinct, open_mid_work, precincts_shown, saved_books,
+  cell, correct, group_totals, headline, in_precinct, open_mid_work, precincts_shown, saved_books,
 }
 
 with test_tabs
@@ -127,4 +128,16 @@ test "a precinct leaves the unresolved list once it balances" {
   tab.type("Show", "Unresolved")
   correct(tab, 105, "spoiled", "13")
   expect precincts_shown(tab).starts_with("102 103 108") and group_totals(tab)[0] == "28"
+}
+
+test "105's blank is copied as a word, and not as an empty cell" {
+  tab = open_tab("/")
+  tab.click(cell(105, "issued"))
+  for _ in 0..3 { tab.press("shift+right") }
+  tab.press("ctrl+c")
+  expect copied_cells(tab) == [["700", "473", "blank", "2"]]
+}
+
+fn copied_cells(tab: BrowserTab) -> List<List<Text>> {
+  clipboard_text.read(tab.copied() else panic("nothing was copied"))
 }

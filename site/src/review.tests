@@ -145,3 +145,15 @@ test "the form says so if another tab corrected the figure while it was being ty
   first.press("enter")
   expect first.has_text(css("dialog"), "another tab") and first.is_disabled("Record")
 }
+
+test "typing Blank over a figure erases it, and pasting blanks is refused" {
+  tab = open_tab("/")
+  tab.click(cell(108, "scanned"))
+  for key in ["shift+b", "l", "a", "n", "k"] { tab.press(key) }
+  expect tab.value(css("[role=grid] input")) == "Blank"
+  tab.press("enter")
+  give_reason(tab, "Illegible")
+  expect headline(tab) == "769 ballots unexplained" and tab.has_text(css(".deck"), "blanks in 6 ")
+  tab.paste(css("[role=grid]"), "blanks")
+  expect tab.has_text(css(".grid-news"), "Nothing was changed.") and not tab.is_visible("Record")
+}
