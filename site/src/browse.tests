@@ -3,6 +3,7 @@ import extra/data_table/clipboard_text
 import ./clerk {
   cell, correct, group_totals, headline, in_precinct, open_mid_work, precincts_shown, saved_books,
 }
+import ./rules/figures { Figure }
 
 with test_tabs
 
@@ -140,4 +141,40 @@ test "105's blank is copied as a word, and not as an empty cell" {
 
 fn copied_cells(tab: BrowserTab) -> List<List<Text>> {
   clipboard_text.read(tab.copied() else panic("nothing was copied"))
+}
+
+// What a spreadsheet should get for a number or a mark in the table.
+fn as_copied(shown: Str) -> Text {
+  match shown {
+    "?" => "blank"
+    "✓" => "0"
+    else => shown.replace(",", "").replace("≥", "").replace("+", "").replace("−", "-")
+  }
+}
+
+test "every cell is copied as it's shown, and none as empty, whichever figure is blank" {
+  set_time_limit(120s)
+  tab = open_tab("/")
+
+  // Each of the first hall's six precincts loses a different figure.
+  for at, figure in Figure.all { correct(tab, 101 + at, figure.name, "") }
+  tab.resize(1280, 1400)
+  tab.type("Show", "Incomplete")
+  tab.click(css("th button", text: "Scanned"))
+  tab.click(css(".table-group button", text: "Creamery Hall"))
+
+  numbers = tab.texts(css(".precinct-number"))
+  expect numbers.size == 9
+  for keys in ["ctrl+c", "meta+c", "ctrl+shift+c"] {
+    tab.set_clipboard("")
+    tab.click(cell(101, "unused"))
+    tab.press("ctrl+a")
+    tab.press(keys)
+    expect copied_cells(tab).map(cells => cells[0]) == numbers
+    for cells in copied_cells(tab) {
+      number = cells[0].to_int() else panic("it's a precinct's number")
+      shown = tab.texts(in_precinct(number, ":is(.unexplained, [data-cell], .gap)"))
+      expect cells[2..] == shown.map(text => as_copied(text)) and not cells.has("")
+    }
+  }
 }

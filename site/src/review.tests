@@ -37,7 +37,7 @@ test "a canceled correction leaves neither its figure nor its reason" {
 
 test "what isn't a count, or isn't a change, isn't proposed" {
   tab = open_tab("/")
-  for typed in ["-3", "5.5", "5,5", "many", "1000000", "538"] {
+  for typed in ["-3", "5.5", "5,5", "many", "blanks", "blank5", "1000000", "538"] {
     enter(tab, 108, "scanned", typed)
     expect not tab.is_visible("Record")
     tab.press("escape")
@@ -156,4 +156,33 @@ test "typing Blank over a figure erases it, and pasting blanks is refused" {
   expect headline(tab) == "769 ballots unexplained" and tab.has_text(css(".deck"), "blanks in 6 ")
   tab.paste(css("[role=grid]"), "blanks")
   expect tab.has_text(css(".grid-news"), "Nothing was changed.") and not tab.is_visible("Record")
+}
+
+test "a blank can be typed or pasted in any letter case, however the edit ends" {
+  set_time_limit(120s)
+  tab = open_tab("/")
+  for word in ["", "blank", "BLANK", " bLaNk "] {
+    for ending in ["enter", "tab", "another cell", "outside the grid", "paste"] {
+      tab.double_click(cell(108, "scanned"))
+      tab.type(css("[role=grid] input"), word)
+      match ending {
+        "another cell" => tab.click(cell(107, "issued"))
+        "outside the grid" => tab.focus("Search")
+        "paste" => {
+          tab.press("escape")
+          tab.paste(css("[role=grid]"), "{word}\r\n")
+        }
+        else => tab.press(ending)
+      }
+
+      expect (word, ending, tab.texts(css(".revision"))) == (word, ending, ["Scanned 538 → blank"])
+      tab.click("Cancel")
+    }
+
+    tab.click(cell(102, "issued"))
+    tab.paste(css("[role=grid]"), "{word}\n1,300\n{word}\n")
+    expect tab.texts(css(".revision"))
+      == ["Issued 1,250 → blank", "Issued 1,200 → 1,300", "Issued 1,000 → blank"]
+    tab.click("Cancel")
+  }
 }
