@@ -62,7 +62,7 @@ The proofs are about calls that return. All that's drawn and downloaded is only 
 **A blank is never zero.**
 
 - Proved: A check that needs a blank has no answer, and its column's total is only a floor, which is never too high. A blank never adds to what's unexplained. The county is reconciled just when every precinct balances, with no blanks. Ballots never move into a blank or out of one, and no move leaves one behind.
-- Only tested: That a cleared cell becomes a blank, and that its precinct, its group and the verdict then say so, in each layout and in the bars' spoken labels.
+- Only tested: That a cleared cell becomes a blank, and that its precinct, its group and the verdict then say so, in each layout and in the bars' spoken labels. Also, that a blank is copied as "blank", which can be typed or pasted back.
 
 **Each correction needs a reason, and keeps the first figure.**
 
@@ -109,4 +109,5 @@ The page uses Stet's data table and its grid, dialog, toasts, tabs, menus, toolt
 - extra/undo keeps whole copies in memory. The journal is already the history, and outlasts a reload.
 - extra/panes would keep the sidebar beside the table, where a narrow window needs it to be a drawer.
 - The data table's column chooser could hide the unexplained ballots.
+- The grid's own cell editor would empty itself as "blank" was typed.
 - extra/diff_view compares text, and a change here is one number.

@@ -98,19 +98,30 @@ fn row_at_cursor() -> Size? { row_on(try @cursor.lines.get(try @cursor.cell?.lin
 // A group's heading has no row.
 fn row_on(line: data_table.Line) -> Size? { @table.row_at(try line.position())?.record.row }
 
-// The grid doesn't read the commas that the page writes in its figures.
-pub fn drop_typed_commas() {
-  if @cursor.editing is some(editing) { @cursor.set_text(words.without_commas(editing.text)) }
-}
+pub fn type_figure(typed: Str) { @cursor.set_text(words.for_grid(typed)) }
 
-// By now the grid has refused such a paste, so this offers it again without them.
-pub fn drop_pasted_commas(paste: TextEvent) {
+// By now the grid has refused a paste that has commas or "blank", so this offers it again without.
+pub fn paste_plainly(paste: TextEvent) {
   if paste.in_text_field { return }
   pasted = clipboard_text.read(paste.text)
-  plain = pasted.map(cells => cells.map(text => words.without_commas(text)))
+  plain = pasted.map(cells => cells.map(text => words.for_grid(text)))
   if plain != pasted {
     @cursor.paste(TextEvent { ..paste, text: clipboard_text.write(plain) })
   }
+}
+
+// The grid copies a blank as an empty cell, and has no setting for that. So it's left to announce
+// the copy, and then this replaces its text.
+pub action copy_block() {
+  skip if running
+
+  block = @cursor.block else return
+  chosen = @table.visible_columns[block.left..block.right + 1]
+  positions = @cursor.lines[block.top..block.bottom + 1].filter_map(line => line.position())
+  rows = @table.rows_at(positions).map(line => line.copied(chosen))
+  if rows.is_empty() { return }
+  @cursor.copy_block()
+  _ = await Clipboard.write(clipboard_text.write(rows))
 }
 
 fn propose_edits(edits: [grid.Edit<Line>]) {

@@ -139,6 +139,17 @@ test "105's blank is copied as a word, and not as an empty cell" {
   expect copied_cells(tab) == [["700", "473", "blank", "2"]]
 }
 
+test "a blank that's copied alone, or at either end of a column, isn't lost" {
+  tab = open_tab("/")
+  tab.click(cell(105, "spoiled"))
+  tab.press("ctrl+c")
+  expect copied_cells(tab) == [["blank"]]
+  for keys in ["shift+up", "ctrl+c"] { tab.press(keys) }
+  expect copied_cells(tab) == [["19"], ["blank"]]
+  for keys in ["shift+down", "shift+down", "ctrl+c"] { tab.press(keys) }
+  expect copied_cells(tab) == [["blank"], ["5"]] and tab.is_visible("Copied 2 cells")
+}
+
 fn copied_cells(tab: BrowserTab) -> List<List<Text>> {
   clipboard_text.read(tab.copied() else panic("nothing was copied"))
 }

@@ -48,6 +48,12 @@ fn line_of(row: Size, figures: Figures) -> Line {
   }
 }
 
+// Its cells as they go to a spreadsheet, which would add up an empty one as 0.
+pub fn Line.copied(self, chosen: [Column]) -> List<Text> {
+  known = fields.values(self).filter(it => not it.text.is_empty())
+  chosen.map(wanted => known.first_where(it => it.name == wanted.field)?.text else "blank")
+}
+
 pub table Grouping | label: Str      | field: Str {
   place            | "Polling place" | "place"
   style            | "Ballot style"  | "style"

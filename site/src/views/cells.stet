@@ -1,5 +1,6 @@
 // What's in each cell of the table.
 import extra/data_table { Group }
+import extra/data_table/grid
 import ../browse
 import ../county/county
 import ../desk
@@ -71,6 +72,21 @@ view FigureCell(line: Line, figure: Figure) {
   >
     {words.count(count)}
   </span>
+}
+
+// The grid's own editor shows the text that it's given, so "blank" would vanish as it was typed.
+pub view FigureEditor(editing: grid.Editing<Line>) {
+  var typed = editing.text
+
+  <input
+    id={browse.cursor.editor_id}
+    autocomplete="off"
+    aria-label={editing.column.label}
+    aria-invalid={editing.problem is not none}
+    value={edit @typed}
+    on.input={browse.type_figure(value)}
+    on.blur={_ = browse.cursor.keep()}
+  />
 }
 
 view Unexplained(tally: Tally) {

@@ -31,7 +31,7 @@ pub view Guide(on.close) {
       </p>
       <p>
         <b>"To correct a figure,"</b>
-        " double-click it, or arrow to it and type. Delete makes it blank, and you can paste from a spreadsheet. "
+        " double-click it, or arrow to it and type. Delete makes it blank, as does typing “blank”, and you can paste from a spreadsheet. "
         "To move ballots, click a precinct and choose Reassign. Your work is saved in this browser."
       </p>
       <shortcuts.Sheet commands={commands.all}/>

@@ -1,11 +1,12 @@
 // The table of every precinct's returns, with its toolbar and its footnote.
+import browser
 import extra/data_table
 import extra/data_table/grid
 import ../browse
 import ../desk
 import ../sheet { Grouping, Showing }
 import ../sidebar
-import ./cells { GroupCell, LineCell }
+import ./cells { FigureEditor, GroupCell, LineCell }
 
 pub view Returns() {
   <section class="returns" aria-label="Returns">
@@ -16,18 +17,31 @@ pub view Returns() {
       label="Precincts"
       id="returns-grid"
       class="pin-first"
-      on.input={browse.drop_typed_commas()}
-      on.paste={browse.drop_pasted_commas(event)}
+      on.mount={take_over_copying(element)}
+      on.paste={browse.paste_plainly(event)}
     >
       view cell(line, field) {
         <div class="line-cell" on.pointerdown={sidebar.turn_to(:precinct)}>
           <LineCell line={line} field={field}/>
         </div>
       }
+      view editor(editing) { <FigureEditor editing={editing}/> }
       view subtotal(group, field) { <GroupCell group={group} field={field}/> }
     </grid.Grid>
     <Footnote/>
   </section>
+}
+
+// The grid lets no key that it uses bubble up, so this catches the keys for Copy on their way down.
+fn take_over_copying(box: HTMLElement) {
+  box.on_keydown(key => {
+    is_copy = (key.ctrl_key or key.meta_key) and not key.alt_key and key.key is "c" | "C"
+    if is_copy and key.target?.as<HTMLElement>()?.get_attribute("role") == "grid" {
+      key.prevent_default()
+      key.stop_propagation()
+      browse.copy_block()
+    }
+  }, capture: true)
 }
 
 // There's no column chooser, since that could hide the unexplained ballots.
