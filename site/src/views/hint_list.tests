@@ -127,3 +127,14 @@ test "a tab that slept through a hint's being recorded can't record it again" {
   tab.click("Record")
   expect saved_books(tab).entries.size == 1 and tab.has_text(css("dialog"), "another tab")
 }
+
+test "no hint would turn 110 from 7 short to 7 over" {
+  tab = open_tab("/")
+  at_first = tab.texts(css("[data-hint]"))
+  correct(tab, 109, "scanned", "838")
+  correct(tab, 110, "unused", "364")
+  open_hints(tab)
+  expect headline(tab) == "828 ballots unexplained"
+  expect evidence(tab, 109) + evidence(tab, 110) == []
+  expect at_first.size == 19 and tab.texts(css("[data-hint]")) == at_first
+}
