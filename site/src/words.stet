@@ -6,8 +6,8 @@ import ./rules/tally { ColumnTotal, Tally }
 
 pub fn count(figure: Count?) -> Text { figure?.with_commas() else "blank" }
 
-// The grid can't read a figure as `count` writes it, so this turns "blank" into "", and "1,150" into
-// "1150". It leaves "1,15" alone, which may be a slip.
+// The grid can't read a figure as `count` writes it, so this turns "blank" into "", and "1,150"
+// into "1150". It leaves "1,15" alone, which may be a slip.
 pub fn for_grid(typed: Str) -> Text {
   if typed.trim().equals_no_case_ascii("blank") { return "" }
   digits = typed.replace(",", "")

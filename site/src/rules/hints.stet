@@ -23,6 +23,7 @@ pub fn Hint.change(self) -> Change {
 pub fn find(rows: [Figures], halls: [Text]) -> List<Hint> {
   require halls.size == rows.size
   claim every hint in result { is_helpful(hint, rows, halls) }
+  claim every hint in result { helps_each_precinct(hint.change(), rows) }
 
   // Every mirrored pair in a hall gets its hint, however many other pairs there are.
   claim every move: Reassignment {
@@ -50,6 +51,16 @@ spec fn is_helpful(hint: Hint, rows: [Figures], halls: [Text]) -> Bool {
     :mix_up(move) => halls.get(move.from) == halls.get(move.to) and explained_by(move, rows) > 0
     :swapped_digits(correction) | :miscounted_packs(correction) => balances(correction, rows)
   }
+}
+
+// No precinct that the change touches is left as badly off as it was, whatever another one gains.
+spec fn helps_each_precinct(change: Change, rows: [Figures]) -> Bool {
+  change.fits(rows)
+    and if change.applied_to(rows) returns after {
+      every row, before in rows {
+        after[row] == before or after[row].unexplained() < before.unexplained()
+      }
+    }
 }
 
 // `is_helpful` shares its helpers with the search, so this says what accepting such a hint does
