@@ -79,9 +79,9 @@ The proofs are about calls that return. All that's drawn and downloaded is only 
 **Hints change nothing until accepted.**
 
 - Checked by the compiler: Only the form that asks for a reason records a change. Only the Undo and Redo buttons and the keyboard's shortcuts undo or redo, and only the masthead starts over. The one other write to the saved work is for setting hints aside and bringing them back.
-- Proved: Starting over waits for a yes in a dialog. Every hint can be accepted. A hinted correction balances its precinct. A hinted move stays in one hall, and leaves the county with less unexplained.
+- Proved: Starting over waits for a yes in a dialog. Every hint can be accepted. A hinted correction balances its precinct. A hinted move stays in one hall. Every hint leaves each precinct that it changes with fewer unexplained ballots.
 - Proved: Every mirrored pair in a hall gets its hint, if the move can be made. That's two precincts with no blanks, one over and the other short by the same amount, in both checks or in one while the other is even.
-- Only tested: That setting a hint aside leaves the figures alone, and that the form records only when it's submitted. Also, that swapped digits and miscounted packs are found, and so is a mix-up beside a blank or a second mistake, if the two are still over and short by the same amount.
+- Only tested: That setting a hint aside leaves the figures alone, and that the form records only when it's submitted. Also, that swapped digits and miscounted packs are found, and so is a mix-up beside a blank or a second mistake, if the two are still over and short by the same amount and a move would help both. Which move is chosen there is only tested too.
 
 **Filters never alter the verdict.**
 

@@ -23,7 +23,6 @@ pub fn Hint.change(self) -> Change {
 pub fn find(rows: [Figures], halls: [Text]) -> List<Hint> {
   require halls.size == rows.size
   claim every hint in result { is_helpful(hint, rows, halls) }
-  claim every hint in result { helps_each_precinct(hint.change(), rows) }
 
   // Every mirrored pair in a hall gets its hint, however many other pairs there are.
   claim every move: Reassignment {
@@ -45,22 +44,13 @@ pub fn find(rows: [Figures], halls: [Text]) -> List<Hint> {
 }
 
 // A hint can always be accepted. A correction then balances its precinct, and a mix-up stays within
-// one hall and leaves fewer ballots unexplained.
+// one hall and leaves fewer ballots unexplained in both precincts.
 spec fn is_helpful(hint: Hint, rows: [Figures], halls: [Text]) -> Bool {
   match hint {
     :mix_up(move) => halls.get(move.from) == halls.get(move.to) and explained_by(move, rows) > 0
-    :swapped_digits(correction) | :miscounted_packs(correction) => balances(correction, rows)
+    :swapped_digits(correction) | :miscounted_packs(correction) =>
+      balances(correction, rows) and correction.from is not none
   }
-}
-
-// No precinct that the change touches is left as badly off as it was, whatever another one gains.
-spec fn helps_each_precinct(change: Change, rows: [Figures]) -> Bool {
-  change.fits(rows)
-    and if change.applied_to(rows) returns after {
-      every row, before in rows {
-        after[row] == before or after[row].unexplained() < before.unexplained()
-      }
-    }
 }
 
 // `is_helpful` shares its helpers with the search, so this says what accepting such a hint does
@@ -72,6 +62,13 @@ pub proof fn accepting_a_hint_helps(hint: Hint, rows: [Figures], halls: [Text]) 
     match hint {
       :mix_up(_) => after.sum(row => row.unexplained()) < rows.sum(row => row.unexplained())
       :swapped_digits(fix) | :miscounted_packs(fix) => after[fix.row].is_balanced()
+    }
+  }
+
+  // No precinct that it touches is left as badly off as it was, whatever another one gains.
+  claim if hint.change().applied_to(rows) returns after {
+    every row, before in rows {
+      after[row] == before or after[row].unexplained() < before.unexplained()
     }
   }
 }
@@ -178,12 +175,14 @@ spec fn are_mirrored(here: Figures, there: Figures) -> Bool {
     and held + gap <= max_count
 }
 
-// How many fewer ballots the move would leave unexplained. It's 0 for one that can't be made.
+// How many fewer ballots the move would leave unexplained. It's 0 for one that can't be made, or
+// that doesn't help both precincts.
 fn explained_by(move: Reassignment, rows: [Figures]) -> Int {
   if move.obstacle(rows) is not none { return 0 }
   after = Change.reassign(move).applied_to(rows)
-  before = rows[move.from].unexplained() + rows[move.to].unexplained()
-  before - after[move.from].unexplained() - after[move.to].unexplained()
+  in_giver = rows[move.from].unexplained() - after[move.from].unexplained()
+  in_taker = rows[move.to].unexplained() - after[move.to].unexplained()
+  if in_giver > 0 and in_taker > 0 { in_giver + in_taker } else { 0 }
 }
 
 // What a figure might really have been.
@@ -191,7 +190,8 @@ data Guess { figure: Figure, count: Int }
 
 fn balancing(rows: [Figures], row: Size, guesses: [Guess]) -> List<Correction> {
   require row < rows.size
-  claim every correction in result { balances(correction, rows) }
+  proved require every guess in guesses { rows[row].get(guess.figure) is not none }
+  claim every correction in result { balances(correction, rows) and correction.from is not none }
 
   corrections = guesses.filter_map(guess => {
     count = try Count.of(guess.count)
@@ -209,6 +209,8 @@ fn balances(correction: Correction, rows: [Figures]) -> Bool {
 // Each figure with each pair of neighboring digits exchanged. That includes a leading zero, since
 // 30 that's typed as 03 is kept as 3.
 fn digit_swaps(figures: Figures) -> List<Guess> {
+  claim every guess in result { figures.get(guess.figure) is not none }
+
   if figures.unexplained() == 0 { return [] }
   var guesses = List<Guess>()
   for figure in Figure.all {

@@ -47,6 +47,38 @@ test "a second mistake, or a blank, doesn't hide a mix-up" {
   expect in_one_hall([seven_over, neighbor]) == [moved(0, 1, :scanned, 7)]
 }
 
+type Gap = Int where -3 <= it <= 3
+
+fn off_by(paper: Gap, voters: Gap) -> Figures {
+  Figures { ..sound, unused: 375 + paper, check_ins: 617 - voters }
+}
+
+test "of the moves that help both precincts, the first that explains the most is hinted" {
+  set_time_limit(120s)
+  gaps: List<Gap> = [-3, -2, -1, 0, 1, 2, 3]
+  precincts = gaps.flat_map(paper => gaps.map(voters => off_by(paper, voters)))
+  for over in precincts.filter(it => it.over() > 0) {
+    for short in precincts.filter(it => it.short() == over.over()) {
+      count = Count(over.over())
+      moves = [
+        moved(0, 1, :scanned, count),
+        moved(0, 1, :unused, count),
+        moved(1, 0, :check_ins, count),
+      ]
+      var best = List<Hint>(), least = Int.max_value()
+      for move in moves {
+        left = move.change().applied_to([over, short]).map(it => it.unexplained())
+        if left[0] < over.unexplained() and left[1] < short.unexplained() and left.sum() < least {
+          best = [move]
+          least = left.sum()
+        }
+      }
+
+      expect in_one_hall([over, short]).filter(hint => moves.has(hint)) == best
+    }
+  }
+}
+
 test "swapped digits are found in the figure that the two checks point to" {
   expect in_one_hall([Figures { ..sound, scanned: 621 }])
     == [:swapped_digits(fix(:scanned, 621, 612))]
