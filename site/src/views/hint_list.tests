@@ -138,3 +138,22 @@ test "no hint would turn 110 from 7 short to 7 over" {
   expect evidence(tab, 109) + evidence(tab, 110) == []
   expect at_first.size == 19 and tab.texts(css("[data-hint]")) == at_first
 }
+
+test "104 and 106 share a scanner, so it's the precinct that was wrong" {
+  tab = open_tab("/")
+  correct(tab, 104, "scanned", "740")
+  correct(tab, 106, "scanned", "969")
+  open_hints(tab)
+  expect headline(tab) == "832 ballots unexplained"
+  expect evidence(tab, 104)[0].ends_with("Perhaps 9 scanned ballots belong to 106.")
+  expect tab.texts(css("[data-hint='104'] h3")) == ["Wrong precinct?"]
+  expect tab.texts(css("[data-hint='102'] h3")) == ["Wrong scanner?"]
+  for number in [104, 106] {
+    expect tab.texts(in_precinct(number, ".bars i")) == ["wrong precinct?"]
+  }
+
+  press(tab, 104, "Review…")
+  expect tab.value("Reason") == "Ballots were counted under the wrong precinct"
+  tab.click("Record")
+  expect headline(tab) == "814 ballots unexplained"
+}
