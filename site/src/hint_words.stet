@@ -1,6 +1,6 @@
 // How hints are put to the clerk.
 import ./county/county
-import ./rules/change { Correction }
+import ./rules/change { Correction, Reassignment }
 import ./rules/figures { Figures }
 import ./rules/hints { Hint, pack_size }
 import ./words
@@ -8,12 +8,17 @@ import ./words
 // The note beside a precinct's bar.
 pub fn remark(hint: Hint) -> Str {
   match hint {
+    :mix_up(move) if move.figure == :scanned and shares_scanner(move) => "wrong precinct?"
     :mix_up(move) if move.figure == :scanned => "wrong scanner?"
     :mix_up(move) if move.figure == :check_ins => "wrong poll book?"
     :mix_up(_) => "wrong box?"
     :swapped_digits(_) => "swapped digits?"
     :miscounted_packs(_) => "pack miscount?"
   }
+}
+
+fn shares_scanner(move: Reassignment) -> Bool {
+  county.all[move.from].scanner == county.all[move.to].scanner
 }
 
 pub fn evidence(hint: Hint, rows: [Figures]) -> Text {
@@ -43,6 +48,8 @@ fn remedy(fix: Correction) -> Text {
 // What goes in the journal, unless the clerk writes something better.
 pub fn reason(hint: Hint) -> Str {
   match hint {
+    :mix_up(move) if move.figure == :scanned and shares_scanner(move) =>
+      "Ballots were counted under the wrong precinct"
     :mix_up(move) if move.figure == :scanned => "Ballots went into the wrong scanner"
     :mix_up(move) if move.figure == :check_ins => "Voters signed a neighbor's poll book"
     :mix_up(_) => "Unused ballots were packed in a neighbor's box"
