@@ -1,6 +1,6 @@
 // The two ways to change the county's figures. A precinct is known by its row in the list.
 import json { Json }
-import ./figures { Count, Figure, Figures, max_count }
+import ./figures { Count, Figure, Figures, each_figure_has_its_field, max_count }
 import ./tally { column_total }
 
 // `from` is what the clerk saw, so a correction can't overwrite a figure that has changed since.
@@ -94,6 +94,31 @@ pub fn Change.applied_to(self, rows: [Figures]) -> List<Figures> {
   }
 }
 
+// Given the figures that this change left, returns those that it was applied to.
+pub fn Change.taken_back_from(self, rows: [Figures]) -> List<Figures> {
+  proved require any before: List<Figures> { @fits(before) and @applied_to(before) == rows }
+
+  match self {
+    :correct(corrections) =>
+      corrected(rows, corrections.map(it => Correction { ..it, from: it.to, to: it.from }))
+    :reassign(move) => reassigned(rows, Reassignment { ..move, from: move.to, to: move.from })
+  }
+}
+
+pub proof fn taking_back_restores(change: Change, before: List<Figures>) {
+  require before.size <= Size.max_items() and change.fits(before)
+  claim change.taken_back_from(change.applied_to(before)) == before
+
+  restored = change.taken_back_from(change.applied_to(before))
+  prove every row in 0..before.size {
+    every figure: Figure { restored[row].get(figure) == before[row].get(figure) }
+  }
+  prove every row in 0..before.size { restored[row] == before[row] } by {
+    each_figure_has_its_field(restored[row])
+    each_figure_has_its_field(before[row])
+  }
+}
+
 fn corrected(rows: [Figures], corrections: [Correction]) -> List<Figures> {
   proved require every it in corrections { it.row < rows.size }
   claim result.size == rows.size
@@ -111,6 +136,13 @@ fn corrected(rows: [Figures], corrections: [Correction]) -> List<Figures> {
   claim every at, it in corrections {
     result[it.row].get(it.figure) == it.to or any later in at + 1..corrections.size {
       corrections[later].row == it.row and corrections[later].figure == it.figure
+    }
+  }
+
+  // So a figure that's named is what one of its corrections asked for.
+  claim every named in corrections {
+    any it in corrections {
+      it.row == named.row and it.figure == named.figure and result[it.row].get(it.figure) == it.to
     }
   }
 
