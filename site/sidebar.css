@@ -33,3 +33,6 @@
 .brief h3::first-letter { text-transform: uppercase; }
 .brief .row { --gap: 0.1rem; margin-top: 0.2rem; }
 .brief button { padding-inline: 0.45rem; }
+
+.brief.undone { color: var(--muted-foreground); }
+.brief.undone .badge { justify-self: start; }

@@ -1,6 +1,6 @@
 import json
 import test_tabs { BrowserTab, css, open_tab }
-import ./clerk { correct, headline, open_hints }
+import ./clerk { Save, correct, headline, open_hints }
 import ./county/county
 import ./county/mistakes
 import ./county/precincts { first_number, true_figures }
@@ -32,7 +32,7 @@ fn open_with_only(left: [Int]) -> BrowserTab {
   }
 
   tab = open_tab("/")
-  tab.store(:unsent, "canvass", `{"books":` + json.encode(books) + "}")
+  tab.store(:unsent, "canvass", json.encode(Save { books }))
   tab
 }
 

@@ -42,8 +42,8 @@ pub fn open_mid_work() -> BrowserTab {
   tab
 }
 
-data Save { books: Ledger }
-Save is Json
+pub data Save { books: Ledger }
+pub Save is Json { is_saved = true }
 
 pub fn saved_books(tab: BrowserTab) -> Ledger {
   json.decode<Save>(tab.stored(:unsent, "canvass") else panic("nothing has been saved")).books

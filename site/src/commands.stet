@@ -26,11 +26,11 @@ pub fn press(key: KeyEvent) {
 
 // The rows that change may be out of sight, so these say what they did.
 pub fn undo() {
-  if desk.undo() is some(entry) { toasts.show("Undone: {words.summary(entry.change)}.") }
+  if desk.undo() is some(change) { toasts.show("Undone: {words.summary(change)}.") }
 }
 
 pub fn redo() {
-  if desk.redo() is some(entry) { toasts.show("Redone: {words.summary(entry.change)}.") }
+  if desk.redo() is some(change) { toasts.show("Redone: {words.summary(change)}.") }
 }
 
 pub fn download_returns() {

@@ -72,7 +72,7 @@ test "undo and redo say just what they did, however far behind the tab is" {
         tab.store(:unsent, "canvass", newest, is_heard: false)
         tab.press(keys)
         left = (standing + step).clamp(0, 2)
-        expect saved_books(tab).entries.size == left
+        expect saved_books(tab).stack().standing.size == left
         expect tab.texts(css(".toasts")).join("")
           == if left == standing {
             ""

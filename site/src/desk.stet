@@ -10,7 +10,7 @@ import ./rules/ledger { Entry, Ledger, Reason }
 import ./rules/tally { Tally, verdict_on }
 
 data Work { books: Ledger, set_aside: List<Hint> = [] }
-Work is Json
+Work is Json { is_saved = true }
 
 // A journal only makes sense over the figures that it was written against. Each of the ledger's
 // methods keeps both halves of this true.
@@ -45,7 +45,8 @@ live store =
 pub live is_save_unreadable = @store.is_unreadable
 pub live has_unsaved_work = @store.has_failed
 pub live books = @store.value.books
-pub live figures = @books.figures()
+pub live stack = @books.stack()
+pub live figures = @stack.figures
 pub live totals = Tally.of(@figures)
 pub live verdict = verdict_on(@figures)
 
@@ -78,9 +79,15 @@ pub fn record(change: Change, reason: Reason, seen: [Figures]) -> Bool {
   @store.change(work => work.books.record(entry, seen))
 }
 
-// These act on the newest save, which this tab may not have heard of, so they return their entry.
-pub fn undo() -> Entry? { @store.change(work => work.books.undo()) }
+// These act on the newest save, which this tab may not have heard of, so they return their change.
+pub fn undo() -> Change? {
+  now = Clock.now()
+  @store.change(work => work.books.undo(now))?.change
+}
 
-pub fn redo() -> Entry? { @store.change(work => work.books.redo()) }
+pub fn redo() -> Change? {
+  now = Clock.now()
+  @store.change(work => work.books.redo(now))?.change
+}
 
 pub fn start_over() { @store.set(fresh_work()) }

@@ -42,7 +42,9 @@ pub fn journal_csv(books: Ledger) -> Text {
   var out = csv.Writer.for_people(',')
   out.write_row(["Entry", "Time", "Kind", "Precinct", "Figure", "From", "To", "Reason"])
   var before = books.reported
-  for at, entry in books.entries {
+  for it in books.stack().standing {
+    at = it.number - 1
+    :recorded(entry) = books.journal[at] else panic("only a change can stand")
     after = entry.change.applied_to(before)
     kind = if entry.change is :reassign(_) { "Reassignment" } else { "Correction" }
     for row in entry.change.rows() {

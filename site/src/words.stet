@@ -2,6 +2,7 @@
 import ./county/county
 import ./rules/change { Change, Correction }
 import ./rules/figures { Count, Figure, Figures }
+import ./rules/ledger { Line }
 import ./rules/tally { ColumnTotal, Tally }
 
 pub fn count(figure: Count?) -> Text { figure?.with_commas() else "blank" }
@@ -56,6 +57,14 @@ pub fn summary(change: Change) -> Text {
     }
     :correct([only]) => "Corrected {revision(only)}"
     :correct(several) => "Corrected {several.size} figures"
+  }
+}
+
+pub fn line_summary(line: Line) -> Text {
+  match line {
+    :recorded(entry) => summary(entry.change)
+    :undid(number, _) => "Undid No. {number}"
+    :redid(number, _) => "Redid No. {number}"
   }
 }
 

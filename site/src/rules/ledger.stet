@@ -1,9 +1,10 @@
-// The figures as they were first reported, and a journal of every change since. Nothing is ever
-// written over: today's figures are worked out from those two.
+// The figures as they were first reported, and a journal of every change, undo and redo since.
+// Nothing is ever written over: today's figures are worked out from those two.
 import json { Json }
 import unicode
 import ./change { Change }
 import ./figures { Figures }
+import ./stack { Numbered, Stack }
 
 pub type Reason = Text where not it.is_blank()
 
@@ -25,59 +26,95 @@ pub data Entry { change: Change, reason: Reason, at: Moment }
 // This rests on the type alone, so it covers an entry that's read from a save too.
 pub proof fn every_entry_has_a_reason(entry: Entry) { claim not entry.reason.is_blank() }
 
-// `undone` has the entries that can be redone, with the next one last.
-pub type Ledger {
-  pub readonly reported: List<Figures>,
-  pub readonly entries: List<Entry> = [],
-  pub readonly undone: List<Entry> = [],
+// An undo or a redo names its change by number. Older saves didn't keep the time of an undo.
+pub type Line = recorded(Entry) | undid(number: Int, at: Moment?) | redid(number: Int, at: Moment)
+
+pub fn Line.time(self) -> Moment? {
+  match self {
+    :recorded(entry) => entry.at
+    :undid(_, at) => at
+    :redid(_, at) => at
+  }
 }
+
+fn Line.fits(self, stack: Stack) -> Bool {
+  match self {
+    :recorded(entry) => entry.change.fits(stack.figures)
+    :undid(number, _) => stack.standing.last()?.number == number
+    :redid(number, _) => stack.redoable.last()?.number == number
+  }
+}
+
+// Only a damaged save has a line that doesn't fit, and `is_sound` finds those.
+fn after(take stack: Stack, number: Int, line: Line) -> Stack {
+  if not line.fits(stack) { return stack }
+  match line {
+    :recorded(entry) => stack.push(Numbered { number, change: entry.change })
+    :undid(_, _) => stack.undo()
+    :redid(_, _) => stack.redo()
+  }
+
+  stack
+}
+
+// A line's number is its place in the journal, counting from 1.
+pub type Ledger { pub readonly reported: List<Figures>, pub readonly journal: List<Line> }
   // These cover any run of records, undos and redos, and any method that's added later.
   claim every method { @reported == old @reported }
   claim every method {
     if old @holds_together() { @holds_together() }
   }
+  // No line is ever removed, changed or renumbered.
+  claim every method {
+    every at, line in old @journal { @journal.get(at) == line }
+  }
 
-pub Ledger is Json
+pub Ledger is Json {
+  version = 2
+
+  // Under a new name, a tab with the older page would take this for a save with no work in it.
+  journal as "entries"
+
+  fn upgrade(take old: LedgerV1) -> Ledger {
+    var journal = (old.entries + old.undone.reversed()).map(entry => Line.recorded(entry))
+    for at in reverse old.entries.size..journal.size { journal.push(:undid(at + 1, none)) }
+    Ledger { reported: old.reported, journal }
+  }
+}
+
+// A save from before the journal kept its undos. `undone` has the next one to redo last.
+data LedgerV1 { reported: List<Figures>, entries: List<Entry> = [], undone: List<Entry> = [] }
+pub LedgerV1 is Json
 
 pub fn Ledger.new(take reported: List<Figures>) -> Ledger {
   claim result.reported == reported and result.figures() == reported
   claim result.holds_together()
 
-  Ledger { reported }
+  Ledger { reported, journal: [] }
 }
 
-pub fn Ledger.figures(self) -> List<Figures> {
-  claim result == replayed(@reported, @entries)
+spec fn played(reported: List<Figures>, lines: [Line]) -> Stack {
+  require reported.size <= Size.max_items() and lines.size <= Size.max_items()
+  claim result.reported == reported and result.standing.size + result.redoable.size <= lines.size
 
-  var rows = @reported
-  for entry in @entries { rows = after(rows, entry.change) }
-  rows
+  last = lines.last() else return Stack(reported)
+  after(played(reported, lines[..lines.size - 1]), lines.size, last)
 }
 
-// Only a damaged save has an entry that doesn't fit, and `is_sound` finds those.
-fn after(rows: [Figures], change: Change) -> List<Figures> {
-  if change.fits(rows) { change.applied_to(rows) } else { rows }
+pub fn Ledger.stack(self) -> Stack {
+  claim result == played(@reported, @journal)
+
+  var stack = Stack(@reported)
+  for at, line in @journal { stack = after(stack, at + 1, line) }
+  stack
 }
 
-spec fn replayed(reported: List<Figures>, entries: [Entry]) -> List<Figures> {
-  require reported.size <= Size.max_items()
-  claim result.size == reported.size
+pub fn Ledger.figures(self) -> List<Figures> { @stack().figures }
 
-  last = entries.last() else return reported
-  after(replayed(reported, entries[..entries.size - 1]), last.change)
+// Each line fits what those before it leave.
+pub spec fn Ledger.holds_together(self) -> Bool {
+  every at, line in @journal { line.fits(played(@reported, @journal[..at])) }
 }
-
-// Every entry, undone or not, in the order in which they were recorded.
-spec fn Ledger.history(self) -> [Entry] { @entries + @undone.reversed() }
-
-// Each entry fits the figures that those before it leave.
-spec fn follow_on(reported: List<Figures>, entries: [Entry]) -> Bool {
-  require reported.size <= Size.max_items()
-
-  every at, entry in entries { entry.change.fits(replayed(reported, entries[..at])) }
-}
-
-pub spec fn Ledger.holds_together(self) -> Bool { follow_on(@reported, @history()) }
 
 // `seen` has the figures on which the clerk decided. Returns false if the change doesn't fit
 // today's, or if one of its precincts has changed since.
@@ -91,59 +128,76 @@ pub fn Ledger.record(edit self, entry: Entry, seen: [Figures]) -> Bool {
     == (entry.change.fits(old @figures())
       and every row in entry.change.rows() { seen.get(row) == (old @figures()).get(row) })
 
-  claim if result { @entries == old @entries + [entry] } else { identical(self, old self) }
+  claim if result {
+    @journal == old @journal + [:recorded(entry)]
+  } else {
+    identical(self, old self)
+  }
+
   claim if result { @figures() == entry.change.applied_to(old @figures()) }
-  claim if result { @undone.is_empty() }
+  claim if result {
+    @stack().standing
+      == old @stack().standing + [Numbered { number: @journal.size, change: entry.change }]
+  }
+
+  claim if result { @stack().redoable.is_empty() }
 
   today = @figures()
   if entry.change.is_overtaken(seen, today) or not entry.change.fits(today) { return false }
-  @entries.push(entry)
-  @undone.clear()
+  @journal.push(:recorded(entry))
   true
 }
 
-pub fn Ledger.undo(edit self) -> ignorable Entry? {
-  claim result == (old @entries).last()
-  claim @history() == old @history()
-  claim @entries.size == max(0, old @entries.size - 1)
+pub fn Ledger.undo(edit self, now: Moment) -> ignorable Numbered? {
+  claim result == (old @stack()).standing.last()
+  claim if result is none { identical(self, old self) }
+  claim if result is some(latest) {
+    @journal == old @journal + [:undid(latest.number, now)]
+      and @stack().standing + [latest] == old @stack().standing
+      and @stack().redoable == old @stack().redoable + [latest]
+  }
 
-  // The figures are those from before the latest entry, however long ago that was made.
-  claim @figures() == replayed(@reported, (old @entries)[..@entries.size])
-  claim if old @holds_together() and (old @entries).last() is some(latest) {
+  // The figures are those from before the latest change, however long ago that was made.
+  claim if result is some(latest) {
     latest.change.fits(@figures()) and latest.change.applied_to(@figures()) == old @figures()
   }
 
-  entry = try @entries.pop()
-  @undone.push(entry)
-  entry
+  stack = @stack()
+  latest = try stack.standing.last()
+  @journal.push(:undid(latest.number, now))
+  latest
 }
 
-pub fn Ledger.redo(edit self) -> ignorable Entry? {
-  claim result == (old @undone).last()
-  claim @history() == old @history()
-  claim @undone.size == max(0, old @undone.size - 1)
+pub fn Ledger.redo(edit self, now: Moment) -> ignorable Numbered? {
+  claim result == (old @stack()).redoable.last()
+  claim if result is none { identical(self, old self) }
+  claim if result is some(next) {
+    @journal == old @journal + [:redid(next.number, now)]
+      and @stack().standing == old @stack().standing + [next]
+      and @stack().redoable + [next] == old @stack().redoable
+  }
 
   // The change that was undone last is made again, in full.
-  claim if old @holds_together() and (old @undone).last() is some(next) {
+  claim if result is some(next) {
     next.change.fits(old @figures()) and @figures() == next.change.applied_to(old @figures())
   }
 
-  entry = try @undone.pop()
-  @entries.push(entry)
-  entry
+  stack = @stack()
+  next = try stack.redoable.last()
+  @journal.push(:redid(next.number, now))
+  next
 }
 
-// Whether each entry, undone or not, follows from those before it.
+// Whether each line follows from those before it.
 pub fn Ledger.is_sound(self) -> Bool {
   claim result == @holds_together()
 
-  var rows = @reported
-  for done, entry in @entries + @undone.reversed() {
-    invariant rows == replayed(@reported, @history()[..done])
-    invariant follow_on(@reported, @history()[..done])
+  var stack = Stack(@reported)
+  for done, line in @journal {
+    invariant stack == played(@reported, @journal[..done])
 
-    if not entry.change.fits(rows) { return false }
-    rows = entry.change.applied_to(rows)
+    if not line.fits(stack) { return false }
+    stack = after(stack, done + 1, line)
   }
 
   true
@@ -152,9 +206,9 @@ pub fn Ledger.is_sound(self) -> Bool {
 // One undo takes back the whole of a change, such as both sides of a reassignment. The page never
 // calls this. It's here for its claim.
 pub fn record_and_undo(start: Ledger, entry: Entry) -> Ledger {
-  claim result.figures() == start.figures() and result.entries == start.entries
+  claim result.figures() == start.figures() and result.stack().standing == start.stack().standing
 
   var ledger = start
-  if ledger.record(entry, start.figures()) { ledger.undo() }
+  if ledger.record(entry, start.figures()) { ledger.undo(entry.at) }
   ledger
 }

@@ -125,7 +125,7 @@ test "a tab that slept through a hint's being recorded can't record it again" {
   press(tab, 102, "Review…")
   tab.store(:unsent, "canvass", recorded, is_heard: false)
   tab.click("Record")
-  expect saved_books(tab).entries.size == 1 and tab.has_text(css("dialog"), "another tab")
+  expect saved_books(tab).journal.size == 1 and tab.has_text(css("dialog"), "another tab")
 }
 
 test "no hint would turn 110 from 7 short to 7 over" {

@@ -1,23 +1,33 @@
-// Every change that stands, newest first.
+// Every change, undo and redo, newest first.
 import locale
 import ../desk
 import ../rules/ledger { Entry }
 import ../words
 
 pub view Journal() {
-  if desk.books.entries.is_empty() {
+  if desk.books.journal.is_empty() {
     <p class="standfirst">
       "Nothing has been changed. Each correction and reassignment will be listed here, with its reason."
     </p>
   }
-  for at, entry in reverse desk.books.entries key at {
-    <JournalEntry number={at + 1} entry={entry}/>
+  for at, line in reverse desk.books.journal key at {
+    if line is :recorded(entry) {
+      <JournalEntry number={at + 1} entry={entry}/>
+    } else {
+      <article class="brief entry">
+        <Dateline number={at + 1} at={line.time()}/>
+        <b>{words.line_summary(line)}</b>
+      </article>
+    }
   }
 }
 
 pub view JournalEntry(number: Int, entry: Entry) {
-  <article class="brief entry">
-    <p class="kicker">"No. {number} · {locale.date_time(entry.at)}"</p>
+  live is_undone = not desk.stack.standing.any(it => it.number == number)
+
+  <article class="brief entry" class.undone={@is_undone}>
+    <Dateline number={number} at={entry.at}/>
+    if @is_undone { <span class="badge">"Undone"</span> }
     <b>{words.summary(entry.change)}</b>
     if entry.change is :correct(corrections) and corrections.size > 1 {
       <ul>
@@ -26,4 +36,10 @@ pub view JournalEntry(number: Int, entry: Entry) {
     }
     <p class="standfirst">{entry.reason}</p>
   </article>
+}
+
+view Dateline(number: Int, at: Moment?) {
+  time = if at is some(known) { locale.date_time(known) } else { "time unknown" }
+
+  <p class="kicker">"No. {number} · {time}"</p>
 }

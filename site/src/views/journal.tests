@@ -1,5 +1,7 @@
-import test_tabs { css, open_tab }
+import json
+import test_tabs { BrowserTab, css, open_tab, wait }
 import ../clerk { cell, correct, enter, give_reason, headline, open_hints }
+import ../county/county
 
 with test_tabs
 
@@ -92,4 +94,101 @@ test "Undo names what it took back, even in a tab that slept through another's c
   tab.click("Undo")
   expect tab.texts(cell(105, "spoiled")) + tab.texts(cell(108, "scanned")) == ["blank", "583"]
   expect tab.texts(css(".toasts")) == ["Undone: Corrected spoiled in 105 from blank to 13. ×"]
+}
+
+// Oldest first.
+fn journal(tab: BrowserTab) -> List<Text> {
+  tab.click(css("[role=tab]", showing: "Journal"))
+  tab.texts(css(".entry")).reversed()
+}
+
+test "an undone change keeps its number, time and reason, through a later change and a reload" {
+  set_time_limit(120s)
+  tab = open_tab("/")
+  correct(tab, 108, "scanned", "583")
+  wait(1m)
+  tab.click("Undo")
+  wait(1m)
+  correct(tab, 113, "unused", "579")
+  tab.reload()
+  expect headline(tab) == "764 ballots unexplained"
+  expect tab.is_disabled("Redo") and tab.is_visible("Journal (1)")
+  lines = journal(tab)
+  expect lines == [
+    "No. 1 · Mar 1, 2027, 9:00 AM Undone Corrected scanned in 108 from 538 to 583 Recounted",
+    "No. 2 · Mar 1, 2027, 9:01 AM Undid No. 1",
+    "No. 3 · Mar 1, 2027, 9:02 AM Corrected unused in 113 from 529 to 579 Recounted",
+  ]
+
+  tab.click(cell(108, "issued"))
+  expect tab.texts(css(".entry")) == lines[..1]
+  tab.click("Undo")
+  tab.press("ctrl+z")
+  expect journal(tab)[3..] == ["No. 4 · Mar 1, 2027, 9:02 AM Undid No. 3"]
+  expect headline(tab) == "814 ballots unexplained" and tab.is_visible("Journal (0)")
+}
+
+test "a change that's redone is no longer marked" {
+  tab = open_tab("/")
+  tab.click(css("[data-hint='102'] button", text: "Review…"))
+  for label in ["Record", "Undo", "Redo"] { tab.click(label) }
+  tab.press("ctrl+shift+z")
+  expect headline(tab) == "786 ballots unexplained"
+  expect journal(tab) == [
+    "No. 1 · Mar 1, 2027, 9:00 AM Moved 14 scanned ballots from 102 to 103 Ballots went into the wrong scanner",
+    "No. 2 · Mar 1, 2027, 9:00 AM Undid No. 1",
+    "No. 3 · Mar 1, 2027, 9:00 AM Redid No. 1",
+  ]
+}
+
+// An entry as the page saved it before the journal kept its undos.
+fn older_entry(row: Int, figure: Str, from: Int, to: Int) -> Text {
+  json.fill(
+    `{"change":{"correct":[{"row":?,"figure":?,"from":?,"to":?}]},"reason":"Recounted","at":"2027-01-05T14:30:00Z"}`,
+    row,
+    figure,
+    from,
+    to,
+  )
+}
+
+fn open_older_save(entries: [Text], undone: [Text]) -> BrowserTab {
+  lists = `"entries":[` + entries.join(",") + `],"undone":[` + undone.join(",") + "]"
+  books = `{"reported":` + json.encode(county.reported) + ",{lists}}"
+  tab = open_tab("/")
+  tab.store(:unsent, "canvass", `{"books":` + books + `,"set_aside":[]}`)
+  tab.reload()
+  tab
+}
+
+test "an older save's undone change gets its Undo line, and can be redone" {
+  tab = open_older_save([older_entry(7, "scanned", 538, 583)], [older_entry(0, "spoiled", 5, 6)])
+  expect headline(tab) == "769 ballots unexplained"
+  expect journal(tab) == [
+    "No. 1 · Jan 5, 2027, 2:30 PM Corrected scanned in 108 from 538 to 583 Recounted",
+    "No. 2 · Jan 5, 2027, 2:30 PM Undone Corrected spoiled in 101 from 5 to 6 Recounted",
+    "No. 3 · time unknown Undid No. 2",
+  ]
+
+  tab.click("Redo")
+  tab.reload()
+  expect headline(tab) == "770 ballots unexplained"
+  expect journal(tab)[2..]
+    == ["No. 3 · time unknown Undid No. 2", "No. 4 · Mar 1, 2027, 9:00 AM Redid No. 2"]
+}
+
+test "an older save's undone changes keep their numbers, and were undone from the latest back" {
+  tab = open_older_save(
+    [],
+    [older_entry(7, "scanned", 580, 583), older_entry(7, "scanned", 538, 580)],
+  )
+  tab.click("Redo")
+  tab.click("Journal (1)")
+  expect tab.texts(css(".entry b")).reversed() == [
+    "Corrected scanned in 108 from 538 to 580",
+    "Corrected scanned in 108 from 580 to 583",
+    "Undid No. 2",
+    "Undid No. 1",
+    "Redid No. 1",
+  ]
 }

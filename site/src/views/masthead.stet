@@ -34,7 +34,7 @@ view UndoAndRedo() {
   <button
     class="small ghost"
     aria-label="Undo"
-    disabled={desk.books.entries.is_empty()}
+    disabled={desk.stack.standing.is_empty()}
     on.click={commands.undo()}
   >
     <Icon name={icons.undo_2}/><span class="wide-only">"Undo"</span>
@@ -42,7 +42,7 @@ view UndoAndRedo() {
   <button
     class="small ghost"
     aria-label="Redo"
-    disabled={desk.books.undone.is_empty()}
+    disabled={desk.stack.redoable.is_empty()}
     on.click={commands.redo()}
   >
     <Icon name={icons.redo_2}/><span class="wide-only">"Redo"</span>

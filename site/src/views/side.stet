@@ -55,6 +55,6 @@ fn label_of(tab: Tab) -> Text {
   match tab {
     :hints => "Hints ({desk.open_hints.size})"
     :precinct => "Precinct"
-    :journal => "Journal ({desk.books.entries.size})"
+    :journal => "Journal ({desk.stack.standing.size})"
   }
 }

@@ -38,8 +38,10 @@ pub view Worksheet(row: Size) {
   </dl>
   <button class="small" on.click={review.begin_reassigning(row)}>"Reassign ballots…"</button>
   for hint in desk.hints_for(row) key hint { <HintBrief hint={hint}/> }
-  for at, entry in reverse desk.books.entries key at {
-    if entry.change.rows().has(row) { <JournalEntry number={at + 1} entry={entry}/> }
+  for at, line in reverse desk.books.journal key at {
+    if line is :recorded(entry) and entry.change.rows().has(row) {
+      <JournalEntry number={at + 1} entry={entry}/>
+    }
   }
 }
 
