@@ -66,15 +66,20 @@ The proofs are about calls that return. All that's drawn and downloaded is only 
 
 **Each correction needs a reason, and keeps the first figure.**
 
-- Proved: No entry in the journal has an empty reason, and a typed reason is refused unless it has a character that can be seen. Recording, undoing and redoing leave the first figures alone. A correction sets the figures that it names, and no others. It's refused if any figure in one of its precincts has changed since the clerk saw it, and is otherwise accepted if it changes each figure that it names.
+- Proved: No change in the journal has an empty reason, and a typed reason is refused unless it has a character that can be seen. Recording, undoing and redoing leave the first figures alone. A correction sets the figures that it names, and no others. It's refused if any figure in one of its precincts has changed since the clerk saw it, and is otherwise accepted if it changes each figure that it names.
 - Only tested: That the form asks for the reason, and takes any that can be seen. Also, which characters count as invisible.
 
 **Reassigning preserves the county total, and undoes as one step.**
 
 - Proved: A move of at least one ballot between two precincts is accepted just when both figures are filled in and would stay from 0 to 999,999, and neither precinct has changed since the clerk saw it. The ballots leave and arrive, no other figure changes, and every column's total stays the same.
-- Proved: After any run of records, undos and redos, Undo takes back the whole of the latest change and no more, and Redo makes the whole of the one undone last. Each tells the page which change that was. The ledger also stays *sound*, which means that each entry, undone or not, fits the figures that those before it leave. Sound work on this county's figures reads back from its JSON as it was written.
+- Proved: After any run of records, undos and redos, Undo takes back the whole of the latest change and no more, and Redo makes the whole of the one undone last. Each tells the page which change that was. Today's figures are those of just the changes that stand. The ledger also stays *sound*, which means that each change fits the figures that the lines before it leave, and each Undo or Redo names the change that was next. Sound work on this county's figures reads back from its JSON as it was written.
 - Checked at run time, whenever a save is read: That it's sound, has this county's first figures and has its reasons. If not, all of it is refused, and the page says so.
 - Only tested: That the browser keeps the save through a reload, and shares it between tabs. Also, that the page warns of a failed save, and asks before it's left.
+
+**The journal shows every figure that ever stood.**
+
+- Proved: Recording, undoing and redoing never remove, alter or renumber a line. Each adds just one if it does something, and otherwise none. For each line, the download is given just the figures that it changed, with what they were and what they became.
+- Only tested: The "Undone" marks, the opening of older saves, and the download's text. A test reads that back after generated runs of changes, undos and redos, and applies its rows in order.
 
 **Hints change nothing until accepted.**
 
@@ -92,7 +97,7 @@ The proofs are about calls that return. All that's drawn and downloaded is only 
 
 | In site/src | |
 |-|-|
-| rules/ | The checks, totals, changes, ledger and hints, with their claims |
+| rules/ | The checks, totals, changes, ledger, undo stack and hints, with their claims |
 | county/ | The invented county. mistakes.stet gives away the answers. |
 | app.stet | The page, with its claims about what may change the saved work |
 | sheet.stet | The table's rows, columns and groups |

@@ -2,7 +2,7 @@
 import csv
 import ./county/county
 import ./rules/figures { Figure }
-import ./rules/ledger { Ledger }
+import ./rules/ledger { Ledger, Line }
 import ./rules/tally { Tally }
 import ./words
 
@@ -37,26 +37,26 @@ pub fn returns_csv(books: Ledger) -> Text {
   out.take_text()
 }
 
-// A line for each figure that each entry changed.
+fn kind_of(line: Line) -> Str {
+  match line {
+    :recorded(entry) => if entry.change is :reassign(_) { "Reassignment" } else { "Correction" }
+    :undid(_, _) => "Undo"
+    :redid(_, _) => "Redo"
+  }
+}
+
+// A row for each figure that each of the journal's lines changed.
 pub fn journal_csv(books: Ledger) -> Text {
   var out = csv.Writer.for_people(',')
   out.write_row(["Entry", "Time", "Kind", "Precinct", "Figure", "From", "To", "Reason"])
-  var before = books.reported
-  for it in books.stack().standing {
-    at = it.number - 1
-    :recorded(entry) = books.journal[at] else panic("only a change can stand")
-    after = entry.change.applied_to(before)
-    kind = if entry.change is :reassign(_) { "Reassignment" } else { "Correction" }
-    for row in entry.change.rows() {
-      for figure in Figure.all {
-        (from, to) = (cell(before[row].get(figure)), cell(after[row].get(figure)))
-        if from == to { continue }
-        (index, number) = ("{at + 1}", "{county.all[row].number}")
-        out.write_row([index, "{entry.at}", kind, number, figure.label, from, to, entry.reason])
-      }
+  for at, revised in books.revisions() {
+    line = books.journal[at]
+    time = if line.time() is some(known) { "{known}" } else { "unknown" }
+    reason = if line is :recorded(entry) { entry.reason } else { words.line_summary(line) }
+    for it in revised {
+      (precinct, from, to) = ("{county.all[it.row].number}", cell(it.from), cell(it.to))
+      out.write_row(["{at + 1}", time, kind_of(line), precinct, it.figure.label, from, to, reason])
     }
-
-    before = after
   }
 
   out.take_text()

@@ -204,3 +204,39 @@ pub fn Change.rows(self) -> List<Size> {
 pub fn Change.is_overtaken(self, seen: [Figures], today: [Figures]) -> Bool {
   @rows().any(row => seen.get(row) != today.get(row))
 }
+
+spec fn is_difference(it: Correction, before: [Figures], after: [Figures]) -> Bool {
+  it.fits(before) and after.get(it.row) is some(now) and now.get(it.figure) == it.to
+}
+
+// Each of these is a figure that went from one count to the other, and no such figure is left out.
+pub spec fn are_differences(listed: [Correction], before: [Figures], after: [Figures]) -> Bool {
+  every it: Correction { listed.has(it) == is_difference(it, before, after) }
+}
+
+// They come in the order of `rows`, which has every row that differs.
+pub fn differences(rows: [Size], before: [Figures], after: [Figures]) -> List<Correction> {
+  proved require before.size == after.size
+  proved require every row, figures in before { rows.has(row) or after[row] == figures }
+  claim are_differences(result, before, after)
+
+  var found = List<Correction>()
+  for done, row in rows {
+    invariant every it: Correction {
+      found.has(it) == (is_difference(it, before, after) and rows[..done].has(it.row))
+    }
+
+    for at, figure in Figure.all {
+      invariant every it: Correction {
+        found.has(it)
+          == (is_difference(it, before, after)
+            and (rows[..done].has(it.row) or (it.row == row and Int(it.figure) < at)))
+      }
+
+      (from, to) = (before[row].get(figure), after[row].get(figure))
+      if from != to { found.push(Correction { row, figure, from, to }) }
+    }
+  }
+
+  found
+}

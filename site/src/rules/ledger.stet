@@ -2,7 +2,7 @@
 // Nothing is ever written over: today's figures are worked out from those two.
 import json { Json }
 import unicode
-import ./change { Change }
+import ./change { Change, Correction, are_differences, differences }
 import ./figures { Figures }
 import ./stack { Numbered, Stack }
 
@@ -42,6 +42,15 @@ fn Line.fits(self, stack: Stack) -> Bool {
     :recorded(entry) => entry.change.fits(stack.figures)
     :undid(number, _) => stack.standing.last()?.number == number
     :redid(number, _) => stack.redoable.last()?.number == number
+  }
+}
+
+// The rows that it changes, given the stack before it.
+fn Line.rows(self, stack: Stack) -> List<Size> {
+  match self {
+    :recorded(entry) => entry.change.rows()
+    :undid(_, _) => stack.standing.last()?.change.rows() else []
+    :redid(_, _) => stack.redoable.last()?.change.rows() else []
   }
 }
 
@@ -186,6 +195,29 @@ pub fn Ledger.redo(edit self, now: Moment) -> ignorable Numbered? {
   next = try stack.redoable.last()
   @journal.push(:redid(next.number, now))
   next
+}
+
+// The figures that each line changed, with what they were and what they became.
+pub fn Ledger.revisions(self) -> List<List<Correction>> {
+  claim result.size == @journal.size
+  claim every at, revised in result {
+    are_differences(
+      revised,
+      played(@reported, @journal[..at]).figures,
+      played(@reported, @journal[..at + 1]).figures,
+    )
+  }
+
+  var stack = Stack(@reported), all = List<List<Correction>>()
+  for at, line in @journal {
+    invariant stack == played(@reported, @journal[..at])
+
+    next = after(stack, at + 1, line)
+    all.push(differences(line.rows(stack), stack.figures, next.figures))
+    stack = next
+  }
+
+  all
 }
 
 // Whether each line follows from those before it.

@@ -1,3 +1,4 @@
+import csv
 import json
 import test_tabs { BrowserTab, css, open_tab, wait }
 import ../clerk { cell, correct, enter, give_reason, headline, open_hints }
@@ -102,6 +103,14 @@ fn journal(tab: BrowserTab) -> List<Text> {
   tab.texts(css(".entry")).reversed()
 }
 
+// The download's rows, with each time cut to the minute.
+fn downloaded(tab: BrowserTab) -> List<Text> {
+  for label in ["More", "Download the journal"] { tab.click(label) }
+  rows = csv.rows(tab.downloads()[0].text(), ',')
+  expect rows[0].join(",") == "Entry,Time,Kind,Precinct,Figure,From,To,Reason"
+  rows[1..].map(cells => "{cells[0]},{cells[1].first_bytes(16)},{cells[2..].join(",")}")
+}
+
 test "an undone change keeps its number, time and reason, through a later change and a reload" {
   set_time_limit(120s)
   tab = open_tab("/")
@@ -118,6 +127,12 @@ test "an undone change keeps its number, time and reason, through a later change
     "No. 1 · Mar 1, 2027, 9:00 AM Undone Corrected scanned in 108 from 538 to 583 Recounted",
     "No. 2 · Mar 1, 2027, 9:01 AM Undid No. 1",
     "No. 3 · Mar 1, 2027, 9:02 AM Corrected unused in 113 from 529 to 579 Recounted",
+  ]
+
+  expect downloaded(tab) == [
+    "1,2027-03-01T09:00,Correction,108,Scanned,538,583,Recounted",
+    "2,2027-03-01T09:01,Undo,108,Scanned,583,538,Undid No. 1",
+    "3,2027-03-01T09:02,Correction,113,Unused,529,579,Recounted",
   ]
 
   tab.click(cell(108, "issued"))
@@ -138,6 +153,15 @@ test "a change that's redone is no longer marked" {
     "No. 1 · Mar 1, 2027, 9:00 AM Moved 14 scanned ballots from 102 to 103 Ballots went into the wrong scanner",
     "No. 2 · Mar 1, 2027, 9:00 AM Undid No. 1",
     "No. 3 · Mar 1, 2027, 9:00 AM Redid No. 1",
+  ]
+
+  expect downloaded(tab) == [
+    "1,2027-03-01T09:00,Reassignment,102,Scanned,816,802,Ballots went into the wrong scanner",
+    "1,2027-03-01T09:00,Reassignment,103,Scanned,666,680,Ballots went into the wrong scanner",
+    "2,2027-03-01T09:00,Undo,102,Scanned,802,816,Undid No. 1",
+    "2,2027-03-01T09:00,Undo,103,Scanned,680,666,Undid No. 1",
+    "3,2027-03-01T09:00,Redo,102,Scanned,816,802,Redid No. 1",
+    "3,2027-03-01T09:00,Redo,103,Scanned,666,680,Redid No. 1",
   ]
 }
 
@@ -175,6 +199,7 @@ test "an older save's undone change gets its Undo line, and can be redone" {
   expect headline(tab) == "770 ballots unexplained"
   expect journal(tab)[2..]
     == ["No. 3 · time unknown Undid No. 2", "No. 4 · Mar 1, 2027, 9:00 AM Redid No. 2"]
+  expect downloaded(tab)[2] == "3,unknown,Undo,101,Spoiled,6,5,Undid No. 2"
 }
 
 test "an older save's undone changes keep their numbers, and were undone from the latest back" {
