@@ -75,6 +75,7 @@ The proofs are about calls that return. All that's drawn and downloaded is only 
 - Proved: After any run of records, undos and redos, Undo takes back the whole of the latest change and no more, and Redo makes the whole of the one undone last. Each tells the page which change that was. Today's figures are those of just the changes that stand. The ledger also stays *sound*, which means that each change fits the figures that the lines before it leave, and each Undo or Redo names the change that was next. Sound work on this county's figures reads back from its JSON as it was written.
 - Checked at run time, whenever a save is read: That it's sound, has this county's first figures and has its reasons. If not, all of it is refused, and the page says so.
 - Only tested: That the browser keeps the save through a reload, and shares it between tabs. Also, that the page warns of a failed save, and asks before it's left.
+- Only tested: That an unread save is kept and downloaded exactly, and that discarding it leaves the new work alone.
 
 **The journal shows every figure that ever stood.**
 
@@ -83,8 +84,8 @@ The proofs are about calls that return. All that's drawn and downloaded is only 
 
 **Hints change nothing until accepted.**
 
-- Checked by the compiler: Only the form that asks for a reason records a change. Only the Undo and Redo buttons and the keyboard's shortcuts undo or redo, and only the masthead starts over. The one other write to the saved work is for setting hints aside and bringing them back.
-- Proved: Starting over waits for a yes in a dialog. Every hint can be accepted. A hinted correction balances its precinct. A hinted move stays in one hall. Every hint leaves each precinct that it changes with fewer unexplained ballots.
+- Checked by the compiler: Only the form that asks for a reason records a change. Only the Undo and Redo buttons and the keyboard's shortcuts undo or redo, and only the masthead starts over. The only other writes to storage are for setting hints aside and bringing them back, and for discarding or replacing an unread save.
+- Proved: Starting over waits for a yes in a dialog, and so does discarding an unread save. Every hint can be accepted. A hinted correction balances its precinct. A hinted move stays in one hall. Every hint leaves each precinct that it changes with fewer unexplained ballots.
 - Proved: Every mirrored pair in a hall gets its hint, if the move can be made. That's two precincts with no blanks, one over and the other short by the same amount, in both checks or in one while the other is even.
 - Only tested: That setting a hint aside leaves the figures alone, and that the form records only when it's submitted. Also, that swapped digits and miscounted packs are found, and so is a mix-up beside a blank or a second mistake, if the two are still over and short by the same amount and a move would help both. Which move is chosen there is only tested too.
 

@@ -54,6 +54,9 @@ p { margin: 0; }
 
 main { display: flex; flex-direction: column; }
 
+.unread-save { display: flex; flex-wrap: wrap; align-items: center; gap: 0.3rem 0.5rem; margin-top: 0.4rem; padding-block: 0.35rem; }
+.unread-save p { margin-right: auto; }
+
 .front { display: grid; grid-template-columns: minmax(0, 3fr) minmax(0, 4fr); gap: 0.5rem 2rem; padding-block: 0.7rem; }
 
 /* Marks that mean the same thing all over the page. */

@@ -17,11 +17,12 @@ import ./views/side { Sidebar }
 // No hint, filter or edit can record a change by itself. Only the form that asks for a reason does.
 claim never uses Ledger.record except [ChangeForm]
 
-// Nor can one undo, redo or start over.
+// Nor can one undo, redo, start over or discard an unread save.
 claim never uses Ledger.undo except [masthead.UndoAndRedo, commands.press]
 claim never uses Ledger.redo except [masthead.UndoAndRedo, commands.press]
 claim never uses desk.start_over except [Masthead]
 claim before desk.start_over() { dialog.confirm returned true }
+claim before desk.discard_unread_save(_) { dialog.confirm returned true }
 
 // And nothing can go around those to write to the saved work.
 claim never uses Storage.set except [
@@ -30,6 +31,8 @@ claim never uses Storage.set except [
   desk.redo,
   desk.start_over,
   desk.change_set_aside,
+  desk.discard_unread_save,
+  desk.drop_earlier_unread_saves,
 ]
 
 task guard_unsaved_work {
@@ -42,11 +45,7 @@ view Page() {
   <div class="page" on.keydown={commands.press(event)}>
     <Masthead/>
     <main>
-      if desk.is_save_unreadable {
-        <p class="alert warning" role="alert">
-          "Your saved work couldn't be read, so these are the figures as first reported."
-        </p>
-      }
+      if desk.unread_save is some(text) { <UnreadSave text={text}/> }
       if desk.has_unsaved_work {
         <p class="alert danger" role="alert">
           "Your latest changes couldn't be saved in this browser. Download the journal from the ⋯ menu before you leave."
@@ -62,5 +61,13 @@ view Page() {
     <dialog.ConfirmDialog/>
     <toasts.ToastList/>
     <tooltips.Tooltips delay={80ms}/>
+  </div>
+}
+
+view UnreadSave(text: Str) {
+  <div class="alert warning unread-save" role="alert">
+    <p>"An earlier save couldn't be read, so these figures may lack its changes."</p>
+    <button class="small" on.click={commands.download_unread_save(text)}>"Download the unread save"</button>
+    <button class="small" on.click={commands.ask_to_discard_unread_save(text)}>"Discard it"</button>
   </div>
 }

@@ -57,3 +57,14 @@ pub action ask_to_start_over() {
     desk.start_over()
   }
 }
+
+pub fn download_unread_save(text: Str) { Files.download(File([text], "larkin-unread-save.txt")) }
+
+pub action ask_to_discard_unread_save(text: Text) {
+  skip if running
+
+  detail = "It can't be brought back, so download it first if you may need it. Your new work stays as it is."
+  if await dialog.confirm("Discard the unread save?", detail: detail, accept: "Discard", is_destructive: true) {
+    desk.discard_unread_save(text)
+  }
+}

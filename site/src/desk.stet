@@ -9,6 +9,12 @@ import ./rules/hints { Hint }
 import ./rules/ledger { Entry, Ledger, Reason }
 import ./rules/tally { Tally, verdict_on }
 
+const save_key = "canvass"
+
+// A save that can't be read stays in place until the next one, when the slot moves it here. If
+// this is taken, it adds ".2", ".3" and so on.
+const unread_key = "canvass.unread"
+
 data Work { books: Ledger, set_aside: List<Hint> = [] }
 Work is Json { is_saved = true }
 
@@ -40,9 +46,8 @@ pub proof fn usable_work_reads_back(work: Work) {
 // The slot's own notice of a failed save doesn't come back once it's dismissed, so the page draws
 // one.
 live store =
-  storage.slot("canvass", fresh_work(), from_text: read_work, area: :unsent, shows_notice: false)
+  storage.slot(save_key, fresh_work(), from_text: read_work, area: :unsent, shows_notice: false)
 
-pub live is_save_unreadable = @store.is_unreadable
 pub live has_unsaved_work = @store.has_failed
 pub live books = @store.value.books
 pub live stack = @books.stack()
@@ -91,3 +96,54 @@ pub fn redo() -> Change? {
 }
 
 pub fn start_over() { @store.set(fresh_work()) }
+
+pub var unread_save: Text? = none
+
+live other_tabs = storage.watch(save_key, on.outside_change: look_for_unread_save())
+
+// A tab that has missed another's write first meets it when it makes a change of its own.
+task follow_own_saves {
+  restart on @store.value, @store.is_unreadable
+
+  look_for_unread_save()
+}
+
+fn look_for_unread_save() {
+  drop_earlier_unread_saves()
+  @unread_save = unreadable_in_place() else last_moved()
+}
+
+// Oldest first.
+fn moved_keys() -> List<Text> {
+  keys = Storage.keys(:unsent).filter(key => key.starts_with(unread_key))
+  keys.sorted_by(key => (key.size, key[..]))
+}
+
+fn last_moved() -> Text? { Storage.get(:unsent, try moved_keys().last()) }
+
+fn drop_earlier_unread_saves() {
+  numbered = moved_keys().filter(key => key != unread_key)
+  if not numbered.is_empty() and Storage.set(:unsent, unread_key, last_moved()) {
+    for key in numbered { _ = Storage.set(:unsent, key, none) }
+  }
+}
+
+fn unreadable_in_place() -> Text? {
+  text = try Storage.get(:unsent, save_key)
+  if read_work(text) is none { text } else { none }
+}
+
+// `text` is the one that the clerk was asked about. A later one may have taken its place since.
+pub fn discard_unread_save(text: Str) {
+  look_for_unread_save()
+  if @unread_save != text { return }
+  for key in moved_keys() { _ = Storage.set(:unsent, key, none) }
+  if unreadable_in_place() is not none {
+    // Any work that this tab shows is saved nowhere, and may need the room.
+    shown = copy @store.found
+    _ = Storage.set(:unsent, save_key, none)
+    if shown is some(work) { @store.set(work) }
+  }
+
+  look_for_unread_save()
+}

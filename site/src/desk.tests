@@ -1,5 +1,5 @@
 import test_tabs { BrowserTab, css, open_tab }
-import ./clerk { cell, correct, enter, give_reason, open_hints, open_mid_work }
+import ./clerk { cell, correct, enter, give_reason, headline, open_hints, open_mid_work }
 
 with test_tabs
 
@@ -85,4 +85,134 @@ test "once there's room, the next change saves the earlier ones too, and the war
   expect not warns_of_unsaved_work(tab)
   tab.reload()
   expect tab.is_visible("Journal (2)") and tab.browser_messages().is_empty()
+}
+
+const cut_short = `{"books":`
+
+fn open_with_save(text: Str) -> BrowserTab {
+  tab = open_tab("/")
+  tab.store(:unsent, "canvass", text)
+  tab.reload()
+  tab
+}
+
+// What the warning's download gives, or none if there's no warning.
+fn unread_download(tab: BrowserTab) -> Text? {
+  if tab.count(css("main [role=alert]"), showing: "couldn't be read") == 0 { return none }
+  tab.click("Download the unread save")
+  (try tab.downloads().last()).body.utf8()
+}
+
+fn discard(tab: BrowserTab, answer: Str = "Discard") {
+  tab.click("Discard it")
+  tab.click(answer)
+}
+
+test "an unread save outlasts a change and a reload, and goes only when the clerk says yes" {
+  set_time_limit(120s)
+  tab = open_with_save(cut_short)
+  correct(tab, 108, "scanned", "583")
+  tab.reload()
+  work = tab.stored(:unsent, "canvass")
+  expect unread_download(tab) == cut_short
+  discard(tab, answer: "Cancel")
+  expect unread_download(tab) == cut_short
+  discard(tab)
+  expect unread_download(tab) is none
+  tab.reload()
+  expect unread_download(tab) is none and headline(tab) == "769 ballots unexplained"
+  expect tab.stored(:unsent, "canvass") == work
+}
+
+test "an unread save outlasts whatever is done first, even if storage is full" {
+  set_time_limit(240s)
+  is_full = each(false, true)
+  tab = open_tab("/")
+  for deed in [Deed.correct, :set_aside, :start_over] {
+    text = " “{deed.name}”\r\n{cut_short}\n"
+    tab.store(:unsent, "canvass", text)
+    tab.reload()
+    tab.set_storage_full(is_full)
+    perform(tab, deed)
+    expect unread_download(tab) == text
+    tab.reload()
+    expect unread_download(tab) == text
+    tab.set_storage_full(false)
+  }
+}
+
+test "the later of two unread saves is kept, and discarding it doesn't bring back the earlier" {
+  set_time_limit(120s)
+  tab = open_with_save("earlier")
+  correct(tab, 108, "scanned", "583")
+  tab.store(:unsent, "canvass", "later")
+  other = open_tab("/")
+  expect unread_download(tab) == "later" and unread_download(other) == "later"
+  discard(tab)
+  expect unread_download(tab) is none and unread_download(other) is none
+  correct(other, 105, "spoiled", "13")
+  tab.reload()
+  expect unread_download(tab) is none
+}
+
+test "however many saves become unreadable, it's the latest that's offered" {
+  set_time_limit(240s)
+  tab = open_tab("/")
+  for text in "a b c d e f g h i j k a".words() {
+    tab.store(:unsent, "canvass", text)
+    tab.reload()
+    tab.click(css("[data-hint='102'] button", text: "Set aside"))
+    expect unread_download(tab) == text
+  }
+
+  discard(tab)
+  expect unread_download(tab) is none and tab.stored_keys(:unsent) == ["canvass"]
+}
+
+test "a yes discards no save but the one that was asked about" {
+  set_time_limit(120s)
+  tab = open_with_save("earlier")
+  tab.click("Discard it")
+  tab.store(:unsent, "canvass", "later", is_heard: each(true, false))
+  tab.click("Discard")
+  expect unread_download(tab) == "later"
+}
+
+test "discarding leaves new work that this tab hasn't heard of" {
+  set_time_limit(120s)
+  tab = open_mid_work()
+  work = tab.stored(:unsent, "canvass") else panic("it was just saved")
+  tab.store(:unsent, "canvass", cut_short)
+  tab.store(:unsent, "canvass.unread", cut_short, is_heard: false)
+  tab.store(:unsent, "canvass", work, is_heard: false)
+  discard(tab)
+  expect unread_download(tab) is none and tab.stored(:unsent, "canvass") == work
+}
+
+test "discarding leaves new work that there was no room to save" {
+  set_time_limit(120s)
+  tab = open_with_save(cut_short)
+  tab.set_storage_full(true)
+  correct(tab, 108, "scanned", "583")
+  discard(tab)
+  expect unread_download(tab) is none and headline(tab) == "769 ballots unexplained"
+  expect warns_of_unsaved_work(tab)
+}
+
+test "discarding a save that was damaged under an open tab keeps the work that the tab shows" {
+  set_time_limit(120s)
+  tab = open_mid_work()
+  tab.store(:unsent, "canvass", cut_short)
+  expect headline(tab) == "769 ballots unexplained"
+  discard(tab)
+  tab.reload()
+  expect unread_download(tab) is none and headline(tab) == "769 ballots unexplained"
+}
+
+test "a tab that slept through the damage warns of it at its next change" {
+  set_time_limit(120s)
+  tab = open_mid_work()
+  tab.store(:unsent, "canvass", cut_short, is_heard: false)
+  perform(tab, each(Deed.undo, Deed.start_over))
+  expect unread_download(tab) == cut_short
 }
