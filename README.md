@@ -57,7 +57,8 @@ The proofs are about calls that return. All that's drawn and downloaded is only 
 
 - Proved: The paper check and the voter check are the sums given above. A precinct's unexplained ballots are its larger gap, or both gaps if they're on opposite sides, and none is counted twice. Any total of overs, shorts or unexplained ballots is the sum of its precincts', and a column's total is the sum of the figures that are filled in.
 - Proved, given one heading for each group's name: In each grouping, every precinct is in just one group, and the groups' unexplained ballots add up to the county's.
-- Only tested: That the grid draws those headings, and that a precinct's group is its own hall, style or scanner. One test reads back every heading, and the precincts under it, in all three groupings.
+- Proved, given the groups' totals: They're put in the order given above, and none is lost.
+- Only tested: That the grid draws those headings in that order, and that a precinct's group is its own hall, style or scanner. One test reads back every heading, and the precincts under it, in all three groupings.
 
 **A blank is never zero.**
 
@@ -101,7 +102,7 @@ The proofs are about calls that return. All that's drawn and downloaded is only 
 | rules/ | The checks, totals, changes, ledger, undo stack and hints, with their claims |
 | county/ | The invented county. mistakes.stet gives away the answers. |
 | app.stet | The page, with its claims about what may change the saved work |
-| sheet.stet | The table's rows, columns and groups |
+| sheet.stet, headings.stet | The table's rows, columns and groups, and the groups' order |
 | desk.stet | The saved work, and all that follows from it |
 | browse.stet, review.stet, sidebar.stet | What the clerk is looking at, and any change that awaits its reason |
 | views/ | What's drawn. front.stet has the claims that keep filters out of the verdict. |

@@ -12,6 +12,8 @@ import ./sheet { Grouping, Line, Showing, figure_in }
 import ./sidebar
 import ./words
 
+const default_sort = "number"
+
 pub var grouping = Grouping.place
 
 var query = data_table.Query {}
@@ -20,14 +22,15 @@ pub live showing = Showing.from_name(@query.filter_value("showing")) else Showin
 pub live is_filtered = @query.is_filtered()
 
 live columns = sheet.columns()
-live lines = sheet.lines_of(desk.figures)
+live first_sort = @query.order(default_sort)
+live lines = sheet.with_headings(sheet.lines_of(desk.figures), @grouping, @first_sort)
 
 pub live table = data_table.table(
   @lines.filter(line => @showing.includes(line)),
   line => line.number,
   @columns,
   query: @query,
-  default_sort: "number",
+  default_sort: default_sort,
   is_paged: false,
   own_filters: ["showing"],
   on.query: @query = value,
@@ -36,7 +39,7 @@ pub live table = data_table.table(
 pub live cursor = grid.cursor(
   @table,
   can_edit: (_, field) => figure_in(field) is not none,
-  group_by: @grouping.field,
+  group_by: if @grouping == :ungrouped { "" } else { "heading" },
   on.edit: propose_edits(value),
   on.open: sidebar.open(:precinct),
 )

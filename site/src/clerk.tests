@@ -15,6 +15,23 @@ pub fn precincts_shown(tab: BrowserTab) -> Text { tab.texts(css(".precinct-numbe
 
 pub fn group_totals(tab: BrowserTab) -> List<Text> { tab.texts(css(".table-group .unexplained")) }
 
+// The grid draws only the rows in view, and even the tallest window doesn't fit them all. So this
+// reads both ends, and joins them where they overlap.
+pub fn read_through(tab: BrowserTab, read_view: fn() -> List<Text>) -> List<Text> {
+  top = read_view()
+  tab.scroll_by(css("#returns-grid"), 0.0, 20_000.0)
+  bottom = read_view()
+  tab.scroll_by(css("#returns-grid"), 0.0, -20_000.0)
+  seam = bottom.find(top[top.size - 1]) else panic("the two ends don't overlap")
+  top + bottom[seam + 1..]
+}
+
+// Each is like "Armory: 45".
+pub fn named_totals(tab: BrowserTab) -> List<Text> {
+  (names, totals) = (tab.texts(css(".table-group button")), group_totals(tab))
+  List.filled_by(names.size, at => "{names[at]}: {totals[at]}")
+}
+
 pub fn enter(tab: BrowserTab, number: Int, figure: Str, typed: Str) {
   tab.double_click(cell(number, figure))
   tab.type(css("[role=grid] input"), typed)

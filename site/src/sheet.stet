@@ -2,6 +2,7 @@
 import fields
 import extra/data_table { Column, FilterOption, column }
 import ./county/county
+import ./headings { GroupTotal, Heading }
 import ./rules/figures { Count, Figure, Figures }
 import ./rules/tally { Tally }
 
@@ -18,6 +19,7 @@ pub data Line {
   unexplained: Int?,
   // The longer of its two bars, which is negative for a short. The bars are sorted by this.
   lean: Int?,
+  heading: Heading = Heading {},
 }
 
 pub Line is fields.Fields
@@ -83,6 +85,30 @@ pub fn members_of(lines: [Line], grouping: Grouping, name: Str) -> List<Line> {
   lines.filter(line => line.group(grouping) == name)
 }
 
+// Gives each line its group's heading. Pass the whole county's, since a heading adds up them all.
+pub fn with_headings(
+  take lines: List<Line>,
+  grouping: Grouping,
+  sort: data_table.Sort,
+) -> List<Line> {
+  totals = group_names(lines, grouping).map(name => GroupTotal {
+    name,
+    tally: Tally.of(members_of(lines, grouping, name).map(line => line.figures)),
+  })
+
+  names = headings.in_order(totals, sort).map(group => group.name)
+  for edit line in lines {
+    name = Text(line.group(grouping))
+    line.heading = Heading { name, rank: names.find(name) else panic("every group has a total") }
+  }
+
+  lines
+}
+
+fn group_names(lines: [Line], grouping: Grouping) -> List<Text> {
+  Set.of(lines.map(line => Text(line.group(grouping)))).keys()
+}
+
 // A group's share of the unexplained ballots.
 spec fn share_of(lines: [Line], grouping: Grouping, name: Str) -> Int {
   lines.sum(line => if line.group(grouping) == name { line.figures.unexplained() } else { 0 })
@@ -137,10 +163,10 @@ fn figure_column(figure: Figure, width: data_table.Width) -> Column {
   column("figures.{figure.name}", figure.label, width: width, searchable: false)
 }
 
-// These are only for grouping and filtering. Their options come from the whole county, or the table
-// would drop a filter as soon as the choice under Show left it no rows.
+// These are only for filtering. Their options come from the whole county, or the table would drop a
+// filter as soon as the choice under Show left it no rows.
 fn group_column(grouping: Grouping) -> Column {
-  names = Set.of(lines_of(county.reported).map(line => Text(line.group(grouping)))).keys().sorted()
+  names = group_names(lines_of(county.reported), grouping).sorted()
   options = names.map(name => FilterOption { value: name, label: name })
   column(grouping.field, grouping.label, options: options, hidden: true)
 }
@@ -151,6 +177,7 @@ pub fn columns() -> List<Column> {
     group_column(:place),
     group_column(:style),
     group_column(:scanner),
+    column("heading", "Group", hidden: true, searchable: false),
     column("lean", "◂ Short | Over ▸", width: 208, searchable: false),
     column("unexplained", "Unexplained", width: 80, searchable: false),
     figure_column(:issued, 56),

@@ -1,5 +1,5 @@
-import test_tabs { BrowserTab, css, open_tab }
-import ./clerk { correct, group_totals, headline }
+import test_tabs { css, open_tab }
+import ./clerk { correct, headline, named_totals, read_through }
 import ./county/precincts { Precinct }
 
 with test_tabs
@@ -43,23 +43,6 @@ fn heading_for(name: Str, members: [Figures]) -> Text {
 fn ballots_in(named_total: Str) -> Int {
   total = named_total.cut_text(": ").1 else panic("it has no name")
   if total == "?" { 0 } else { total.replace("≥", "").to_int() else panic("not a total") }
-}
-
-// The grid draws only the rows in view, and even the tallest window doesn't fit them all. So this
-// reads both ends, and joins them where they overlap.
-fn read_through(tab: BrowserTab, read_view: fn() -> List<Text>) -> List<Text> {
-  top = read_view()
-  tab.scroll_by(css("#returns-grid"), 0.0, 20_000.0)
-  bottom = read_view()
-  tab.scroll_by(css("#returns-grid"), 0.0, -20_000.0)
-  seam = bottom.find(top[top.size - 1]) else panic("the two ends don't overlap")
-  top + bottom[seam + 1..]
-}
-
-// Each is like "Armory: 45".
-fn named_totals(tab: BrowserTab) -> List<Text> {
-  (names, totals) = (tab.texts(css(".table-group button")), group_totals(tab))
-  List.filled_by(names.size, at => "{names[at]}: {totals[at]}")
 }
 
 test "each grouping has every precinct once, and its headings add up to the verdict" {
