@@ -75,3 +75,6 @@ dialog h2 { outline: none; font: 700 1.5rem / 1.15 var(--font-heading); }
 .field-pairs { display: grid; grid-template-columns: repeat(2, minmax(0, 1fr)); gap: 0.7rem; align-items: start; }
 
 .toasts { --toasts-inset: auto auto 3rem 1rem; }
+
+/* announce.stet has no use for the button that its kind of toast comes with. */
+.toasts :is(button:has(~ button), kbd) { display: none; }

@@ -2,7 +2,7 @@
 import browser
 import widgets/dialog
 import widgets/shortcuts
-import widgets/toasts
+import ./announce
 import ./desk
 import ./report
 import ./words
@@ -26,11 +26,11 @@ pub fn press(key: KeyEvent) {
 
 // The rows that change may be out of sight, so these say what they did.
 pub fn undo() {
-  if desk.undo() is some(change) { toasts.show("Undone: {words.summary(change)}.") }
+  if desk.undo() is some(change) { announce.show("Undone: {words.summary(change)}.") }
 }
 
 pub fn redo() {
-  if desk.redo() is some(change) { toasts.show("Redone: {words.summary(change)}.") }
+  if desk.redo() is some(change) { announce.show("Redone: {words.summary(change)}.") }
 }
 
 pub fn download_returns() {
@@ -64,7 +64,12 @@ pub action ask_to_discard_unread_save(text: Text) {
   skip if running
 
   detail = "It can't be brought back, so download it first if you may need it. Your new work stays as it is."
-  if await dialog.confirm("Discard the unread save?", detail: detail, accept: "Discard", is_destructive: true) {
+  if await dialog.confirm(
+    "Discard the unread save?",
+    detail: detail,
+    accept: "Discard",
+    is_destructive: true,
+  ) {
     desk.discard_unread_save(text)
   }
 }

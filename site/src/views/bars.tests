@@ -1,4 +1,4 @@
-import test_tabs { BoundingBox, css, open_tab, wait }
+import test_tabs { BoundingBox, css, open_tab }
 import ../clerk { cell, correct, give_reason, in_precinct }
 
 with test_tabs
@@ -27,7 +27,6 @@ test "no number in the table is cut off, however many digits the figures have" {
     tab.click(cell(101, "issued"))
     tab.paste(css("[role=grid]"), "{short}{over}".repeat(3))
     give_reason(tab, "Recounted")
-    wait(10s)  // On a phone, a pile of toasts would cover the next form's buttons.
 
     column = tab.bounding_box(in_precinct(101, "td:has(.bars)"))
     for label in tab.bounding_boxes(css(".bars b")) { expect is_within(label, column) }

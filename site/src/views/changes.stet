@@ -1,5 +1,5 @@
 // What a change would do, and the form that records it.
-import widgets/toasts
+import ../announce
 import ../county/county
 import ../desk
 import ../rules/change { Change }
@@ -35,7 +35,7 @@ pub view ChangeForm(
     }
 
     if change is some(ready) and desk.record(ready, reason, @seen) {
-      toasts.show("{words.summary(ready)}.", kind: :success)
+      announce.show("{words.summary(ready)}.", kind: :success)
       on.close()
     }
   }
