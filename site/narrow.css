@@ -21,9 +21,6 @@
   .sidebar [role=tab] { position: relative; }
   .sidebar .tab-label::before { content: ""; position: absolute; inset: 0; }
   .sidebar .drawer-handle { display: flex; position: absolute; top: 0.3rem; right: 0; }
-
-  .page .returns .table-toolbar { flex: none; flex-wrap: nowrap; overflow-x: auto; }
-  .page .returns .table-toolbar > * { flex-shrink: 0; }
 }
 
 @media (max-width: 48rem) {
@@ -39,6 +36,15 @@
   .page .data-grid .table-group .table-sort { font-size: 0.75rem; line-height: 1; }
   .page .data-grid .table-group .table-icon { display: none; }
   .page .data-grid .table-group .table-sort span { white-space: normal; text-align: left; }
+}
+
+/* The search and the two pickers share a line, and the filters have the next. */
+@media (max-width: 32rem) {
+  .page .returns .table-toolbar { align-items: end; gap: 0.3rem; }
+  .page .returns .table-toolbar > input { flex-basis: 5rem; width: 5rem; min-width: 0; }
+  .page .returns .picker { display: grid; gap: 0.1rem; }
+  .page .returns .filters { flex: 1 1 100%; }
+  .page .returns .filters > * { flex-grow: 1; }
 }
 
 @media (max-height: 34rem), (max-width: 48rem) and (max-height: 46rem) {

@@ -4,7 +4,7 @@
 .returns .table-toolbar { gap: 0.35rem 0.5rem; }
 .returns .table-toolbar :is(button, input, select, label) { font-size: 0.8rem; }
 .returns .table-toolbar > input { flex: 1 1 7rem; width: 7rem; max-width: 16rem; }
-.returns .filters { display: flex; gap: 0.3rem; margin-left: auto; }
+.returns .filters { display: flex; flex-wrap: wrap; gap: 0.3rem; margin-left: auto; }
 .returns .picker { display: flex; align-items: center; gap: 0.4rem; white-space: nowrap; }
 .returns .picker select { width: auto; }
 
@@ -33,9 +33,10 @@
 .data-grid th:nth-child(-n + 2) { min-width: var(--width); }
 .data-grid td:is(:first-child, :has(input, .left-out)) { max-width: 0; }
 
-/* The sort arrow sits under its label, which leaves narrow columns room for their names. */
-.data-grid th { height: 2.4rem; }
-.data-grid th .table-icon { position: absolute; inset: auto 0 -0.3rem; margin: auto; width: 0.7rem; height: 0.7rem; }
+/* Only a sorted column has an arrow, which leaves the narrow ones room for their names. */
+.data-grid th .table-sort { gap: 0.1rem; }
+.data-grid th .table-icon { flex: none; width: 0.7rem; height: 0.7rem; }
+.data-grid th:not([aria-sort]) .table-icon { display: none; }
 
 .data-grid .table-group { --row-background: var(--tint); }
 .data-grid .table-group td { border-top: 1px solid var(--muted-foreground); }
