@@ -67,7 +67,9 @@ view Page() {
 view UnreadSave(text: Str) {
   <div class="alert warning unread-save" role="alert">
     <p>"An earlier save couldn't be read, so these figures may lack its changes."</p>
-    <button class="small" on.click={commands.download_unread_save(text)}>"Download the unread save"</button>
+    <button class="small" on.click={commands.download_unread_save(text)}>
+      "Download the unread save"
+    </button>
     <button class="small" on.click={commands.ask_to_discard_unread_save(text)}>"Discard it"</button>
   </div>
 }

@@ -222,10 +222,6 @@ pub fn differences(rows: [Size], before: [Figures], after: [Figures]) -> List<Co
 
   var found = List<Correction>()
   for done, row in rows {
-    invariant every it: Correction {
-      found.has(it) == (is_difference(it, before, after) and rows[..done].has(it.row))
-    }
-
     for at, figure in Figure.all {
       invariant every it: Correction {
         found.has(it)

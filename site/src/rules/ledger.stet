@@ -4,7 +4,7 @@ import json { Json }
 import unicode
 import ./change { Change, Correction, are_differences, differences }
 import ./figures { Figures }
-import ./stack { Numbered, Stack }
+import ./stack { Numbered, Stack, replayed }
 
 pub type Reason = Text where not it.is_blank()
 
@@ -118,7 +118,11 @@ pub fn Ledger.stack(self) -> Stack {
   stack
 }
 
-pub fn Ledger.figures(self) -> List<Figures> { @stack().figures }
+pub fn Ledger.figures(self) -> List<Figures> {
+  claim result == replayed(@reported, @stack().standing)
+
+  @stack().figures
+}
 
 // Each line fits what those before it leave.
 pub spec fn Ledger.holds_together(self) -> Bool {

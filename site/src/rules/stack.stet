@@ -16,7 +16,7 @@ pub type Stack {
   claim @figures == replayed(@reported, @standing)
   claim follow_on(@reported, @standing + @redoable.reversed())
 
-spec fn replayed(reported: List<Figures>, changes: [Numbered]) -> List<Figures> {
+pub spec fn replayed(reported: List<Figures>, changes: [Numbered]) -> List<Figures> {
   require reported.size <= Size.max_items()
   claim result.size == reported.size
 
