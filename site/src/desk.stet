@@ -129,8 +129,8 @@ fn drop_earlier_unread_saves() {
 }
 
 fn unreadable_in_place() -> Text? {
-  text = try Storage.get(:unsent, save_key)
-  if read_work(text) is none { text } else { none }
+  @store.read_again()
+  if @store.is_unreadable { Storage.get(:unsent, save_key) } else { none }
 }
 
 // `text` is the one that the clerk was asked about. A later one may have taken its place since.

@@ -216,9 +216,10 @@ pub fn Ledger.revisions(self) -> List<List<Correction>> {
   for at, line in @journal {
     invariant stack == played(@reported, @journal[..at])
 
-    next = after(stack, at + 1, line)
-    all.push(differences(line.rows(stack), stack.figures, next.figures))
-    stack = next
+    rows = line.rows(stack)
+    before = copy stack.figures
+    stack = after(stack, at + 1, line)
+    all.push(differences(rows, before, stack.figures))
   }
 
   all

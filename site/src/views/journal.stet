@@ -4,6 +4,8 @@ import ../desk
 import ../rules/ledger { Entry }
 import ../words
 
+live standing_numbers = Set.of(desk.stack.standing.map(it => it.number))
+
 pub view Journal() {
   if desk.books.journal.is_empty() {
     <p class="standfirst">
@@ -23,7 +25,7 @@ pub view Journal() {
 }
 
 pub view JournalEntry(number: Int, entry: Entry) {
-  live is_undone = not desk.stack.standing.any(it => it.number == number)
+  live is_undone = not @standing_numbers.has(number)
 
   <article class="brief entry" class.undone={@is_undone}>
     <Dateline number={number} at={entry.at}/>
