@@ -158,6 +158,9 @@ pub fn Ledger.record(edit self, entry: Entry, seen: [Figures]) -> Bool {
   today = @figures()
   if entry.change.is_overtaken(seen, today) or not entry.change.fits(today) { return false }
   @journal.push(:recorded(entry))
+
+  // Without this step, only the thorough search finds the proof.
+  prove @figures() == entry.change.applied_to(today)
   true
 }
 
