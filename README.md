@@ -21,7 +21,7 @@ Work is saved in the browser. If a save fails, the page says so until one works.
 
 **The journal shows every figure that ever stood.**
 
-- Nothing but Start over removes a line or renumbers one. A change keeps its number, time and reason, and is marked "Undone" while it doesn't stand, in the journal and under its precinct.
+- Only Start over, a new canvass and going back to the sample county erase a journal. Nothing else removes a line or renumbers one. A change keeps its number, time and reason, and is marked "Undone" while it doesn't stand, in the journal and under its precinct.
 - Each Undo or Redo that does something adds a numbered, timed line, such as "Undid No. 1", and asks for no reason. A new change ends the chance to redo. The Journal tab counts the changes that stand.
 - In the download, an Undo or Redo has a row for each figure that it changed. Applying all the rows in order to the figures first reported gives today's.
 - A save from before these lines were kept gets an Undo line for each of its undone changes. Those come last, and their time is "unknown".
@@ -39,6 +39,28 @@ Work is saved in the browser. If a save fails, the page says so until one works.
 - A precinct with a blank gets no hint for digits or packs. A pack is blamed on the unused ballots, and on those issued only if too few are unused. Neighbors who are over in one check and short in the other get none.
 
 **Sorting first by Unexplained orders the groups too,** by their headings' totals and in the same direction. A total with a blank in it counts as just more than the same total without, so "?" lies between 0 and 1. Ties go by name, A to Z, in both directions. Under any other sort, the groups go by name.
+
+**A file of returns is read whole, or refused whole.** It's CSV in UTF-8, as a spreadsheet saves it.
+
+- Its headings, in any order or letter case, are Precinct, Polling place, Ballot style, Scanner, Issued, Scanned, Spoiled, Provisional, Unused and Check-ins. An optional Log has the poll workers' note. Other columns are ignored, and nothing from them is ever shown, saved or downloaded.
+- Cells are trimmed, and rows of empty cells are skipped. Every other row has as many cells as the headings, and no heading that's read is repeated.
+- It has 1 to 2,000 precincts, each listed once. A precinct's name has up to 20 characters, and is kept as written: "007" isn't "7".
+- A precinct, place, style or scanner can't be empty. Names that differ only in letter case are the same, spelled as first written.
+- A figure is read as if typed, so an empty one is blank.
+- A refusal lists the first ten problems, by spreadsheet row and heading where they have them, and says how many more there are.
+
+**A new canvass replaces the county.**
+
+- It shows the number of precincts and the verdict, warns that the journal will be erased, offers its download, and waits for a yes. So does going back to the sample county. Start over keeps her county.
+- The file's figures become those first reported. The chart and sorting by Precinct follow the file's order. Filters and hints set aside are cleared. Her county's name replaces Larkin's, and nothing calls it made up.
+
+**An update never blanks a figure, and never overwrites the clerk's own unless she chose that.**
+
+- Its file needs only Precinct and one figure's column, and nothing but those columns is read. It may list just some precincts, but none that isn't in the county.
+- A figure's *last received* value is from the latest standing update that had news of it, or else the one first reported. A cell is *news* if it isn't blank and differs from that. Other cells change nothing.
+- If today's figure is the last received, or already the file's, the file's is taken. Otherwise it's a conflict, and she must choose "Keep mine" or "Take the file's". Either way the file's becomes the last received, so the same file then has nothing new.
+- It has one reason and makes one journal line, even if no figure changes, which names the file and lists the news and her choices. It undoes and redoes as one step. The download has an "Update" row for each figure changed. A file with no news adds no line.
+- The figures first reported stay, blanks included. Show's "Corrected" lists the precincts with a figure that differs from its last received.
 
 ## Where the brief was silent
 
