@@ -1,7 +1,7 @@
 import json
 import test_tabs { BrowserTab, css, open_tab }
 import ./clerk { Save, correct, headline, open_hints }
-import ./county/county
+import ./county/larkin
 import ./county/mistakes
 import ./county/precincts { first_number, true_figures }
 import ./rules/change { Correction }
@@ -21,11 +21,11 @@ test "the verdict adds overs to shorts, and owns up to the blanks" {
 
 // Opens the page with every mistake put right, other than those in some precincts.
 fn open_with_only(left: [Int]) -> BrowserTab {
-  var books = Ledger(county.reported)
+  var books = Ledger(larkin.reported)
   for mistake in mistakes.all {
     if left.has(mistake.number) { continue }
     (row, figure) = (mistake.number - first_number, mistake.figure)
-    (from, to) = (county.reported[row].get(figure), true_figures(mistake.number).get(figure))
+    (from, to) = (larkin.reported[row].get(figure), true_figures(mistake.number).get(figure))
     fix = Correction { row, figure, from, to }
     entry = Entry { change: :correct([fix]), reason: "Recounted", at: Clock.now() }
     expect books.record(entry, books.figures())

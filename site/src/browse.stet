@@ -21,12 +21,12 @@ var query = data_table.Query {}
 pub live showing = Showing.from_name(@query.filter_value("showing")) else Showing.everything
 pub live is_filtered = @query.is_filtered()
 
-live columns = sheet.columns()
+live columns = sheet.columns(sheet.lines_of(desk.books.reported, desk.county))
 live first_sort = @query.order(default_sort)
-live lines = sheet.with_headings(sheet.lines_of(desk.figures), @grouping, @first_sort)
+live lines = sheet.with_headings(sheet.lines_of(desk.figures, desk.county), @grouping, @first_sort)
 
 pub live table = data_table.table(
-  @lines.filter(line => @showing.includes(line)),
+  @lines.filter(line => @showing.includes(line, desk.books.reported)),
   line => line.number,
   @columns,
   query: @query,

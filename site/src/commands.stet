@@ -26,19 +26,23 @@ pub fn press(key: KeyEvent) {
 
 // The rows that change may be out of sight, so these say what they did.
 pub fn undo() {
-  if desk.undo() is some(change) { announce.show("Undone: {words.summary(change)}.") }
+  if desk.undo() is some(change) {
+    announce.show("Undone: {words.summary(change, desk.county)}.")
+  }
 }
 
 pub fn redo() {
-  if desk.redo() is some(change) { announce.show("Redone: {words.summary(change)}.") }
+  if desk.redo() is some(change) {
+    announce.show("Redone: {words.summary(change, desk.county)}.")
+  }
 }
 
 pub fn download_returns() {
-  download("larkin-returns.csv", report.returns_csv(desk.books))
+  download("larkin-returns.csv", report.returns_csv(desk.books, desk.county))
 }
 
 pub fn download_journal() {
-  download("larkin-journal.csv", report.journal_csv(desk.books))
+  download("larkin-journal.csv", report.journal_csv(desk.books, desk.county))
 }
 
 // Excel needs the byte-order mark to read UTF-8.

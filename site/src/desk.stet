@@ -2,7 +2,7 @@
 // how the table is filtered.
 import json { Json }
 import storage
-import ./county/county
+import ./county/larkin
 import ./rules/change { Change }
 import ./rules/figures { Figures }
 import ./rules/hints { Hint }
@@ -21,20 +21,20 @@ Work is Json { is_saved = true }
 // A journal only makes sense over the figures that it was written against. Each of the ledger's
 // methods keeps both halves of this true.
 spec fn is_usable(work: Work) -> Bool {
-  work.books.reported == county.reported and work.books.holds_together()
+  work.books.reported == larkin.reported and work.books.holds_together()
 }
 
 fn fresh_work() -> Work {
   claim is_usable(result)
 
-  Work { books: Ledger(county.reported) }
+  Work { books: Ledger(larkin.reported) }
 }
 
 fn read_work(text: Str) -> Work? {
   claim if result is some(work) { is_usable(work) }
 
   work = try json.try_decode<Work>(text)
-  if work.books.reported == county.reported and work.books.is_sound() { work } else { none }
+  if work.books.reported == larkin.reported and work.books.is_sound() { work } else { none }
 }
 
 // A save is refused whole, so a mistaken refusal would cost the clerk all of her work.
@@ -49,13 +49,14 @@ live store =
   storage.slot(save_key, fresh_work(), from_text: read_work, area: :unsent, shows_notice: false)
 
 pub live has_unsaved_work = @store.has_failed
+pub live county = larkin.sample
 pub live books = @store.value.books
 pub live stack = @books.stack()
 pub live figures = @stack.figures
 pub live totals = Tally.of(@figures)
 pub live verdict = verdict_on(@figures)
 
-live all_hints = hints.find(@figures, county.halls)
+live all_hints = hints.find(@figures, @county.halls())
 pub live open_hints = @all_hints.filter(hint => not @store.value.set_aside.has(hint))
 pub live hints_set_aside = @all_hints.size - @open_hints.size
 

@@ -1,14 +1,14 @@
 // How hints are put to the clerk.
-import ./county/county
+import ./county/county { County }
 import ./rules/change { Correction, Reassignment }
 import ./rules/figures { Figures }
 import ./rules/hints { Hint, pack_size }
 import ./words
 
 // The note beside a precinct's bar.
-pub fn remark(hint: Hint) -> Str {
+pub fn remark(hint: Hint, county: County) -> Str {
   match hint {
-    :mix_up(move) if move.figure == :scanned and shares_scanner(move) => "wrong precinct?"
+    :mix_up(move) if move.figure == :scanned and shares_scanner(move, county) => "wrong precinct?"
     :mix_up(move) if move.figure == :scanned => "wrong scanner?"
     :mix_up(move) if move.figure == :check_ins => "wrong poll book?"
     :mix_up(_) => "wrong box?"
@@ -17,27 +17,27 @@ pub fn remark(hint: Hint) -> Str {
   }
 }
 
-fn shares_scanner(move: Reassignment) -> Bool {
-  county.all[move.from].scanner == county.all[move.to].scanner
+fn shares_scanner(move: Reassignment, county: County) -> Bool {
+  county.precincts[move.from].scanner == county.precincts[move.to].scanner
 }
 
-pub fn evidence(hint: Hint, rows: [Figures]) -> Text {
+pub fn evidence(hint: Hint, rows: [Figures], county: County) -> Text {
   match hint {
     :mix_up(move) => {
-      pair = "Precinct {standing(move.from, rows)}, and its neighbor {standing(move.to, rows)}."
+      pair = "Precinct {standing(move.from, rows, county)}, and its neighbor {standing(move.to, rows, county)}."
       verb = if move.count == 1 { "belongs" } else { "belong" }
-      "{pair} Perhaps {words.amount_of(move.count, move.figure)} {verb} to {county.all[move.to].number}."
+      "{pair} Perhaps {words.amount_of(move.count, move.figure)} {verb} to {county.name_of(move.to)}."
     }
-    :swapped_digits(fix) => "Precinct {standing(fix.row, rows)}. {remedy(fix)}"
+    :swapped_digits(fix) => "Precinct {standing(fix.row, rows, county)}. {remedy(fix)}"
     :miscounted_packs(fix) => {
       packs = (rows[fix.row].unexplained() / pack_size).with_noun("pack", "packs")
-      "Precinct {standing(fix.row, rows)}, which is {packs} of {pack_size}. {remedy(fix)}"
+      "Precinct {standing(fix.row, rows, county)}, which is {packs} of {pack_size}. {remedy(fix)}"
     }
   }
 }
 
-fn standing(row: Size, rows: [Figures]) -> Text {
-  "{county.all[row].number} is {words.standing(rows[row])}"
+fn standing(row: Size, rows: [Figures], county: County) -> Text {
+  "{county.name_of(row)} is {words.standing(rows[row])}"
 }
 
 fn remedy(fix: Correction) -> Text {
@@ -46,9 +46,9 @@ fn remedy(fix: Correction) -> Text {
 }
 
 // What goes in the journal, unless the clerk writes something better.
-pub fn reason(hint: Hint) -> Str {
+pub fn reason(hint: Hint, county: County) -> Str {
   match hint {
-    :mix_up(move) if move.figure == :scanned and shares_scanner(move) =>
+    :mix_up(move) if move.figure == :scanned and shares_scanner(move, county) =>
       "Ballots were counted under the wrong precinct"
     :mix_up(move) if move.figure == :scanned => "Ballots went into the wrong scanner"
     :mix_up(move) if move.figure == :check_ins => "Voters signed a neighbor's poll book"

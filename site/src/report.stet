@@ -1,6 +1,6 @@
 // The clerk's work as CSV files, for the canvass board.
 import csv
-import ./county/county
+import ./county/county { County }
 import ./rules/figures { Figure }
 import ./rules/ledger { Ledger, Line }
 import ./rules/tally { Tally }
@@ -12,7 +12,7 @@ fn cell(count: Int?) -> Text {
 }
 
 // A line for each precinct, with today's figures and then those first reported.
-pub fn returns_csv(books: Ledger) -> Text {
+pub fn returns_csv(books: Ledger, county: County) -> Text {
   var out = csv.Writer.for_people(',')
   for name in ["Precinct", "Polling place", "Ballot style", "Scanner", "Standing", "Unexplained"] {
     out.write_cell(name)
@@ -23,8 +23,8 @@ pub fn returns_csv(books: Ledger) -> Text {
 
   for row, figures in books.figures() {
     out.end_row()
-    precinct = county.all[row]
-    for text in ["{precinct.number}", precinct.place, precinct.style, precinct.scanner] {
+    precinct = county.precincts[row]
+    for text in [precinct.name, precinct.place, precinct.style, precinct.scanner] {
       out.write_cell(text)
     }
 
@@ -46,15 +46,15 @@ fn kind_of(line: Line) -> Str {
 }
 
 // A row for each figure that each of the journal's lines changed.
-pub fn journal_csv(books: Ledger) -> Text {
+pub fn journal_csv(books: Ledger, county: County) -> Text {
   var out = csv.Writer.for_people(',')
   out.write_row(["Entry", "Time", "Kind", "Precinct", "Figure", "From", "To", "Reason"])
   for at, revised in books.revisions() {
     line = books.journal[at]
     time = if line.time() is some(known) { "{known}" } else { "unknown" }
-    reason = if line is :recorded(entry) { entry.reason } else { words.line_summary(line) }
+    reason = if line is :recorded(entry) { entry.reason } else { words.line_summary(line, county) }
     for it in revised {
-      (precinct, from, to) = ("{county.all[it.row].number}", cell(it.from), cell(it.to))
+      (precinct, from, to) = (county.name_of(it.row), cell(it.from), cell(it.to))
       out.write_row(["{at + 1}", time, kind_of(line), precinct, it.figure.label, from, to, reason])
     }
   }

@@ -1,3 +1,4 @@
+import ./county/larkin
 import ./rules/change { Change, Correction, Reassignment }
 import ./rules/figures { Count, Figures }
 
@@ -43,7 +44,7 @@ test "the journal's rows lead from the first figures to today's, through all tha
   steps: List<Step>,
 ) {
   set_time_limit(120s)
-  var books = Ledger(county.reported[..6])
+  var books = Ledger(larkin.reported[..6])
   var stood = List<List<Figures>>()
   for step in steps {
     before = books.figures()
@@ -51,10 +52,10 @@ test "the journal's rows lead from the first figures to today's, through all tha
     if books.figures() != before { stood.push(books.figures()) }
   }
 
-  var rows: List<Figures> = county.reported[..6]
+  var rows: List<Figures> = larkin.reported[..6]
   var after_entry = Map<Text, List<Figures>>()
-  for cells in csv.rows(journal_csv(books), ',')[1..] {
-    row = county.row_of(cells[3]) else panic("it isn't a precinct")
+  for cells in csv.rows(journal_csv(books, larkin.sample), ',')[1..] {
+    row = larkin.sample.row_of(cells[3]) else panic("it isn't a precinct")
     figure = Figure.all.first_where(it => it.label == cells[4]) else panic("it isn't a figure")
     expect rows[row].get(figure) == count_in(cells[5]) and cells[5] != cells[6]
     rows[row] = rows[row].having(figure, count_in(cells[6]))

@@ -1,7 +1,7 @@
 // The table's rows and columns.
 import fields
 import extra/data_table { Column, FilterOption, column }
-import ./county/county
+import ./county/county { County, Precinct }
 import ./headings { GroupTotal, Heading }
 import ./rules/figures { Count, Figure, Figures }
 import ./rules/tally { Tally }
@@ -24,21 +24,20 @@ pub data Line {
 
 pub Line is fields.Fields
 
-pub fn lines_of(rows: [Figures]) -> List<Line> {
+pub fn lines_of(rows: [Figures], county: County) -> List<Line> {
   // Every precinct has one line, with its own figures.
   claim result.map(line => line.figures) == rows
   claim every row, line in result { line.row == row }
 
-  List.filled_by(rows.size, row => line_of(row, rows[row]))
+  List.filled_by(rows.size, row => line_of(row, rows[row], county.precincts[row]))
 }
 
-fn line_of(row: Size, figures: Figures) -> Line {
-  precinct = county.all[row]
+fn line_of(row: Size, figures: Figures, precinct: Precinct) -> Line {
   is_unknown = figures.has_blank() and figures.unexplained() == 0
   lean = if figures.over() >= figures.short() { figures.over() } else { -figures.short() }
   Line {
     row,
-    number: "{precinct.number}",
+    number: precinct.name,
     place: precinct.place,
     style: "Style {precinct.style}",
     scanner: "Scanner {precinct.scanner}",
@@ -145,14 +144,14 @@ pub table Showing | label: Str {
   corrected       | "Corrected"
 }
 
-pub fn Showing.includes(self, line: Line) -> Bool {
+pub fn Showing.includes(self, line: Line, reported: [Figures]) -> Bool {
   match self {
     :everything => true
     :unresolved => not line.figures.is_balanced()
     :over => line.figures.over() > 0
     :short => line.figures.short() > 0
     :incomplete => line.figures.has_blank()
-    :corrected => line.figures != county.reported[line.row]
+    :corrected => line.figures != reported[line.row]
   }
 }
 
@@ -165,18 +164,18 @@ fn figure_column(figure: Figure, width: data_table.Width) -> Column {
 
 // These are only for filtering. Their options come from the whole county, or the table would drop a
 // filter as soon as the choice under Show left it no rows.
-fn group_column(grouping: Grouping) -> Column {
-  names = group_names(lines_of(county.reported), grouping).sorted()
+fn group_column(lines: [Line], grouping: Grouping) -> Column {
+  names = group_names(lines, grouping).sorted()
   options = names.map(name => FilterOption { value: name, label: name })
   column(grouping.field, grouping.label, options: options, hidden: true)
 }
 
-pub fn columns() -> List<Column> {
+pub fn columns(lines: [Line]) -> List<Column> {
   [
     column("number", "Precinct", width: 168, also_shows: ["place", "style", "scanner"]),
-    group_column(:place),
-    group_column(:style),
-    group_column(:scanner),
+    group_column(lines, :place),
+    group_column(lines, :style),
+    group_column(lines, :scanner),
     column("heading", "Group", hidden: true, searchable: false),
     column("lean", "◂ Short | Over ▸", width: 208, searchable: false),
     column("unexplained", "Unexplained", width: 80, searchable: false),

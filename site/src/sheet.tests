@@ -1,6 +1,6 @@
 import test_tabs { css, open_tab }
 import ./clerk { correct, headline, named_totals, read_through }
-import ./county/precincts { Precinct }
+import ./county/larkin
 
 with test_tabs
 
@@ -50,7 +50,7 @@ test "each grouping has every precinct once, and its headings add up to the verd
   grouping = each("Polling place", "Ballot style", "Scanner")
   tab = open_tab("/")
   correct(tab, 108, "scanned", "580")
-  var rows = county.reported
+  var rows = larkin.reported
   rows[7].scanned = 580
 
   tab.type("Group by", grouping)
@@ -61,14 +61,15 @@ test "each grouping has every precinct once, and its headings add up to the verd
   expect headline(tab) == "772 ballots unexplained"
 
   names = totals.map(total => Text(total.cut(':').0))
-  expect names.sorted() == Set.of(county.all.map(it => name_for(it, grouping))).keys().sorted()
+  expect names.sorted()
+    == Set.of(larkin.sample.precincts.map(it => name_for(it, grouping))).keys().sorted()
   var outline = List<Text>(), headings = List<Text>()
   for name in names {
     var members = List<Figures>()
     outline.push(name)
-    for row, precinct in county.all {
+    for row, precinct in larkin.sample.precincts {
       if name_for(precinct, grouping) != name { continue }
-      outline.push("{precinct.number}")
+      outline.push(precinct.name)
       members.push(rows[row])
     }
 

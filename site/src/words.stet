@@ -1,5 +1,5 @@
 // How figures are written, wherever they appear.
-import ./county/county
+import ./county/county { County }
 import ./rules/change { Change, Correction }
 import ./rules/figures { Count, Figure, Figures }
 import ./rules/ledger { Line }
@@ -49,25 +49,25 @@ pub fn amount_of(amount: Int, figure: Figure) -> Text {
   amount.with_noun(figure.unit, "{figure.unit}s")
 }
 
-pub fn summary(change: Change) -> Text {
+pub fn summary(change: Change, county: County) -> Text {
   match change {
     :reassign(move) => {
-      (from, to) = (county.all[move.from].number, county.all[move.to].number)
+      (from, to) = (county.name_of(move.from), county.name_of(move.to))
       "Moved {amount_of(move.count, move.figure)} from {from} to {to}"
     }
-    :correct([only]) => "Corrected {revision(only)}"
+    :correct([only]) => "Corrected {revision(only, county)}"
     :correct(several) => "Corrected {several.size} figures"
   }
 }
 
-pub fn line_summary(line: Line) -> Text {
+pub fn line_summary(line: Line, county: County) -> Text {
   match line {
-    :recorded(entry) => summary(entry.change)
+    :recorded(entry) => summary(entry.change, county)
     :undid(number, _) => "Undid No. {number}"
     :redid(number, _) => "Redid No. {number}"
   }
 }
 
-pub fn revision(it: Correction) -> Text {
-  "{it.figure.label.lower_ascii()} in {county.all[it.row].number} from {count(it.from)} to {count(it.to)}"
+pub fn revision(it: Correction, county: County) -> Text {
+  "{it.figure.label.lower_ascii()} in {county.name_of(it.row)} from {count(it.from)} to {count(it.to)}"
 }

@@ -1,35 +1,18 @@
-// Larkin County's returns, as they reached the clerk. Each list has the precincts in one order.
-import ../rules/figures { Count, Figures }
-import ./mistakes { Mistake }
-import ./precincts { Precinct, invent_precincts, true_figures }
+// A county's precincts, apart from their figures. Every list of figures has them in this order.
+import json { Json }
+import unicode
 
-pub const all: List<Precinct> = invent_precincts()
-pub const halls: List<Text> = all.map(precinct => precinct.place)
-pub const reported: List<Figures> = all.map(precinct => reported_by(precinct.number))
+// `log` has what its poll workers wrote.
+pub data Precinct { name: Text, place: Text, style: Text, scanner: Text, log: List<Text> = [] }
 
-pub fn row_of(number: Str) -> Size? {
-  all.find_where(precinct => precinct.number == number.trim().to_int())
-}
+pub data County { name: Text, precincts: List<Precinct> }
+pub County is Json
 
-fn mistakes_at(number: Int) -> List<Mistake> {
-  mistakes.all.filter(mistake => mistake.number == number)
-}
+pub fn County.name_of(self, row: Size) -> Str { @precincts[row].name }
 
-fn true_count(mistake: Mistake) -> Count {
-  true_figures(mistake.number).get(mistake.figure) else panic("no true figure is blank")
-}
+pub fn County.halls(self) -> List<Text> { @precincts.map(precinct => precinct.place) }
 
-fn reported_by(number: Int) -> Figures {
-  var figures = true_figures(number)
-  for mistake in mistakes_at(number) {
-    figures = figures.having(mistake.figure, mistake.slip.distort(true_count(mistake)))
-  }
-
-  figures
-}
-
-// What a precinct's poll workers wrote in their log.
-pub fn log_of(row: Size) -> List<Text> {
-  noted = mistakes_at(all[row].number).filter(mistake => not mistake.note.is_empty())
-  noted.map(mistake => mistake.note.replace("#", true_count(mistake).with_commas()))
+pub fn County.row_of(self, name: Str) -> Size? {
+  wanted = unicode.name_key(name)
+  @precincts.find_where(precinct => unicode.name_key(precinct.name) == wanted)
 }

@@ -2,10 +2,9 @@
 import random
 import ../rules/figures { Figures }
 import ../rules/hints { pack_size }
+import ./county { Precinct }
 
 pub const first_number = 101
-
-pub data Precinct { number: Int, place: Text, style: Text, scanner: Text }
 
 const places: List<Text> = [
   "Alder Creek School",
@@ -66,7 +65,7 @@ const levee_district = [121, 186, 253, 314, 366]
 
 const precincts_per_style = 24
 
-pub fn invent_precincts() -> List<Precinct> {
+pub fn invent_precincts(log_of: fn(Int) -> List<Text>) -> List<Precinct> {
   var precincts = List<Precinct>()
   for hall, place in places {
     for seat in 0..hall_sizes[hall % hall_sizes.size] {
@@ -74,7 +73,8 @@ pub fn invent_precincts() -> List<Precinct> {
 
       // Each hall has two scanners, and its precincts take them by turns.
       scanner = "{(hall + 1).zero_pad(2)}{letter(seat % 2)}"
-      precincts.push(Precinct { number, place, style: style_of(number), scanner })
+      (style, log) = (style_of(number), log_of(number))
+      precincts.push(Precinct { name: "{number}", place, style, scanner, log })
     }
   }
 

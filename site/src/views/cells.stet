@@ -2,7 +2,6 @@
 import extra/data_table { Group }
 import extra/data_table/grid
 import ../browse
-import ../county/county
 import ../desk
 import ../hint_words
 import ../rules/figures { Figure }
@@ -44,7 +43,7 @@ pub view GroupCell(group: Group, field: Str) {
 }
 
 fn remark_on(line: Line) -> Text {
-  if desk.hints_for(line.row).first() is some(hint) { return hint_words.remark(hint) }
+  if desk.hints_for(line.row).first() is some(hint) { return hint_words.remark(hint, desk.county) }
   if line.figures.has_blank() { "incomplete" } else { "" }
 }
 
@@ -52,7 +51,9 @@ fn remark_on(line: Line) -> Text {
 view Name(line: Line) {
   <b class="precinct-number">{line.number}</b>
   <span class="log-mark">
-    if not county.log_of(line.row).is_empty() { <abbr title="Has a note in the log">"†"</abbr> }
+    if not desk.county.precincts[line.row].log.is_empty() {
+      <abbr title="Has a note in the log">"†"</abbr>
+    }
   </span>
   " "
   <small>
@@ -66,7 +67,7 @@ view FigureCell(line: Line, figure: Figure) {
 
   if count != reported { <del title="First reported">{words.count(reported)}</del> }
   <span
-    data-cell="{county.all[line.row].number}-{figure.name}"
+    data-cell="{desk.county.name_of(line.row)}-{figure.name}"
     class.blank={count is none}
     class.corrected={count != reported}
   >

@@ -1,6 +1,5 @@
 // What a change would do, and the form that records it.
 import ../announce
-import ../county/county
 import ../desk
 import ../rules/change { Change }
 import ../rules/figures { Figure, Figures }
@@ -35,7 +34,7 @@ pub view ChangeForm(
     }
 
     if change is some(ready) and desk.record(ready, reason, @seen) {
-      announce.show("{words.summary(ready)}.", kind: :success)
+      announce.show("{words.summary(ready, desk.county)}.", kind: :success)
       on.close()
     }
   }
@@ -95,7 +94,7 @@ view Preview(change: Change) {
 view RowPreview(row: Size, before: Figures, after: Figures) {
   <li>
     <p class="outcome">
-      <b>"Precinct {county.all[row].number}"</b>
+      <b>"Precinct {desk.county.name_of(row)}"</b>
       " "
       <span>
         "{words.standing(before)} → "
@@ -122,7 +121,9 @@ view RowPreview(row: Size, before: Figures, after: Figures) {
 
 // What a precinct's poll workers wrote, if anything.
 pub view PollLog(row: Size) {
-  for note in county.log_of(row) {
-    <blockquote>"“{note}” " <cite>"Poll workers' log, {county.all[row].number}"</cite></blockquote>
+  for note in desk.county.precincts[row].log {
+    <blockquote>
+      "“{note}” " <cite>"Poll workers' log, {desk.county.name_of(row)}"</cite>
+    </blockquote>
   }
 }

@@ -1,6 +1,5 @@
 // Hints, set as a column of news briefs.
 import ../browse
-import ../county/county
 import ../desk
 import ../hint_words
 import ../review { Proposal }
@@ -29,7 +28,7 @@ pub view HintBrief(hint: Hint) {
   live rivals = desk.rivals_of(hint)
 
   fn propose() {
-    reason = hint_words.reason(hint)
+    reason = hint_words.reason(hint, desk.county)
     review.propose(Proposal {
       change: hint.change(),
       origin: "sidebar-content",
@@ -37,10 +36,10 @@ pub view HintBrief(hint: Hint) {
     })
   }
 
-  <article class="brief" data-hint={county.all[@row].number}>
-    <p class="kicker">{county.all[@row].place}</p>
-    <h3>{hint_words.remark(hint)}</h3>
-    <p class="evidence">{hint_words.evidence(hint, desk.figures)}</p>
+  <article class="brief" data-hint={desk.county.name_of(@row)}>
+    <p class="kicker">{desk.county.precincts[@row].place}</p>
+    <h3>{hint_words.remark(hint, desk.county)}</h3>
+    <p class="evidence">{hint_words.evidence(hint, desk.figures, desk.county)}</p>
     if @rivals > 0 {
       <p class="warning">"{@rivals.with_noun("other hint fits", "other hints fit")} too."</p>
     }

@@ -18,7 +18,7 @@ pub view Journal() {
     } else {
       <article class="brief entry">
         <Dateline number={at + 1} at={line.time()}/>
-        <b>{words.line_summary(line)}</b>
+        <b>{words.line_summary(line, desk.county)}</b>
       </article>
     }
   }
@@ -30,10 +30,12 @@ pub view JournalEntry(number: Int, entry: Entry) {
   <article class="brief entry" class.undone={@is_undone}>
     <Dateline number={number} at={entry.at}/>
     if @is_undone { <span class="badge">"Undone"</span> }
-    <b>{words.summary(entry.change)}</b>
+    <b>{words.summary(entry.change, desk.county)}</b>
     if entry.change is :correct(corrections) and corrections.size > 1 {
       <ul>
-        for at, correction in corrections key at { <li>{words.revision(correction)}</li> }
+        for at, correction in corrections key at {
+          <li>{words.revision(correction, desk.county)}</li>
+        }
       </ul>
     }
     <p class="standfirst">{entry.reason}</p>

@@ -2,7 +2,7 @@ import csv
 import json
 import test_tabs { BrowserTab, css, open_tab, wait }
 import ../clerk { cell, correct, enter, give_reason, headline, open_hints }
-import ../county/county
+import ../county/larkin
 
 with test_tabs
 
@@ -178,7 +178,7 @@ fn older_entry(row: Int, figure: Str, from: Int, to: Int) -> Text {
 
 fn open_older_save(entries: [Text], undone: [Text]) -> BrowserTab {
   lists = `"entries":[` + entries.join(",") + `],"undone":[` + undone.join(",") + "]"
-  books = `{"reported":` + json.encode(county.reported) + ",{lists}}"
+  books = `{"reported":` + json.encode(larkin.reported) + ",{lists}}"
   tab = open_tab("/")
   tab.store(:unsent, "canvass", `{"books":` + books + `,"set_aside":[]}`)
   tab.reload()

@@ -2,7 +2,6 @@
 import text_search
 import widgets/combobox
 import widgets/dialog
-import ../county/county
 import ../desk
 import ../rules/change { Change, Obstacle, Reassignment }
 import ../rules/figures { Count, Figure }
@@ -11,8 +10,8 @@ import ./changes { ChangeForm }
 
 // It starts out moving ballots toward the precinct in `row` if that's short, and otherwise away.
 pub view ReassignDialog(row: Size, on.close) {
-  var from: Text = if is_short(row) { "" } else { number_of(row) }
-  var to: Text = if is_short(row) { number_of(row) } else { "" }
+  var from: Text = if is_short(row) { "" } else { name_of(row) }
+  var to: Text = if is_short(row) { name_of(row) } else { "" }
   var figure = Figure.scanned
   var count: Count? = first_count(row)
   live move = reassignment(@from, @to, @figure, @count)
@@ -57,12 +56,12 @@ view PrecinctField(label: Str, near: Size, edit typed: Text) {
       options={offered(@typed, near)}
       placeholder="Number or polling place"
       on.input={@typed = value}
-      on.pick={@typed = number_of(value)}
+      on.pick={@typed = name_of(value)}
     >
-      view row(option) { <b>{number_of(option)}</b> " {describe(option)}" }
+      view row(option) { <b>{name_of(option)}</b> " {describe(option)}" }
     </combobox.Combobox>
     <small>
-      if county.row_of(@typed) is some(found) {
+      if desk.county.row_of(@typed) is some(found) {
         {describe(found)}
       } else {
         "No precinct chosen yet"
@@ -73,19 +72,19 @@ view PrecinctField(label: Str, near: Size, edit typed: Text) {
 
 fn offered(typed: Str, near: Size) -> List<Size> {
   var rows = List<Size>()
-  for row, precinct in county.all {
-    is_neighbor = row != near and precinct.place == county.all[near].place
-    is_match = text_search.contains("{precinct.number} {precinct.place}", typed.trim())
+  for row, precinct in desk.county.precincts {
+    is_neighbor = row != near and precinct.place == desk.county.precincts[near].place
+    is_match = text_search.contains("{precinct.name} {precinct.place}", typed.trim())
     if (if typed.is_blank() { is_neighbor } else { is_match }) { rows.push(row) }
   }
 
   rows
 }
 
-fn number_of(row: Size) -> Text { "{county.all[row].number}" }
+fn name_of(row: Size) -> Text { desk.county.name_of(row) }
 
 fn describe(row: Size) -> Text {
-  "{county.all[row].place}, {words.standing(desk.figures[row])}"
+  "{desk.county.precincts[row].place}, {words.standing(desk.figures[row])}"
 }
 
 fn is_short(row: Size) -> Bool { desk.figures[row].short() > desk.figures[row].over() }
@@ -97,8 +96,8 @@ fn first_count(row: Size) -> Count? {
 
 fn reassignment(from: Str, to: Str, figure: Figure, count: Count?) -> Reassignment? {
   Reassignment {
-    from: try county.row_of(from),
-    to: try county.row_of(to),
+    from: try desk.county.row_of(from),
+    to: try desk.county.row_of(to),
     figure,
     count: try count,
   }

@@ -1,6 +1,5 @@
 // The whole county on one line, with overs above it and shorts below, and its totals underneath.
 import ../browse
-import ../county/county
 import ../desk
 import ../rules/figures { Figure, Figures }
 import ../rules/tally { column_total }
@@ -38,9 +37,9 @@ pub view Skyline() {
 }
 
 view Spike(row: Size, figures: Figures) {
-  precinct = county.all[row]
+  precinct = desk.county.precincts[row]
   reported = desk.books.reported[row]
-  label = "{precinct.number}, {precinct.place}: {words.standing(figures)}"
+  label = "{precinct.name}, {precinct.place}: {words.standing(figures)}"
 
   <SpikeButton row={row} label={label}>
     <span class="side over"><Column ballots={figures.over()} at_first={reported.over()}/></span>
@@ -55,7 +54,7 @@ view SpikeButton(row: Size, label: Str, children: view()) {
   <button
     class="plain spike"
     class.chosen={browse.current_row == row}
-    style.left="{F64(row) * 100.0 / F64(county.all.size)}%"
+    style.left="{F64(row) * 100.0 / F64(desk.county.precincts.size)}%"
     tabindex="-1"
     aria-label={label}
     data-tip={label}

@@ -1,5 +1,6 @@
 import test_tabs { css, open_tab }
 import ../clerk { correct }
+import ../county/larkin
 
 with test_tabs
 
@@ -33,7 +34,7 @@ test "a corrected precinct leaves only its shadow" {
 test "the county's totals add up its columns, and a reassignment leaves them alone" {
   var totals = List<Text>()
   for figure in Figure.all {
-    sum = county.reported.filter_map(row => row.get(figure)).sum(count => Int(count))
+    sum = larkin.reported.filter_map(row => row.get(figure)).sum(count => Int(count))
     totals.push("{if figure == :issued { "" } else { "≥" }}{sum.with_commas()}")
   }
 

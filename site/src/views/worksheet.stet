@@ -1,5 +1,4 @@
 // All that's known about one precinct: its sums, its log, its hints and its changes.
-import ../county/county
 import ../desk
 import ../review
 import ../rules/figures { Figure }
@@ -10,12 +9,12 @@ import ./hint_list { HintBrief }
 import ./journal { JournalEntry }
 
 pub view Worksheet(row: Size) {
-  precinct = county.all[row]
+  precinct = desk.county.precincts[row]
   figures = desk.figures[row]
 
   <header class="worksheet">
     <p class="kicker">{precinct.place}</p>
-    <h2>"Precinct {precinct.number} is {words.standing(figures)}"</h2>
+    <h2>"Precinct {precinct.name} is {words.standing(figures)}"</h2>
     <p class="muted">"Style {precinct.style} · Scanner {precinct.scanner}"</p>
   </header>
   <PollLog row={row}/>
