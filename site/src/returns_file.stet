@@ -1,0 +1,223 @@
+// Reads a spreadsheet of returns, whole or not at all.
+import csv
+import unicode
+import ./county/county { Precinct }
+import ./rules/figures { Figure, Figures, all_blank }
+import ./words
+
+const max_precincts = 2000
+const max_name_length = 20
+
+// The columns that can be read. Any other may hold candidates' votes.
+type Column = precinct | place | style | scanner | figure(Figure) | log
+
+fn Column.heading(self) -> Str {
+  match self {
+    :precinct => "Precinct"
+    :place => "Polling place"
+    :style => "Ballot style"
+    :scanner => "Scanner"
+    :figure(figure) => figure.label
+    :log => "Log"
+  }
+}
+
+const name_columns: List<Column> = [:precinct, :place, :style, :scanner]
+const figure_columns: List<Column> = Figure.all.map(figure => Column.figure(figure))
+
+// None of these holds text, so no problem can quote a cell, which might be a stray count of votes.
+type Fault =
+  | not_text
+  | not_csv(csv.ErrorKind)
+  | missing_heading
+  | repeated_heading
+  | no_precincts
+  | too_many_precincts(Int)
+  | wrong_cell_count(found: Int, wanted: Int)
+  | empty
+  | name_too_long
+  | listed_before(row: Int)
+  | not_a_figure
+
+// `row` is the number that a spreadsheet shows.
+pub type Problem { fault: Fault, row: Int? = none, column: Column? = none }
+
+pub data Refusal { problems: List<Problem> }
+
+pub fn Problem.sentence(self) -> Text {
+  match (@row, @column) {
+    (some(row), some(column)) => "Row {row}, {column.heading()}: {@fault.sentence()}"
+    (some(row), none) => "Row {row}: {@fault.sentence()}"
+    (none, some(column)) => "{column.heading()}: {@fault.sentence()}"
+    (none, none) => @fault.sentence()
+  }
+}
+
+fn Fault.sentence(self) -> Text {
+  match self {
+    :not_text => "It can't be read as UTF-8 text. Save it from the spreadsheet as “CSV UTF-8”."
+    :not_csv(kind) => "It can't be read as CSV from here on, since {kind.message()}."
+    :missing_heading => "This heading is missing."
+    :repeated_heading => "This heading is repeated."
+    :no_precincts => "It lists no precincts."
+    :too_many_precincts(count) =>
+      "It lists {count.with_commas()} precincts, and the most is {max_precincts.with_commas()}."
+    :wrong_cell_count(found, wanted) =>
+      "It has {found.with_noun("cell", "cells")}, and the headings have {wanted}."
+    :empty => "This can't be empty."
+    :name_too_long => "A precinct's name has up to {max_name_length} characters."
+    :listed_before(row) => "This precinct is already listed, in row {row}."
+    :not_a_figure => "A figure is a whole number from 0 to 999,999, or blank."
+  }
+}
+
+// A county's returns as first reported. The two lists are in the file's order.
+pub data FirstReturns { precincts: List<Precinct>, reported: List<Figures> }
+  where 1 <= precincts.size and precincts.size == reported.size
+
+// `text` is none if the file isn't UTF-8.
+pub fn read_canvass(text: Str?) -> FirstReturns {
+  rows = read_rows(text, name_columns + figure_columns, [:log])
+  places = spelled_alike(rows, :place)
+  styles = spelled_alike(rows, :style)
+  scanners = spelled_alike(rows, :scanner)
+  precincts = List.filled_by(rows.size, at => Precinct {
+    name: rows[at].cell(:precinct),
+    place: places[at],
+    style: styles[at],
+    scanner: scanners[at],
+    log: if rows[at].cell(:log).is_empty() { [] } else { [rows[at].cell(:log)] },
+  })
+
+  FirstReturns { precincts, reported: rows.map(row => row.figures()) }
+}
+
+// A column's names, each spelled as it was first written.
+fn spelled_alike(rows: [Row], column: Column) -> List<Text> {
+  var first = Map<Text, Text>(), names = List<Text>()
+  for row in rows {
+    name = row.cell(column)
+    names.push(first.get_or_insert(unicode.name_key(name), name))
+  }
+
+  names
+}
+
+// One precinct's trimmed cells. There's no room here for those of an ignored column.
+data Row { cells: Map<Column, Text> }
+
+// A column that the file may leave out is then empty.
+fn Row.cell(self, column: Column) -> Text { @cells.get(column) else "" }
+
+fn Row.figures(self) -> Figures {
+  var figures = all_blank
+  for figure in Figure.all {
+    typed = words.as_typed(@cell(:figure(figure))) else panic("read_rows would have refused it")
+    figures = figures.having(figure, typed.count)
+  }
+
+  figures
+}
+
+// Fails with the problems of the whole file, and then those of each row from left to right.
+fn read_rows(text: Str?, required: [Column], optional: [Column]) -> List<Row> {
+  (lines, broken) = split_lines(text else fail Refusal { problems: [Problem { fault: :not_text }] })
+  header = lines.first()
+    else fail Refusal { problems: [broken else Problem { fault: :no_precincts }] }
+
+  var problems = List<Problem>()
+  listed = lines.size - 1
+  if listed == 0 and broken is none { problems.push(Problem { fault: :no_precincts }) }
+  if listed > max_precincts {
+    problems.push(Problem { fault: :too_many_precincts(listed) })
+  }
+
+  positions = find_columns(header, required, optional, edit problems)
+
+  var rows = List<Row>(), first_listed = Map<Text, Int>()
+  for line in lines[1..] {
+    // Its cells may be under the wrong headings, so none of them is read.
+    if line.cells.size != header.cells.size {
+      fault = Fault.wrong_cell_count(line.cells.size, header.cells.size)
+      problems.push(Problem { fault, row: line.number })
+      continue
+    }
+
+    var cells = Map<Column, Text>()
+    for column, position in positions {
+      cell = line.cells[position]
+      var fault = fault_in(cell, column)
+      if fault is none and column == :precinct {
+        first = copy first_listed.get_or_insert(unicode.name_key(cell), line.number)
+        if first != line.number { fault = :listed_before(first) }
+      }
+
+      if fault is some(found) {
+        problems.push(Problem { fault: found, row: line.number, column })
+      }
+
+      cells[column] = cell
+    }
+
+    rows.push(Row { cells })
+  }
+
+  if broken is some(problem) { problems.push(problem) }
+  if not problems.is_empty() { fail Refusal { problems } }
+  rows
+}
+
+fn fault_in(cell: Str, column: Column) -> Fault? {
+  match column {
+    :precinct | :place | :style | :scanner if cell.is_empty() => :empty
+    :precinct if unicode.grapheme_count(cell) > max_name_length => :name_too_long
+    :figure(_) if words.as_typed(cell) is none => :not_a_figure
+    else => none
+  }
+}
+
+// Where each column that's read is, from left to right.
+fn find_columns(
+  header: Line,
+  required: [Column],
+  optional: [Column],
+  edit problems: List<Problem>,
+) -> Map<Column, Size> {
+  wanted = required + optional
+  var positions = Map<Column, Size>(), repeated = Set<Column>()
+  for position, heading in header.cells {
+    column = wanted.first_where(it => unicode.equals_no_case(it.heading(), heading)) else continue
+    if positions.has(column) { _ = repeated.add(column) } else { positions[column] = position }
+  }
+
+  for column in required {
+    if not positions.has(column) { problems.push(Problem { fault: :missing_heading, column }) }
+  }
+
+  for column in repeated {
+    problems.push(Problem { fault: :repeated_heading, row: header.number, column })
+  }
+
+  positions
+}
+
+// One of the spreadsheet's rows, with all of its cells.
+data Line { number: Int, cells: List<Text> }
+
+// Returns the rows that aren't empty, and any problem that kept the rest from being read.
+fn split_lines(text: Str) -> (List<Line>, Problem?) {
+  unmarked = text.strip_prefix("\u{feff}") else text
+  strict = csv.repair(unmarked, ',', leniency: csv.Leniency { trim_around_quotes: true })
+  var reader = csv.reader_with_blank_lines(strict, ',')
+  var lines = List<Line>(), number = 0
+  loop {
+    number += 1
+    has_row = reader.next() catch e {
+      return (lines, Problem { fault: :not_csv(e.kind), row: number })
+    }
+
+    if not has_row { return (lines, none) }
+    cells = reader.row.map(cell => Text(unicode.trim(cell)))
+    if cells.any(cell => not cell.is_empty()) { lines.push(Line { number, cells }) }
+  }
+}

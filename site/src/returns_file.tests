@@ -1,0 +1,123 @@
+import ./county/larkin
+import ./pike { heading_row, numbered_csv, pike_csv }
+import ./report
+import ./rules/ledger { Ledger }
+
+fn problems_in(text: Str?) -> List<Text> {
+  _ = read_canvass(text) catch refusal { return refusal.problems.map(it => it.sentence()) }
+  []
+}
+
+fn with_name(name: Str) -> Text { "{heading_row}{name},Hall,A,1,,,,,,\n" }
+
+test "names are kept as first written, and an empty figure is blank" {
+  returns = read_canvass(pike_csv)
+  note = "Scanner down, noon to one"
+  expect returns.precincts == [
+    Precinct { name: "9", place: "Town Hall", style: "A", scanner: "1" },
+    Precinct { name: "10", place: "Town Hall", style: "A", scanner: "2", log: [note] },
+    Precinct { name: "007", place: "Mill School", style: "B", scanner: "3" },
+    Precinct { name: "Ward 3-A", place: "Mill School", style: "B", scanner: "3" },
+  ]
+
+  expect Figure.all.filter_map(it => returns.reported[0].get(it)) == [1000, 612, 5, 3, 392, 603]
+  expect returns.reported[1].provisional == 0
+  expect returns.reported[3] == Figures { ..all_blank, issued: 500 }
+}
+
+test "each column has its own first spellings, in any alphabet" {
+  precincts = read_canvass("{heading_row}7,École,a,A,,,,,,\n007,éCOLE,A,a,,,,,,").precincts
+  expect precincts[1] == Precinct { name: "007", place: "École", style: "a", scanner: "A" }
+}
+
+test "however a spreadsheet saves a file, it's read the same" {
+  text = each(
+    "\u{feff}{pike_csv}",
+    "\u{feff}{pike_csv.replace("Precinct", `"PRECINCT"`)}",
+    pike_csv.replace("\n", "\r\n"),
+    pike_csv.replace("\n", "\r"),
+    ",,\n{pike_csv.replace("\n", "\n\n , ,\n")}",
+    pike_csv.replace(",A,", " ,\u{a0}A\t, ").replace(`"1,000"`, ` " 1,000 " `),
+  )
+
+  expect read_canvass(text) == read_canvass(pike_csv)
+}
+
+test "the returns that the page downloads can be read back" {
+  returns = read_canvass(report.returns_csv(Ledger(larkin.reported), larkin.sample))
+  expect returns.reported == larkin.reported
+  expect returns.precincts == larkin.sample.precincts.map(it => Precinct { ..it, log: [] })
+}
+
+test "neither the columns' order nor anything in an ignored column changes what's read" (
+  ignored: List<(Text, Text)>,
+  swaps: List<(u8, u8)>,
+) {
+  var out = csv.Writer.for_programs(',')
+  for at, row in csv.rows(pike_csv, ',') {
+    var cells = row + ignored.map(it => if at == 0 { "Votes {it.0}" } else { it.1 })
+    for (one, other) in swaps { cells.swap(Int(one) % cells.size, Int(other) % cells.size) }
+    out.write_row(cells)
+  }
+
+  expect read_canvass(out.take_text()) == read_canvass(pike_csv)
+}
+
+test "each problem has its row and its heading" {
+  text = pike_csv.replace("A,1,", "A,,").replace("488", "48.8").replace("007", "ward 3-a")
+  expect problems_in(text) == [
+    "Row 2, Scanner: This can't be empty.",
+    "Row 3, Scanned: A figure is a whole number from 0 to 999,999, or blank.",
+    "Row 5, Precinct: This precinct is already listed, in row 4.",
+  ]
+
+  expect problems_in("{pike_csv},,,,,,,,,,831,").map(it => Text(it.cut(':').0))
+    == ["Row 6, Precinct", "Row 6, Polling place", "Row 6, Ballot style", "Row 6, Scanner"]
+}
+
+test "a skipped row has a number, and a line break inside a cell doesn't" {
+  text = "\n,,\n{pike_csv.replace("down, ", "down,\n")}"
+  expect problems_in(text.replace("007", " ")) == ["Row 6, Precinct: This can't be empty."]
+  expect problems_in(text.replace("007", `"007`))
+    == ["Row 6: It can't be read as CSV from here on, since a quote isn't closed."]
+}
+
+test "a row has as many cells as the headings" {
+  expect problems_in(pike_csv.replace(`"1,000"`, "1,000").replace("173,", "173")) == [
+    "Row 2: It has 13 cells, and the headings have 12.",
+    "Row 4: It has 11 cells, and the headings have 12.",
+  ]
+}
+
+test "a heading that's read can't be missing or repeated" {
+  expect problems_in(pike_csv.replace("Unused", "Votes for mayor"))
+    == ["Unused: This heading is missing."]
+  heading = each("Log", "Precinct", "Scanned")
+  expect problems_in(pike_csv.replace("Votes for mayor", heading.upper_ascii()))
+    == ["Row 1, {heading}: This heading is repeated."]
+}
+
+test "a file has 1 to 2,000 precincts" {
+  for text in ["", " ,\n", heading_row] { expect problems_in(text) == ["It lists no precincts."] }
+  for count in [1, 2000] {
+    expect read_canvass(numbered_csv(count)).precincts.size == count
+  }
+
+  expect problems_in(numbered_csv(2001)) == ["It lists 2,001 precincts, and the most is 2,000."]
+}
+
+test "a name has up to 20 characters, however many bytes they take" {
+  letter = each("x", "é", "e\u{301}", "区")
+  expect problems_in(with_name(" {letter.repeat(20)} ")).is_empty()
+  expect problems_in(with_name(letter.repeat(21)))
+    == ["Row 2, Precinct: A precinct's name has up to 20 characters."]
+}
+
+test "a damaged file is read, or refused with a problem" (at: u16, cut: u8, junk: Text) {
+  start = Int(at) % pike_csv.size
+  text = "{pike_csv[..start]}{junk}{pike_csv[min(start + Int(cut) % 8, pike_csv.size)..]}"
+  _ = read_canvass(text) catch refusal {
+    expect not refusal.problems.is_empty()
+    return
+  }
+}
