@@ -3,7 +3,7 @@
 <head>
   <meta charset="utf-8">
   <meta name="viewport" content="width=device-width, initial-scale=1">
-  <title>The Canvass: Larkin County ballot reconciliation</title>
+  <title>The Canvass: ballot reconciliation</title>
   %SCRIPTS%
   %STYLES%
 </head>

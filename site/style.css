@@ -50,6 +50,7 @@ p { margin: 0; }
 }
 
 .masthead .tools { display: flex; gap: 0.2rem; margin-left: auto; }
+.dateline { overflow: hidden; text-overflow: ellipsis; white-space: nowrap; }
 .nameplate { font: italic 700 1.45rem / 1 var(--font-heading); white-space: nowrap; }
 
 main { display: flex; flex-direction: column; }
@@ -69,8 +70,11 @@ main { display: flex; flex-direction: column; }
 mark, .corrected { background: var(--marker); color: var(--foreground); font-weight: 700; box-shadow: 0 0 0 1px var(--marker); }
 del { color: var(--muted-foreground); }
 
-dialog { width: min(37rem, 100vw - 1.5rem); background: var(--background); }
+dialog { width: min(37rem, 100vw - 1.5rem); background: var(--background); overflow-wrap: anywhere; }
 dialog h2 { outline: none; font: 700 1.5rem / 1.15 var(--font-heading); }
+
+.problems, .erasure { display: grid; justify-items: start; gap: 0.4rem; }
+.problems ul { margin: 0; padding-left: 1.1rem; }
 
 .field-pairs { display: grid; grid-template-columns: repeat(2, minmax(0, 1fr)); gap: 0.7rem; align-items: start; }
 

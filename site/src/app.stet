@@ -9,6 +9,7 @@ import ./rules/ledger { Ledger }
 import ./views/changes { ChangeForm }
 import ./views/front { Front }
 import ./views/masthead { Masthead }
+import ./views/new_canvass
 import ./views/reassign { ReassignDialog }
 import ./views/returns { Returns }
 import ./views/review_dialog { ReviewDialog }
@@ -17,11 +18,12 @@ import ./views/side { Sidebar }
 // No hint, filter or edit can record a change by itself. Only the form that asks for a reason does.
 claim never uses Ledger.record except [ChangeForm]
 
-// Nor can one undo, redo, start over or discard an unread save.
+// Nor can one undo, redo, start over, replace the county or discard an unread save.
 claim never uses Ledger.undo except [masthead.UndoAndRedo, commands.press]
 claim never uses Ledger.redo except [masthead.UndoAndRedo, commands.press]
 claim never uses desk.start_over except [Masthead]
 claim before desk.start_over() { dialog.confirm returned true }
+claim never uses desk.begin except [new_canvass.Replacement]
 claim before desk.discard_unread_save(_) { dialog.confirm returned true }
 
 // And nothing can go around those to write to the saved work.
@@ -30,6 +32,7 @@ claim never uses Storage.set except [
   desk.undo,
   desk.redo,
   desk.start_over,
+  desk.begin,
   desk.change_set_aside,
   desk.discard_unread_save,
   desk.drop_earlier_unread_saves,
@@ -42,6 +45,7 @@ task guard_unsaved_work {
 }
 
 view Page() {
+  <title>"The Canvass: {desk.county.name} ballot reconciliation"</title>
   <div class="page" on.keydown={commands.press(event)}>
     <Masthead/>
     <main>

@@ -1,5 +1,6 @@
 // What the masthead's buttons and the keyboard's shortcuts do.
 import browser
+import unicode
 import widgets/dialog
 import widgets/shortcuts
 import ./announce
@@ -38,11 +39,17 @@ pub fn redo() {
 }
 
 pub fn download_returns() {
-  download("larkin-returns.csv", report.returns_csv(desk.books, desk.county))
+  download(file_name("returns.csv"), report.returns_csv(desk.books, desk.county))
 }
 
 pub fn download_journal() {
-  download("larkin-journal.csv", report.journal_csv(desk.books, desk.county))
+  download(file_name("journal.csv"), report.journal_csv(desk.books, desk.county))
+}
+
+// As in "larkin-journal.csv".
+fn file_name(ending: Str) -> Text {
+  name = unicode.words(unicode.lower(desk.county.name)).join("-")
+  "{name.strip_suffix("-county") else name}-{ending}"
 }
 
 // Excel needs the byte-order mark to read UTF-8.
@@ -62,7 +69,9 @@ pub action ask_to_start_over() {
   }
 }
 
-pub fn download_unread_save(text: Str) { Files.download(File([text], "larkin-unread-save.txt")) }
+pub fn download_unread_save(text: Str) {
+  Files.download(File([text], file_name("unread-save.txt")))
+}
 
 pub action ask_to_discard_unread_save(text: Text) {
   skip if running

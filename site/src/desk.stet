@@ -2,7 +2,9 @@
 // how the table is filtered.
 import json { Json }
 import storage
+import ./county/county { County }
 import ./county/larkin
+import ./returns_file { FirstReturns }
 import ./rules/change { Change }
 import ./rules/figures { Figures }
 import ./rules/hints { Hint }
@@ -15,26 +17,39 @@ const save_key = "canvass"
 // this is taken, it adds ".2", ".3" and so on.
 const unread_key = "canvass.unread"
 
-data Work { books: Ledger, set_aside: List<Hint> = [] }
+// `own_county` is none while the clerk works on the sample.
+data Work { books: Ledger, set_aside: List<Hint> = [], own_county: County? = none }
 Work is Json { is_saved = true }
+
+fn Work.is_of_its_county(self) -> Bool {
+  own = @own_county else return @books.reported == larkin.reported
+  not own.precincts.is_empty() and own.precincts.size == @books.reported.size
+}
 
 // A journal only makes sense over the figures that it was written against. Each of the ledger's
 // methods keeps both halves of this true.
-spec fn is_usable(work: Work) -> Bool {
-  work.books.reported == larkin.reported and work.books.holds_together()
-}
+spec fn is_usable(work: Work) -> Bool { work.is_of_its_county() and work.books.holds_together() }
 
-fn fresh_work() -> Work {
+// Where a canvass gets its precincts and its first figures.
+pub type Source = sample | own(name: Text, returns: FirstReturns)
+
+fn fresh_work(source: Source) -> Work {
   claim is_usable(result)
 
-  Work { books: Ledger(larkin.reported) }
+  match source {
+    :sample => Work { books: Ledger(larkin.reported) }
+    :own(name, returns) => Work {
+      books: Ledger(returns.reported),
+      own_county: County { name, precincts: returns.precincts },
+    }
+  }
 }
 
 fn read_work(text: Str) -> Work? {
   claim if result is some(work) { is_usable(work) }
 
   work = try json.try_decode<Work>(text)
-  if work.books.reported == larkin.reported and work.books.is_sound() { work } else { none }
+  if work.is_of_its_county() and work.books.is_sound() { work } else { none }
 }
 
 // A save is refused whole, so a mistaken refusal would cost the clerk all of her work.
@@ -45,11 +60,17 @@ pub proof fn usable_work_reads_back(work: Work) {
 
 // The slot's own notice of a failed save doesn't come back once it's dismissed, so the page draws
 // one.
-live store =
-  storage.slot(save_key, fresh_work(), from_text: read_work, area: :unsent, shows_notice: false)
+live store = storage.slot(
+  save_key,
+  fresh_work(:sample),
+  from_text: read_work,
+  area: :unsent,
+  shows_notice: false,
+)
 
 pub live has_unsaved_work = @store.has_failed
-pub live county = larkin.sample
+pub live is_sample = @store.value.own_county is none
+pub live county = @store.value.own_county else larkin.sample
 pub live books = @store.value.books
 pub live stack = @books.stack()
 pub live figures = @stack.figures
@@ -96,7 +117,14 @@ pub fn redo() -> Change? {
   @store.change(work => work.books.redo(now))?.change
 }
 
-pub fn start_over() { @store.set(fresh_work()) }
+pub fn start_over() {
+  @store.change(work => {
+    work.books = Ledger(work.books.reported)
+    work.set_aside.clear()
+  })
+}
+
+pub fn begin(source: Source) { @store.set(fresh_work(source)) }
 
 pub var unread_save: Text? = none
 

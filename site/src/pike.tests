@@ -1,4 +1,5 @@
-// Files of returns that the tests share.
+// Files of returns that the tests share, and the steps that load them.
+import test_tabs { BrowserTab, css, open_tab }
 
 pub const pike_csv = """
   Precinct,Polling place,Ballot style,Scanner,Issued,Scanned,Spoiled,Provisional,Unused,Check-ins,Votes for mayor,Log
@@ -9,8 +10,7 @@ pub const pike_csv = """
 
   """
 
-pub const heading_row =
-  "Precinct,Polling place,Ballot style,Scanner,Issued,Scanned,Spoiled,Provisional,Unused,Check-ins\n"
+pub const heading_row = "Precinct,Polling place,Ballot style,Scanner,Issued,Scanned,Spoiled,Provisional,Unused,Check-ins\n"
 
 // P1 and on, four to a hall. Every tenth is 1 over.
 pub fn numbered_csv(count: Int) -> Text {
@@ -21,4 +21,32 @@ pub fn numbered_csv(count: Int) -> Text {
   }
 
   text
+}
+
+pub fn from_menu(tab: BrowserTab, command: Str) {
+  tab.click("More")
+  tab.click(command)
+}
+
+pub fn choose_file(tab: BrowserTab, contents: [u8]) {
+  tab.add_file("pike.csv", "text/csv", contents)
+  tab.type(css("input[type=file]"), "pike.csv")
+}
+
+pub fn begin_canvass(tab: BrowserTab, name: Str, contents: [u8]) {
+  from_menu(tab, "New canvass from a file…")
+  choose_file(tab, contents)
+  tab.type("County's name", name)
+  tab.click("Erase the journal and begin")
+}
+
+pub fn open_pike() -> BrowserTab {
+  tab = open_tab("/")
+  begin_canvass(tab, "Pike County", pike_csv)
+  tab
+}
+
+pub fn accept_hint(tab: BrowserTab, precinct: Str) {
+  tab.click(css("[data-hint='{precinct}'] button", text: "Review…"))
+  tab.click("Record")
 }

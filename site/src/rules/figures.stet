@@ -28,7 +28,14 @@ pub data Figures {
 
 pub Figures is Json
 
-pub const all_blank = Figures { issued: none, scanned: none, spoiled: none, provisional: none, unused: none, check_ins: none }
+pub const all_blank = Figures {
+  issued: none,
+  scanned: none,
+  spoiled: none,
+  provisional: none,
+  unused: none,
+  check_ins: none,
+}
 
 pub fn Figures.get(self, figure: Figure) -> Count? {
   match figure {

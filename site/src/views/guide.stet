@@ -2,6 +2,7 @@
 import widgets/dialog
 import widgets/shortcuts
 import ../commands
+import ../desk
 import ../rules/hints { pack_size }
 
 pub view Guide(on.close) {
@@ -9,7 +10,9 @@ pub view Guide(on.close) {
     <div class="stack guide">
       <h2 tabindex="-1" autofocus>"How to read this page"</h2>
       <p class="standfirst">
-        "You're the deputy clerk of Larkin County, which is made up. Account for every ballot that it sent out."
+        "You're the deputy clerk of {desk.county.name}"
+        if desk.is_sample { ", which is made up" }
+        ". Account for every ballot that it sent out."
       </p>
       <p>
         <b>"The paper check."</b>
@@ -33,6 +36,13 @@ pub view Guide(on.close) {
         <b>"To correct a figure,"</b>
         " double-click it, or arrow to it and type. Delete makes it blank, as does typing “blank”, and you can paste from a spreadsheet. "
         "To move ballots, click a precinct and choose Reassign. Your work is saved in this browser."
+      </p>
+      <p>
+        <b>"New canvass from a file,"</b>
+        " in the ⋯ menu, loads a county's returns and erases the present journal. "
+        "Save them as CSV in UTF-8, with a row for each of up to 2,000 precincts. "
+        "The headings are Precinct, Polling place, Ballot style, Scanner, the six figures' names and, if you like, Log. "
+        "Other columns, such as candidates' votes, are ignored."
       </p>
       <shortcuts.Sheet commands={commands.all}/>
       <button class="primary" on.click={on.close()}>"Back to the returns"</button>

@@ -1,18 +1,30 @@
 import icons { Icon }
+import router
 import widgets/menus
 import ../commands
 import ../desk
 import ./guide { Guide }
+import ./new_canvass { NewCanvassDialog, SampleDialog }
+
+type Dialog = guide | new_canvass | sample
 
 pub view Masthead() {
-  var shows_guide = false
+  var open: Dialog? = none
+
+  task guard_half_entered_file {
+    run while @open == :new_canvass
+
+    await router.ask_before_leaving("Leave, and lose what hasn't been saved?")
+  }
 
   <header class="masthead">
     <span class="nameplate">"The Canvass"</span>
-    <span class="kicker dateline">"Larkin County · General election · Ballot reconciliation"</span>
+    <span class="kicker dateline">
+      "{desk.county.name} · General election · Ballot reconciliation"
+    </span>
     <div class="tools">
       <UndoAndRedo/>
-      <button class="small ghost" aria-label="Guide" on.click={@shows_guide = true}>
+      <button class="small ghost" aria-label="Guide" on.click={@open = :guide}>
         <Icon name={icons.book_open}/><span class="wide-only">"Guide"</span>
       </button>
       <menus.Menu class="small ghost" aria-label="More">
@@ -24,10 +36,19 @@ pub view Masthead() {
           "Download the journal"
         </menus.MenuItem>
         <menus.MenuItem on.click={commands.ask_to_start_over()}>"Start over…"</menus.MenuItem>
+        <menus.MenuItem on.click={@open = :new_canvass}>"New canvass from a file…"</menus.MenuItem>
+        if not desk.is_sample {
+          <menus.MenuItem on.click={@open = :sample}>"Back to the sample county…"</menus.MenuItem>
+        }
       </menus.Menu>
     </div>
   </header>
-  if @shows_guide { <Guide on.close={@shows_guide = false}/> }
+  match @open {
+    :guide => <Guide on.close={@open = none}/>
+    :new_canvass => <NewCanvassDialog on.close={@open = none}/>
+    :sample => <SampleDialog on.close={@open = none}/>
+    none => {}
+  }
 }
 
 view UndoAndRedo() {

@@ -8,3 +8,5 @@ h1 {
 }
 
 .deck { font: 1.06rem / 1.35 var(--font-heading); color: var(--foreground); }
+
+.forecast h3 { margin: 0; font: 700 1.3rem / 1.15 var(--font-heading); }

@@ -1,6 +1,7 @@
 // The countywide verdict, set as a front-page headline.
 import ../desk
-import ../rules/tally { Tally, Verdict }
+import ../rules/figures { Figures }
+import ../rules/tally { Tally, Verdict, verdict_on }
 
 pub view Headline() {
   <hgroup class="verdict" class.reconciled={desk.verdict == :reconciled} aria-live="polite">
@@ -13,6 +14,17 @@ pub view Headline() {
       </p>
     }
   </hgroup>
+}
+
+// The verdict on figures that aren't today's yet.
+pub view Forecast(title: Str, rows: [Figures]) {
+  (verdict, totals) = (verdict_on(rows), Tally.of(rows))
+
+  <div class="verdict forecast" class.reconciled={verdict == :reconciled} role="status">
+    <p class="kicker">{title}</p>
+    <h3>{headline(verdict, totals)}</h3>
+    <p>{deck(verdict, totals)}</p>
+  </div>
 }
 
 fn headline(verdict: Verdict, totals: Tally) -> Text {

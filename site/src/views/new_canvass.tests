@@ -1,0 +1,156 @@
+import test_tabs { BrowserTab, css, open_tab }
+import ../clerk { cell, correct, headline, in_precinct, named_totals, saved_books }
+import ../pike {
+  accept_hint, begin_canvass, choose_file, from_menu, heading_row, numbered_csv, open_pike,
+  pike_csv,
+}
+
+with test_tabs
+
+const yes = "Erase the journal and begin"
+
+test "her county takes Larkin's place, after a reload and in another tab" {
+  set_time_limit(120s)
+  (first, second) = (open_tab("/"), open_tab("/"))
+  begin_canvass(first, " Pike County ", "{each("", "\u{feff}")}{pike_csv}")
+  first.reload()
+  for tab in [first, second] {
+    expect headline(tab) == "33 ballots unexplained"
+    expect tab.has_text(css(".deck"), "21 over and 12 short")
+      and tab.has_text(css(".deck"), "blanks in 1 ")
+    expect named_totals(tab) == ["Mill School: ≥9", "Town Hall: 24"]
+    expect tab.count(css(".log-mark abbr")) == 1 and tab.texts(in_precinct(10, "abbr")) == ["†"]
+    expect tab.texts(css(".evidence")) == [
+      "Precinct 9 is 12 over, and its neighbor 10 is 12 short. Perhaps 12 scanned ballots belong to 10.",
+      "Precinct 007 is 9 over. It balances with 345 scanned ballots in place of 354.",
+    ]
+
+    tab.click("Guide")
+    expect tab.has_text(css("dialog"), "clerk of Pike County. Account")
+    expect tab.title() == "The Canvass: Pike County ballot reconciliation"
+    for word in ["larkin", "made up"] { expect not tab.screen().lower_ascii().contains(word) }
+  }
+}
+
+test "a precinct is found by its name in any case, and no votes are shown, saved or downloaded" {
+  set_time_limit(120s)
+  tab = open_pike()
+  tab.click(css("[data-cell='007-issued']"))
+  tab.click("Reassign ballots…")
+  for (field, typed) in [
+    ("To precinct", "ward 3-a"), ("How many", "1"), ("Counted as", "Issued"), ("Reason", "Lent"),
+  ] {
+    tab.type(field, typed)
+  }
+
+  tab.click("Record")
+  expect headline(tab) == "34 ballots unexplained"
+  for command in ["Download the returns", "Download the journal"] { from_menu(tab, command) }
+  expect tab.downloads().map(it => it.name) == ["pike-returns.csv", "pike-journal.csv"]
+  saved = tab.stored_keys(:unsent).filter_map(key => tab.stored(:unsent, key))
+  for text in tab.downloads().map(it => it.text()) + saved + [tab.screen()] {
+    expect text.contains("Ward 3-A")
+    for votes in ["377", "281", "173", "mayor"] { expect not text.contains(votes) }
+  }
+}
+
+fn expect_larkin_as_it_was(tab: BrowserTab) {
+  expect headline(tab) == "769 ballots unexplained" and saved_books(tab).journal.size == 1
+}
+
+test "a file that's refused changes nothing, even after a good one was chosen" {
+  set_time_limit(120s)
+  tab = open_tab("/")
+  correct(tab, 108, "scanned", "583")
+  from_menu(tab, "New canvass from a file…")
+  tab.type("County's name", "Pike County")
+  refused: List<(Text, Text)> = [
+    (
+      pike_csv.replace("A,1,", "A,,").replace("488", "48.8").replace("007", "ward 3-a"),
+      "Row 2, Scanner; Row 3, Scanned; Row 5, Precinct",
+    ),
+    (without_unused(), "Unused"),
+    (pike_csv.cut('\n').0, "It lists no precincts."),
+    (pike_csv.replace(`"1,000"`, "1,000"), "Row 2"),
+  ]
+
+  for (text, places) in refused {
+    choose_file(tab, pike_csv)
+    expect tab.is_enabled(yes) and tab.count(css(".problems")) == 0
+    choose_file(tab, text)
+    expect tab.texts(css(".problems li")).map(it => Text(it.cut(':').0)).join("; ") == places
+    expect tab.is_disabled(yes)
+    expect_larkin_as_it_was(tab)
+  }
+}
+
+fn without_unused() -> Text {
+  var text = pike_csv.replace("500,,", "500,")
+  for unused in [",Unused", ",392", ",296", ",252"] { text = text.replace(unused, "") }
+  text
+}
+
+test "ten problems are listed and the rest are counted, and a file has to be UTF-8" {
+  set_time_limit(120s)
+  tab = open_tab("/")
+  from_menu(tab, "New canvass from a file…")
+  for count in [10, 13] {
+    choose_file(tab, numbered_csv(count).replace(",390,", ",x,"))
+    expect tab.count(css(".problems li")) == 10
+    expect tab.texts(css(".problems ul + p")).join("")
+      == if count == 13 { "And 3 more." } else { "" }
+  }
+
+  choose_file(tab, concat([heading_row, [u8(0xc9)], "cole,Hall,A,1,,,,,,"]))
+  expect tab.has_text(css(".problems"), "can't be read as UTF-8")
+}
+
+test "a good file shows its verdict, offers the journal, and waits for a yes" {
+  set_time_limit(120s)
+  tab = open_tab("/")
+  correct(tab, 108, "scanned", "583")
+  from_menu(tab, "New canvass from a file…")
+  choose_file(tab, pike_csv)
+  expect tab.texts(css(".forecast :is(.kicker, h3)")) == ["4 precincts", "33 ballots unexplained"]
+  expect tab.has_text(css("dialog"), "The journal for Larkin County will be erased.")
+  tab.type("County's name", " ")
+  expect tab.is_disabled(yes)
+  tab.type("County's name", "Pike County")
+  tab.press("enter")
+  tab.click("Download the journal first")
+  expect tab.downloads()[0].name == "larkin-journal.csv"
+  expect tab.downloads()[0].text().contains("108,Scanned,538,583")
+  tab.click("Cancel")
+  expect_larkin_as_it_was(tab)
+
+  from_menu(tab, "New canvass from a file…")
+  tab.reload()
+  expect tab.browser_messages() == ["Leave site?"]
+}
+
+test "Start over keeps her county, and going back to the sample asks first" {
+  set_time_limit(120s)
+  tab = open_pike()
+  accept_hint(tab, "007")
+  from_menu(tab, "Back to the sample county…")
+  expect tab.texts(css(".forecast :is(.kicker, h3)"))
+    == ["288 precincts", "814 ballots unexplained"]
+  expect tab.has_text(css("dialog"), "The journal for Pike County will be erased.")
+  tab.click("Cancel")
+  expect headline(tab) == "24 ballots unexplained"
+
+  tab.click("Set aside")
+  from_menu(tab, "Start over…")
+  tab.click("Erase the journal")
+  expect headline(tab) == "33 ballots unexplained" and saved_books(tab).journal.is_empty()
+  expect tab.has_text(css(".masthead"), "Pike County") and tab.is_visible("Hints (2)")
+
+  from_menu(tab, "Back to the sample county…")
+  tab.click(yes)
+  tab.reload()
+  expect headline(tab) == "814 ballots unexplained" and tab.is_visible("Hints (19)")
+  tab.click(cell(108, "issued"))
+  expect tab.has_text(css("blockquote"), "Scanner tape reads 583.")
+  tab.click("Guide")
+  expect tab.has_text(css("dialog"), "Larkin County, which is made up.")
+}
