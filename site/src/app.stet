@@ -9,7 +9,7 @@ import ./rules/ledger { Ledger }
 import ./views/changes { ChangeForm }
 import ./views/front { Front }
 import ./views/masthead { Masthead }
-import ./views/new_canvass
+import ./views/new_canvass { OutlivedDialog }
 import ./views/reassign { ReassignDialog }
 import ./views/returns { Returns }
 import ./views/review_dialog { ReviewDialog }
@@ -22,7 +22,7 @@ claim never uses Ledger.record except [ChangeForm]
 claim never uses Ledger.undo except [masthead.UndoAndRedo, commands.press]
 claim never uses Ledger.redo except [masthead.UndoAndRedo, commands.press]
 claim never uses desk.start_over except [Masthead]
-claim before desk.start_over() { dialog.confirm returned true }
+claim before desk.start_over(_) { dialog.confirm returned true }
 claim never uses desk.begin except [new_canvass.Replacement]
 claim before desk.discard_unread_save(_) { dialog.confirm returned true }
 
@@ -39,7 +39,7 @@ claim never uses Storage.set except [
 ]
 
 task guard_unsaved_work {
-  run while desk.has_unsaved_work or review.pending is not none or review.reassigning is not none
+  run while desk.has_unsaved_work or review.is_open
 
   await router.ask_before_leaving("Leave, and lose what hasn't been saved?")
 }
@@ -56,11 +56,15 @@ view Page() {
         </p>
       }
       <Front/>
-      <div class="workspace"><Returns/><Sidebar/></div>
+      <div class="workspace" key={desk.canvass}><Returns/><Sidebar/></div>
     </main>
-    if review.pending is some(proposal) { <ReviewDialog proposal={proposal}/> }
-    if review.reassigning is some(row) {
-      <ReassignDialog row={row} on.close={review.end_reassigning()}/>
+    if review.is_outlived {
+      <OutlivedDialog on.close={review.abandon()}/>
+    } else {
+      if review.pending is some(proposal) { <ReviewDialog proposal={proposal}/> }
+      if review.reassigning is some(row) {
+        <ReassignDialog row={row} on.close={review.end_reassigning()}/>
+      }
     }
     <dialog.ConfirmDialog/>
     <toasts.ToastList/>

@@ -12,7 +12,7 @@ import ./sheet { Grouping, Line, Showing, figure_in }
 import ./sidebar
 import ./words
 
-const default_sort = "number"
+const default_sort = "precinct"
 
 pub var grouping = Grouping.place
 
@@ -27,7 +27,7 @@ live lines = sheet.with_headings(sheet.lines_of(desk.figures, desk.county), @gro
 
 pub live table = data_table.table(
   @lines.filter(line => @showing.includes(line, desk.books.reported)),
-  line => line.number,
+  line => line.name,
   @columns,
   query: @query,
   default_sort: default_sort,
@@ -57,6 +57,15 @@ task guard_typed_figure {
   run while @cursor.editing is not none
 
   await router.ask_before_leaving("Leave, and lose the figure that you're typing?")
+}
+
+// Whichever tab begins a new canvass, nothing that was meant for the last one carries over.
+task follow_canvass {
+  restart on desk.canvass
+
+  @cursor.cancel()
+  clear_filters()
+  for group in copy @cursor.groups { @cursor.set_folded(group, false) }
 }
 
 pub fn group_by(choice: Grouping) { @grouping = choice }

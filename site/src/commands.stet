@@ -58,6 +58,7 @@ fn download(name: Str, text: Str) { Files.download(File(["\u{feff}{text}"], name
 pub action ask_to_start_over() {
   skip if running
 
+  canvass = copy desk.canvass
   detail = "Every figure goes back to what was first reported. This can't be undone."
   if await dialog.confirm(
     "Start over?",
@@ -65,7 +66,7 @@ pub action ask_to_start_over() {
     accept: "Erase the journal",
     is_destructive: true,
   ) {
-    desk.start_over()
+    desk.start_over(canvass)
   }
 }
 

@@ -1,6 +1,7 @@
 // The clerk's work, which is saved in the browser, and all that follows from it. Nothing here knows
 // how the table is filtered.
 import json { Json }
+import page
 import storage
 import ./county/county { County }
 import ./county/larkin
@@ -17,8 +18,17 @@ const save_key = "canvass"
 // this is taken, it adds ".2", ".3" and so on.
 const unread_key = "canvass.unread"
 
+// This tells one canvass from any other, even one with the same figures. The first has no uuid.
+pub data CanvassId { uuid: Text = "" }
+
 // `own_county` is none while the clerk works on the sample.
-data Work { books: Ledger, set_aside: List<Hint> = [], own_county: County? = none }
+data Work {
+  books: Ledger,
+  set_aside: List<Hint> = [],
+  own_county: County? = none,
+  canvass: CanvassId = CanvassId {},
+}
+
 Work is Json { is_saved = true }
 
 fn Work.is_of_its_county(self) -> Bool {
@@ -69,6 +79,7 @@ live store = storage.slot(
 )
 
 pub live has_unsaved_work = @store.has_failed
+pub live canvass = @store.value.canvass
 pub live is_sample = @store.value.own_county is none
 pub live county = @store.value.own_county else larkin.sample
 pub live books = @store.value.books
@@ -91,40 +102,53 @@ pub fn rivals_of(hint: Hint) -> Int {
   @open_hints.count(other => other != hint and other.change().rows().any(row => rows.has(row)))
 }
 
+// A tab may not have heard that another began a new canvass. What it meant for the old one then
+// does nothing, and this returns none.
+fn change_work<R: Owned>(
+  meant_for: CanvassId,
+  make_change: pure fn(edit Work) -> R,
+) -> ignorable R? {
+  @store.change(work => if work.canvass == meant_for { some(make_change(edit work)) } else { none })
+}
+
 pub fn set_aside(hint: Hint) { change_set_aside(list => list.push(hint)) }
 
 pub fn bring_back_hints() { change_set_aside(list => list.clear()) }
 
 // This is the only write that a hint's buttons can reach, and it doesn't hand them the books.
 fn change_set_aside(make_change: pure fn(edit List<Hint>)) {
-  @store.change(work => make_change(edit work.set_aside))
+  change_work(copy @canvass, work => make_change(edit work.set_aside))
 }
 
-// Returns false if another tab got to one of its precincts first.
-pub fn record(change: Change, reason: Reason, seen: [Figures]) -> Bool {
+// Returns false if another tab got to one of its precincts first, or began a new canvass.
+pub fn record(meant_for: CanvassId, change: Change, reason: Reason, seen: [Figures]) -> Bool {
   entry = Entry { change, reason, at: Clock.now() }
-  @store.change(work => work.books.record(entry, seen))
+  change_work(meant_for, work => work.books.record(entry, seen)) == true
 }
 
 // These act on the newest save, which this tab may not have heard of, so they return their change.
 pub fn undo() -> Change? {
   now = Clock.now()
-  @store.change(work => work.books.undo(now))?.change
+  (try change_work(copy @canvass, work => work.books.undo(now)))?.change
 }
 
 pub fn redo() -> Change? {
   now = Clock.now()
-  @store.change(work => work.books.redo(now))?.change
+  (try change_work(copy @canvass, work => work.books.redo(now)))?.change
 }
 
-pub fn start_over() {
-  @store.change(work => {
+pub fn start_over(meant_for: CanvassId) {
+  change_work(meant_for, work => {
     work.books = Ledger(work.books.reported)
     work.set_aside.clear()
   })
 }
 
-pub fn begin(source: Source) { @store.set(fresh_work(source)) }
+// Returns false if the canvass that it would erase isn't the one that this tab showed.
+pub fn begin(source: Source) -> Bool {
+  fresh = Work { ..fresh_work(source), canvass: CanvassId { uuid: page.uuid() } }
+  change_work(copy @canvass, work => work = copy fresh) is not none
+}
 
 pub var unread_save: Text? = none
 

@@ -1,4 +1,5 @@
 // A change that's waiting for its reason. Until it has one, it's in no figure and no total.
+import ./desk
 import ./rules/change { Change }
 
 // `origin` is the id of the element that gets the focus back afterward.
@@ -9,9 +10,15 @@ pub var pending: Proposal? = none
 // The row for which the clerk is filling in a reassignment.
 pub var reassigning: Size? = none
 
+// The canvass in which either of those was begun. Its rows mean nothing in any other.
+var canvass: desk.CanvassId? = none
+
+pub live is_open = @pending is not none or @reassigning is not none
+pub live is_outlived = @is_open and @canvass != desk.canvass
+
 // One tap can both finish an edit and press a button, and then the edit comes first.
 pub fn propose(take proposal: Proposal) {
-  if @pending is none { @pending = proposal }
+  if @pending is none { (@pending, @canvass) = (proposal, desk.canvass) }
 }
 
 pub fn close() {
@@ -19,7 +26,9 @@ pub fn close() {
 }
 
 pub fn begin_reassigning(row: Size) {
-  if @pending is none { @reassigning = row }
+  if @pending is none { (@reassigning, @canvass) = (row, desk.canvass) }
 }
 
 pub fn end_reassigning() { @reassigning = none }
+
+pub fn abandon() { (@pending, @reassigning) = (none, none) }

@@ -1,15 +1,18 @@
 // The table's rows and columns.
 import fields
 import extra/data_table { Column, FilterOption, column }
+import extra/text_order
 import ./county/county { County, Precinct }
-import ./headings { GroupTotal, Heading }
+import ./headings { GroupTotal, Ranked }
 import ./rules/figures { Count, Figure, Figures }
 import ./rules/tally { Tally }
 
 // The table sorts, filters and edits by a record's fields, so all that it shows is spelled out.
 pub data Line {
   row: Size,
-  number: Text,
+  // The name is searched as it's written, and sorted in the county's own order.
+  name: Text,
+  precinct: Ranked,
   place: Text,
   style: Text,
   scanner: Text,
@@ -19,7 +22,7 @@ pub data Line {
   unexplained: Int?,
   // The longer of its two bars, which is negative for a short. The bars are sorted by this.
   lean: Int?,
-  heading: Heading = Heading {},
+  heading: Ranked = Ranked {},
 }
 
 pub Line is fields.Fields
@@ -37,7 +40,8 @@ fn line_of(row: Size, figures: Figures, precinct: Precinct) -> Line {
   lean = if figures.over() >= figures.short() { figures.over() } else { -figures.short() }
   Line {
     row,
-    number: precinct.name,
+    name: precinct.name,
+    precinct: Ranked { name: precinct.name, rank: row },
     place: precinct.place,
     style: "Style {precinct.style}",
     scanner: "Scanner {precinct.scanner}",
@@ -98,7 +102,7 @@ pub fn with_headings(
   names = headings.in_order(totals, sort).map(group => group.name)
   for edit line in lines {
     name = Text(line.group(grouping))
-    line.heading = Heading { name, rank: names.find(name) else panic("every group has a total") }
+    line.heading = Ranked { name, rank: names.find(name) else panic("every group has a total") }
   }
 
   lines
@@ -165,18 +169,32 @@ fn figure_column(figure: Figure, width: data_table.Width) -> Column {
 // These are only for filtering. Their options come from the whole county, or the table would drop a
 // filter as soon as the choice under Show left it no rows.
 fn group_column(lines: [Line], grouping: Grouping) -> Column {
-  names = group_names(lines, grouping).sorted()
+  names = group_names(lines, grouping).sorted_by(name => text_order.sort_key(name))
   options = names.map(name => FilterOption { value: name, label: name })
   column(grouping.field, grouping.label, options: options, hidden: true)
 }
 
+// Without a label for each, the grid would respell a heading, as it does a case's name.
+fn heading_column(groups: [Column]) -> Column {
+  column(
+    "heading",
+    "Group",
+    options: groups.flat_map(it => it.options),
+    hidden: true,
+    searchable: false,
+  )
+}
+
 pub fn columns(lines: [Line]) -> List<Column> {
+  place = group_column(lines, :place)
+  style = group_column(lines, :style)
+  scanner = group_column(lines, :scanner)
   [
-    column("number", "Precinct", width: 168, also_shows: ["place", "style", "scanner"]),
-    group_column(lines, :place),
-    group_column(lines, :style),
-    group_column(lines, :scanner),
-    column("heading", "Group", hidden: true, searchable: false),
+    column("precinct", "Precinct", width: 168, also_shows: ["name", "place", "style", "scanner"]),
+    place,
+    style,
+    scanner,
+    heading_column([place, style, scanner]),
     column("lean", "◂ Short | Over ▸", width: 208, searchable: false),
     column("unexplained", "Unexplained", width: 80, searchable: false),
     figure_column(:issued, 56),

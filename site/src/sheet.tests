@@ -1,6 +1,7 @@
 import test_tabs { css, open_tab }
-import ./clerk { correct, headline, named_totals, read_through }
+import ./clerk { correct, headline, named_totals, precincts_shown, read_through }
 import ./county/larkin
+import ./pike { begin_canvass, heading_row, open_pike }
 
 with test_tabs
 
@@ -79,4 +80,36 @@ test "each grouping has every precinct once, and its headings add up to the verd
   expect outline.size == names.size + 288
   expect read_through(tab, () => tab.texts(css(".table-group button, .precinct-number"))) == outline
   expect read_through(tab, () => tab.texts(css(".table-group"))) == headings
+}
+
+test "the chart and Precinct go by the file's order, and a name is found and copied as written" {
+  set_time_limit(120s)
+  tab = open_pike()
+  tab.type("Group by", "Nothing")
+  expect precincts_shown(tab) == "9 10 007 Ward 3-A"
+  tab.click(css("th button", text: "Precinct"))
+  expect precincts_shown(tab) == "Ward 3-A 007 10 9"
+  lefts = ["9", "10", "007", "Ward 3-A"].map(
+    name => tab.bounding_box(css(".spike[aria-label^='{name},']")).x
+  )
+  expect lefts[0] < lefts[1] < lefts[2] < lefts[3]
+
+  tab.type("Search", "ward 3-a")
+  expect precincts_shown(tab) == "Ward 3-A"
+  tab.type("Search", "00")
+  tab.click(css(".precinct-number"))
+  tab.press("ctrl+c")
+  expect tab.copied()?.trim() == "007"
+}
+
+test "no name is respelled, and groups go from A to Z in any case, with numbers by their size" {
+  set_time_limit(120s)
+  tab = open_tab("/")
+  rows = "a_b,Zion,A,10,,,,,,\n2,École,A,9,,,,,,\n3,de Soto,A,100,,,,,,"
+  begin_canvass(tab, "Pike County", "{heading_row}{rows}")
+  expect tab.texts(css(".table-group button")) == ["de Soto", "École", "Zion"]
+  tab.type("Group by", "Scanner")
+  expect tab.texts(css(".table-group button")) == ["Scanner 9", "Scanner 10", "Scanner 100"]
+  tab.type("Search", "a_b")
+  expect precincts_shown(tab) == "a_b"
 }

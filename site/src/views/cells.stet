@@ -17,7 +17,7 @@ pub view LineCell(line: Line, field: Str) {
   }
 
   match field {
-    "number" => <Name line={line}/>
+    "precinct" => <Name line={line}/>
     "lean" => <Bars tally={Tally.of([line.figures])} remark={remark_on(line)}/>
     "unexplained" => <Unexplained tally={Tally.of([line.figures])}/>
     "paper_gap" => <Gap amount={line.paper_gap}/>
@@ -47,9 +47,9 @@ fn remark_on(line: Line) -> Text {
   if line.figures.has_blank() { "incomplete" } else { "" }
 }
 
-// Beside the number goes whatever the group's heading doesn't already say.
+// Beside the name goes whatever the group's heading doesn't already say.
 view Name(line: Line) {
-  <b class="precinct-number">{line.number}</b>
+  <b class="precinct-number">{line.name}</b>
   <span class="log-mark">
     if not desk.county.precincts[line.row].log.is_empty() {
       <abbr title="Has a note in the log">"†"</abbr>
@@ -67,7 +67,7 @@ view FigureCell(line: Line, figure: Figure) {
 
   if count != reported { <del title="First reported">{words.count(reported)}</del> }
   <span
-    data-cell="{desk.county.name_of(line.row)}-{figure.name}"
+    data-cell="{line.name}-{figure.name}"
     class.blank={count is none}
     class.corrected={count != reported}
   >

@@ -23,6 +23,7 @@ pub view ChangeForm(
 ) {
   var typed: Text = suggested_reason
   var lacks_reason = false
+  var canvass = desk.canvass
   var seen = desk.figures
   live is_outdated = change is some(ready) and was_overtaken(ready, @seen)
   live can_record = change is some(ready) and ready.fits(desk.figures) and not @is_outdated
@@ -33,7 +34,7 @@ pub view ChangeForm(
       return Window.focus("reason")
     }
 
-    if change is some(ready) and desk.record(ready, reason, @seen) {
+    if change is some(ready) and desk.record(@canvass, ready, reason, @seen) {
       announce.show("{words.summary(ready, desk.county)}.", kind: :success)
       on.close()
     }

@@ -58,8 +58,10 @@ view Outset(reported: [Figures]) {
 
 // This isn't a form, so that Enter in a field isn't taken for a yes.
 view Replacement(source: read Source?, children: view(), on.close) {
+  var first_shown = desk.canvass
+
   fn accept() {
-    desk.begin(source else return)
+    if not desk.begin(source else return) { return }
     announce.show("Began the canvass of {desk.county.name}.", kind: :success)
     on.close()
   }
@@ -67,6 +69,9 @@ view Replacement(source: read Source?, children: view(), on.close) {
   <div class="stack">
     children()
     <div class="alert warning erasure">
+      if desk.canvass != @first_shown {
+        <b role="alert">"Another tab has just begun a new canvass."</b>
+      }
       <p>"The journal for {desk.county.name} will be erased. This can't be undone."</p>
       <button class="small" on.click={commands.download_journal()}>
         "Download the journal first"
@@ -79,4 +84,17 @@ view Replacement(source: read Source?, children: view(), on.close) {
       </button>
     </footer>
   </div>
+}
+
+// This takes the place of a form that was opened in an earlier canvass.
+pub view OutlivedDialog(on.close) {
+  <dialog.AlertDialog aria-label="This can't be recorded" on.close={on.close()}>
+    <div class="stack">
+      <h2>"This can't be recorded"</h2>
+      <p>
+        "It was for the last canvass, and another tab has begun a new one, of {desk.county.name}."
+      </p>
+      <button class="primary" on.click={on.close()}>"Back to the returns"</button>
+    </div>
+  </dialog.AlertDialog>
 }

@@ -1,5 +1,7 @@
-import test_tabs { BrowserTab, css, open_tab }
-import ../clerk { cell, correct, headline, in_precinct, named_totals, saved_books }
+import test_tabs { BrowserTab, css, open_tab, wait }
+import ../clerk {
+  cell, correct, enter, give_reason, headline, in_precinct, named_totals, open_hints, saved_books,
+}
 import ../pike {
   accept_hint, begin_canvass, choose_file, from_menu, heading_row, numbered_csv, open_pike,
   pike_csv,
@@ -153,4 +155,116 @@ test "Start over keeps her county, and going back to the sample asks first" {
   expect tab.has_text(css("blockquote"), "Scanner tape reads 583.")
   tab.click("Guide")
   expect tab.has_text(css("dialog"), "Larkin County, which is made up.")
+}
+
+fn larkin_download(tab: BrowserTab) -> List<u8> {
+  from_menu(tab, "Download the returns")
+  tab.downloads()[0].body
+}
+
+test "a new canvass clears the hints set aside, and every tab's filters" {
+  set_time_limit(120s)
+  (first, second) = (open_pike(), open_tab("/"))
+  first.click(css("[data-hint='007'] button", text: "Set aside"))
+  for tab in [first, second] {
+    tab.click(css(".table-group button", text: "Mill School"))
+    tab.click("Filter by Ballot style")
+    tab.click(css("label", showing: "Style A"))
+    tab.press("escape")
+    tab.type("Show", "Short")
+    tab.type("Search", "Town")
+    expect tab.count(css(".precinct-number")) == 1
+  }
+
+  begin_canvass(second, "Pike County", pike_csv)
+  wait(1s)
+  for tab in [first, second] {
+    expect tab.count(css(".precinct-number")) == 4 and tab.is_visible("Hints (2)")
+    expect tab.value("Search") == "" and not tab.is_visible("Show all")
+  }
+}
+
+test "a correction can't be recorded in a new canvass, even one with the same figures" {
+  set_time_limit(120s)
+  (first, second) = (open_tab("/"), open_tab("/"))
+  returns = larkin_download(first)
+  enter(first, 108, "scanned", "583")
+  begin_canvass(second, "Copy County", returns)
+  expect headline(second) == "814 ballots unexplained" and second.is_visible("Hints (19)")
+  expect second.has_text(css(".deck"), " of 288 ")
+  expect first.has_text(css("dialog"), "can't be recorded") and not first.is_visible("Record")
+  first.click("Back to the returns")
+  expect saved_books(first).journal.is_empty()
+  correct(first, 108, "scanned", "583")
+  expect headline(second) == "769 ballots unexplained"
+}
+
+test "nothing half entered carries over to a new canvass, whether or not it has that precinct" {
+  set_time_limit(240s)
+  (first, second) = (open_tab("/"), open_tab("/"))
+  returns: List<u8> = if each(true, false) { larkin_download(first) } else { pike_csv.bytes }
+  for stage in ["typing", "reason", "reassigning"] {
+    first.click(cell(108, "scanned"))
+    if stage == "reassigning" { first.click("Reassign ballots…") } else { first.press("5") }
+    if stage == "reason" { first.press("enter") }
+    begin_canvass(second, "Other County", returns)
+    if stage != "typing" { first.click("Back to the returns") }
+    expect (stage, first.count(css("dialog, [role=grid] input"))) == (stage, 0)
+    expect headline(first) == headline(second) and saved_books(first).journal.is_empty()
+    from_menu(second, "Back to the sample county…")
+    second.click(yes)
+  }
+}
+
+test "a tab that slept through a new canvass does nothing to it" {
+  set_time_limit(240s)
+  tab = open_tab("/")
+  returns = larkin_download(tab)
+  var saves = List<Text>()
+  for name in ["Copy County", "Later County"] {
+    correct(tab, 105, "spoiled", "13")
+    correct(tab, 101, "spoiled", "6")
+    tab.click("Undo")
+    saves.push(tab.stored(:unsent, "canvass") else panic("it was just saved"))
+    begin_canvass(tab, name, returns)
+  }
+
+  deeds: List<List<Text>> = [
+    ["Undo"],
+    ["Redo"],
+    [css("[data-hint='108'] button", text: "Set aside")],
+    [css("[data-hint='108'] button", text: "Review…"), "Record", "Back to the returns"],
+    ["More", "Start over…", "Erase the journal"],
+  ]
+
+  open_hints(tab)
+  for clicks in deeds {
+    tab.store(:unsent, "canvass", saves[0])
+    tab.store(:unsent, "canvass", saves[1], is_heard: false)
+    for target in clicks { tab.click(target) }
+    expect tab.stored(:unsent, "canvass") == saves[1]
+      and tab.has_text(css(".masthead"), "Copy County")
+  }
+
+  tab.store(:unsent, "canvass", saves[0], is_heard: false)
+  begin_canvass(tab, "Pike County", pike_csv)
+  expect tab.stored(:unsent, "canvass") == saves[0]
+  expect tab.has_text(css(".erasure"), "Another tab")
+    and tab.has_text(css(".erasure"), "Larkin County")
+}
+
+test "a save whose precincts don't match its figures is kept as unread" {
+  set_time_limit(120s)
+  tab = open_pike()
+  accept_hint(tab, "007")
+  saved = tab.stored(:unsent, "canvass") else panic("it was just saved")
+  extra = `"precincts":[{"name":"8","place":"Barn","style":"A","scanner":"1"},`
+  tab.store(:unsent, "canvass", saved.replace(`"precincts":[`, extra))
+  expect headline(open_tab("/")) == "814 ballots unexplained"
+
+  // The tab that still shows her county keeps it.
+  from_menu(tab, "Start over…")
+  tab.click("Erase the journal")
+  tab.reload()
+  expect headline(tab) == "33 ballots unexplained" and tab.is_visible("Download the unread save")
 }

@@ -54,7 +54,7 @@ view PrecinctField(label: Str, near: Size, edit typed: Text) {
       aria-label={label}
       text={@typed}
       options={offered(@typed, near)}
-      placeholder="Number or polling place"
+      placeholder="Precinct or polling place"
       on.input={@typed = value}
       on.pick={@typed = name_of(value)}
     >
