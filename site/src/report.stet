@@ -39,7 +39,11 @@ pub fn returns_csv(books: Ledger, county: County) -> Text {
 
 fn kind_of(line: Line) -> Str {
   match line {
-    :recorded(entry) => if entry.change is :reassign(_) { "Reassignment" } else { "Correction" }
+    :recorded(entry) => match entry.change {
+      :correct(_) => "Correction"
+      :reassign(_) => "Reassignment"
+      :update(_) => "Update"
+    }
     :undid(_, _) => "Undo"
     :redid(_, _) => "Redo"
   }

@@ -1,6 +1,7 @@
 import ./county/larkin
 import ./rules/change { Change, Correction, Reassignment }
-import ./rules/figures { Count, Figures }
+import ./rules/figures { Count, Figures, all_blank }
+import ./rules/news { Choice, News, Update }
 
 // The first hall, which has a blank in it.
 type Row = Int where 0 <= it <= 5
@@ -10,6 +11,7 @@ type Step =
   | correct(Row, Figure, Few?)
   | paste(Row, Few?)
   | move(Row, Row, Figure, Few)
+  | update(Row, Few, Choice)
   | undo
   | redo
 
@@ -23,6 +25,13 @@ fn perform(edit books: Ledger, step: Step) {
       :correct(all.filter(it => it.from != it.to))
     }
     :move(from, to, figure, count) => :reassign(Reassignment { from, to, figure, count })
+    :update(row, count, choice) => {
+      var sent = List.filled(today.size, all_blank)
+      sent[row] = Figures { ..all_blank, spoiled: count, provisional: count }
+      found =
+        books.news_in(sent).map(it => if it.is_conflict() { News { ..it, choice } } else { it })
+      :update(Update { file_name: "late.csv", news: found })
+    }
     :undo => {
       books.undo(now)
       return
@@ -45,11 +54,11 @@ test "the journal's rows lead from the first figures to today's, through all tha
 ) {
   set_time_limit(120s)
   var books = Ledger(larkin.reported[..6])
-  var stood = List<List<Figures>>()
+  var stood = Map<Text, List<Figures>>()
   for step in steps {
     before = books.figures()
     perform(edit books, step)
-    if books.figures() != before { stood.push(books.figures()) }
+    if books.figures() != before { stood["{books.journal.size}"] = books.figures() }
   }
 
   var rows: List<Figures> = larkin.reported[..6]
@@ -62,6 +71,6 @@ test "the journal's rows lead from the first figures to today's, through all tha
     after_entry[cells[0]] = rows
   }
 
-  expect rows == books.figures() and after_entry.values() == stood
-  expect after_entry.keys() == List.filled_by(stood.size, at => "{at + 1}")
+  expect rows == books.figures() and after_entry.values() == stood.values()
+  expect after_entry.keys() == stood.keys()
 }

@@ -68,6 +68,7 @@ pub fn summary(change: Change, county: County) -> Text {
     }
     :correct([only]) => "Corrected {revision(only, county)}"
     :correct(several) => "Corrected {several.size} figures"
+    :update(update) => "Updated from {update.file_name}, with news of {update.news.size.with_noun("figure", "figures")}"
   }
 }
 

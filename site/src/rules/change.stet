@@ -1,6 +1,7 @@
-// The two ways to change the county's figures. A precinct is known by its row in the list.
+// The three ways to change the county's figures. A precinct is known by its row in the list.
 import json { Json }
 import ./figures { Count, Figure, Figures, each_figure_has_its_field, max_count }
+import ./news { Update }
 import ./tally { column_total }
 
 // `from` is what the clerk saw, so a correction can't overwrite a figure that has changed since.
@@ -9,7 +10,7 @@ pub data Correction { row: Size, figure: Figure, from: Count?, to: Count? }
 pub data Reassignment { from: Size, to: Size, figure: Figure, count: Count }
 
 // A paste corrects several figures at once.
-pub type Change = correct(List<Correction>) | reassign(Reassignment)
+pub type Change = correct(List<Correction>) | reassign(Reassignment) | update(Update)
 pub Change is Json
 
 pub fn Correction.fits(self, rows: [Figures]) -> Bool {
@@ -62,6 +63,7 @@ pub fn Change.fits(self, rows: [Figures]) -> Bool {
   match self {
     :correct(corrections) => not corrections.is_empty() and corrections.all(it => it.fits(rows))
     :reassign(move) => move.obstacle(rows) is none
+    :update(update) => not update.news.is_empty() and update.news.all(it => it.fits(rows))
   }
 }
 
@@ -91,7 +93,18 @@ pub fn Change.applied_to(self, rows: [Figures]) -> List<Figures> {
   match self {
     :correct(corrections) => corrected(rows, corrections)
     :reassign(move) => reassigned(rows, move)
+    :update(update) => corrected(rows, outcomes(update))
   }
+}
+
+// Unlike the clerk's own corrections, some of these may leave their figure as it is.
+fn outcomes(update: Update) -> List<Correction> {
+  update.news.map(it => Correction {
+    row: it.row,
+    figure: it.figure,
+    from: it.mine,
+    to: it.outcome(),
+  })
 }
 
 // Given the figures that this change left, returns those that it was applied to.
@@ -99,10 +112,14 @@ pub fn Change.taken_back_from(self, rows: [Figures]) -> List<Figures> {
   proved require any before: List<Figures> { @fits(before) and @applied_to(before) == rows }
 
   match self {
-    :correct(corrections) =>
-      corrected(rows, corrections.map(it => Correction { ..it, from: it.to, to: it.from }))
+    :correct(corrections) => corrected(rows, inverted(corrections))
     :reassign(move) => reassigned(rows, Reassignment { ..move, from: move.to, to: move.from })
+    :update(update) => corrected(rows, inverted(outcomes(update)))
   }
+}
+
+fn inverted(corrections: [Correction]) -> List<Correction> {
+  corrections.map(it => Correction { ..it, from: it.to, to: it.from })
 }
 
 pub proof fn taking_back_restores(change: Change, before: List<Figures>) {
@@ -184,18 +201,20 @@ fn reassigned(rows: [Figures], move: Reassignment) -> List<Figures> {
   after
 }
 
-// The rows that it changes, each once.
+// The rows that it changes or has news of, each once.
 pub fn Change.rows(self) -> List<Size> {
   claim every row: Size {
     result.has(row) == match self {
       :correct(corrections) => any it in corrections { it.row == row }
       :reassign(move) => row == move.from or row == move.to
+      :update(update) => any it in update.news { it.row == row }
     }
   }
 
   match self {
     :correct(corrections) => Set.of(corrections.map(it => it.row)).keys()
     :reassign(move) => [move.from, move.to]
+    :update(update) => Set.of(update.news.map(it => it.row)).keys()
   }
 }
 

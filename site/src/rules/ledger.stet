@@ -4,6 +4,7 @@ import json { Json }
 import unicode
 import ./change { Change, Correction, are_differences, differences }
 import ./figures { Figures }
+import ./news { News, Update }
 import ./stack { Numbered, Stack, replayed }
 
 pub type Reason = Text where not it.is_blank()
@@ -162,6 +163,24 @@ pub fn Ledger.record(edit self, entry: Entry, seen: [Figures]) -> Bool {
   // Without this step, only the thorough search finds the proof.
   prove @figures() == entry.change.applied_to(today)
   true
+}
+
+pub fn Ledger.news_in(self, sent: [Figures]) -> List<News> {
+  stack = @stack()
+  news.news_in(sent, stack.received(), stack.figures)
+}
+
+// `update` has the news that the clerk saw in `sent`, with her choices. Returns false if that's no
+// longer the file's news, if there is none, or if a conflict lacks its choice.
+pub fn Ledger.receive(
+  edit self,
+  sent: [Figures],
+  update: Update,
+  reason: Reason,
+  at: Moment,
+) -> Bool {
+  if update.news.map(it => it.undecided()) != @news_in(sent) { return false }
+  @record(Entry { change: :update(update), reason, at }, @figures())
 }
 
 pub fn Ledger.undo(edit self, now: Moment) -> ignorable Numbered? {

@@ -1,6 +1,7 @@
 // Where the journal leaves the clerk's work: today's figures, and what Undo and Redo would act on.
 import ./change { Change, taking_back_restores }
 import ./figures { Figures }
+import ./news { News }
 
 // A change, with its number in the journal.
 pub data Numbered { number: Int, change: Change }
@@ -54,3 +55,10 @@ pub fn Stack.redo(edit self) {
   @figures = next.change.applied_to(@figures)
   @standing.push(next)
 }
+
+// The news of the updates that stand, oldest first.
+pub fn Stack.heard(self) -> List<News> {
+  @standing.flat_map(it => if it.change is :update(update) { update.news } else { [] })
+}
+
+pub fn Stack.received(self) -> List<Figures> { news.last_received(@reported, @heard()) }
