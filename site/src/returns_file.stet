@@ -1,7 +1,7 @@
 // Reads a spreadsheet of returns, whole or not at all.
 import csv
 import unicode
-import ./county/county { Precinct }
+import ./county/county { County, Precinct }
 import ./rules/figures { Figure, Figures, all_blank }
 import ./words
 
@@ -31,12 +31,14 @@ type Fault =
   | not_csv(csv.ErrorKind)
   | missing_heading
   | repeated_heading
+  | no_figures
   | no_precincts
   | too_many_precincts(Int)
   | wrong_cell_count(found: Int, wanted: Int)
   | empty
   | name_too_long
   | listed_before(row: Int)
+  | not_in_county
   | not_a_figure
 
 // `row` is the number that a spreadsheet shows.
@@ -59,6 +61,7 @@ fn Fault.sentence(self) -> Text {
     :not_csv(kind) => "It can't be read as CSV from here on, since {kind.message()}."
     :missing_heading => "This heading is missing."
     :repeated_heading => "This heading is repeated."
+    :no_figures => "It needs one of the headings {Figure.all.map(it => it.label).join(", ")}."
     :no_precincts => "It lists no precincts."
     :too_many_precincts(count) =>
       "It lists {count.with_commas()} precincts, and the most is {max_precincts.with_commas()}."
@@ -67,6 +70,7 @@ fn Fault.sentence(self) -> Text {
     :empty => "This can't be empty."
     :name_too_long => "A precinct's name has up to {max_name_length} characters."
     :listed_before(row) => "This precinct is already listed, in row {row}."
+    :not_in_county => "This precinct isn't in the county."
     :not_a_figure => "A figure is a whole number from 0 to 999,999, or blank."
   }
 }
@@ -77,7 +81,7 @@ pub data FirstReturns { precincts: List<Precinct>, reported: List<Figures> }
 
 // `text` is none if the file isn't UTF-8.
 pub fn read_canvass(text: Str?) -> FirstReturns {
-  rows = read_rows(text, name_columns + figure_columns, [:log])
+  rows = read_rows(text, :canvass)
   places = spelled_alike(rows, :place)
   styles = spelled_alike(rows, :style)
   scanners = spelled_alike(rows, :scanner)
@@ -91,6 +95,24 @@ pub fn read_canvass(text: Str?) -> FirstReturns {
 
   FirstReturns { precincts, reported: rows.map(row => row.figures()) }
 }
+
+// Returns a row for each of the county's precincts, which is blank wherever the file is silent.
+pub fn read_update(text: Str?, county: County) -> List<Figures> {
+  var row_of = Map<Text, Size>()
+  for at, precinct in county.precincts { row_of[unicode.name_key(precinct.name)] = at }
+
+  var sent = List.filled(county.precincts.size, all_blank)
+  for row in read_rows(text, :update(Set.of(row_of.keys()))) {
+    at = row_of.get(unicode.name_key(row.cell(:precinct)))
+      else panic("read_rows would have refused it")
+    sent[at] = row.figures()
+  }
+
+  sent
+}
+
+// An update has the keys of the names that it may list.
+type Purpose = canvass | update(known: Set<Text>)
 
 // A column's names, each spelled as it was first written.
 fn spelled_alike(rows: [Row], column: Column) -> List<Text> {
@@ -120,7 +142,7 @@ fn Row.figures(self) -> Figures {
 }
 
 // Fails with the problems of the whole file, and then those of each row from left to right.
-fn read_rows(text: Str?, required: [Column], optional: [Column]) -> List<Row> {
+fn read_rows(text: Str?, purpose: Purpose) -> List<Row> {
   (lines, broken) = split_lines(text else fail Refusal { problems: [Problem { fault: :not_text }] })
   header = lines.first()
     else fail Refusal { problems: [broken else Problem { fault: :no_precincts }] }
@@ -132,7 +154,7 @@ fn read_rows(text: Str?, required: [Column], optional: [Column]) -> List<Row> {
     problems.push(Problem { fault: :too_many_precincts(listed) })
   }
 
-  positions = find_columns(header, required, optional, edit problems)
+  positions = find_columns(header, purpose, edit problems)
 
   var rows = List<Row>(), first_listed = Map<Text, Int>()
   for line in lines[1..] {
@@ -146,7 +168,7 @@ fn read_rows(text: Str?, required: [Column], optional: [Column]) -> List<Row> {
     var cells = Map<Column, Text>()
     for column, position in positions {
       cell = line.cells[position]
-      var fault = fault_in(cell, column)
+      var fault = fault_in(cell, column, purpose)
       if fault is none and column == :precinct {
         first = copy first_listed.get_or_insert(unicode.name_key(cell), line.number)
         if first != line.number { fault = :listed_before(first) }
@@ -167,9 +189,11 @@ fn read_rows(text: Str?, required: [Column], optional: [Column]) -> List<Row> {
   rows
 }
 
-fn fault_in(cell: Str, column: Column) -> Fault? {
+fn fault_in(cell: Str, column: Column, purpose: Purpose) -> Fault? {
   match column {
     :precinct | :place | :style | :scanner if cell.is_empty() => :empty
+    :precinct if purpose is :update(known) and not known.has(unicode.name_key(cell)) =>
+      :not_in_county
     :precinct if unicode.grapheme_count(cell) > max_name_length => :name_too_long
     :figure(_) if words.as_typed(cell) is none => :not_a_figure
     else => none
@@ -177,13 +201,14 @@ fn fault_in(cell: Str, column: Column) -> Fault? {
 }
 
 // Where each column that's read is, from left to right.
-fn find_columns(
-  header: Line,
-  required: [Column],
-  optional: [Column],
-  edit problems: List<Problem>,
-) -> Map<Column, Size> {
-  wanted = required + optional
+fn find_columns(header: Line, purpose: Purpose, edit problems: List<Problem>) -> Map<Column, Size> {
+  required: List<Column> = if purpose is :canvass {
+    name_columns + figure_columns
+  } else {
+    [:precinct]
+  }
+
+  wanted = if purpose is :canvass { required + [:log] } else { required + figure_columns }
   var positions = Map<Column, Size>(), repeated = Set<Column>()
   for position, heading in header.cells {
     column = wanted.first_where(it => unicode.equals_no_case(it.heading(), heading)) else continue
@@ -192,6 +217,10 @@ fn find_columns(
 
   for column in required {
     if not positions.has(column) { problems.push(Problem { fault: :missing_heading, column }) }
+  }
+
+  if purpose is :update(_) and not figure_columns.any(column => positions.has(column)) {
+    problems.push(Problem { fault: :no_figures })
   }
 
   for column in repeated {

@@ -121,3 +121,36 @@ test "a damaged file is read, or refused with a problem" (at: u16, cut: u8, junk
     return
   }
 }
+
+fn pike_county() -> County {
+  County { name: "Pike", precincts: read_canvass(pike_csv).precincts }
+}
+
+fn problems_in_update(text: Str) -> List<Text> {
+  pike = pike_county()
+  _ = read_update(text, pike) catch refusal { return refusal.problems.map(it => it.sentence()) }
+  []
+}
+
+test "an update may list some precincts and figures, and reads nothing else" {
+  text = "Log,precinct,UNUSED,Scanner,Scanned,Scanner,Log\nx,WARD 3-a,blank,,347,,\n,10,0,,,9,"
+  expect read_update(text, pike_county()) == [
+    all_blank,
+    Figures { ..all_blank, unused: 0 },
+    all_blank,
+    Figures { ..all_blank, scanned: 347 },
+  ]
+}
+
+test "an update needs Precinct and a figure, and each of its precincts once and in the county" {
+  expect problems_in_update("Scanned\n5") == ["Precinct: This heading is missing."]
+  expect problems_in_update("Precinct,Scanned") == ["It lists no precincts."]
+  expect problems_in_update("Precinct,Scanner\n9,1")
+    == ["It needs one of the headings Issued, Scanned, Spoiled, Provisional, Unused, Check-ins."]
+  expect problems_in_update("Precinct,Scanned\n7,354\n9,-1\n9,\n,1") == [
+    "Row 2, Precinct: This precinct isn't in the county.",
+    "Row 3, Scanned: A figure is a whole number from 0 to 999,999, or blank.",
+    "Row 4, Precinct: This precinct is already listed, in row 3.",
+    "Row 5, Precinct: This can't be empty.",
+  ]
+}
