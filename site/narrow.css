@@ -25,7 +25,7 @@
 
 @media (max-width: 48rem) {
   .page .front { grid-template-columns: minmax(0, 1fr); }
-  .page :is(.dateline, .verdict .kicker, .instructions) { display: none; }
+  .page :is(.dateline, .front .verdict .kicker, .instructions) { display: none; }
   .page .verdict .deck { font-size: 0.95rem; }
 
   /* The pinned column gives up its detail, to leave room for the bars. */
@@ -53,7 +53,7 @@
 }
 
 @media (max-height: 28rem) {
-  .page .verdict :is(.kicker, .deck), .page .instructions { display: none; }
+  .page .front .verdict :is(.kicker, .deck), .page .instructions { display: none; }
 
   /* Without its deck, the headline would pass for an exact count. */
   .page .front .verdict { display: flex; flex-wrap: wrap; align-items: baseline; gap: 0 0.7rem; }

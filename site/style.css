@@ -76,6 +76,12 @@ dialog h2 { outline: none; font: 700 1.5rem / 1.15 var(--font-heading); }
 .problems, .erasure { display: grid; justify-items: start; gap: 0.4rem; }
 .problems ul { margin: 0; padding-left: 1.1rem; }
 
+dialog.update { width: min(54rem, 100vw - 1.5rem); }
+.update .news { max-height: 40dvh; border-block: 1px solid var(--rule); font-size: 0.84rem; }
+.news :is(th, td) { padding-inline: 0.4rem; }
+.news tr:has(.choices):not(:has(:checked)) { --row-background: var(--marker); }
+.choices { display: flex; flex-wrap: wrap; gap: 0.3rem 0.8rem; white-space: nowrap; }
+
 .field-pairs { display: grid; grid-template-columns: repeat(2, minmax(0, 1fr)); gap: 0.7rem; align-items: start; }
 
 .toasts { --toasts-inset: auto auto 3rem 1rem; }

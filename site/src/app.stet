@@ -14,9 +14,10 @@ import ./views/reassign { ReassignDialog }
 import ./views/returns { Returns }
 import ./views/review_dialog { ReviewDialog }
 import ./views/side { Sidebar }
+import ./views/update
 
-// No hint, filter or edit can record a change by itself. Only the form that asks for a reason does.
-claim never uses Ledger.record except [ChangeForm]
+// No hint, filter or edit can record a change by itself. Only the forms that ask for a reason do.
+claim never uses Ledger.record except [ChangeForm, update.UpdateForm]
 
 // Nor can one undo, redo, start over, replace the county or discard an unread save.
 claim never uses Ledger.undo except [masthead.UndoAndRedo, commands.press]
@@ -29,6 +30,7 @@ claim before desk.discard_unread_save(_) { dialog.confirm returned true }
 // And nothing can go around those to write to the saved work.
 claim never uses Storage.set except [
   desk.record,
+  desk.receive,
   desk.undo,
   desk.redo,
   desk.start_over,

@@ -26,7 +26,7 @@ live first_sort = @query.order(default_sort)
 live lines = sheet.with_headings(sheet.lines_of(desk.figures, desk.county), @grouping, @first_sort)
 
 pub live table = data_table.table(
-  @lines.filter(line => @showing.includes(line, desk.books.reported)),
+  @lines.filter(line => @showing.includes(line, desk.received)),
   line => line.name,
   @columns,
   query: @query,

@@ -10,6 +10,7 @@ import ./rules/change { Change }
 import ./rules/figures { Figures }
 import ./rules/hints { Hint }
 import ./rules/ledger { Entry, Ledger, Reason }
+import ./rules/news { Update }
 import ./rules/tally { Tally, verdict_on }
 
 const save_key = "canvass"
@@ -85,6 +86,7 @@ pub live county = @store.value.own_county else larkin.sample
 pub live books = @store.value.books
 pub live stack = @books.stack()
 pub live figures = @stack.figures
+pub live received = @stack.received()
 pub live totals = Tally.of(@figures)
 pub live verdict = verdict_on(@figures)
 
@@ -124,6 +126,12 @@ fn change_set_aside(make_change: pure fn(edit List<Hint>)) {
 pub fn record(meant_for: CanvassId, change: Change, reason: Reason, seen: [Figures]) -> Bool {
   entry = Entry { change, reason, at: Clock.now() }
   change_work(meant_for, work => work.books.record(entry, seen)) == true
+}
+
+// Returns false if another tab has changed what's new in `sent`, or began a new canvass.
+pub fn receive(meant_for: CanvassId, sent: [Figures], update: Update, reason: Reason) -> Bool {
+  now = Clock.now()
+  change_work(meant_for, work => work.books.receive(sent, update, reason, now)) == true
 }
 
 // These act on the newest save, which this tab may not have heard of, so they return their change.

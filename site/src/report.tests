@@ -28,8 +28,9 @@ fn perform(edit books: Ledger, step: Step) {
     :update(row, count, choice) => {
       var sent = List.filled(today.size, all_blank)
       sent[row] = Figures { ..all_blank, spoiled: count, provisional: count }
-      found =
-        books.news_in(sent).map(it => if it.is_conflict() { News { ..it, choice } } else { it })
+      found = books.stack()
+        .news_in(sent)
+        .map(it => if it.is_conflict() { News { ..it, choice } } else { it })
       :update(Update { file_name: "late.csv", news: found })
     }
     :undo => {

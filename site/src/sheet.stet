@@ -148,14 +148,14 @@ pub table Showing | label: Str {
   corrected       | "Corrected"
 }
 
-pub fn Showing.includes(self, line: Line, reported: [Figures]) -> Bool {
+pub fn Showing.includes(self, line: Line, received: [Figures]) -> Bool {
   match self {
     :everything => true
     :unresolved => not line.figures.is_balanced()
     :over => line.figures.over() > 0
     :short => line.figures.short() > 0
     :incomplete => line.figures.has_blank()
-    :corrected => line.figures != reported[line.row]
+    :corrected => line.figures != received[line.row]
   }
 }
 

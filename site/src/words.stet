@@ -4,6 +4,7 @@ import ./county/county { County }
 import ./rules/change { Change, Correction }
 import ./rules/figures { Count, Figure, Figures }
 import ./rules/ledger { Line }
+import ./rules/news { News }
 import ./rules/tally { ColumnTotal, Tally }
 
 pub fn count(figure: Count?) -> Text { figure?.with_commas() else "blank" }
@@ -82,4 +83,17 @@ pub fn line_summary(line: Line, county: County) -> Text {
 
 pub fn revision(it: Correction, county: County) -> Text {
   "{it.figure.label.lower_ascii()} in {county.name_of(it.row)} from {count(it.from)} to {count(it.to)}"
+}
+
+// A piece of an update's news, and what came of it.
+pub fn outcome(it: News, county: County) -> Text {
+  cell = "{it.figure.label.lower_ascii()} in {county.name_of(it.row)}"
+  (received, mine, sent) = (count(it.received), count(it.mine), count(it.sent))
+  match it.choice {
+    some(choice) =>
+      "{cell}: {received} last received, {mine} mine, {sent} the file's. Chose “{choice.label}”"
+    none if it.mine == it.sent =>
+      "{cell}: {received} last received, {sent} both mine and the file's"
+    none => "{cell} from {mine} to {sent}"
+  }
 }

@@ -4,7 +4,7 @@ import json { Json }
 import unicode
 import ./change { Change, Correction, are_differences, differences }
 import ./figures { Figures }
-import ./news { News, Update }
+import ./news { Update }
 import ./stack { Numbered, Stack, replayed }
 
 pub type Reason = Text where not it.is_blank()
@@ -165,11 +165,6 @@ pub fn Ledger.record(edit self, entry: Entry, seen: [Figures]) -> Bool {
   true
 }
 
-pub fn Ledger.news_in(self, sent: [Figures]) -> List<News> {
-  stack = @stack()
-  news.news_in(sent, stack.received(), stack.figures)
-}
-
 // `update` has the news that the clerk saw in `sent`, with her choices. Returns false if that's no
 // longer the file's news, if there is none, or if a conflict lacks its choice.
 pub fn Ledger.receive(
@@ -179,7 +174,7 @@ pub fn Ledger.receive(
   reason: Reason,
   at: Moment,
 ) -> Bool {
-  if update.news.map(it => it.undecided()) != @news_in(sent) { return false }
+  if update.news.map(it => it.undecided()) != @stack().news_in(sent) { return false }
   @record(Entry { change: :update(update), reason, at }, @figures())
 }
 

@@ -1,4 +1,5 @@
 // What a later file says that's new, and what becomes of each figure that it has news of.
+import fields
 import ./figures { Count, Figure, Figures }
 
 pub table Choice | label: Str {
@@ -15,6 +16,8 @@ pub data News {
   sent: Count,
   choice: Choice? = none,
 }
+
+pub News is fields.Fields
 
 pub fn News.is_conflict(self) -> Bool { @mine != @received and @mine != @sent }
 

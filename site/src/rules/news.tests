@@ -25,11 +25,11 @@ test "an update is refused if the file's news has changed since it was shown" {
   var books = Ledger([sound, sound])
   correct(edit books, 1, 600)
   sent = scanned([615, 612])
-  shown = books.news_in(sent)
+  shown = books.stack().news_in(sent)
 
   // This changes no figure, but 612 is now news too.
   other = scanned([none, 601])
-  expect receive(edit books, other, books.news_in(other), [none, :keep_mine])
+  expect receive(edit books, other, books.stack().news_in(other), [none, :keep_mine])
   expect not receive(edit books, sent, shown, [none, none]) and books.journal.size == 2
 }
 
@@ -69,10 +69,10 @@ test "any run of corrections, updates, undos and redos agrees with a plain stack
         }
 
         (sent, lines) = (scanned([first.0, second.0]), books.journal.size)
-        is_recorded = receive(edit books, sent, books.news_in(sent), [first.1, second.1])
+        is_recorded = receive(edit books, sent, books.stack().news_in(sent), [first.1, second.1])
         expect is_recorded == (cells != versions[current])
         expect books.journal.size == lines + if is_recorded { 1 } else { 0 }
-        if is_recorded { expect books.news_in(sent).is_empty() }
+        if is_recorded { expect books.stack().news_in(sent).is_empty() }
       }
       :undo => books.undo(Clock.now())
       :redo => books.redo(Clock.now())

@@ -62,3 +62,7 @@ pub fn Stack.heard(self) -> List<News> {
 }
 
 pub fn Stack.received(self) -> List<Figures> { news.last_received(@reported, @heard()) }
+
+pub fn Stack.news_in(self, sent: [Figures]) -> List<News> {
+  news.news_in(sent, @received(), @figures)
+}

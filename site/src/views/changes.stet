@@ -3,7 +3,7 @@ import ../announce
 import ../desk
 import ../rules/change { Change }
 import ../rules/figures { Figure, Figures }
-import ../rules/ledger { reason_from }
+import ../rules/ledger { Reason, reason_from }
 import ../words
 
 const usual_reasons: List<Text> = [
@@ -21,26 +21,25 @@ pub view ChangeForm(
   starts_at_reason: Bool = true,
   on.close,
 ) {
-  var typed: Text = suggested_reason
-  var lacks_reason = false
   var canvass = desk.canvass
   var seen = desk.figures
   live is_outdated = change is some(ready) and was_overtaken(ready, @seen)
   live can_record = change is some(ready) and ready.fits(desk.figures) and not @is_outdated
 
-  fn submit() {
-    reason = reason_from(@typed) else {
-      @lacks_reason = true
-      return Window.focus("reason")
-    }
-
+  fn record(reason: Reason) {
     if change is some(ready) and desk.record(@canvass, ready, reason, @seen) {
       announce.show("{words.summary(ready, desk.county)}.", kind: :success)
       on.close()
     }
   }
 
-  <form class="stack" on.submit={submit()}>
+  <ReasonForm
+    can_record={@can_record}
+    suggested_reason={suggested_reason}
+    starts_at_reason={starts_at_reason}
+    on.record={record(value)}
+    on.close={on.close()}
+  >
     children()
     if change is some(ready) and @can_record { <Preview change={ready}/> }
     if @is_outdated {
@@ -48,30 +47,58 @@ pub view ChangeForm(
         "These figures were just changed in another tab. Cancel, and look again."
       </p>
     }
-    <label>
-      "Reason"
-      <input id="reason" autocomplete="off" autofocus={starts_at_reason} value={edit @typed}/>
-    </label>
-    if @lacks_reason and reason_from(@typed) is none {
-      <p class="danger" role="alert">"Every change needs a reason."</p>
+  </ReasonForm>
+}
+
+pub view ReasonForm(
+  can_record: Bool,
+  children: view(),
+  suggested_reason: Str = "",
+  asks_reason: Bool = true,
+  starts_at_reason: Bool = true,
+  on.record: Reason,
+  on.close,
+) {
+  var typed: Text = suggested_reason
+  var lacks_reason = false
+
+  fn submit() {
+    reason = reason_from(@typed) else {
+      @lacks_reason = true
+      return Window.focus("reason")
     }
-    <div class="usual-reasons" role="group" aria-label="Usual reasons">
-      for reason in usual_reasons {
-        <button
-          type="button"
-          class="small"
-          on.click={
-            @typed = reason
-            Window.focus("reason")
-          }
-        >
-          {reason}
-        </button>
+
+    on.record(reason)
+  }
+
+  <form class="stack" on.submit={submit()}>
+    children()
+    if asks_reason {
+      <label>
+        "Reason"
+        <input id="reason" autocomplete="off" autofocus={starts_at_reason} value={edit @typed}/>
+      </label>
+      if @lacks_reason and reason_from(@typed) is none {
+        <p class="danger" role="alert">"Every change needs a reason."</p>
       }
-    </div>
+      <div class="usual-reasons" role="group" aria-label="Usual reasons">
+        for reason in usual_reasons {
+          <button
+            type="button"
+            class="small"
+            on.click={
+              @typed = reason
+              Window.focus("reason")
+            }
+          >
+            {reason}
+          </button>
+        }
+      </div>
+    }
     <footer>
       <button type="button" on.click={on.close()}>"Cancel"</button>
-      <button class="primary" disabled={not @can_record}>"Record"</button>
+      <button class="primary" disabled={not can_record}>"Record"</button>
     </footer>
   </form>
 }

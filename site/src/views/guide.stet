@@ -44,6 +44,12 @@ pub view Guide(on.close) {
         "The headings are Precinct, Polling place, Ballot style, Scanner, the six figures' names and, if you like, Log. "
         "Other columns, such as candidates' votes, are ignored."
       </p>
+      <p>
+        <b>"Update from a file"</b>
+        " takes in late and amended returns, as one step. It needs only Precinct and one figure's column. "
+        "A cell is news if it isn't blank and differs from the figure last received, so a mistake that's sent again doesn't undo your correction. "
+        "Where you and the file have both changed a figure, you choose which stands."
+      </p>
       <shortcuts.Sheet commands={commands.all}/>
       <button class="primary" on.click={on.close()}>"Back to the returns"</button>
     </div>

@@ -24,7 +24,8 @@ pub view Journal() {
   }
 }
 
-pub view JournalEntry(number: Int, entry: Entry) {
+// An update may have news of every precinct, and `only_row` picks out one's.
+pub view JournalEntry(number: Int, entry: Entry, only_row: Size? = none) {
   live is_undone = not @standing_numbers.has(number)
 
   <article class="brief entry" class.undone={@is_undone}>
@@ -35,6 +36,14 @@ pub view JournalEntry(number: Int, entry: Entry) {
       <ul>
         for at, correction in corrections key at {
           <li>{words.revision(correction, desk.county)}</li>
+        }
+      </ul>
+    }
+    if entry.change is :update(update) {
+      <ul>
+        for at, it in update.news.filter(it => only_row is none or only_row == it.row)
+            key at row_height 20 {
+          <li>{words.outcome(it, desk.county)}</li>
         }
       </ul>
     }

@@ -5,14 +5,15 @@ import ../commands
 import ../desk
 import ./guide { Guide }
 import ./new_canvass { NewCanvassDialog, SampleDialog }
+import ./update { UpdateDialog }
 
-type Dialog = guide | new_canvass | sample
+type Dialog = guide | update | new_canvass | sample
 
 pub view Masthead() {
   var open: Dialog? = none
 
   task guard_half_entered_file {
-    run while @open == :new_canvass
+    run while @open is :update | :new_canvass
 
     await router.ask_before_leaving("Leave, and lose what hasn't been saved?")
   }
@@ -35,6 +36,7 @@ pub view Masthead() {
         <menus.MenuItem on.click={commands.download_journal()}>
           "Download the journal"
         </menus.MenuItem>
+        <menus.MenuItem on.click={@open = :update}>"Update from a file…"</menus.MenuItem>
         <menus.MenuItem on.click={commands.ask_to_start_over()}>"Start over…"</menus.MenuItem>
         <menus.MenuItem on.click={@open = :new_canvass}>"New canvass from a file…"</menus.MenuItem>
         if not desk.is_sample {
@@ -45,6 +47,7 @@ pub view Masthead() {
   </header>
   match @open {
     :guide => <Guide on.close={@open = none}/>
+    :update => <UpdateDialog on.close={@open = none}/>
     :new_canvass => <NewCanvassDialog on.close={@open = none}/>
     :sample => <SampleDialog on.close={@open = none}/>
     none => {}

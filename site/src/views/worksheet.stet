@@ -39,7 +39,7 @@ pub view Worksheet(row: Size) {
   for hint in desk.hints_for(row) key hint { <HintBrief hint={hint}/> }
   for at, line in reverse desk.books.journal key at {
     if line is :recorded(entry) and entry.change.rows().has(row) {
-      <JournalEntry number={at + 1} entry={entry}/>
+      <JournalEntry number={at + 1} entry={entry} only_row={row}/>
     }
   }
 }
