@@ -35,7 +35,6 @@
   .page .data-grid td:first-child small { display: none; }
   .page .data-grid .table-group .table-sort { font-size: 0.75rem; line-height: 1; }
   .page .data-grid .table-group .table-icon { display: none; }
-  .page .data-grid .table-group .table-sort span { white-space: normal; text-align: left; }
 }
 
 /* The search and the two pickers share a line, and the filters have the next. */

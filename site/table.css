@@ -41,7 +41,7 @@
 .data-grid .table-group { --row-background: var(--tint); }
 .data-grid .table-group td { border-top: 1px solid var(--muted-foreground); }
 .data-grid .table-group td:first-child { position: sticky; left: 0; z-index: 1; background: var(--tint); }
-.data-grid .table-group .table-sort { position: static; justify-content: start; gap: 0.15rem; margin: 0; padding: 0; font: 700 0.92rem var(--font-heading); }
+.data-grid .table-group .table-sort { position: static; justify-content: start; gap: 0.15rem; height: auto; margin: 0; padding: 0.1rem 0; font: 700 0.92rem var(--font-heading); }
 .data-grid .table-group .table-icon { opacity: 0.6; }
 .data-grid .table-group .table-count { display: none; }
 .data-grid .subtotal { font-weight: 400; color: var(--muted-foreground); }
@@ -50,7 +50,13 @@
 .data-grid td:has(del) { line-height: 1; }
 .data-grid del { display: block; margin-bottom: 2px; font-size: 0.66rem; }
 
-.data-grid .log-mark { display: inline-block; width: 0.55em; color: var(--blank); font-weight: 700; }
+/* A long name wraps, since its end may be all that tells it from the next. Its detail gives way. */
+.data-grid .precinct-name { display: flex; align-items: baseline; }
+.data-grid .precinct-name small { flex: 1 1 0; overflow: hidden; text-overflow: ellipsis; }
+.data-grid .precinct-number { padding-block: 0.15rem; line-height: 1.1; }
+.data-grid :is(.precinct-number, .table-group .table-sort span) { white-space: normal; overflow-wrap: anywhere; text-align: left; }
+
+.data-grid .log-mark { flex: none; width: 0.83em; color: var(--blank); font-weight: 700; }
 .data-grid .log-mark abbr { text-decoration: none; }
 
 /* This note runs back into the empty cell before it. */

@@ -49,16 +49,18 @@ fn remark_on(line: Line) -> Text {
 
 // Beside the name goes whatever the group's heading doesn't already say.
 view Name(line: Line) {
-  <b class="precinct-number">{line.name}</b>
-  <span class="log-mark">
-    if not desk.county.precincts[line.row].log.is_empty() {
-      <abbr title="Has a note in the log">"†"</abbr>
-    }
-  </span>
-  " "
-  <small>
-    if browse.grouping == :place { "{line.style} · {line.scanner}" } else { {line.place} }
-  </small>
+  <div class="precinct-name">
+    <b class="precinct-number">{line.name}</b>
+    <span class="log-mark">
+      if not desk.county.precincts[line.row].log.is_empty() {
+        <abbr title="Has a note in the log">"†"</abbr>
+      }
+    </span>
+    " "
+    <small>
+      if browse.grouping == :place { "{line.style} · {line.scanner}" } else { {line.place} }
+    </small>
+  </div>
 }
 
 view FigureCell(line: Line, figure: Figure) {

@@ -15,8 +15,9 @@ blockquote {
   margin: 0;
   padding: 0 0 0 0.6rem;
   border-left: 2px solid var(--blank);
+  overflow-wrap: anywhere;
   color: var(--foreground);
   font: italic 0.95rem / 1.3 var(--font-heading);
 }
 
-cite { color: var(--muted-foreground); font: 0.7rem var(--font-sans); white-space: nowrap; }
+cite { display: inline-block; color: var(--muted-foreground); font: 0.7rem var(--font-sans); }

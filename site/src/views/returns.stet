@@ -71,7 +71,9 @@ view Toolbar() {
 view Footnote() {
   <p class="footnote">
     if browse.is_filtered {
-      <mark>"Showing {browse.table.total else 0} of {desk.totals.precincts} precincts."</mark>
+      <mark>
+        "Showing {(browse.table.total else 0).with_commas()} of {desk.totals.precincts.with_noun("precinct", "precincts")}."
+      </mark>
       " Group totals and the verdict still count the rest. "
       <button class="link" on.click={browse.clear_filters()}>"Show all"</button>
     } else {

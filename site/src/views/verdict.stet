@@ -39,7 +39,8 @@ fn deck(verdict: Verdict, totals: Tally) -> Text {
   match verdict {
     :unexplained => "{overs_and_shorts(totals)} {progress(totals)}"
     :incomplete => "Nothing is over or short yet, but a blank isn't a zero. {progress(totals)}"
-    :reconciled => "The paper and the poll books agree in all {totals.precincts} precincts."
+    :reconciled if totals.precincts == 1 => "The paper and the poll book agree in the one precinct."
+    :reconciled => "The paper and the poll books agree in all {totals.precincts.with_commas()} precincts."
   }
 }
 
@@ -51,7 +52,7 @@ fn overs_and_shorts(totals: Tally) -> Text {
 }
 
 fn progress(totals: Tally) -> Text {
-  balanced = "So far {totals.balanced} of {totals.precincts} balance"
+  balanced = "So far {totals.balanced.with_commas()} of {totals.precincts.with_commas()} balance"
   if totals.incomplete == 0 { return "{balanced}." }
-  "{balanced}, and blanks in {totals.incomplete} could hide more."
+  "{balanced}, and blanks in {totals.incomplete.with_commas()} could hide more."
 }

@@ -6,3 +6,4 @@ dt, dd { margin: 0; color: inherit; font: inherit; }
 
 .sum { border-top: 1px solid var(--rule); }
 .answer { border-top: 1px solid; border-bottom: 3px double; font-weight: 700; }
+.worksheet { overflow-wrap: anywhere; }
