@@ -36,3 +36,6 @@
 
 .brief.undone { color: var(--muted-foreground); }
 .brief.undone .badge { justify-self: start; }
+
+/* An update's news can run to thousands of lines, which would bury the rest of the journal. */
+.brief .outcomes { max-height: 18rem; overflow-y: auto; }

@@ -1,9 +1,10 @@
 import json
 import test_tabs { BrowserTab, css, open_tab }
-import ./clerk { Save, correct, headline, open_hints }
+import ./clerk { Save, correct, give_reason, headline, open_hints, precincts_shown }
 import ./county/larkin
 import ./county/mistakes
 import ./county/precincts { first_number, true_figures }
+import ./pike { begin_canvass, choose_file, from_menu, heading_row, numbered_csv }
 import ./rules/change { Correction }
 import ./rules/ledger { Entry, Ledger }
 
@@ -71,4 +72,38 @@ test "on a phone, the sidebar is a drawer over the table" {
   expect not tab.is_visible(css("#sidebar-content"))
   correct(tab, 151, "scanned", "506")
   expect headline(tab) == "791 ballots unexplained"
+}
+
+test "a county of 2,000 precincts can be corrected, sorted and updated throughout" {
+  set_time_limit(240s)
+  tab = open_tab("/")
+  begin_canvass(tab, "Large County", numbered_csv(2000))
+  expect headline(tab) == "200 ballots unexplained" and tab.has_text(css(".deck"), "1,800 of 2,000")
+  tab.click(css("[data-cell='P10-scanned']"))
+  tab.paste(css("[role=grid]"), "600")
+  give_reason(tab, "Recounted")
+  expect headline(tab) == "199 ballots unexplained"
+  for _ in 0..2 { tab.click(css("th button", text: "Unexplained")) }
+  tab.click("Undo")
+  tab.scroll_by(css("#returns-grid"), 0.0, -100_000.0)
+  expect precincts_shown(tab).starts_with("P10 P9 P11 P12 P20 ")
+
+  from_menu(tab, "Update from a file…")
+  choose_file(tab, numbered_csv(2000).replace(",390,", ",391,"))
+  give_reason(tab, "Recounted")
+  tab.click("Journal (1)")
+  tab.scroll_by(css(".outcomes"), 0.0, 100_000.0)
+  expect tab.is_visible("unused in P2000 from 390 to 391")
+  expect headline(tab) == "2,200 ballots unexplained"
+}
+
+test "a crowded hall has all its hints, but draws only those in view" {
+  set_time_limit(120s)
+  rows = List.filled_by(40, at => "{at},Arena,A,{at},100,{if at < 20 { 51 } else { 49 }},0,0,50,50")
+  tab = open_tab("/")
+  begin_canvass(tab, "Arena County", "{heading_row}{rows.join("\n")}")
+  expect tab.is_visible("Hints (400)") and tab.count(css(".brief")) < 100
+  expect tab.texts(css(".brief .warning"))[0] == "38 other hints fit too."
+  tab.scroll_by(css("#sidebar-content"), 0.0, 100_000.0)
+  expect tab.has_text(css(".sidebar"), "Precinct 19 is 1 over, and its neighbor 39 is 1 short.")
 }

@@ -94,14 +94,23 @@ live all_hints = hints.find(@figures, @county.halls())
 pub live open_hints = @all_hints.filter(hint => not @store.value.set_aside.has(hint))
 pub live hints_set_aside = @all_hints.size - @open_hints.size
 
-pub fn hints_for(row: Size) -> List<Hint> {
-  @open_hints.filter(hint => hint.change().rows().has(row))
+live hints_by_row = by_row(@open_hints)
+
+fn by_row(all: [Hint]) -> Map<Size, List<Hint>> {
+  var found = Map<Size, List<Hint>>()
+  for hint in all {
+    for row in hint.change().rows() { found.get_or_insert(row, []).push(hint) }
+  }
+
+  found
 }
+
+pub fn hints_for(row: Size) -> List<Hint> { @hints_by_row.get(row) else [] }
 
 // How many other hints would explain one of the same precincts.
 pub fn rivals_of(hint: Hint) -> Int {
-  rows = hint.change().rows()
-  @open_hints.count(other => other != hint and other.change().rows().any(row => rows.has(row)))
+  touching = hint.change().rows().flat_map(row => hints_for(row))
+  Set.of(touching.filter(other => other != hint)).size
 }
 
 // A tab may not have heard that another began a new canvass. What it meant for the old one then

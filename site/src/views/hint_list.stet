@@ -5,6 +5,9 @@ import ../hint_words
 import ../review { Proposal }
 import ../rules/hints { Hint }
 
+// A crowded hall has a hint for every pair in it. Of more than this, only those in view are drawn.
+const max_drawn_at_once = 100
+
 pub view HintList() {
   <p class="standfirst">
     if not desk.open_hints.is_empty() {
@@ -20,10 +23,18 @@ pub view HintList() {
       "Bring back {desk.hints_set_aside.with_noun("hint", "hints")}"
     </button>
   }
-  for hint in desk.open_hints key hint { <HintBrief hint={hint}/> }
+  <HintBriefs all={desk.open_hints}/>
 }
 
-pub view HintBrief(hint: Hint) {
+pub view HintBriefs(all: [Hint]) {
+  if all.size > max_drawn_at_once {
+    for hint in all key hint row_height 160 { <HintBrief hint={hint}/> }
+  } else {
+    for hint in all key hint { <HintBrief hint={hint}/> }
+  }
+}
+
+view HintBrief(hint: Hint) {
   live row = hint.change().rows()[0]
   live rivals = desk.rivals_of(hint)
 

@@ -40,7 +40,7 @@ pub view JournalEntry(number: Int, entry: Entry, only_row: Size? = none) {
       </ul>
     }
     if entry.change is :update(update) {
-      <ul>
+      <ul class="outcomes">
         for at, it in update.news.filter(it => only_row is none or only_row == it.row)
             key at row_height 20 {
           <li>{words.outcome(it, desk.county)}</li>

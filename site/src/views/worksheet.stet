@@ -5,7 +5,7 @@ import ../rules/figures { Figure }
 import ../words
 import ./cells { Gap }
 import ./changes { PollLog }
-import ./hint_list { HintBrief }
+import ./hint_list { HintBriefs }
 import ./journal { JournalEntry }
 
 pub view Worksheet(row: Size) {
@@ -36,7 +36,7 @@ pub view Worksheet(row: Size) {
     <div class="answer"><dt>"Voter check"</dt><dd><Gap amount={figures.voter_gap()}/></dd></div>
   </dl>
   <button class="small" on.click={review.begin_reassigning(row)}>"Reassign ballots…"</button>
-  for hint in desk.hints_for(row) key hint { <HintBrief hint={hint}/> }
+  <HintBriefs all={desk.hints_for(row)}/>
   for at, line in reverse desk.books.journal key at {
     if line is :recorded(entry) and entry.change.rows().has(row) {
       <JournalEntry number={at + 1} entry={entry} only_row={row}/>
