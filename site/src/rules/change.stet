@@ -126,6 +126,8 @@ pub proof fn taking_back_restores(change: Change, before: List<Figures>) {
   require before.size <= Size.max_items() and change.fits(before)
   claim change.taken_back_from(change.applied_to(before)) == before
 
+  if change is :correct(corrections) { inverting_restores(corrections, before) }
+  if change is :update(update) { inverting_restores(outcomes(update), before) }
   restored = change.taken_back_from(change.applied_to(before))
   prove every row in 0..before.size {
     every figure: Figure { restored[row].get(figure) == before[row].get(figure) }
@@ -134,6 +136,33 @@ pub proof fn taking_back_restores(change: Change, before: List<Figures>) {
   prove every row in 0..before.size { restored[row] == before[row] } by {
     each_figure_has_its_field(restored[row])
     each_figure_has_its_field(before[row])
+  }
+}
+
+proof fn inverting_restores(corrections: List<Correction>, before: List<Figures>) {
+  require before.size <= Size.max_items() and corrections.size <= Size.max_items()
+  require every it in corrections {
+    it.row < before.size and before[it.row].get(it.figure) == it.from
+  }
+
+  claim every row in 0..before.size {
+    every figure: Figure {
+      corrected(corrected(before, corrections), inverted(corrections))[row].get(figure)
+        == before[row].get(figure)
+    }
+  }
+}
+
+// An update gives each figure that it has news of its outcome, and changes no other.
+pub proof fn updating_settles(update: Update, before: List<Figures>, after: List<Figures>) {
+  require before.size <= Size.max_items() and news.has_each_cell_once(update.news)
+  require Change.update(update).fits(before) and after == Change.update(update).applied_to(before)
+  claim every it in update.news { after[it.row].get(it.figure) == it.outcome() }
+  claim every row in 0..before.size {
+    every figure: Figure {
+      after[row].get(figure) == before[row].get(figure)
+        or any it in update.news { it.row == row and it.figure == figure }
+    }
   }
 }
 

@@ -3,7 +3,7 @@
 import json { Json }
 import unicode
 import ./change { Change, Correction, are_differences, differences }
-import ./figures { Figures }
+import ./figures { Figure, Figures }
 import ./news { Update }
 import ./stack { Numbered, Stack, replayed }
 
@@ -174,8 +174,69 @@ pub fn Ledger.receive(
   reason: Reason,
   at: Moment,
 ) -> Bool {
+  require sent.size == @reported.size
+  spec before = old @figures()
+  spec received = old @stack().received()
+
+  // It's recorded, as one line, just when it has all the news, and a choice for each conflict
+  // alone.
+  claim result
+    == (update.news.map(it => it.undecided()) == old @stack().news_in(sent)
+      and not update.news.is_empty()
+      and every it in update.news {
+        (it.choice is none) == (it.mine == it.received or it.mine == it.sent)
+      })
+
+  claim if result {
+    @journal == old @journal + [:recorded(Entry { change: :update(update), reason, at })]
+  } else {
+    identical(self, old self)
+  }
+
+  // The file's figure is taken, unless she kept hers.
+  claim if result {
+    every it in update.news {
+      @figures()[it.row].get(it.figure)
+        == if it.choice == :keep_mine { it.mine } else { some(it.sent) }
+    }
+  }
+
+  // A figure changes only to one that the file has news of, so none is ever blanked.
+  claim every row in 0..sent.size {
+    every figure: Figure {
+      now = @figures()[row].get(figure)
+      now == before[row].get(figure)
+        or (now is not none and now == sent[row].get(figure) and now != received[row].get(figure))
+    }
+  }
+
+  // The clerk's own figure is never overwritten, unless she chose that.
+  claim every row in 0..sent.size {
+    every figure: Figure {
+      mine = before[row].get(figure)
+      mine == received[row].get(figure)
+        or @figures()[row].get(figure) == mine
+        or any it in update.news {
+          it.row == row and it.figure == figure and it.mine == mine and it.choice == :take_the_files
+        }
+    }
+  }
+
+  // Straight afterward, the same file has nothing new.
+  claim if result { @stack().news_in(sent).is_empty() }
+
   if update.news.map(it => it.undecided()) != @stack().news_in(sent) { return false }
-  @record(Entry { change: :update(update), reason, at }, @figures())
+  proof news.choices_leave_the_news(update.news, sent, received, before, @stack().news_in(sent))
+  if not @record(Entry { change: :update(update), reason, at }, @figures()) { return false }
+  proof change.updating_settles(update, before, @figures())
+  prove @stack().received() == news.after_hearing(update.news, received)
+  prove every row in 0..sent.size {
+    every figure: Figure {
+      sent[row].get(figure) is none or sent[row].get(figure) == @stack().received()[row].get(figure)
+    }
+  }
+
+  true
 }
 
 pub fn Ledger.undo(edit self, now: Moment) -> ignorable Numbered? {

@@ -56,12 +56,33 @@ pub fn Stack.redo(edit self) {
   @standing.push(next)
 }
 
-// The news of the updates that stand, oldest first.
-pub fn Stack.heard(self) -> List<News> {
-  @standing.flat_map(it => if it.change is :update(update) { update.news } else { [] })
+// The latest update that had news of a figure decides, and otherwise it's as first reported.
+pub spec fn last_received(reported: List<Figures>, changes: [Numbered]) -> List<Figures> {
+  require reported.size <= Size.max_items()
+  claim result.size == reported.size
+
+  last = changes.last() else return reported
+  rows = last_received(reported, changes[..changes.size - 1])
+  if last.change is :update(update) and update.news.all(it => it.row < rows.size) {
+    news.after_hearing(update.news, rows)
+  } else {
+    rows
+  }
 }
 
-pub fn Stack.received(self) -> List<Figures> { news.last_received(@reported, @heard()) }
+pub fn Stack.received(self) -> List<Figures> {
+  claim result == last_received(@reported, @standing)
+
+  var rows = @reported
+  for at, it in @standing {
+    invariant rows == last_received(@reported, @standing[..at])
+
+    prove it.change.fits(replayed(@reported, @standing[..at]))
+    if it.change is :update(update) { rows = news.after_hearing(update.news, rows) }
+  }
+
+  rows
+}
 
 pub fn Stack.news_in(self, sent: [Figures]) -> List<News> {
   news.news_in(sent, @received(), @figures)

@@ -40,7 +40,8 @@ fn deck(verdict: Verdict, totals: Tally) -> Text {
     :unexplained => "{overs_and_shorts(totals)} {progress(totals)}"
     :incomplete => "Nothing is over or short yet, but a blank isn't a zero. {progress(totals)}"
     :reconciled if totals.precincts == 1 => "The paper and the poll book agree in the one precinct."
-    :reconciled => "The paper and the poll books agree in all {totals.precincts.with_commas()} precincts."
+    :reconciled =>
+      "The paper and the poll books agree in all {totals.precincts.with_commas()} precincts."
   }
 }
 
