@@ -1,5 +1,6 @@
 import test_tabs { css, open_tab, role }
 import ./clerk { cell, correct, enter, give_reason, headline, in_precinct }
+import ./words
 
 with test_tabs
 
@@ -184,5 +185,16 @@ test "a blank can be typed or pasted in any letter case, however the edit ends" 
     expect tab.texts(css(".revision"))
       == ["Issued 1,250 → blank", "Issued 1,200 → 1,300", "Issued 1,000 → blank"]
     tab.click("Cancel")
+  }
+}
+
+test "a file's figure is read just as the grid reads a typed one" {
+  set_time_limit(120s)
+  tab = open_tab("/")
+  for text in ["+5", "-0", "007", "5.0", "1e3", "1 000", "1,00", "999,999", "1,000,000", "Blank"] {
+    enter(tab, 108, "scanned", text)
+    expected = words.as_typed(text).map(it => "Scanned 538 → {words.count(it.count)}")
+    expect (text, tab.texts(css(".revision")).join("")) == (text, expected else "")
+    tab.press("escape")
   }
 }

@@ -217,3 +217,14 @@ test "an older save's undone changes keep their numbers, and were undone from th
     "Redid No. 1",
   ]
 }
+
+test "a save from before a county could be loaded opens as Larkin" {
+  books = `{"stet_version":2,"reported":` + json.encode(larkin.reported)
+  entries = `,"entries":[{"recorded":` + older_entry(7, "scanned", 538, 583) + "}]}"
+  tab = open_tab("/")
+  tab.store(:unsent, "canvass", `{"books":` + books + entries + `,"set_aside":[]}`)
+  tab.reload()
+  expect headline(tab) == "769 ballots unexplained" and tab.has_text(css(".masthead"), "Larkin")
+  tab.click("Undo")
+  expect headline(tab) == "814 ballots unexplained"
+}

@@ -268,3 +268,32 @@ test "a save whose precincts don't match its figures is kept as unread" {
   tab.reload()
   expect headline(tab) == "33 ballots unexplained" and tab.is_visible("Download the unread save")
 }
+
+test "a new canvass that couldn't be saved says so, and is saved with its next change" {
+  set_time_limit(120s)
+  tab = open_tab("/")
+  correct(tab, 108, "scanned", "583")
+  tab.set_storage_full(true)
+  begin_canvass(tab, "Pike County", pike_csv)
+  expect tab.has_text(css("main"), "couldn't be saved")
+  tab.set_storage_full(false)
+  correct(tab, 10, "scanned", "500")
+  tab.reload()
+  expect headline(tab) == "21 ballots unexplained"
+}
+
+test "any characters will do for a name" {
+  set_time_limit(120s)
+  name = each("javascript:x", `<b>"1", 50%`, "//区 ✓", "=A1")
+  quoted = `"` + name.replace(`"`, `""`) + `"`
+  tab = open_tab("/")
+  begin_canvass(
+    tab,
+    name,
+    pike_csv.replace("007,Mill School,B,3", List.filled(4, quoted).join(",")),
+  )
+  tab.click(css(".precinct-number", text: name))
+  expect tab.is_visible("Precinct {name} is 9 over")
+  for label in ["Review…", "Record", "More", "Download the journal"] { tab.click(label) }
+  expect headline(tab) == "24 ballots unexplained" and not tab.downloads()[0].text().contains(",=")
+}
