@@ -115,7 +115,13 @@ pub fn Ledger.stack(self) -> Stack {
   claim result == played(@reported, @journal)
 
   var stack = Stack(@reported)
-  for at, line in @journal { stack = after(stack, at + 1, line) }
+  for at, line in @journal {
+    // This bounds the stack's lists, which shows other proofs that the call returns.
+    invariant stack == played(@reported, @journal[..at])
+
+    stack = after(stack, at + 1, line)
+  }
+
   stack
 }
 
