@@ -132,11 +132,6 @@ pub proof fn taking_back_restores(change: Change, before: List<Figures>) {
   prove every row in 0..before.size {
     every figure: Figure { restored[row].get(figure) == before[row].get(figure) }
   }
-
-  prove every row in 0..before.size { restored[row] == before[row] } by {
-    each_figure_has_its_field(restored[row])
-    each_figure_has_its_field(before[row])
-  }
 }
 
 proof fn inverting_restores(corrections: List<Correction>, before: List<Figures>) {

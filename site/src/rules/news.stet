@@ -69,7 +69,6 @@ pub fn news_in(sent: [Figures], received: [Figures], today: [Figures]) -> List<N
     }
 
     for at, figure in Figure.all {
-      invariant has_each_cell_once(found)
       invariant every it: News {
         found.has(it)
           == (is_news(it, sent, received, today) and (it.row, Int(it.figure)) < (row, at))

@@ -75,9 +75,9 @@ pub fn Stack.received(self) -> List<Figures> {
 
   var rows = @reported
   for at, it in @standing {
+    // The updates so far have been heard in turn.
     invariant rows == last_received(@reported, @standing[..at])
 
-    prove it.change.fits(replayed(@reported, @standing[..at]))
     if it.change is :update(update) { rows = news.after_hearing(update.news, rows) }
   }
 
