@@ -1,6 +1,6 @@
 # The Canvass
 
-A table for a deputy clerk who has to account for every ballot sent to the 288 precincts of Larkin County, which is made up. Its overs and shorts net out to 2, but 814 ballots are unexplained. No candidate's votes appear.
+A table for a deputy clerk who has to account for every ballot sent to her county's precincts. She can load her own returns. Until she does, it shows the 288 precincts of Larkin County, which is made up. Its overs and shorts net out to 2, but 814 ballots are unexplained. No candidate's votes appear.
 
 It's a web page with no server, written in Stet. Stet's pages are experimental, and this one has been tried only in Chromium.
 
@@ -10,10 +10,12 @@ It's a web page with no server, written in Stet. Stet's pages are experimental, 
 
 ## Using it
 
+- **Load a county.** In the ⋯ menu, choose "New canvass from a file…", pick a CSV file with the headings given below, and name the county. "Back to the sample county…" brings Larkin back.
+- **Take in late and amended returns.** Choose "Update from a file…", look over what's new, settle any conflicts and give a reason. A mistake that's merely sent again doesn't undo its correction.
 - **Look.** Sort, search, filter, and group by polling place, ballot style or scanner. Click a precinct for its sums and its poll workers' log (†).
 - **Correct.** Double-click a figure, type over it or paste, and give a reason. Delete makes a figure blank.
 - **Reassign.** Click a precinct, and then "Reassign ballots…".
-- **Review the hints.** A few are wrong on purpose, and the log says so. Two sets of small errors make sense only by scanner or by ballot style.
+- **Review the hints.** In Larkin, a few are wrong on purpose, and the log says so. Two sets of small errors make sense only by scanner or by ballot style.
 
 Work is saved in the browser. If a save fails, the page says so until one works. It asks before it's left with anything unsaved or half entered. The ⋯ menu downloads the returns and the journal as CSV, or starts over.
 
@@ -70,6 +72,12 @@ Work is saved in the browser. If a save fails, the page says so until one works.
 - The journal is kept in the browser, and isn't tamper-proof.
 - Hints look for two neighboring digits that were swapped, and for up to three packs of 50. If neighbors mirror each other in only one check, the hint is about unused ballots or check-ins, and not the scanner.
 - A figure is a whole number up to 999,999.
+- A file's cells are separated by commas, and its headings are its first row that isn't empty. A problem never quotes a cell, which might be a stray count of votes. A row with too many or too few cells is one problem, and nothing is read past a broken quote.
+- A name's characters are counted as they're seen, so an accented letter is one. Groups go from A to Z whatever their case or accents, with "Scanner 9" before "Scanner 10".
+- A new canvass keeps the sort and the grouping. Nothing that another tab meant for the last one touches it: an open form gives way to a notice, and a late Undo or Start over does nothing.
+- An update's news follows other tabs' changes. A choice lapses if one of its conflict's three values changes. The verdict shows once every conflict has its choice.
+- The table strikes out a figure's first report whenever today's differs, even if an update made the change.
+- Downloads are named for the county, as in pike-journal.csv. A name that a spreadsheet would run as a formula gets a ' in them, which stays if that file is loaded.
 
 ## The rules, and how they're kept
 
@@ -89,14 +97,14 @@ The proofs are about calls that return. All that's drawn and downloaded is only 
 
 **Each correction needs a reason, and keeps the first figure.**
 
-- Proved: No change in the journal has an empty reason, and a typed reason is refused unless it has a character that can be seen. Recording, undoing and redoing leave the first figures alone. A correction sets the figures that it names, and no others. It's refused if any figure in one of its precincts has changed since the clerk saw it, and is otherwise accepted if it changes each figure that it names.
+- Proved: No change in the journal has an empty reason, and a typed reason is refused unless it has a character that can be seen. Recording, updating, undoing and redoing leave the first figures alone. A correction sets the figures that it names, and no others. It's refused if any figure in one of its precincts has changed since the clerk saw it, and is otherwise accepted if it changes each figure that it names.
 - Only tested: That the form asks for the reason, and takes any that can be seen. Also, which characters count as invisible.
 
 **Reassigning preserves the county total, and undoes as one step.**
 
 - Proved: A move of at least one ballot between two precincts is accepted just when both figures are filled in and would stay from 0 to 999,999, and neither precinct has changed since the clerk saw it. The ballots leave and arrive, no other figure changes, and every column's total stays the same.
-- Proved: After any run of records, undos and redos, Undo takes back the whole of the latest change and no more, and Redo makes the whole of the one undone last. Each tells the page which change that was. Today's figures are those of just the changes that stand. The ledger also stays *sound*, which means that each change fits the figures that the lines before it leave, and each Undo or Redo names the change that was next. Sound work on this county's figures reads back from its JSON as it was written.
-- Checked at run time, whenever a save is read: That it's sound, has this county's first figures and has its reasons. If not, all of it is refused, and the page says so.
+- Proved: After any run of records, undos and redos, Undo takes back the whole of the latest change and no more, and Redo makes the whole of the one undone last. Each tells the page which change that was. Today's figures are those of just the changes that stand. The ledger also stays *sound*, which means that each change fits the figures that the lines before it leave, and each Undo or Redo names the change that was next. Sound work that fits its county reads back from its JSON as it was written.
+- Checked at run time, whenever a save is read: That it's sound, has its reasons and fits its county, which means that it has Larkin's first figures, or a row of them for each of her own precincts. If not, all of it is refused, and the page says so.
 - Only tested: That the browser keeps the save through a reload, and shares it between tabs. Also, that the page warns of a failed save, and asks before it's left.
 - Only tested: That an unread save is kept and downloaded exactly, and that discarding it leaves the new work alone.
 
@@ -105,9 +113,20 @@ The proofs are about calls that return. All that's drawn and downloaded is only 
 - Proved: Recording, undoing and redoing never remove, alter or renumber a line. Each adds just one if it does something, and otherwise none. For each line, the download is given just the figures that it changed, with what they were and what they became.
 - Only tested: The "Undone" marks, the opening of older saves, and the download's text. A test reads that back after generated runs of changes, undos and redos, and applies its rows in order.
 
+**An update never blanks a figure, or overwrites the clerk's own unless she chose that.**
+
+- Proved: A figure changes only to a count that the file has news of. One that differs from its last received changes only if she chose "Take the file's" for it, at the value that it has now. Each figure with news becomes the file's, unless she chose "Keep mine".
+- Proved: A cell is news just when it isn't blank and differs from the last received, which is worked out from the updates that stand. An update is recorded, as one line, just when it has some news, that's all of the file's news as things stand, and just its conflicts have choices. Straight afterward, the same file has nothing new. What's proved above of Undo and Redo covers updates too.
+- Only tested: Reading the file's text into those cells, that the dialog shows all the news and passes on her choices, and what "Corrected" lists.
+
+**Nothing from an ignored column is shown, saved or downloaded.**
+
+- Only tested: That neither the columns' order nor generated text in ignored columns changes what's read, and that a file's votes are in no screen, save or download.
+- Only tested: Every other rule about files. Also, that a new canvass waits for a yes, and that nothing from the last one carries over to it.
+
 **Hints change nothing until accepted.**
 
-- Checked by the compiler: Only the form that asks for a reason records a change. Only the Undo and Redo buttons and the keyboard's shortcuts undo or redo, and only the masthead starts over. The only other writes to storage are for setting hints aside and bringing them back, and for discarding or replacing an unread save.
+- Checked by the compiler: Only the two forms that ask for a reason record a change or an update. Only the Undo and Redo buttons and the keyboard's shortcuts undo or redo, only the masthead starts over, and only the dialogs that warn of it replace the county. The only other writes to storage are for setting hints aside and bringing them back, and for discarding or replacing an unread save.
 - Proved: Starting over waits for a yes in a dialog, and so does discarding an unread save. Every hint can be accepted. A hinted correction balances its precinct. A hinted move stays in one hall. Every hint leaves each precinct that it changes with fewer unexplained ballots.
 - Proved: Every mirrored pair in a hall gets its hint, if the move can be made. That's two precincts with no blanks, one over and the other short by the same amount, in both checks or in one while the other is even.
 - Only tested: That setting a hint aside leaves the figures alone, and that the form records only when it's submitted. Also, that swapped digits and miscounted packs are found, and so is a mix-up beside a blank or a second mistake, if the two are still over and short by the same amount and a move would help both. Which move is chosen there is only tested too.
@@ -121,8 +140,9 @@ The proofs are about calls that return. All that's drawn and downloaded is only 
 
 | In site/src | |
 |-|-|
-| rules/ | The checks, totals, changes, ledger, undo stack and hints, with their claims |
-| county/ | The invented county. mistakes.stet gives away the answers. |
+| rules/ | The checks, totals, changes, updates' news, ledger, undo stack and hints, with their claims |
+| county/ | A county's precincts, and the invented Larkin. mistakes.stet gives away the answers. |
+| returns_file.stet | Reading a CSV file, and its problems |
 | app.stet | The page, with its claims about what may change the saved work |
 | sheet.stet, headings.stet | The table's rows, columns and groups, and the groups' order |
 | desk.stet | The saved work, and all that follows from it |
@@ -131,12 +151,15 @@ The proofs are about calls that return. All that's drawn and downloaded is only 
 
 package.stet limits which modules may read the filters, or run a shortcut.
 
-A save is tied to the figures first reported, so after a change to the county's figures, the page says that older saves couldn't be read.
+A save of the sample county is tied to its first figures, so after a change to those, the page says that older saves couldn't be read.
 
-The page uses Stet's data table and its grid, dialog, toasts, tabs, menus, tooltips, shortcuts, combobox and icons. It leaves out these:
+With 2,000 precincts, a correction, a sort or an Undo takes about 0.2 s, and under half a second with 10,000 hints. Every mirrored pair in a hall is a hint, so 1,000 overs and 1,000 equal shorts in one hall make a million, and a change then takes 16 s. The browser has room for 2,000 precincts and news of about 60,000 figures, after which the page says that it can't save.
+
+The page uses Stet's data table and its grid, dialog, toasts, tabs, menus, tooltips, shortcuts, combobox, uploads' file button and icons. It leaves out these:
 
 - extra/undo keeps whole copies in memory. The journal is already the history, and outlasts a reload.
 - extra/panes would keep the sidebar beside the table, where a narrow window needs it to be a drawer.
 - The data table's column chooser could hide the unexplained ballots.
 - The grid's own cell editor would empty itself as "blank" was typed.
+- dialog.confirm has no room for the verdict or the journal's download, so a new canvass asks in a dialog of its own.
 - extra/diff_view compares text, and a change here is one number.
