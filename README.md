@@ -51,6 +51,13 @@ Work is saved in the browser. If a save fails, the page says so until one works.
 - A figure is read as if typed, so an empty one is blank.
 - A refusal lists the first ten problems, by spreadsheet row and heading where they have them, and says how many more there are.
 
+**A refusal shows the row that each listed problem names,** for a new canvass and for an update, until she chooses another file.
+
+- Its cells come in the file's order, each with its heading, trimmed and otherwise as written. An empty one reads "(empty)", and one of more than 40 characters shows its first 40 and "…".
+- A row is shown once, after the last of its listed problems. The cell of each of those is marked, by more than color.
+- A row with too many or too few cells has no headings or mark.
+- No row is shown for a repeated heading, a broken quote, or a problem that names no row.
+
 **A new canvass replaces the county.**
 
 - It shows the number of precincts and the verdict, warns that the journal will be erased, offers its download, and waits for a yes. So does going back to the sample county. Start over keeps her county.
@@ -61,6 +68,7 @@ Work is saved in the browser. If a save fails, the page says so until one works.
 - Its file needs only Precinct and one figure's column, and nothing but those columns is read. It may list just some precincts, but none that isn't in the county.
 - A figure's *last received* value is from the latest standing update that had news of it, or else the one first reported. A cell is *news* if it isn't blank and differs from that. Other cells change nothing.
 - If today's figure is the last received, or already the file's, the file's is taken. Otherwise it's a conflict, and she must choose "Keep mine" or "Take the file's". Either way the file's becomes the last received, so the same file then has nothing new.
+- Each piece of news labels its three values "Last received", "Mine" and "The file's", on a phone too.
 - It has one reason and makes one journal line, even if no figure changes, which names the file and lists the news and her choices. It undoes and redoes as one step. The download has an "Update" row for each figure changed. A file with no news adds no line.
 - The figures first reported stay, blanks included. Show's "Corrected" lists the precincts with a figure that differs from its last received.
 
@@ -72,8 +80,10 @@ Work is saved in the browser. If a save fails, the page says so until one works.
 - The journal is kept in the browser, and isn't tamper-proof.
 - Hints look for two neighboring digits that were swapped, and for up to three packs of 50. If neighbors mirror each other in only one check, the hint is about unused ballots or check-ins, and not the scanner.
 - A figure is a whole number up to 999,999.
-- A file's cells are separated by commas, and its headings are its first row that isn't empty. A problem never quotes a cell, which might be a stray count of votes. A row with too many or too few cells is one problem, and nothing is read past a broken quote.
-- A name's characters are counted as they're seen, so an accented letter is one. Groups go from A to Z whatever their case or accents, with "Scanner 9" before "Scanner 10".
+- A file's cells are separated by commas, and its headings are its first row that isn't empty. A row with too many or too few cells is one problem, and nothing is read past a broken quote.
+- **A refused row is shown without its ignored columns,** since they may hold votes and are never shown. An update ignores all but Precinct and the figures. If a file has an ignored column, a row with too many or too few cells isn't shown at all, since any of its cells might be that column's. A sentence says so in its place.
+- A shown row's headings are spelled as in the problems. Under a repeated heading, both cells are shown, and only the first can be marked.
+- A name's or a cell's characters are counted as they're seen, so an accented letter is one. Groups go from A to Z whatever their case or accents, with "Scanner 9" before "Scanner 10".
 - A new canvass keeps the sort and the grouping. Nothing that another tab meant for the last one touches it: an open form gives way to a notice, and a late Undo or Start over does nothing.
 - An update's news follows other tabs' changes. A choice lapses if one of its conflict's three values changes. The verdict shows once every conflict has its choice.
 - The table strikes out a figure's first report whenever today's differs, even if an update made the change.
