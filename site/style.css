@@ -80,6 +80,7 @@ dialog.update { width: min(54rem, 100vw - 1.5rem); }
 .update .news { max-height: 40dvh; border-block: 1px solid var(--rule); font-size: 0.84rem; }
 .news :is(th, td) { padding-inline: 0.4rem; }
 .news tr:has(.choices):not(:has(:checked)) { --row-background: var(--marker); }
+.news .card-label { float: left; width: 7.5em; }
 .choices { display: flex; flex-wrap: wrap; gap: 0.3rem 0.8rem; white-space: nowrap; }
 
 .field-pairs { display: grid; grid-template-columns: repeat(2, minmax(0, 1fr)); gap: 0.7rem; align-items: start; }

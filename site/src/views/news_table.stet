@@ -1,6 +1,7 @@
 // All of a file's news, with its conflicts first.
 import extra/data_table { column }
 import ../desk
+import ../rules/figures { Count }
 import ../rules/news { Choice, News }
 import ../words
 
@@ -26,9 +27,9 @@ pub view NewsTable(found: List<News>, edit choices: Map<News, Choice>) {
       match field {
         "precinct" => <b>{desk.county.name_of(it.row)}</b>
         "figure" => "{it.figure.label}"
-        "received" => "{words.count(it.received)}"
-        "mine" => "{words.count(it.mine)}"
-        "sent" => "{words.count(it.sent)}"
+        "received" => <Labeled label="Last received" figure={it.received}/>
+        "mine" => <Labeled label="Mine" figure={it.mine}/>
+        "sent" => <Labeled label="The file's" figure={it.sent}/>
         else => if it.is_conflict() {
           <Choices conflict={it} choices={edit @choices}/>
         } else {
@@ -37,6 +38,12 @@ pub view NewsTable(found: List<News>, edit choices: Map<News, Choice>) {
       }
     }
   </data_table.Table>
+}
+
+// On a phone each row becomes a card, which has no headings above it.
+view Labeled(label: Str, figure: Count?) {
+  <span class="narrow-only muted card-label">"{label} "</span>
+  "{words.count(figure)}"
 }
 
 view Choices(conflict: News, edit choices: Map<News, Choice>) {

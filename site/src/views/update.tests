@@ -160,3 +160,20 @@ test "a conflict's values and choices are all in view, on a desktop, a tablet or
     expect tab.is_visible("After this update")
   }
 }
+
+test "each of the three values is labeled wherever the table has no headings" {
+  set_time_limit(120s)
+  tab = open_tab("/")
+  correct(tab, 108, "scanned", "583")
+  tab.resize(390, 800)
+  offer(tab, "Precinct,Scanned\n108,585")
+  for width in [390, 768] {
+    tab.resize(width, 800)
+    expect news_shown(tab)
+      == ["108 Scanned Last received 538 Mine 583 The file's 585 Keep mine Take the file's"]
+  }
+
+  tab.resize(769, 800)
+  expect news_shown(tab) == ["108 Scanned 538 583 585 Keep mine Take the file's"]
+  expect tab.texts(css(".news th"))[2..5] == ["Last received", "Mine", "The file's"]
+}
