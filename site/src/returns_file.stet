@@ -2,11 +2,13 @@
 import csv
 import unicode
 import ./county/county { County, Precinct }
+import ./excerpt { Excerpt, excerpt_of }
 import ./rules/figures { Figure, Figures, all_blank }
 import ./words
 
 const max_precincts = 2000
 const max_name_length = 20
+const max_listed = 10
 
 // The columns that can be read. Any other may hold candidates' votes.
 type Column = precinct | place | style | scanner | figure(Figure) | log
@@ -25,7 +27,7 @@ fn Column.heading(self) -> Str {
 const name_columns: List<Column> = [:precinct, :place, :style, :scanner]
 const figure_columns: List<Column> = Figure.all.map(figure => Column.figure(figure))
 
-// None of these holds text, so no problem can quote a cell, which might be a stray count of votes.
+// None of these holds text, so a refused file's cells are only ever shown by way of an Excerpt.
 type Fault =
   | not_text
   | not_csv(csv.ErrorKind)
@@ -44,7 +46,10 @@ type Fault =
 // `row` is the number that a spreadsheet shows.
 pub type Problem { fault: Fault, row: Int? = none, column: Column? = none }
 
-pub data Refusal { problems: List<Problem> }
+// `excerpts` has the row to show after a listed problem, by that problem's position.
+pub data Refusal { problems: List<Problem>, excerpts: Map<Size, Excerpt> = Map() }
+
+pub fn Refusal.listed(self) -> [Problem] { @problems[..min(@problems.size, max_listed)] }
 
 pub fn Problem.sentence(self) -> Text {
   match (@row, @column) {
@@ -185,8 +190,40 @@ fn read_rows(text: Str?, purpose: Purpose) -> List<Row> {
   }
 
   if broken is some(problem) { problems.push(problem) }
-  if not problems.is_empty() { fail Refusal { problems } }
+  if not problems.is_empty() {
+    headings = header.cells.map(cell => column_under(cell, purpose).map(it => Text(it.heading())))
+    fail refusal_of(problems, lines[1..], headings, positions)
+  }
+
   rows
+}
+
+// Only the listed problems get their rows, so a file with thousands costs no more.
+fn refusal_of(
+  take problems: List<Problem>,
+  body: [Line],
+  headings: [Text?],
+  positions: Map<Column, Size>,
+) -> Refusal {
+  refusal = Refusal { problems }
+  listed = refusal.listed()
+  var excerpts = Map<Size, Excerpt>()
+  for at in 0..listed.size {
+    line = line_after(at, listed, body) else continue
+    its_own = listed.filter(problem => problem.row == line.number)
+    at_fault = its_own.filter_map(problem => positions.get(try problem.column))
+    excerpts[at] = excerpt_of(line.cells, headings, at_fault)
+  }
+
+  Refusal { ..refusal, excerpts }
+}
+
+// The row to show after the problem at `at`, if that's the last one listed for it. `body` has
+// neither the headings nor a row with a broken quote, so those are never shown.
+fn line_after(at: Size, listed: [Problem], body: [Line]) -> Line? {
+  row = try listed[at].row
+  if listed[at + 1..].any(later => later.row == row) { return none }
+  body.first_where(line => line.number == row)
 }
 
 fn fault_in(cell: Str, column: Column, purpose: Purpose) -> Fault? {
@@ -200,22 +237,26 @@ fn fault_in(cell: Str, column: Column, purpose: Purpose) -> Fault? {
   }
 }
 
+fn required_columns(purpose: Purpose) -> List<Column> {
+  if purpose is :canvass { name_columns + figure_columns } else { [:precinct] }
+}
+
+// Returns none if the column is ignored.
+fn column_under(heading: Str, purpose: Purpose) -> Column? {
+  optional: List<Column> = if purpose is :canvass { [:log] } else { figure_columns }
+  wanted = required_columns(purpose) + optional
+  wanted.first_where(it => unicode.equals_no_case(it.heading(), heading))
+}
+
 // Where each column that's read is, from left to right.
 fn find_columns(header: Line, purpose: Purpose, edit problems: List<Problem>) -> Map<Column, Size> {
-  required: List<Column> = if purpose is :canvass {
-    name_columns + figure_columns
-  } else {
-    [:precinct]
-  }
-
-  wanted = if purpose is :canvass { required + [:log] } else { required + figure_columns }
   var positions = Map<Column, Size>(), repeated = Set<Column>()
   for position, heading in header.cells {
-    column = wanted.first_where(it => unicode.equals_no_case(it.heading(), heading)) else continue
+    column = column_under(heading, purpose) else continue
     if positions.has(column) { _ = repeated.add(column) } else { positions[column] = position }
   }
 
-  for column in required {
+  for column in required_columns(purpose) {
     if not positions.has(column) { problems.push(Problem { fault: :missing_heading, column }) }
   }
 

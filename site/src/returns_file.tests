@@ -154,3 +154,118 @@ test "an update needs Precinct and a figure, and each of its precincts once and 
     "Row 5, Precinct: This can't be empty.",
   ]
 }
+
+// Each listed problem's place, and after it any row that's shown, with a * on each marked cell.
+fn outline(refusal: Refusal) -> List<Text> {
+  var lines = List<Text>()
+  for at, problem in refusal.listed() {
+    lines.push(problem.sentence().cut(':').0)
+    lines.push(match refusal.excerpts.get(at) else continue {
+      :headed(cells) =>
+        cells.map(it => "{it.heading}={it.text}{if it.is_at_fault { "*" } else { "" }}").join(" ")
+      :bare(cells) => cells.join("|")
+      :withheld => "withheld"
+    })
+  }
+
+  lines
+}
+
+fn refused_canvass(text: Str) -> List<Text> {
+  _ = read_canvass(text) catch refusal { return outline(refusal) }
+  []
+}
+
+fn refused_update(text: Str) -> List<Text> {
+  _ = read_update(text, larkin.sample) catch refusal { return outline(refusal) }
+  []
+}
+
+test "a row is shown without its ignored columns, which for an update are more" {
+  expect refused_canvass(pike_csv.replace("488", "48.8")) == [
+    "Row 3, Scanned",
+    "Precinct=10 Polling place=town hall Ballot style=A Scanner=2 Issued=800 Scanned=48.8* Spoiled=4 Provisional=0 Unused=296 Check-ins=500 Log=Scanner down, noon to one",
+  ]
+
+  expect refused_update("Votes,SCANNED,Log,,precinct,Scanner\n377, x ,Jam,281,108,1")
+    == ["Row 2, Scanned", "Scanned=x* Precinct=108"]
+}
+
+test "a row with too many or too few cells is shown bare, unless one might be an ignored column's" {
+  expect refused_update("Precinct,Scanned\n108,1,000,\n 109")
+    == ["Row 2", "108|1|000|", "Row 3", "109"]
+  ignored = each("Votes", "Log", "")
+  expect refused_update("Precinct,Scanned,{ignored}\n108,377\n109,1,000,281")
+    == ["Row 2", "withheld", "Row 3", "withheld"]
+}
+
+test "the headings and a row with a broken quote aren't shown, but the rows between them are" {
+  expect refused_update("\nPrecinct,Scanned,Scanned\n108,x,y\n109,\"5,5\n110,z,z")
+    == ["Row 2, Scanned", "Row 3, Scanned", "Precinct=108 Scanned=x* Scanned=y", "Row 4"]
+  expect refused_update("Scanned\nx") == ["Precinct", "Row 2, Scanned", "Scanned=x*"]
+}
+
+type Written = good | empty | two_lines | bad_scanned | bad_unused | both_bad | short
+
+test "each row shown is the one that its problem names, with just its listed cells marked" (
+  rows: List<Written>,
+) {
+  // The first row is there so that the file always lists a precinct.
+  var text = "Unused,Votes,Precinct,Scanned\n1,377,101,1\n"
+  var expected = List<Text>(), room = 10
+  for at, row in rows[..min(rows.size, 40)] {
+    (number, name) = (at + 3, larkin.sample.precincts[at + 1].name)
+    unused = if row is :bad_unused | :both_bad { "u{at}" } else { "{at}" }
+    scanned = if row is :bad_scanned | :both_bad { "s{at}" } else { "{at}" }
+    text.add(match row {
+      :empty => "\n"
+      :short => "{unused},377,{name}\n"
+      :two_lines => "{unused},\"377\n281\",{name},{scanned}\n"
+      else => "{unused},377,{name},{scanned}\n"
+    })
+
+    if room == 0 or row is :good | :empty | :two_lines { continue }
+    if row is :short {
+      expected += ["Row {number}", "withheld"]
+      room -= 1
+      continue
+    }
+
+    var marks = ("", "")
+    if row is not :bad_scanned {
+      expected.push("Row {number}, Unused")
+      (marks.0, room) = ("*", room - 1)
+    }
+
+    if row is not :bad_unused and room > 0 {
+      expected.push("Row {number}, Scanned")
+      (marks.1, room) = ("*", room - 1)
+    }
+
+    expected.push("Unused={unused}{marks.0} Precinct={name} Scanned={scanned}{marks.1}")
+  }
+
+  expect refused_update(text) == expected
+}
+
+test "nothing in an ignored column changes a refusal, wherever it is and whichever cell is lost" (
+  votes: Text,
+  swaps: List<(u8, u8)>,
+  lost: u8,
+) {
+  var outlines = List<List<Text>>()
+  for ignored in ["377", votes] {
+    var out = csv.Writer.for_programs(',')
+    for at, row in csv.rows(pike_csv.replace("488", "48.8").replace("354", "x"), ',') {
+      var cells = copy row
+      if at > 0 { cells[10] = ignored }
+      for (one, other) in swaps { cells.swap(Int(one) % cells.size, Int(other) % cells.size) }
+      if at == 1 { _ = cells.remove(Int(lost) % cells.size) }
+      out.write_row(cells)
+    }
+
+    outlines.push(refused_canvass(out.take_text()))
+  }
+
+  expect outlines[0].size == 6 and outlines[0] == outlines[1]
+}

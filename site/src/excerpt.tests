@@ -1,0 +1,7 @@
+test "a cell shows up to 40 characters, however many bytes they take" {
+  letter = each("9", "é", "e\u{301}", "区")
+  (forty, more) = (letter.repeat(40), letter.repeat(41))
+  expect excerpt_of([forty, more], ["Log"], []) == :bare([forty, "{forty}…"])
+  expect excerpt_of([more], ["Log"], [0])
+    == :headed([Cell { heading: "Log", text: "{forty}…", is_at_fault: true }])
+}
