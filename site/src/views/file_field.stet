@@ -1,13 +1,13 @@
 // Choosing a file of returns, and hearing why it was refused.
+import icons { Icon }
 import uploads
-import ../returns_file { Problem }
-
-const max_listed = 10
+import ../excerpt { Excerpt }
+import ../returns_file { Refusal }
 
 // `text` is none if the file isn't UTF-8.
 pub data Chosen { name: Text, text: Text? }
 
-pub view FileField(problems: [Problem], on.choose: Chosen) {
+pub view FileField(refusal: read Refusal?, on.choose: Chosen) {
   var name = "No file chosen yet"
 
   action open(file: File) {
@@ -28,17 +28,57 @@ pub view FileField(problems: [Problem], on.choose: Chosen) {
     </uploads.FileButton>
     <span class="muted">{@name}</span>
   </div>
-  if not problems.is_empty() {
-    <div class="alert danger problems" role="alert">
-      <p>
-        "This file is refused, for {problems.size.with_noun("problem", "problems")}. Nothing has changed."
-      </p>
-      <ul>
-        for at in 0..min(problems.size, max_listed) { <li>{problems[at].sentence()}</li> }
-      </ul>
-      if problems.size > max_listed {
-        <p>"And {(problems.size - max_listed).with_commas()} more."</p>
+  if refusal is some(refused) { <Problems refusal={refused}/> }
+}
+
+view Problems(refusal: Refusal) {
+  count = refusal.problems.size
+  unlisted = count - refusal.listed().size
+
+  <div class="alert danger problems" role="alert">
+    <p>
+      "This file is refused, for {count.with_noun("problem", "problems")}. Nothing has changed."
+    </p>
+    <ul>
+      for at, problem in refusal.listed() key at {
+        <li>
+          <p class="problem">{problem.sentence()}</p>
+          if refusal.excerpts.get(at) is some(excerpt) { <ShownRow excerpt={excerpt}/> }
+        </li>
       }
+    </ul>
+    if unlisted > 0 { <p>"And {unlisted.with_commas()} more."</p> }
+  </div>
+}
+
+view ShownRow(excerpt: Excerpt) {
+  match excerpt {
+    :headed(cells) => <dl class="excerpt">
+      for at, cell in cells key at {
+        <div class.at-fault={cell.is_at_fault}>
+          <dt>{cell.heading}</dt>
+          <dd>
+            if cell.is_at_fault {
+              <mark>
+                <span role="img" aria-label="At fault"><Icon name={icons.triangle_alert}/></span>
+                <Written text={cell.text}/>
+              </mark>
+            } else {
+              <Written text={cell.text}/>
+            }
+          </dd>
+        </div>
+      }
+    </dl>
+    :bare(cells) => <div class="excerpt">
+      for at, text in cells key at { <div><Written text={text}/></div> }
     </div>
+    :withheld => <p class="withheld">
+      "The row isn't shown, since its cells can't be told from those of a column that's ignored."
+    </p>
   }
+}
+
+view Written(text: Str) {
+  if text.is_empty() { <i>"(empty)"</i> } else { <bdi>{text}</bdi> }
 }

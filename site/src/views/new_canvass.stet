@@ -5,7 +5,7 @@ import ../announce
 import ../commands
 import ../county/larkin
 import ../desk { Source }
-import ../returns_file { FirstReturns, Problem }
+import ../returns_file { FirstReturns, Refusal }
 import ../rules/figures { Figures }
 import ./file_field { Chosen, FileField }
 import ./verdict { Forecast }
@@ -13,14 +13,14 @@ import ./verdict { Forecast }
 pub view NewCanvassDialog(on.close) {
   var typed = ""
   var returns: FirstReturns? = none
-  var problems = List<Problem>()
+  var refusal: Refusal? = none
   live name = Text(unicode.trim(@typed))
   live source = if @name.is_empty() { none } else { @returns.map(it => Source.own(@name, it)) }
 
   fn read_file(file: Chosen) {
-    (@returns, @problems) = (none, [])
-    @returns = returns_file.read_canvass(file.text) catch refusal {
-      @problems = refusal.problems
+    (@returns, @refusal) = (none, none)
+    @returns = returns_file.read_canvass(file.text) catch refused {
+      @refusal = refused
       return
     }
   }
@@ -33,7 +33,7 @@ pub view NewCanvassDialog(on.close) {
           "A CSV file with the headings Precinct, Polling place, Ballot style, Scanner, Issued, Scanned, Spoiled, Provisional, Unused and Check-ins, and Log if you have one."
         </p>
       </hgroup>
-      <FileField problems={@problems} on.choose={read_file(value)}/>
+      <FileField refusal={@refusal} on.choose={read_file(value)}/>
       <label>"County's name" <input autocomplete="off" value={edit @typed}/></label>
       if @returns is some(returns) {
         if @name.is_empty() { <p class="muted">"Give the county's name to go on."</p> }

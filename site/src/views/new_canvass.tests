@@ -80,7 +80,7 @@ test "a file that's refused changes nothing, even after a good one was chosen" {
     choose_file(tab, pike_csv)
     expect tab.is_enabled(yes) and tab.count(css(".problems")) == 0
     choose_file(tab, text)
-    expect tab.texts(css(".problems li")).map(it => Text(it.cut(':').0)).join("; ") == places
+    expect tab.texts(css(".problem")).map(it => Text(it.cut(':').0)).join("; ") == places
     expect tab.is_disabled(yes)
     expect_larkin_as_it_was(tab)
   }

@@ -2,7 +2,7 @@
 import widgets/dialog
 import ../announce
 import ../desk
-import ../returns_file { Problem }
+import ../returns_file { Refusal }
 import ../rules/change { Change }
 import ../rules/figures { Figures }
 import ../rules/ledger { Reason }
@@ -32,7 +32,7 @@ data Delivery { file_name: Text, sent: List<Figures> }
 // so it lapses if one of them changes.
 view UpdateForm(canvass: desk.CanvassId, on.close) {
   var delivery: Delivery? = none
-  var problems = List<Problem>()
+  var refusal: Refusal? = none
   var choices = Map<News, Choice>()
   var was_overtaken = false
 
@@ -46,9 +46,9 @@ view UpdateForm(canvass: desk.CanvassId, on.close) {
   live is_ready = not @found.is_empty() and @undecided == 0
 
   fn read_file(file: Chosen) {
-    (@delivery, @problems, @choices, @was_overtaken) = (none, [], Map(), false)
-    sent = returns_file.read_update(file.text, desk.county) catch refusal {
-      @problems = refusal.problems
+    (@delivery, @refusal, @choices, @was_overtaken) = (none, none, Map(), false)
+    sent = returns_file.read_update(file.text, desk.county) catch refused {
+      @refusal = refused
       return
     }
 
@@ -76,7 +76,7 @@ view UpdateForm(canvass: desk.CanvassId, on.close) {
         "A CSV file with Precinct and at least one figure's column. Only what's new in it counts."
       </p>
     </hgroup>
-    <FileField problems={@problems} on.choose={read_file(value)}/>
+    <FileField refusal={@refusal} on.choose={read_file(value)}/>
     if @was_overtaken {
       <p class="alert danger" role="alert">
         "These figures were just changed in another tab, so nothing was recorded. Look again."

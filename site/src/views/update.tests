@@ -114,7 +114,7 @@ test "a file that agrees with her is recorded, and its figure is then no longer 
 
   offer(tab, amended)
   choose_file(tab, "Precinct,Scanned\n7,354")
-  expect tab.texts(css(".problems li")) == ["Row 2, Precinct: This precinct isn't in the county."]
+  expect tab.texts(css(".problem")) == ["Row 2, Precinct: This precinct isn't in the county."]
   expect tab.is_disabled("Record")
 }
 
