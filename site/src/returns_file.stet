@@ -205,22 +205,51 @@ fn refusal_of(
   headings: [Text?],
   positions: Map<Column, Size>,
 ) -> Refusal {
+  claim result.problems == old problems
+  claim every at in 0..result.listed().size {
+    result.excerpts.has(at) == (line_after(at, result.listed(), body) is not none)
+  }
+
+  // The row that's shown is the one that its problem names.
+  claim every at, excerpt in result.excerpts {
+    at < result.listed().size and any line in body {
+      result.problems[at].row == line.number
+        and excerpt == excerpt_of(line.cells, headings, marks_in(line, result.listed(), positions))
+    }
+  }
+
   refusal = Refusal { problems }
   listed = refusal.listed()
   var excerpts = Map<Size, Excerpt>()
   for at in 0..listed.size {
     line = line_after(at, listed, body) else continue
-    its_own = listed.filter(problem => problem.row == line.number)
-    at_fault = its_own.filter_map(problem => positions.get(try problem.column))
-    excerpts[at] = excerpt_of(line.cells, headings, at_fault)
+    excerpts[at] = excerpt_of(line.cells, headings, marks_in(line, listed, positions))
   }
 
   Refusal { ..refusal, excerpts }
 }
 
+fn marks_in(line: Line, listed: [Problem], positions: Map<Column, Size>) -> List<Size> {
+  claim every position: Size {
+    result.has(position) == any problem in listed {
+      problem.row == line.number
+        and problem.column is some(column)
+        and positions.get(column) == position
+    }
+  }
+
+  its_own = listed.filter(problem => problem.row == line.number)
+  its_own.filter_map(problem => positions.get(try problem.column))
+}
+
 // The row to show after the problem at `at`, if that's the last one listed for it. `body` has
 // neither the headings nor a row with a broken quote, so those are never shown.
 fn line_after(at: Size, listed: [Problem], body: [Line]) -> Line? {
+  claim if result is some(line) { body.has(line) and listed[at].row == line.number }
+  claim (result is not none)
+    == (body.any(line => listed[at].row == line.number)
+      and every later in at + 1..listed.size { listed[later].row != listed[at].row })
+
   row = try listed[at].row
   if listed[at + 1..].any(later => later.row == row) { return none }
   body.first_where(line => line.number == row)
