@@ -81,7 +81,7 @@ Work is saved in the browser. If a save fails, the page says so until one works.
 - Hints look for two neighboring digits that were swapped, and for up to three packs of 50. If neighbors mirror each other in only one check, the hint is about unused ballots or check-ins, and not the scanner.
 - A figure is a whole number up to 999,999.
 - A file's cells are separated by commas, and its headings are its first row that isn't empty. A row with too many or too few cells is one problem, and nothing is read past a broken quote.
-- **A refused row is shown without its ignored columns,** since they may hold votes and are never shown. An update ignores all but Precinct and the figures. If a file has an ignored column, a row with too many or too few cells isn't shown at all, since any of its cells might be that column's. A sentence says so in its place.
+- **A refused row is shown without its ignored columns,** since they may hold votes and are never shown. An update ignores all but Precinct and the figures. If a file has an ignored column, a row with too many or too few cells isn't shown at all, since any of its cells might be that column's. A sentence says so in its place. Otherwise a cell is shown whatever it holds, so a count of votes that's put under Scanned, or past the last heading, would be.
 - A shown row's headings are spelled as in the problems. Under a repeated heading, both cells are shown, and only the first can be marked.
 - A name's or a cell's characters are counted as they're seen, so an accented letter is one. Groups go from A to Z whatever their case or accents, with "Scanner 9" before "Scanner 10".
 - A new canvass keeps the sort and the grouping. Nothing that another tab meant for the last one touches it: an open form gives way to a notice, and a late Undo or Start over does nothing.
@@ -131,7 +131,13 @@ The proofs are about calls that return. All that's drawn and downloaded is only 
 
 **Nothing from an ignored column is shown, saved or downloaded.**
 
-- Only tested: That neither the columns' order nor generated text in ignored columns changes what's read, and that a file's votes are in no screen, save or download.
+- Proved, given which columns are ignored: What's shown of a refused row is the same whatever its ignored cells hold. If the file has an ignored column, no cell is shown from a row with too many or too few.
+- Only tested: Which columns are ignored, that neither the columns' order nor generated text in ignored columns changes what's read, and that a file's votes are in no screen, save or download.
+
+**The row that's shown is the one that its problem names, and a refused file changes nothing.**
+
+- Proved, given the file's numbered rows and its problems: A row comes after the last listed problem that has its number, and after no other. If it has a cell for each heading, each cell that isn't ignored is there, in order and with its heading, and just those with a listed problem are marked.
+- Only tested: That rows and problems are numbered as in the spreadsheet, and that a long cell is cut at 40 characters. Also, that a refused file changes nothing.
 - Only tested: Every other rule about files. Also, that a new canvass waits for a yes, and that nothing from the last one carries over to it.
 
 **Hints change nothing until accepted.**
@@ -152,7 +158,7 @@ The proofs are about calls that return. All that's drawn and downloaded is only 
 |-|-|
 | rules/ | The checks, totals, changes, updates' news, ledger, undo stack and hints, with their claims |
 | county/ | A county's precincts, and the invented Larkin. mistakes.stet gives away the answers. |
-| returns_file.stet | Reading a CSV file, and its problems |
+| returns_file.stet, excerpt.stet | Reading a CSV file, its problems, and what's shown of a refused row |
 | app.stet | The page, with its claims about what may change the saved work |
 | sheet.stet, headings.stet | The table's rows, columns and groups, and the groups' order |
 | desk.stet | The saved work, and all that follows from it |
@@ -170,6 +176,7 @@ The page uses Stet's data table and its grid, dialog, toasts, tabs, menus, toolt
 - extra/undo keeps whole copies in memory. The journal is already the history, and outlasts a reload.
 - extra/panes would keep the sidebar beside the table, where a narrow window needs it to be a drawer.
 - The data table's column chooser could hide the unexplained ballots.
+- The data table doesn't draw a refused file's rows. Each stands alone under its problem, some have no headings, and a phone's card would drop those of the rest.
 - The grid's own cell editor would empty itself as "blank" was typed.
 - dialog.confirm has no room for the verdict or the journal's download, so a new canvass asks in a dialog of its own.
 - extra/diff_view compares text, and a change here is one number.
