@@ -11,7 +11,7 @@ It's a web page with no server, written in Stet. Stet's pages are experimental, 
 ## Using it
 
 - **Load a county.** In the ⋯ menu, choose "New canvass from a file…", pick a CSV file with the headings given below, and name the county. "Back to the sample county…" brings Larkin back.
-- **Take in late and amended returns.** Choose "Update from a file…", look over what's new, settle any conflicts and give a reason. A mistake that's merely sent again doesn't undo its correction.
+- **Take in late and amended returns.** Choose "Update from a file…", look over what's new, settle any conflicts and give a reason. A mistake that's merely sent again doesn't undo its correction, unless an update in between sent a different count.
 - **Look.** Sort, search, filter, and group by polling place, ballot style or scanner. Click a precinct for its sums and its poll workers' log (†).
 - **Correct.** Double-click a figure, type over it or paste, and give a reason. Delete makes a figure blank.
 - **Reassign.** Click a precinct, and then "Reassign ballots…".
@@ -91,14 +91,18 @@ Work is saved in the browser. If a save fails, the page says so until one works.
 
 ## The rules, and how they're kept
 
-The proofs are about calls that return. All that's drawn and downloaded is only tested, and so is that the page passes the right figures to the proved functions: today's, and those that the clerk saw when she opened a form.
+The proofs are about the page's calculations, whenever those finish. Three things are only tested, for every rule below:
+
+- All that's drawn or downloaded.
+- That the calculations get the right figures: today's, and those that the clerk saw when she opened a form.
+- Reading a file: splitting it into numbered rows and cells, telling which column is which, and telling which precincts share a hall.
 
 **Opposite errors never cancel.**
 
 - Proved: The paper check and the voter check are the sums given above. A precinct's unexplained ballots are its larger gap, or both gaps if they're on opposite sides, and none is counted twice. Any total of overs, shorts or unexplained ballots is the sum of its precincts', and a column's total is the sum of the figures that are filled in.
 - Proved, given one heading for each group's name: In each grouping, every precinct is in just one group, and the groups' unexplained ballots add up to the county's.
-- Proved, given the groups' totals: They're put in the order given above, and none is lost.
-- Only tested: That the grid draws those headings in that order, and that a precinct's group is its own hall, style or scanner. One test reads back every heading, and the precincts under it, in all three groupings.
+- Proved, given the groups' totals: Sorting by Unexplained puts the groups in order of those totals, and no sort loses a group.
+- Only tested: That names go from A to Z, that the grid draws the headings in order, and that a precinct's group is its own hall, style or scanner. One test reads back every heading, and the precincts under it, in all three groupings.
 
 **A blank is never zero.**
 
@@ -113,8 +117,9 @@ The proofs are about calls that return. All that's drawn and downloaded is only 
 **Reassigning preserves the county total, and undoes as one step.**
 
 - Proved: A move of at least one ballot between two precincts is accepted just when both figures are filled in and would stay from 0 to 999,999, and neither precinct has changed since the clerk saw it. The ballots leave and arrive, no other figure changes, and every column's total stays the same.
-- Proved: After any run of records, undos and redos, Undo takes back the whole of the latest change and no more, and Redo makes the whole of the one undone last. Each tells the page which change that was. Today's figures are those of just the changes that stand. The ledger also stays *sound*, which means that each change fits the figures that the lines before it leave, and each Undo or Redo names the change that was next. Sound work that fits its county reads back from its JSON as it was written.
-- Checked at run time, whenever a save is read: That it's sound, has its reasons and fits its county, which means that it has Larkin's first figures, or a row of them for each of her own precincts. If not, all of it is refused, and the page says so.
+- Proved: After any run of records, undos and redos, Undo takes back the whole of the latest change and no more, and Redo makes the whole of the one undone last. Each tells the page which change that was. Today's figures are those of just the changes that stand.
+- Checked whenever a save is read: That each of its journal's lines follows from those before it, that each change has a reason, and that its first figures are Larkin's, or else a row for each of her own precincts. If not, all of it is refused, and the page says so.
+- Proved: Recording, updating, undoing and redoing never make a save fail that check, and work that passes it reads back as it was written.
 - Only tested: That the browser keeps the save through a reload, and shares it between tabs. Also, that the page warns of a failed save, and asks before it's left.
 - Only tested: That an unread save is kept and downloaded exactly, and that discarding it leaves the new work alone.
 
@@ -125,26 +130,28 @@ The proofs are about calls that return. All that's drawn and downloaded is only 
 
 **An update never blanks a figure, or overwrites the clerk's own unless she chose that.**
 
-- Proved: A figure changes only to a count that the file has news of. One that differs from its last received changes only if she chose "Take the file's" for it, at the value that it has now. Each figure with news becomes the file's, unless she chose "Keep mine".
-- Proved: A cell is news just when it isn't blank and differs from the last received, which is worked out from the updates that stand. An update is recorded, as one line, just when it has some news, that's all of the file's news as things stand, and just its conflicts have choices. Straight afterward, the same file has nothing new. What's proved above of Undo and Redo covers updates too.
-- Only tested: Reading the file's text into those cells, that the dialog shows all the news and passes on her choices, and what "Corrected" lists.
+- Proved: A figure changes only to a count that the file has news of. One of her own changes only if she chose "Take the file's" for it, at the value that it has now. Each figure with news becomes the file's, unless she chose "Keep mine".
+- A figure is *her own* only while it differs from its last received. So once an update agrees with her correction, even one from the page's own download, the next can change it with no conflict.
+- Proved: A cell is news just when it isn't blank and differs from the last received, which is worked out from the updates that stand. An update is recorded, as one line, just when the file has news, none of it has changed since she saw it, and she has made a choice for each conflict and nothing else. Straight afterward, the same file has nothing new. What's proved above of Undo and Redo covers updates too.
+- Only tested: That the dialog shows all the news and passes on her choices, and what "Corrected" lists.
 
 **Nothing from an ignored column is shown, saved or downloaded.**
 
-- Proved, given which columns are ignored: What's shown of a refused row is the same whatever its ignored cells hold. If the file has an ignored column, no cell is shown from a row with too many or too few.
-- Only tested: Which columns are ignored, that neither the columns' order nor generated text in ignored columns changes what's read, and that a file's votes are in no screen, save or download.
+- Proved: What's shown of a refused row is the same whatever its ignored cells hold. If the file has an ignored column, no cell is shown from a row with too many or too few.
+- Only tested: That neither the columns' order nor the text in ignored cells changes what's read, and that an ignored column's votes are in no screen, save or download.
+- A cell is ignored only for the heading that it's under. A refusal can show votes that are anywhere else, as in a second table below the returns, or inside a cell that stray quotes have stretched over them.
 
 **The row that's shown is the one that its problem names, and a refused file changes nothing.**
 
-- Proved, given the file's numbered rows and its problems: A row comes after the last listed problem that has its number, and after no other. If it has a cell for each heading, each cell that isn't ignored is there, in order and with its heading, and just those with a listed problem are marked.
-- Only tested: That rows and problems are numbered as in the spreadsheet, and that a long cell is cut at 40 characters. Also, that a refused file changes nothing.
+- Proved, given the listed problems: A row comes after the last one that has its number, and after no other. If it has a cell for each heading, each cell that isn't ignored is there, in order and with its heading, and just those with a listed problem are marked.
+- Only tested: That a problem names the right row and heading, and that a cell's text is shown as written, up to 40 characters. Also, that a refused file changes nothing.
 - Only tested: Every other rule about files. Also, that a new canvass waits for a yes, and that nothing from the last one carries over to it.
 
 **Hints change nothing until accepted.**
 
 - Checked by the compiler: Only the two forms that ask for a reason record a change or an update. Only the Undo and Redo buttons and the keyboard's shortcuts undo or redo, only the masthead starts over, and only the dialogs that warn of it replace the county. The only other writes to storage are for setting hints aside and bringing them back, and for discarding or replacing an unread save.
 - Proved: Starting over waits for a yes in a dialog, and so does discarding an unread save. Every hint can be accepted. A hinted correction balances its precinct. A hinted move stays in one hall. Every hint leaves each precinct that it changes with fewer unexplained ballots.
-- Proved: Every mirrored pair in a hall gets its hint, if the move can be made. That's two precincts with no blanks, one over and the other short by the same amount, in both checks or in one while the other is even.
+- Proved: Every mirrored pair in a hall gets its hint. That's two precincts with no blanks, one over and the other short by the same amount, in both checks or in one while the other is even. The exception is a move that would take a figure below 0 or above 999,999, as when the paper is 7 over but no ballots are unused.
 - Only tested: That setting a hint aside leaves the figures alone, and that the form records only when it's submitted. Also, that swapped digits and miscounted packs are found, and so is a mix-up beside a blank or a second mistake, if the two are still over and short by the same amount and a move would help both. Which move is chosen there is only tested too.
 
 **Filters never alter the verdict.**
