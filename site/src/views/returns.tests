@@ -1,5 +1,7 @@
-import test_tabs { BrowserTab, css, open_tab, wait }
-import ../clerk { cell, give_reason, headline, in_precinct }
+import random
+import test_tabs { BoundingBox, BrowserTab, css, open_tab, wait }
+import ../clerk { cell, correct, give_reason, headline, in_precinct }
+import ../rules/figures { Figure }
 
 with test_tabs
 
@@ -103,4 +105,82 @@ test "a drag selects the block that it crosses" {
   expect selected(tab) == ["473", "978"]
   expect tab.texts(css(".outcome"))
     == ["Precinct 105 incomplete → incomplete", "Precinct 106 balanced → incomplete"]
+}
+
+// The part of the table that neither the headings, the pinned column nor a scroll bar covers.
+fn uncovered(tab: BrowserTab) -> BoundingBox {
+  (grid, corner) = (tab.bounding_box(css("#returns-grid")), tab.bounding_box(css("th:first-child")))
+  (x, y, scroll_bar) = (corner.x + corner.width, corner.y + corner.height, 16.0)
+  width = grid.x + grid.width - scroll_bar - x
+  BoundingBox { x, y, width, height: grid.y + grid.height - scroll_bar - y }
+}
+
+// Its precinct and its column's heading. There's none on a group's heading, or right on a border.
+fn cell_at(tab: BrowserTab, x: F64, y: F64) -> (Text, Text)? {
+  rows = tab.bounding_boxes(css("#returns-grid tr:has(.precinct-number)"))
+  row = try rows.find_where(it => it.y + 1.0 < y < it.y + it.height - 1.0)
+  columns = tab.bounding_boxes(css("th"))
+  column = try columns.find_where(it => it.x + 1.0 < x < it.x + it.width - 1.0)
+  (tab.texts(css(".precinct-number"))[row], tab.texts(css("th"))[column])
+}
+
+test "wherever the table is scrolled, a click or a double click at its edges takes the cell pressed" {
+  set_time_limit(240s)
+  (width, height) = each((1280, 800), (769, 800), (390, 844))
+  tab = open_tab("/")
+  tab.resize(width, height)
+  var rng = random.new(u64(width)), tried = 0
+  for turn in 0..20 {
+    tab.scroll_by(css("#returns-grid"), -20_000.0, -20_000.0)
+    tab.scroll_by(css("#returns-grid"), 300.0 + F64(rng.below(100)), F64(rng.below(9000)))
+    (area, inset, along) = (uncovered(tab), 1.0 + F64(rng.below(16)), rng.float())
+    (x, y) = match turn % 4 {
+      0 => (area.x + area.width * along, area.y + inset)
+      1 => (area.x + area.width * along, area.y + area.height - inset)
+      2 => (area.x + inset, area.y + area.height * along)
+      else => (area.x + area.width - inset, area.y + area.height * along)
+    }
+
+    (precinct, heading) = cell_at(tab, x, y) else continue
+    tried += 1
+    point(tab, x, y)
+    click_slowly(tab)
+    expect tab.texts(css("tr:has(td[aria-selected=true]) .precinct-number")) == [precinct]
+    expect tab.attribute(css("td[aria-selected=true]"), "data-label") == heading
+
+    // Had that been the first half of a double click, the second would land here.
+    if not Figure.all.any(figure => figure.label == heading) { continue }
+    tab.double_click(css("body"))
+    expect tab.texts(css("tr:has(input) .precinct-number")) == [precinct]
+    expect tab.name_of(css("[role=grid] input")) == heading
+    tab.press("escape")
+  }
+
+  expect tried >= 10
+}
+
+test "rows that move under a pointer that's held still aren't selected" {
+  set_time_limit(120s)
+  (tab, other) = (open_tab("/"), open_tab("/"))
+  tab.type("Show", "Unresolved")
+  point_at_middle(tab, cell(103, "scanned"))
+  tab.pointer_down()
+  correct(other, 102, "scanned", "802")
+  wait(100ms)
+  tab.pointer_up()
+  expect tab.count(cell(102, "scanned")) == 0 and selected(tab) == ["666"]
+}
+
+test "the keys never leave the cursor under the headings or the pinned column" {
+  set_time_limit(120s)
+  width = each(769, 390)
+  tab = open_scrolled("Nothing")
+  tab.resize(width, 800)
+  tab.click(cell(110, "check_ins"))
+  for key in ["end", "pagedown", "pagedown"] { tab.press(key) }
+  for key in List.filled(9, "left") + List.filled(20, "up") {
+    tab.press(key)
+    (cursor, area) = (tab.bounding_box(css("td.is-current")), uncovered(tab))
+    expect cursor.x >= area.x - 2.0 and cursor.y >= area.y - 2.0
+  }
 }
