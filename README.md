@@ -28,6 +28,8 @@ Work is saved in the browser. If a save fails, the page says so until one works.
 - In the download, an Undo or Redo has a row for each figure that it changed. Applying all the rows in order to the figures first reported gives today's.
 - A save from before these lines were kept gets an Undo line for each of its undone changes. Those come last, and their time is "unknown".
 
+**A correction goes to the cell that she clicked.** A click or a double click takes just the cell that was under the pointer when she pressed, however long she holds still. Dragging selects a block.
+
 **Several tabs may edit.** Browsers have no lock on storage, so of two changes that two tabs save within a few milliseconds, one may be lost without a word.
 
 **A save that can't be read is kept.** Its warning stays through changes, reloads and Start over, until the clerk discards it, which asks first. She can download its exact text. Neither touches her new work. Only one is kept: if another save becomes unreadable, the later one takes its place.
@@ -113,6 +115,7 @@ The proofs are about the page's calculations, whenever those finish. Three thing
 
 - Proved: No change in the journal has an empty reason, and a typed reason is refused unless it has a character that can be seen. Recording, updating, undoing and redoing leave the first figures alone. A correction sets the figures that it names, and no others. It's refused if any figure in one of its precincts has changed since the clerk saw it, and is otherwise accepted if it changes each figure that it names.
 - Only tested: That the form asks for the reason, and takes any that can be seen. Also, which characters count as invisible.
+- Only tested: That a click takes the cell that was pressed, at each edge of a scrolled table and while another tab moves the rows.
 
 **Reassigning preserves the county total, and undoes as one step.**
 

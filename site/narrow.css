@@ -29,8 +29,9 @@
   .page .verdict .deck { font-size: 0.95rem; }
 
   /* The pinned column gives up its detail, to leave room for the bars. */
+  .page .returns .data-grid { --pinned-width: 5.4rem; }
   .page .data-grid table { width: 52.5rem; min-width: 0; }
-  .page .data-grid th:first-child { width: 5.4rem; min-width: 5.4rem; }
+  .page .data-grid th:first-child { width: var(--pinned-width); min-width: var(--pinned-width); }
   .page .data-grid th:nth-child(2) { width: 12.2rem; min-width: 12.2rem; }
   .page .data-grid td:first-child small { display: none; }
   .page .data-grid .table-group .table-sort { font-size: 0.75rem; line-height: 1; }

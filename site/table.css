@@ -9,6 +9,8 @@
 .returns .picker select { width: auto; }
 
 .returns .data-grid {
+  --row-height: 1.85rem;
+  --pinned-width: 168px;
   flex: 1 1 0;
   max-height: 100dvh;
   margin: 0;
@@ -16,15 +18,21 @@
   border-block: 1px solid var(--foreground);
 }
 
+/* The grid scrolls a pressed cell this far in from the edge. If that were more than the headings
+   and the pinned column cover, it would carry the cell out from under the pointer. Stopping a pixel
+   short allows for rounding. */
+.returns .data-grid { scroll-padding: var(--row-height) 0 0 var(--pinned-width); }
+.data-grid :is(tr, td) { scroll-margin: -1px -1px -1px 0; }
+
 .data-grid table { font-size: 0.82rem; font-variant-numeric: tabular-nums; }
-.data-grid :is(th, td) { height: 1.85rem; padding: 0 0.4rem; }
+.data-grid :is(th, td) { height: var(--row-height); padding: 0 0.4rem; }
 .data-grid .numeric { padding-left: 0; }
 .data-grid th { width: var(--width); color: var(--foreground); font-size: 0.72rem; }
 .data-grid th .table-sort { position: relative; font-weight: 700; }
 .data-grid th:last-child { width: 3.25rem; }
 .data-grid th:nth-child(2) { text-align: center; }
 .data-grid td input { height: 1.6rem; min-height: 0; padding: 0; }
-.data-grid .line-cell { align-content: center; min-height: 1.85rem; }
+.data-grid .line-cell { align-content: center; min-height: var(--row-height); }
 .data-grid small { color: var(--muted-foreground); font-size: 0.72rem; }
 
 /* A column widens for a long number, which would read as another if it were cut off. A name or a

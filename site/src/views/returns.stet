@@ -17,7 +17,10 @@ pub view Returns() {
       label="Precincts"
       id="returns-grid"
       class="pin-first"
-      on.mount={take_over_copying(element)}
+      on.mount={
+        take_over_copying(element)
+        drag_only_by_hand(element)
+      }
       on.paste={browse.paste_plainly(event)}
     >
       view cell(line, field) {
@@ -41,6 +44,22 @@ fn take_over_copying(box: HTMLElement) {
       key.stop_propagation()
       browse.copy_block()
     }
+  }, capture: true)
+}
+
+// Where the pointer went down, until it moves.
+var pressed_at: (F64, F64)? = none
+
+// The grid extends its block to any cell that a held pointer enters. A pointer that hasn't moved
+// enters one when the rows move under it, so this keeps that from the grid.
+fn drag_only_by_hand(box: HTMLElement) {
+  box.on_pointerdown(press => @pressed_at = (press.client_x, press.client_y), capture: true)
+  box.on_pointermove(move => {
+    if @pressed_at != (move.client_x, move.client_y) { @pressed_at = none }
+  }, capture: true)
+
+  box.on_pointerenter(entry => {
+    if @pressed_at == (entry.client_x, entry.client_y) { entry.stop_propagation() }
   }, capture: true)
 }
 
