@@ -142,3 +142,53 @@ test "a refused file's votes aren't shown, even from a row whose cells have slip
     expect not tab.texts(css("dialog")).join("").contains(votes)
   }
 }
+
+fn shows_any(tab: BrowserTab, secrets: [Str]) -> Bool {
+  secrets.any(secret => tab.screen().contains(secret))
+}
+
+test "a row with too many or too few cells is withheld, though no column is ignored" {
+  set_time_limit(120s)
+  tab = open_with(update, "Precinct,Scanned\n101,583,31337")
+  expect listing(tab) == ["Row 2"] and not shows_any(tab, ["31337"])
+  expect tab.texts(css(".withheld"))
+    == ["The row isn't shown, since with too many or too few cells, any of them might be votes."]
+  choose_file(tab, "Precinct,Scanned,Unused\n108,583")
+  expect listing(tab) == ["Row 2"] and tab.count(css(".withheld")) == 1
+  tab.click("Cancel")
+  from_menu(tab, new_canvass)
+  choose_file(tab, "Precinct\n1,Grange,A,1,1000,612,5,3,380,615,31337")
+  expect tab.count(css(".withheld")) == 1 and not shows_any(tab, ["31337"])
+}
+
+test "a second table below the returns is withheld" {
+  set_time_limit(120s)
+  text = "Precinct,Scanned,Unused\n108,x,300\n,,\nprecinct,Smith,Jones\n108,31337,28282"
+  tab = open_with(update, text)
+  expect not shows_any(tab, ["Smith", "Jones", "31337", "28282"])
+  expect listing(tab) == [
+    "Row 2, Scanned",
+    "Precinct 108 | Scanned x | Unused 300 [Scanned x]",
+    "Row 4, Precinct",
+    "Row 4, Scanned",
+    "Row 4, Unused",
+    "Row 5, Precinct",
+  ]
+
+  why = "The row isn't shown, since it's at or below a second row of headings, where there might be votes."
+  expect tab.texts(css(".withheld")) == [why, why]
+}
+
+test "a cell that stray quotes have stretched is withheld, but a note of two lines still loads" {
+  set_time_limit(120s)
+  tab = open_with(update, "Precinct,Scanned,Votes\n108,\"583,31337\n109,590\",281")
+  expect listing(tab) == ["Row 2, Scanned"] and not shows_any(tab, ["31337"])
+  expect tab.texts(css(".withheld")) == [
+    "The row isn't shown, since a cell has a line break in it, and stray quotes might have stretched it over votes.",
+  ]
+
+  tab.click("Cancel")
+  from_menu(tab, new_canvass)
+  choose_file(tab, pike_csv.replace("down, ", "down,\n"))
+  expect tab.count(css(".problems")) == 0 and tab.is_visible("4 precincts")
+}
