@@ -15,6 +15,11 @@ pub fn excerpt_of(cells: [Text], headings: [Text?], at_fault: [Size]) -> Excerpt
   claim (result is :withheld) == (cells.size != headings.size and headings.has(none))
   claim if result is :bare(texts) { texts == cells.map(cell => shortened(cell)) }
 
+  // Nothing is shown of a row whose cells may have slipped, or been stretched over others.
+  claim result is :withheld or (cells.size == headings.size and every at in 0..cells.size {
+    headings[at] is none or not (cells[at].has('\n') or cells[at].has('\r'))
+  })
+
   // Each cell that's read is shown, in order, with its own heading and mark.
   claim if result is :headed(shown) {
     shown.size == read_before(headings, headings.size) and every at in 0..cells.size {

@@ -269,3 +269,63 @@ test "nothing in an ignored column changes a refusal, wherever it is and whichev
 
   expect outlines[0].size == 6 and outlines[0] == outlines[1]
 }
+
+// What can be wrong with a row. Only the first two leave its cells safe to show.
+type Mishap = mistyped | long_note | extra_cell | lost_cell | stray_quotes | second_headings
+
+// A row here has one or two problems, so all of five rows' are listed.
+type Mishaps = List<Mishap> where it.size <= 5
+type LineBreak = newline | carriage_return | both
+
+test "however votes get into a file, just the rows that might hold them are withheld" (
+  mishaps: Mishaps,
+  is_update: Bool,
+  has_ignored: Bool,
+  swaps: List<(u8, u8)>,
+  line_break: LineBreak,
+  is_break_last: Bool,
+) {
+  var headings: List<Text> = ["Precinct", "Scanned", "Unused"]
+  if not is_update {
+    headings = heading_row.trim().split(',').list().map(it => Text(it))
+  }
+
+  if has_ignored { headings.push("Mayor") }
+  for (one, other) in swaps {
+    headings.swap(Int(one) % headings.size, Int(other) % headings.size)
+  }
+
+  ending = match line_break {
+    :newline => "\n"
+    :carriage_return => "\r"
+    :both => "\r\n"
+  }
+
+  stretched = "\"583,31337{ending}{if is_break_last { "" } else { "109,590" }}\""
+  var text = headings.join(","), is_second_table = false, expected = List<Text>()
+  for at, mishap in mishaps {
+    if mishap is :second_headings { is_second_table = true }
+
+    var cells = headings.map(heading => Text(match (heading[..], mishap) {
+      ("Precinct", :second_headings) => ["precinct", " PRECINCT", "Precinct "][at % 3]
+      ("Precinct", _) => larkin.sample.precincts[at].name
+      ("Scanned", :stray_quotes) => stretched
+      ("Scanned", _) if is_second_table => "Smith"
+      ("Scanned", _) => "x"
+      ("Mayor", :long_note) => stretched
+      ("Mayor", _) => "31337"
+      else => if is_second_table { "31337" } else { "5" }
+    }))
+
+    if mishap is :extra_cell { cells.push("31337") }
+    if mishap is :lost_cell { _ = cells.pop() }
+    text.add("\n{cells.join(",")}")
+    is_plain = mishap is :mistyped | :long_note and not is_second_table
+    expected.push(if is_plain { "shown" } else { "withheld" })
+  }
+
+  listing = if is_update { refused_update(text) } else { refused_canvass(text) }
+  expect not listing.any(line => ["31337", "Smith", "Mayor"].any(secret => line.contains(secret)))
+  rows = listing.filter(line => line == "withheld" or line.contains("Scanned=x*"))
+  expect rows.map(row => Text(if row == "withheld" { "withheld" } else { "shown" })) == expected
+}
