@@ -53,12 +53,17 @@ Work is saved in the browser. If a save fails, the page says so until one works.
 - A figure is read as if typed, so an empty one is blank.
 - A refusal lists the first ten problems, by spreadsheet row and heading where they have them, and says how many more there are.
 
-**A refusal shows the row that each listed problem names,** for a new canvass and for an update, until she chooses another file.
+**A refusal shows the row that each listed problem names,** for a new canvass and for an update, until she chooses another file, unless that row is withheld.
 
 - Its cells come in the file's order, each with its heading, trimmed and otherwise as written. An empty one reads "(empty)", and one of more than 40 characters shows its first 40 and "…".
 - A row is shown once, after the last of its listed problems. The cell of each of those is marked, by more than color.
-- A row with too many or too few cells has no headings or mark.
 - No row is shown for a repeated heading, a broken quote, or a problem that names no row.
+
+**A refused row is withheld if it might hold votes,** and a sentence in its place says why. Its problems are listed all the same. That's so if any of these is:
+
+- It has too many or too few cells.
+- One of the cells that would be shown has a line break inside it.
+- It's at or below a second row of headings, which is any later row that has the word "Precinct" alone, in any letter case, under Precinct.
 
 **A new canvass replaces the county.**
 
@@ -83,13 +88,18 @@ Work is saved in the browser. If a save fails, the page says so until one works.
 - Hints look for two neighboring digits that were swapped, and for up to three packs of 50. If neighbors mirror each other in only one check, the hint is about unused ballots or check-ins, and not the scanner.
 - A figure is a whole number up to 999,999.
 - A file's cells are separated by commas, and its headings are its first row that isn't empty. A row with too many or too few cells is one problem, and nothing is read past a broken quote.
-- **A refused row is shown without its ignored columns,** since they may hold votes and are never shown. An update ignores all but Precinct and the figures. If a file has an ignored column, a row with too many or too few cells isn't shown at all, since any of its cells might be that column's. A sentence says so in its place. Otherwise a cell is shown whatever it holds, so a count of votes that's put under Scanned, or past the last heading, would be.
+- **A refused row is shown without its ignored columns,** since they may hold votes and are never shown. An update ignores all but Precinct and the figures.
+- A line break at the very start or end of a quoted cell counts as inside it, though trimming would remove it. A second row of headings may have any number of cells.
 - A shown row's headings are spelled as in the problems. Under a repeated heading, both cells are shown, and only the first can be marked.
 - A name's or a cell's characters are counted as they're seen, so an accented letter is one. Groups go from A to Z whatever their case or accents, with "Scanner 9" before "Scanner 10".
 - A new canvass keeps the sort and the grouping. Nothing that another tab meant for the last one touches it: an open form gives way to a notice, and a late Undo or Start over does nothing.
 - An update's news follows other tabs' changes. A choice lapses if one of its conflict's three values changes. The verdict shows once every conflict has its choice.
 - The table strikes out a figure's first report whenever today's differs, even if an update made the change.
 - Downloads are named for the county, as in pike-journal.csv. A name that a spreadsheet would run as a formula gets a ' in them, which stays if that file is loaded.
+
+## Known limits
+
+- The page can't know what's a vote. A refusal still shows votes that are under a heading that's read, in a row that isn't withheld: in a second table whose headings don't have "Precinct" under Precinct, in a row that has lost one cell and gained another, or in a cell that stray quotes have stretched along one line.
 
 ## The rules, and how they're kept
 
@@ -140,13 +150,13 @@ The proofs are about the page's calculations, whenever those finish. Three thing
 
 **Nothing from an ignored column is shown, saved or downloaded.**
 
-- Proved: What's shown of a refused row is the same whatever its ignored cells hold. If the file has an ignored column, no cell is shown from a row with too many or too few.
+- Proved: What's shown of a refused row is the same whatever its ignored cells hold.
+- Proved, given which rows are second headings: A row is withheld just when it's at or below one, has too many or too few cells, or has a line break in a cell that would be shown. A withheld row keeps none of its text. Finding second headings, and the sentence that says why, are only tested.
 - Only tested: That neither the columns' order nor the text in ignored cells changes what's read, and that an ignored column's votes are in no screen, save or download.
-- A cell is ignored only for the heading that it's under. A refusal can show votes that are anywhere else, as in a second table below the returns, or inside a cell that stray quotes have stretched over them.
 
 **The row that's shown is the one that its problem names, and a refused file changes nothing.**
 
-- Proved, given the listed problems: A row comes after the last one that has its number, and after no other. If it has a cell for each heading, each cell that isn't ignored is there, in order and with its heading, and just those with a listed problem are marked.
+- Proved, given the listed problems: A row comes after the last one that has its number, and after no other. Unless it's withheld, each cell that isn't ignored is there, in order and with its heading, and just those with a listed problem are marked.
 - Only tested: That a problem names the right row and heading, and that a cell's text is shown as written, up to 40 characters. Also, that a refused file changes nothing.
 - Only tested: Every other rule about files. Also, that a new canvass waits for a yes, and that nothing from the last one carries over to it.
 
@@ -186,7 +196,7 @@ The page uses Stet's data table and its grid, dialog, toasts, tabs, menus, toolt
 - extra/undo keeps whole copies in memory. The journal is already the history, and outlasts a reload.
 - extra/panes would keep the sidebar beside the table, where a narrow window needs it to be a drawer.
 - The data table's column chooser could hide the unexplained ballots.
-- The data table doesn't draw a refused file's rows. Each stands alone under its problem, some have no headings, and a phone's card would drop those of the rest.
+- The data table doesn't draw a refused file's rows. Each stands alone under its problem, and a phone's card would drop its headings.
 - The grid's own cell editor would empty itself as "blank" was typed.
 - dialog.confirm has no room for the verdict or the journal's download, so a new canvass asks in a dialog of its own.
 - extra/diff_view compares text, and a change here is one number.

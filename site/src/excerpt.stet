@@ -5,20 +5,30 @@ const max_characters = 40
 
 pub data Cell { heading: Text, text: Text, is_at_fault: Bool }
 
-// A row with too many or too few cells is `bare`, since they may be under the wrong headings. It's
-// `withheld` if one of those is an ignored column's.
-pub type Excerpt = headed(List<Cell>) | bare(List<Text>) | withheld
+// Why a row might hold candidates' votes under a heading that's read.
+pub type Doubt = wrong_cell_count | line_break | second_headings
 
-// `headings` has none for each column that's ignored, and `at_fault` has positions in the row.
-pub fn excerpt_of(cells: [Text], headings: [Text?], at_fault: [Size]) -> Excerpt {
-  claim (result is :headed(_)) == (cells.size == headings.size)
-  claim (result is :withheld) == (cells.size != headings.size and headings.has(none))
-  claim if result is :bare(texts) { texts == cells.map(cell => shortened(cell)) }
+pub type Excerpt = headed(List<Cell>) | withheld(Doubt)
 
-  // Nothing is shown of a row whose cells may have slipped, or been stretched over others.
-  claim result is :withheld or (cells.size == headings.size and every at in 0..cells.size {
-    headings[at] is none or not (cells[at].has('\n') or cells[at].has('\r'))
-  })
+// `cells` aren't trimmed yet. `headings` has none for each column that's ignored, and `at_fault`
+// has positions in the row. A second table begins at a second row of headings.
+pub fn excerpt_of(
+  cells: [Text],
+  headings: [Text?],
+  at_fault: [Size],
+  is_in_second_table: Bool,
+) -> Excerpt {
+  // Nothing is shown of a row whose cells may have slipped, or been stretched over others, or be
+  // another table's. Every other row is shown.
+  claim (result is :headed(_))
+    == (not is_in_second_table and cells.size == headings.size and every at in 0..cells.size {
+      headings[at] is none or not (cells[at].has('\n') or cells[at].has('\r'))
+    })
+
+  // The reason that's given is a true one.
+  claim (result is :withheld(:second_headings)) == is_in_second_table
+  claim (result is :withheld(:wrong_cell_count))
+    == (not is_in_second_table and cells.size != headings.size)
 
   // Each cell that's read is shown, in order, with its own heading and mark.
   claim if result is :headed(shown) {
@@ -39,14 +49,13 @@ pub fn excerpt_of(cells: [Text], headings: [Text?], at_fault: [Size]) -> Excerpt
     }
   }
 
-  if cells.size != headings.size {
-    if headings.any(heading => heading is none) { return :withheld }
-    return :bare(cells.map(cell => shortened(cell)))
-  }
+  if is_in_second_table { return :withheld(:second_headings) }
+  if cells.size != headings.size { return :withheld(:wrong_cell_count) }
 
   var shown = List<Cell>()
   for at, cell in cells {
     heading = headings[at] else continue
+    if cell.has('\n') or cell.has('\r') { return :withheld(:line_break) }
     shown.push(Cell { heading, text: shortened(cell), is_at_fault: at_fault.has(at) })
   }
 
@@ -64,16 +73,19 @@ pub proof fn hides_ignored_columns(
   other: [Text],
   headings: [Text?],
   at_fault: [Size],
+  is_in_second_table: Bool,
 ) {
-  require one.size == other.size and headings.has(none)
+  require one.size == other.size
   require if one.size == headings.size {
     every at in 0..one.size { headings[at] is none or one[at] == other[at] }
   }
 
-  claim excerpt_of(one, headings, at_fault) == excerpt_of(other, headings, at_fault)
+  claim excerpt_of(one, headings, at_fault, is_in_second_table)
+    == excerpt_of(other, headings, at_fault, is_in_second_table)
 }
 
 fn shortened(cell: Str) -> Text {
-  start = unicode.first_graphemes(cell, max_characters)
-  if start.size < cell.size { "{start}…" } else { cell }
+  trimmed = unicode.trim(cell)
+  start = unicode.first_graphemes(trimmed, max_characters)
+  if start.size < trimmed.size { "{start}…" } else { trimmed }
 }

@@ -24,6 +24,10 @@ fn Column.heading(self) -> Str {
   }
 }
 
+fn Column.is_headed(self, cell: Str) -> Bool {
+  unicode.equals_no_case(@heading(), unicode.trim(cell))
+}
+
 const name_columns: List<Column> = [:precinct, :place, :style, :scanner]
 const figure_columns: List<Column> = Figure.all.map(figure => Column.figure(figure))
 
@@ -172,7 +176,7 @@ fn read_rows(text: Str?, purpose: Purpose) -> List<Row> {
 
     var cells = Map<Column, Text>()
     for column, position in positions {
-      cell = line.cells[position]
+      cell = unicode.trim(line.cells[position])
       var fault = fault_in(cell, column, purpose)
       if fault is none and column == :precinct {
         first = copy first_listed.get_or_insert(unicode.name_key(cell), line.number)
@@ -214,7 +218,12 @@ fn refusal_of(
   claim every at, excerpt in result.excerpts {
     at < result.listed().size and any line in body {
       result.problems[at].row == line.number
-        and excerpt == excerpt_of(line.cells, headings, marks_in(line, result.listed(), positions))
+        and excerpt == excerpt_of(
+          line.cells,
+          headings,
+          marks_in(line, result.listed(), positions),
+          is_in_second_table(line, body, headings),
+        )
     }
   }
 
@@ -223,10 +232,27 @@ fn refusal_of(
   var excerpts = Map<Size, Excerpt>()
   for at in 0..listed.size {
     line = line_after(at, listed, body) else continue
-    excerpts[at] = excerpt_of(line.cells, headings, marks_in(line, listed, positions))
+    marks = marks_in(line, listed, positions)
+    excerpts[at] = excerpt_of(line.cells, headings, marks, is_in_second_table(line, body, headings))
   }
 
   Refusal { ..refusal, excerpts }
+}
+
+// Whether it's at or below a second row of headings.
+fn is_in_second_table(line: Line, body: [Line], headings: [Text?]) -> Bool {
+  body.any(above => above.number <= line.number and is_second_headings(above, headings))
+}
+
+// A second table needn't be as wide as the first, so this takes a row of any length.
+fn is_second_headings(line: Line, headings: [Text?]) -> Bool {
+  for at in 0..min(line.cells.size, headings.size) {
+    if headings[at] == Column.precinct.heading() and Column.precinct.is_headed(line.cells[at]) {
+      return true
+    }
+  }
+
+  false
 }
 
 fn marks_in(line: Line, listed: [Problem], positions: Map<Column, Size>) -> List<Size> {
@@ -274,7 +300,7 @@ fn required_columns(purpose: Purpose) -> List<Column> {
 fn column_under(heading: Str, purpose: Purpose) -> Column? {
   optional: List<Column> = if purpose is :canvass { [:log] } else { figure_columns }
   wanted = required_columns(purpose) + optional
-  wanted.first_where(it => unicode.equals_no_case(it.heading(), heading))
+  wanted.first_where(it => it.is_headed(heading))
 }
 
 // Where each column that's read is, from left to right.
@@ -300,7 +326,8 @@ fn find_columns(header: Line, purpose: Purpose, edit problems: List<Problem>) ->
   positions
 }
 
-// One of the spreadsheet's rows, with all of its cells.
+// One of the spreadsheet's rows, with all of its cells. They aren't trimmed, since that would hide
+// a line break at either end of one.
 data Line { number: Int, cells: List<Text> }
 
 // Returns the rows that aren't empty, and any problem that kept the rest from being read.
@@ -316,7 +343,7 @@ fn split_lines(text: Str) -> (List<Line>, Problem?) {
     }
 
     if not has_row { return (lines, none) }
-    cells = reader.row.map(cell => Text(unicode.trim(cell)))
-    if cells.any(cell => not cell.is_empty()) { lines.push(Line { number, cells }) }
+    cells = reader.row.map(cell => Text(cell))
+    if cells.any(cell => not unicode.trim(cell).is_empty()) { lines.push(Line { number, cells }) }
   }
 }

@@ -163,8 +163,7 @@ fn outline(refusal: Refusal) -> List<Text> {
     lines.push(match refusal.excerpts.get(at) else continue {
       :headed(cells) =>
         cells.map(it => "{it.heading}={it.text}{if it.is_at_fault { "*" } else { "" }}").join(" ")
-      :bare(cells) => cells.join("|")
-      :withheld => "withheld"
+      :withheld(_) => "withheld"
     })
   }
 
@@ -191,12 +190,33 @@ test "a row is shown without its ignored columns, which for an update are more" 
     == ["Row 2, Scanned", "Scanned=x* Precinct=108"]
 }
 
-test "a row with too many or too few cells is shown bare, unless one might be an ignored column's" {
+test "a row with too many or too few cells is withheld, with or without an ignored column" {
   expect refused_update("Precinct,Scanned\n108,1,000,\n 109")
-    == ["Row 2", "108|1|000|", "Row 3", "109"]
+    == ["Row 2", "withheld", "Row 3", "withheld"]
   ignored = each("Votes", "Log", "")
   expect refused_update("Precinct,Scanned,{ignored}\n108,377\n109,1,000,281")
     == ["Row 2", "withheld", "Row 3", "withheld"]
+}
+
+test "a second row of headings may have any length, and needn't be a problem itself" {
+  expect refused_update("Scanned,Precinct,Unused\nx,101,1\nSmith,Precinct\n31337,101,28282") == [
+    "Row 2, Scanned",
+    "Scanned=x* Precinct=101 Unused=1",
+    "Row 3",
+    "withheld",
+    "Row 4, Precinct",
+    "withheld",
+  ]
+  expect refused_canvass("{with_name("Precinct")}1,Smith,,,31337,,,,,")[2..] == ["withheld"]
+}
+
+test "only the word Precinct, alone and under Precinct, makes a second row of headings" {
+  expect refused_update("Precinct,Scanned,Log\nPrecinct 9,5,Precinct\n108,Precinct,") == [
+    "Row 2, Precinct",
+    "Precinct=Precinct 9* Scanned=5",
+    "Row 3, Scanned",
+    "Precinct=108 Scanned=Precinct*",
+  ]
 }
 
 test "the headings and a row with a broken quote aren't shown, but the rows between them are" {

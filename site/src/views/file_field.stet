@@ -1,7 +1,7 @@
 // Choosing a file of returns, and hearing why it was refused.
 import icons { Icon }
 import uploads
-import ../excerpt { Excerpt }
+import ../excerpt { Doubt, Excerpt }
 import ../returns_file { Refusal }
 
 // `text` is none if the file isn't UTF-8.
@@ -70,13 +70,14 @@ view ShownRow(excerpt: Excerpt) {
         </div>
       }
     </dl>
-    :bare(cells) => <div class="excerpt">
-      for at, text in cells key at { <div><Written text={text}/></div> }
-    </div>
-    :withheld => <p class="withheld">
-      "The row isn't shown, since its cells can't be told from those of a column that's ignored."
-    </p>
+    :withheld(doubt) => <p class="withheld">"The row isn't shown, since {reason_for(doubt)}."</p>
   }
+}
+
+table reason_for(doubt: Doubt) -> Str {
+  :wrong_cell_count => "with too many or too few cells, any of them might be votes"
+  :line_break       => "a cell has a line break in it, and stray quotes might have stretched it over votes"
+  :second_headings  => "it's at or below a second row of headings, where there might be votes"
 }
 
 view Written(text: Str) {

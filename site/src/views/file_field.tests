@@ -76,10 +76,10 @@ test "an update's rows are in its file's order, and nothing can be recorded" {
   expect tab.count(css(".problems, .excerpt")) == 0 and tab.is_enabled("Record")
 }
 
-test "a short row is bare, and a repeated heading or a broken quote shows none" {
+test "a short row is withheld, and a repeated heading or a broken quote shows none" {
   set_time_limit(120s)
   tab = open_with(update, "Precinct,Scanned,Unused\n108,583")
-  expect listing(tab) == ["Row 2", "108 | 583 []"]
+  expect listing(tab) == ["Row 2"] and tab.count(css(".withheld")) == 1
   choose_file(tab, "Precinct,Scanned,Scanned\n108,583,583")
   expect listing(tab) == ["Row 1, Scanned"]
   choose_file(tab, "Precinct,Scanned\n108,\"583")
@@ -153,8 +153,6 @@ test "a row with too many or too few cells is withheld, though no column is igno
   expect listing(tab) == ["Row 2"] and not shows_any(tab, ["31337"])
   expect tab.texts(css(".withheld"))
     == ["The row isn't shown, since with too many or too few cells, any of them might be votes."]
-  choose_file(tab, "Precinct,Scanned,Unused\n108,583")
-  expect listing(tab) == ["Row 2"] and tab.count(css(".withheld")) == 1
   tab.click("Cancel")
   from_menu(tab, new_canvass)
   choose_file(tab, "Precinct\n1,Grange,A,1,1000,612,5,3,380,615,31337")
