@@ -177,3 +177,29 @@ test "each of the three values is labeled wherever the table has no headings" {
   expect news_shown(tab) == ["108 Scanned 538 583 585 Keep mine Take the file's"]
   expect tab.texts(css(".news th"))[2..5] == ["Last received", "Mine", "The file's"]
 }
+
+fn columns_missed(tab: BrowserTab) -> List<Text> {
+  tab.texts(css("dialog p", showing: "no column"))
+}
+
+test "an update names the figures that its file has no column for, news or no news" {
+  set_time_limit(120s)
+  tab = open_tab("/")
+  offer(tab, "Precinct,Scanned,Check ins\n108,538,600")
+  expect tab.is_visible("Nothing new in this file") and not tab.screen().contains("Check ins")
+  expect columns_missed(tab)
+    == ["This file has no column headed Issued, Spoiled, Provisional, Unused or Check-ins."]
+
+  choose_file(tab, "Precinct,Scanned,Check-ins\n108,538,600")
+  expect columns_missed(tab)
+    == ["This file has no column headed Issued, Spoiled, Provisional or Unused."]
+  expect news_shown(tab).size == 1 and forecast(tab) == "825 ballots unexplained"
+
+  choose_file(tab, "Precinct,Scanned\n108,x")
+  expect tab.count(css(".problem")) == 1 and columns_missed(tab).is_empty()
+
+  tab.click("Cancel")
+  from_menu(tab, "Download the returns")
+  offer(tab, tab.downloads()[0].text())
+  expect tab.is_visible("Nothing new in this file") and columns_missed(tab).is_empty()
+}
