@@ -2,6 +2,7 @@ import csv
 import test_tabs { BrowserTab, css, open_tab }
 import ../clerk { cell, correct, give_reason, headline, precincts_shown, saved_books }
 import ../pike { accept_hint, begin_canvass, choose_file, from_menu, open_pike, pike_csv }
+import ../rules/figures { Figure }
 
 with test_tabs
 
@@ -202,4 +203,31 @@ test "an update names the figures that its file has no column for, news or no ne
   from_menu(tab, "Download the returns")
   offer(tab, tab.downloads()[0].text())
   expect tab.is_visible("Nothing new in this file") and columns_missed(tab).is_empty()
+}
+
+test "whichever headings are misspelled, each amended figure is either news or named as missing" {
+  set_time_limit(240s)
+  tab = open_pike()
+  from_menu(tab, "Update from a file…")
+  labels = Figure.all.map(figure => Text(figure.label))
+
+  // Each bit says whether one figure's heading is right. The file has them in reverse order.
+  for bits in 1..64 {
+    right = Figure.all.filter(it => (bits >> Int(it)) % 2 == 1).map(it => Text(it.label))
+    headings =
+      labels.reversed().map(label => if right.has(label) { label } else { "{label} (amended)" })
+    choose_file(tab, "Precinct,{headings.join(",")}\n9,7,7,7,7,7,7")
+    expect news_shown(tab).map(row => Text(row.words().list()[1])) == right
+
+    sentence = columns_missed(tab).join("").replace(" or ", ", ")
+    missing = labels.filter(label => not right.has(label))
+    expect sentence
+      == if missing.is_empty() {
+        ""
+      } else {
+        "This file has no column headed {missing.join(", ")}."
+      }
+
+    expect not tab.has_text(css("dialog"), "(amended)")
+  }
 }
