@@ -73,6 +73,7 @@ Work is saved in the browser. If a save fails, the page says so until one works.
 **An update never blanks a figure, and never overwrites the clerk's own unless she chose that.**
 
 - Its file needs only Precinct and one figure's column, and nothing but those columns is read. It may list just some precincts, but none that isn't in the county.
+- Unless the file is refused, the dialog names the figures that it has no column for, in the table's order, news or no news: "This file has no column headed Unused or Check-ins." A misspelled heading isn't guessed at, and an ignored one is never shown.
 - A figure's *last received* value is from the latest standing update that had news of it, or else the one first reported. A cell is *news* if it isn't blank and differs from that. Other cells change nothing.
 - If today's figure is the last received, or already the file's, the file's is taken. Otherwise it's a conflict, and she must choose "Keep mine" or "Take the file's". Either way the file's becomes the last received, so the same file then has nothing new.
 - Each piece of news labels its three values "Last received", "Mine" and "The file's", on a phone too.
@@ -146,7 +147,7 @@ The proofs are about the page's calculations, whenever those finish. Three thing
 - Proved: A figure changes only to a count that the file has news of. One of her own changes only if she chose "Take the file's" for it, at the value that it has now. Each figure with news becomes the file's, unless she chose "Keep mine".
 - A figure is *her own* only while it differs from its last received. So once an update agrees with her correction, even one from the page's own download, the next can change it with no conflict.
 - Proved: A cell is news just when it isn't blank and differs from the last received, which is worked out from the updates that stand. An update is recorded, as one line, just when the file has news, none of it has changed since she saw it, and she has made a choice for each conflict and nothing else. Straight afterward, the same file has nothing new. What's proved above of Undo and Redo covers updates too.
-- Only tested: That the dialog shows all the news and passes on her choices, and what "Corrected" lists.
+- Only tested: That the dialog shows all the news and passes on her choices, that it names the columns that are missing, and what "Corrected" lists.
 
 **Nothing from an ignored column is shown, saved or downloaded.**
 

@@ -105,19 +105,24 @@ pub fn read_canvass(text: Str?) -> FirstReturns {
   FirstReturns { precincts, reported: rows.map(row => row.figures()) }
 }
 
-// Returns a row for each of the county's precincts, which is blank wherever the file is silent.
-pub fn read_update(text: Str?, county: County) -> List<Figures> {
+// `sent` has a row for each of the county's precincts, which is blank wherever the file is silent.
+// `missing` has the figures that the file has no column for.
+pub data LateReturns { sent: List<Figures>, missing: List<Figure> }
+
+pub fn read_update(text: Str?, county: County) -> LateReturns {
   var row_of = Map<Text, Size>()
   for at, precinct in county.precincts { row_of[unicode.name_key(precinct.name)] = at }
 
+  rows = read_rows(text, :update(Set.of(row_of.keys())))
   var sent = List.filled(county.precincts.size, all_blank)
-  for row in read_rows(text, :update(Set.of(row_of.keys()))) {
+  for row in rows {
     at = row_of.get(unicode.name_key(row.cell(:precinct)))
       else panic("read_rows would have refused it")
     sent[at] = row.figures()
   }
 
-  sent
+  missing = Figure.all.filter(figure => not rows.any(row => row.cells.has(:figure(figure))))
+  LateReturns { sent, missing }
 }
 
 // An update has the keys of the names that it may list.

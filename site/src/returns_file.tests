@@ -134,7 +134,9 @@ fn problems_in_update(text: Str) -> List<Text> {
 
 test "an update may list some precincts and figures, and reads nothing else" {
   text = "Log,precinct,UNUSED,Scanner,Scanned,Scanner,Log\nx,WARD 3-a,blank,,347,,\n,10,0,,,9,"
-  expect read_update(text, pike_county()) == [
+  late = read_update(text, pike_county())
+  expect late.missing == [:issued, :spoiled, :provisional, :check_ins]
+  expect late.sent == [
     all_blank,
     Figures { ..all_blank, unused: 0 },
     all_blank,

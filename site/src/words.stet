@@ -56,6 +56,17 @@ pub fn standing(figures: Figures) -> Text {
   if parts.is_empty() { "balanced" } else { parts.join(", ") }
 }
 
+// As in "Issued, Spoiled or Unused".
+pub fn any_of(figures: [Figure]) -> Text {
+  var text = ""
+  for at, figure in figures {
+    if at > 0 { text.add(if at == figures.size - 1 { " or " } else { ", " }) }
+    text.add(figure.label)
+  }
+
+  text
+}
+
 // As in "14 scanned ballots".
 pub fn amount_of(amount: Int, figure: Figure) -> Text {
   amount.with_noun(figure.unit, "{figure.unit}s")

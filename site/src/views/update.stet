@@ -4,7 +4,7 @@ import ../announce
 import ../desk
 import ../returns_file { Refusal }
 import ../rules/change { Change }
-import ../rules/figures { Figures }
+import ../rules/figures { Figure, Figures }
 import ../rules/ledger { Reason }
 import ../rules/news { Choice, News, Update }
 import ../words
@@ -26,7 +26,7 @@ pub view UpdateDialog(on.close) {
   }
 }
 
-data Delivery { file_name: Text, sent: List<Figures> }
+data Delivery { file_name: Text, sent: List<Figures>, missing: List<Figure> }
 
 // The news follows other tabs' changes. A choice is kept under all three of its conflict's values,
 // so it lapses if one of them changes.
@@ -47,12 +47,12 @@ view UpdateForm(canvass: desk.CanvassId, on.close) {
 
   fn read_file(file: Chosen) {
     (@delivery, @refusal, @choices, @was_overtaken) = (none, none, Map(), false)
-    sent = returns_file.read_update(file.text, desk.county) catch refused {
+    late = returns_file.read_update(file.text, desk.county) catch refused {
       @refusal = refused
       return
     }
 
-    @delivery = Delivery { file_name: file.name, sent }
+    @delivery = Delivery { file_name: file.name, sent: late.sent, missing: late.missing }
   }
 
   fn record(reason: Reason) {
@@ -86,6 +86,11 @@ view UpdateForm(canvass: desk.CanvassId, on.close) {
       <NewsTable found={@found} choices={edit @choices}/>
     } else if @delivery is not none {
       <p class="standfirst" role="status">"Nothing new in this file"</p>
+    }
+    if @delivery is some(file) and not file.missing.is_empty() {
+      <p class="warning" role="status">
+        "This file has no column headed {words.any_of(file.missing)}."
+      </p>
     }
     if @is_ready {
       <Forecast title="After this update" rows={Change.update(@update).applied_to(desk.figures)}/>
