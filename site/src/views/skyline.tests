@@ -1,5 +1,5 @@
-import test_tabs { css, open_tab }
-import ../clerk { correct }
+import test_tabs { BoundingBox, BrowserTab, css, open_tab }
+import ../clerk { cell, correct, headline }
 import ../county/larkin
 
 with test_tabs
@@ -43,4 +43,56 @@ test "the county's totals add up its columns, and a reassignment leaves them alo
   tab.click(css("[data-hint='102'] button", text: "Review…"))
   tab.click("Record")
   expect tab.is_visible("Journal (1)") and tab.texts(css(".county-totals dd")) == totals
+}
+
+fn grown(box: BoundingBox, margin: F64) -> BoundingBox {
+  BoundingBox {
+    x: box.x - margin,
+    y: box.y - margin,
+    width: box.width + 2.0 * margin,
+    height: box.height + 2.0 * margin,
+  }
+}
+
+// Each of the chart's numbers is whole, in the window, and clear of all else that's drawn there. A
+// spike's highlight would reach 2 pixels past it.
+fn expect_legible(tab: BrowserTab, width: Int) {
+  numbers = tab.bounding_boxes(css(".plot b"))
+  others = tab.bounding_boxes(css(".spike")).map(box => grown(box, 1.9))
+    + tab.bounding_boxes(css(".axis span, figcaption span, .county-totals div"))
+  expect not tab.overflows_horizontally(css("html, .plot b"))
+  for number in numbers {
+    expect 0.0 <= number.x and number.x + number.width <= F64(width) and number.height >= 11.0
+    expect numbers.count(other => other.overlaps(grown(number, 1.0))) == 1
+    expect not others.any(other => other.overlaps(number))
+  }
+}
+
+test "the last precinct's number is whole, and the page doesn't scroll sideways" {
+  set_time_limit(120s)
+  tab = open_tab("/")
+  tab.type("Search", "388")
+  correct(tab, 388, "unused", "452")
+  expect headline(tab) == "964 ballots unexplained"
+  for (width, height) in [(390, 844), (1280, 800)] {
+    tab.resize(width, height)
+    expect tab.texts(in_spike(388, "b")) == ["150"]
+    expect_legible(tab, width)
+  }
+}
+
+test "of two numbers that would collide the larger is drawn, and no spike or highlight hides it" {
+  set_time_limit(120s)
+  tab = open_tab("/")
+  correct(tab, 104, "unused", "393")
+  correct(tab, 107, "unused", "477")
+  tab.click(cell(108, "issued"))
+  expect headline(tab) == "1,064 ballots unexplained" and tab.count(in_spike(107, ".ink")) == 1
+  expect tab.texts(in_spike(104, "b")) == ["150"] and tab.texts(in_spike(107, "b")).is_empty()
+  expect_legible(tab, 1280)
+
+  correct(tab, 101, "issued", "999,999")
+  tab.click(cell(108, "issued"))
+  expect tab.texts(css(".plot b")) == ["998,899", "150", "150"]
+  expect_legible(tab, 1280)
 }
