@@ -1,6 +1,8 @@
+import random
 import test_tabs { BoundingBox, BrowserTab, css, open_tab }
 import ../clerk { cell, correct, headline }
 import ../county/larkin
+import ../pike { begin_canvass, heading_row }
 
 with test_tabs
 
@@ -95,4 +97,30 @@ test "of two numbers that would collide the larger is drawn, and no spike or hig
   tab.click(cell(108, "issued"))
   expect tab.texts(css(".plot b")) == ["998,899", "150", "150"]
   expect_legible(tab, 1280)
+}
+
+test "in any county and window, and on paper, the numbers can be read and the largest are there" {
+  set_time_limit(240s)
+  count = each(2, 12, 150)
+  var rng = random.new(u64(count)), text: Text = heading_row, most_over = 0, most_short = 0
+  for number in 1..=count {
+    // Its paper is over and its voters are short, each by up to six digits.
+    over = 51 + rng.below(9 * 10.pow(1 + rng.below(5)))
+    short = 51 + rng.below(9 * 10.pow(1 + rng.below(5)))
+    text.add("{number},Hall {number},A,1,0,0,0,0,{over},{short}\n")
+    (most_over, most_short) = (max(most_over, over), max(most_short, short))
+  }
+
+  tab = open_tab("/")
+  begin_canvass(tab, "Steep County", text)
+  for (width, is_printing) in [
+    (320, false), (390, false), (769, false), (1280, false), (1920, false), (720, true),
+  ] {
+    tab.set_printing(is_printing)
+    tab.resize(width, 900)
+    expect_legible(tab, width)
+    expect tab.count(css(".spike .ink")) == 2 * count
+    expect tab.texts(css(".spike .over b")).has(most_over.with_commas())
+    expect tab.texts(css(".spike .short b")).has(most_short.with_commas())
+  }
 }
