@@ -30,6 +30,11 @@ Work is saved in the browser. If a save fails, the page says so until one works.
 
 **A correction goes to the cell that she clicked.** A click or a double click takes just the cell that was under the pointer when she pressed, however long she holds still. Dragging selects a block.
 
+**A number that's drawn on the chart can be read in full.**
+
+- A spike that's off the scale has its number above the plot for an over, and below it for a short, where no spike or highlight reaches.
+- On each side, the numbers are placed from the largest down, with ties in the county's order, and one is left off if it would touch one that's already placed. So a narrower window has fewer. Every spike stays, and its tooltip has its number.
+
 **Several tabs may edit.** Browsers have no lock on storage, so of two changes that two tabs save within a few milliseconds, one may be lost without a word.
 
 **A save that can't be read is kept.** Its warning stays through changes, reloads and Start over, until the clerk discards it, which asks first. She can download its exact text. Neither touches her new work. Only one is kept: if another save becomes unreadable, the later one takes its place.
@@ -173,6 +178,11 @@ The proofs are about the page's calculations, whenever those finish. Three thing
 - Checked by the compiler: The headline, the chart and the county's totals never read the search, the filters, the sort or the grouping, even through other code. The one exception is the button around each of the chart's spikes, which follows and moves the table's cursor.
 - Only tested: That the button doesn't hide its spike, and that no filter reaches the verdict by changing something else that it reads. The tests compare the words, the totals and every mark on the chart under the search, Show and each of the three column filters, before and after a correction, and under all five at once.
 
+**A number that's drawn on the chart can be read in full.**
+
+- Proved, given the plot's width and a width for each character: Each number is its own precinct's, lies over its spike and within the plot, and is apart from the others on its side. No precinct has more than the largest that's drawn, unless its number is wider than the plot.
+- Only tested: Measuring the plot, that the type fits those widths, which of the smaller numbers are drawn, and that nothing else is drawn across one.
+
 ## The code
 
 | In site/src | |
@@ -182,6 +192,7 @@ The proofs are about the page's calculations, whenever those finish. Three thing
 | returns_file.stet, excerpt.stet | Reading a CSV file, its problems, and what's shown of a refused row |
 | app.stet | The page, with its claims about what may change the saved work |
 | sheet.stet, headings.stet | The table's rows, columns and groups, and the groups' order |
+| spike_numbers.stet | Which of the chart's numbers are drawn, and where |
 | desk.stet | The saved work, and all that follows from it |
 | browse.stet, review.stet, sidebar.stet | What the clerk is looking at, and any change that awaits its reason |
 | views/ | What's drawn. front.stet has the claims that keep filters out of the verdict. |

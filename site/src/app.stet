@@ -1,5 +1,6 @@
 import router
 import widgets/dialog
+import widgets/floating
 import widgets/toasts
 import widgets/tooltips
 import ./commands
@@ -70,7 +71,8 @@ view Page() {
     }
     <dialog.ConfirmDialog/>
     <toasts.ToastList/>
-    <tooltips.Tooltips delay={80ms}/>
+    // The gap keeps a spike's tooltip off the numbers under the chart.
+    <tooltips.Tooltips delay={80ms} placement={floating.Placement { align: :center, gap: 16 }}/>
   </div>
 }
 

@@ -4,12 +4,14 @@ figcaption { display: flex; justify-content: space-between; margin: 0; font-size
 .legend { display: flex; align-items: center; gap: 0.3rem; color: var(--muted-foreground); }
 .legend .shadow { width: 3px; height: 0.7rem; margin-left: 0.6rem; }
 
-.chart { display: flex; gap: 0.4rem; height: clamp(3.5rem, 9.5dvh, 7rem); }
+/* With the figure's gaps, the padding leaves a line for the numbers on each side of the plot. */
+.chart { display: flex; gap: 0.4rem; height: clamp(4rem, 9.5dvh + 0.15rem, 7.15rem); padding-block: 0.4rem; }
 .axis { display: grid; align-content: space-between; margin-block: -0.35rem; line-height: 1; text-align: right; }
 
 .plot {
   position: relative;
   isolation: isolate;
+  container-type: inline-size;
   flex: 1;
   border-block: 1px solid var(--rule);
   background:
@@ -27,9 +29,17 @@ figcaption { display: flex; justify-content: space-between; margin: 0; font-size
 .side { position: absolute; inset-inline: 0; height: 50%; }
 .side > * { position: absolute; left: 0; }
 .side > i { width: 100%; min-height: 2px; }
-.side > b { left: 0.4rem; font-size: 0.7rem; line-height: 1.2; }
-.side.over, .over > b, .short > i { top: 0; }
-.side.short, .short > b, .over > i { bottom: 0; }
+.side.over, .short > i { top: 0; }
+.side.short, .over > i { bottom: 0; }
+
+/* A number stands outside the plot, where no spike or highlight reaches. Paper isn't measured, so
+   if the plot is narrower there, the numbers shrink with it. */
+.side > b { left: 50%; translate: -50%; margin-block: 3px; font-size: min(1em, 1000cqw / var(--room)); line-height: 1; white-space: nowrap; }
+.over > b, .side.over::before { bottom: 100%; }
+.short > b, .side.short::before { top: 100%; }
+
+/* Its own spike reaches out to it, which tells that one from its neighbors. */
+.side:has(> b)::before { content: ""; position: absolute; inset-inline: 0; height: 3px; background: currentColor; }
 
 .ink { background: currentColor; }
 .shadow { background: color-mix(in srgb, var(--foreground) 24%, transparent); }
@@ -38,7 +48,7 @@ figcaption { display: flex; justify-content: space-between; margin: 0; font-size
 .ring { width: 7px; height: 7px; border: 1.5px solid var(--blank); border-radius: 50%; background: var(--background); }
 .spike .ring { position: absolute; top: 50%; left: 50%; translate: -50% -50%; }
 
-.county-totals { display: flex; flex-wrap: wrap; justify-content: space-between; gap: 0 0.8rem; margin: 0.15rem 0 0; font-size: 0.76rem; }
+.county-totals { display: flex; flex-wrap: wrap; justify-content: space-between; gap: 0 0.8rem; margin: 0; font-size: 0.76rem; }
 .county-totals div { display: flex; gap: 0.3rem; }
 dt { margin: 0; color: var(--muted-foreground); font: inherit; }
 dd { margin: 0; font-weight: 700; }

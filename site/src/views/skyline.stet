@@ -1,11 +1,28 @@
 // The whole county on one line, with overs above it and shorts below, and its totals underneath.
+import page
 import ../browse
 import ../desk
 import ../rules/figures { Figure, Figures }
 import ../rules/tally { column_total }
 import ../sidebar
+import ../spike_numbers { Number, numbers_for }
 import ../words
 import ./bars { full_scale, percent_of_scale }
+
+// The plot's width, as spike_numbers counts it. A short window hides the plot but still prints it,
+// so this starts at about a page's width.
+var room: Size = 560
+
+live overs = numbers_for(desk.figures.map(it => it.over()), full_scale, @room)
+live shorts = numbers_for(desk.figures.map(it => it.short()), full_scale, @room)
+
+task follow_width {
+  loop {
+    await next_draw()
+    if measured_room() is some(measured) { @room = measured }
+    await Window.wait_for(["resize"])
+  }
+}
 
 pub view Skyline() {
   <figure>
@@ -21,10 +38,15 @@ pub view Skyline() {
         <span>"0"</span>
         <span class="short">"{full_scale} short"</span>
       </div>
-      <div class="plot">
+      <div class="plot" style.--room={@room}>
         for row, figures in desk.figures key row {
           if figures.is_balanced() and desk.books.reported[row].is_balanced() { continue }
-          <Spike row={row} figures={figures}/>
+          <Spike
+            row={row}
+            figures={figures}
+            over_number={@overs.first_where(it => it.row == row)}
+            short_number={@shorts.first_where(it => it.row == row)}
+          />
         }
       </div>
     </div>
@@ -36,14 +58,25 @@ pub view Skyline() {
   </figure>
 }
 
-view Spike(row: Size, figures: Figures) {
+// A label on the axis is as high as the type's size. There's no answer while the chart is hidden.
+fn measured_room() -> Size? {
+  (plot, label) = (try page.rect(".plot"), try page.rect(".axis span"))
+  if label.height == 0.0 { return none }
+  Size.of(try (plot.width * 10.0 / label.height).floor().to_int())
+}
+
+view Spike(row: Size, figures: Figures, over_number: Number?, short_number: Number?) {
   precinct = desk.county.precincts[row]
   reported = desk.books.reported[row]
   label = "{precinct.name}, {precinct.place}: {words.standing(figures)}"
 
   <SpikeButton row={row} label={label}>
-    <span class="side over"><Column ballots={figures.over()} at_first={reported.over()}/></span>
-    <span class="side short"><Column ballots={figures.short()} at_first={reported.short()}/></span>
+    <span class="side over">
+      <Column ballots={figures.over()} at_first={reported.over()} number={over_number}/>
+    </span>
+    <span class="side short">
+      <Column ballots={figures.short()} at_first={reported.short()} number={short_number}/>
+    </span>
     if figures.has_blank() { <i class="ring"></i> }
   </SpikeButton>
 }
@@ -67,7 +100,7 @@ view SpikeButton(row: Size, label: Str, children: view()) {
   </button>
 }
 
-view Column(ballots: Int, at_first: Int) {
+view Column(ballots: Int, at_first: Int, number: Number?) {
   if at_first > ballots {
     <i class="shadow" style.height="{percent_of_scale(at_first)}%"></i>
   }
@@ -78,5 +111,7 @@ view Column(ballots: Int, at_first: Int) {
       style.height="{percent_of_scale(ballots)}%"
     ></i>
   }
-  if ballots > full_scale { <b>{ballots.with_commas()}</b> }
+  if number is some(placed) {
+    <b style.margin-left="{F64(placed.shift()) / 10.0}em">{placed.ballots.with_commas()}</b>
+  }
 }

@@ -58,11 +58,14 @@ fn grown(box: BoundingBox, margin: F64) -> BoundingBox {
 
 // Each of the chart's numbers is whole, in the window, and clear of all else that's drawn there. A
 // spike's highlight would reach 2 pixels past it.
-fn expect_legible(tab: BrowserTab, width: Int) {
+fn expect_legible(tab: BrowserTab, width: Int, is_printing: Bool = false) {
   numbers = tab.bounding_boxes(css(".plot b"))
   others = tab.bounding_boxes(css(".spike")).map(box => grown(box, 1.9))
     + tab.bounding_boxes(css(".axis span, figcaption span, .county-totals div"))
-  expect not tab.overflows_horizontally(css("html, .plot b"))
+  expect not tab.overflows_horizontally(css(".plot b"))
+
+  // On paper it's the table that's wider than the sheet, and the browser shrinks the page to fit.
+  expect is_printing or not tab.overflows_horizontally(css("html"))
   for number in numbers {
     expect 0.0 <= number.x and number.x + number.width <= F64(width) and number.height >= 11.0
     expect numbers.count(other => other.overlaps(grown(number, 1.0))) == 1
@@ -118,7 +121,7 @@ test "in any county and window, and on paper, the numbers can be read and the la
   ] {
     tab.set_printing(is_printing)
     tab.resize(width, 900)
-    expect_legible(tab, width)
+    expect_legible(tab, width, is_printing: is_printing)
     expect tab.count(css(".spike .ink")) == 2 * count
     expect tab.texts(css(".spike .over b")).has(most_over.with_commas())
     expect tab.texts(css(".spike .short b")).has(most_short.with_commas())
