@@ -11,8 +11,21 @@ import { join } from "node:path";
 
 const mostTimesPlain = 3;
 
-// `rows` counts the halls' headings too.
-const counties = [{ name: "Larkin", rows: 336 }];
+// `figures` gives a precinct's six, from its number.
+function madeUp(name, precincts, perHall, figures) {
+  const lines = Array.from({ length: precincts }, (_, at) =>
+    `P${at + 1},Hall ${Math.floor(at / perHall) + 1},A,${at + 1},${figures(at + 1)}`);
+  const headings = "Precinct,Polling place,Ballot style,Scanner,Issued,Scanned,Spoiled,Provisional,Unused,Check-ins";
+  return { name, rows: precincts + precincts / perHall, csv: [headings, ...lines].join("\n") };
+}
+
+// `rows` counts the halls' headings too. In Crowded, every precinct has a bar and a spike that are
+// off the scale, and there are 4,000 hints.
+const counties = [
+  { name: "Larkin", rows: 336 },
+  madeUp("Crowded", 400, 40, (number) => `1000,${number % 2 ? 700 : 500},5,5,390,605`),
+  madeUp("Large", 2000, 4, (number) => `1000,${number % 10 ? 600 : 601},5,5,390,605`),
+];
 
 function plainTable(rows) {
   const row = (at) => `<tr><td>P${at}</td>${"<td>600</td>".repeat(10)}</tr>`;
@@ -85,6 +98,29 @@ async function openTab(path) {
   return { until, secondsToPrint, close: () => send("Target.disposeBrowserContext", { browserContextId }) };
 }
 
+async function beginCanvass(tab, { name, csv }) {
+  const click = (label) => tab.until(`{
+    const button = [...document.querySelectorAll("button, [role=menuitem]")]
+      .find((it) => (it.ariaLabel ?? it.textContent.trim()) === "${label}" && !it.disabled);
+    button.click();
+    true
+  }`);
+
+  await click("More");
+  await click("New canvass from a file…");
+  await tab.until(`{
+    const [picker, field] = ["[type=file]", "[autocomplete=off]"].map((it) => document.querySelector("dialog input" + it));
+    const chosen = new DataTransfer();
+    chosen.items.add(new File([${JSON.stringify(csv)}], "returns.csv", { type: "text/csv" }));
+    picker.files = chosen.files;
+    field.value = "${name}";
+    picker.dispatchEvent(new Event("change", { bubbles: true }));
+    field.dispatchEvent(new Event("input", { bubbles: true }));
+  }`);
+  await click("Erase the journal and begin");
+  await tab.until(`document.title.includes("${name}") && !document.querySelector("dialog")`);
+}
+
 // A busy machine can slow either print, so the two take turns, and a slow pair is tried again.
 async function isQuick(county) {
   for (let tries = 0; tries < 3; tries++) {
@@ -93,6 +129,7 @@ async function isQuick(county) {
     await plain.close();
 
     const page = await openTab("/");
+    if (county.csv) await beginCanvass(page, county);
     const seconds = await page.secondsToPrint();
     await page.close();
 

@@ -1,0 +1,38 @@
+import test_tabs { BrowserTab, css, open_tab }
+import ../clerk { correct, headline }
+import ../pike { begin_canvass, numbered_csv }
+
+with test_tabs
+
+fn rows(tab: BrowserTab) -> List<Text> { tab.texts(css(".returns tr")) }
+
+test "paper has the rows that the screen has, however they're filtered, sorted, grouped or folded" {
+  set_time_limit(120s)
+  grouping = each("Polling place", "Scanner", "Nothing")
+  tab = open_tab("/")
+  correct(tab, 108, "scanned", "5,830")
+  correct(tab, 103, "unused", "blank")
+  tab.resize(1280, 3000)
+  tab.type("Show", "Unresolved")
+  tab.type("Group by", grouping)
+  tab.click(css("th button", text: "Unexplained"))
+  if grouping == "Polling place" { tab.click(css(".table-group button", text: "Elks Lodge")) }
+
+  (on_screen, verdict) = (rows(tab), tab.texts(css(".front, .footnote mark")))
+  expect on_screen.size >= 40 and on_screen.any(row => row.contains(" 538 5,830 "))
+  tab.set_printing(true)
+  expect rows(tab) == on_screen and tab.texts(css(".front, .footnote mark")) == verdict
+}
+
+test "all of 2,000 precincts print, with the verdict" {
+  set_time_limit(240s)
+  tab = open_tab("/")
+  begin_canvass(tab, "Large County", numbered_csv(2000))
+  tab.set_printing(true)
+  printed = rows(tab)
+  expect headline(tab) == "200 ballots unexplained" and printed.size == 2501
+  expect printed[2496] == "Hall 500 1 1 4,000 2,401 20 20 1,560 2,420"
+  expect printed[2500] == "P2000 Style A · Scanner 2000 1 1 1,000 601 5 5 390 605 +1 +1"
+  expect printed.filter_map(row => row.cut(' ').0.strip_prefix("P")?.to_int())
+    == List.filled_by(2000, at => at + 1)
+}
