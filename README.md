@@ -6,6 +6,7 @@ It's a web page with no server, written in Stet. Stet's pages are experimental, 
 
     stet run --watch    # serves the page, and needs Node 22.15 or later
     stet test           # the page's tests need Chromium
+    stet test --scripts # also times printing
     stet prove
 
 ## Using it
@@ -34,6 +35,8 @@ Work is saved in the browser. If a save fails, the page says so until one works.
 
 - A spike that's off the scale has its number above the plot for an over, and below it for a short, where no spike or highlight reaches.
 - On each side, the numbers are placed from the largest down, with ties in the county's order, and one is left off if it would touch one that's already placed. So a narrower window has fewer. Every spike stays, and its tooltip has its number.
+
+**Printing takes no more than about three times as long as a plain table.** Paper has the verdict, the chart and each of the table's rows, as they're filtered, sorted, grouped and folded. Its bars have no rules or breaks.
 
 **Several tabs may edit.** Browsers have no lock on storage, so of two changes that two tabs save within a few milliseconds, one may be lost without a word.
 
@@ -194,6 +197,7 @@ The proofs are about the page's calculations, whenever those finish. Three thing
 | sheet.stet, headings.stet | The table's rows, columns and groups, and the groups' order |
 | spike_numbers.stet | Which of the chart's numbers are drawn, and where |
 | desk.stet | The saved work, and all that follows from it |
+| printing.stet | Whether the page is being printed |
 | browse.stet, review.stet, sidebar.stet | What the clerk is looking at, and any change that awaits its reason |
 | views/ | What's drawn. front.stet has the claims that keep filters out of the verdict. |
 
@@ -203,12 +207,21 @@ A save of the sample county is tied to its first figures, so after a change to t
 
 With 2,000 precincts, a correction, a sort or an Undo takes about 0.2 s, and under half a second with 10,000 hints. Every mirrored pair in a hall is a hint, so 1,000 overs and 1,000 equal shorts in one hall make a million, and a change then takes 16 s. The browser has room for 2,000 precincts and news of about 60,000 figures, after which the page says that it can't save.
 
+Printing to PDF in headless Chromium takes these times, each the mean of four runs of test/print.mjs. No print dialog or printer was tried.
+
+| County | The page | A plain table of as many rows and columns |
+|-|-|-|
+| Larkin | 1.3 s | 0.6 s |
+| 400 precincts, all off the scale, with 4,000 hints | 1.9 s | 0.7 s |
+| 2,000 precincts, four to a hall, with every tenth 1 over | 8.8 s | 4.6 s |
+
 The page uses Stet's data table and its grid, dialog, toasts, tabs, menus, tooltips, shortcuts, combobox, uploads' file button and icons. It leaves out these:
 
 - extra/undo keeps whole copies in memory. The journal is already the history, and outlasts a reload.
 - extra/panes would keep the sidebar beside the table, where a narrow window needs it to be a drawer.
 - The data table's column chooser could hide the unexplained ballots.
 - The data table doesn't draw a refused file's rows. Each stands alone under its problem, and a phone's card would drop its headings.
+- The grid isn't printed, since it takes about seven times as long as a plain table even without its bars. A plain one with the same rows takes its place.
 - The grid's own cell editor would empty itself as "blank" was typed.
 - dialog.confirm has no room for the verdict or the journal's download, so a new canvass asks in a dialog of its own.
 - extra/diff_view compares text, and a change here is one number.

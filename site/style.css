@@ -2,6 +2,7 @@
 @import "./table.css";
 @import "./sidebar.css";
 @import "./narrow.css";
+@import "./print.css";
 
 @palette { color: #1f5f8b; gray: warm; buttons: ink }
 

@@ -60,7 +60,10 @@ pub fn standing(figures: Figures) -> Text {
 pub fn any_of(figures: [Figure]) -> Text {
   var text = ""
   for at, figure in figures {
-    if at > 0 { text.add(if at == figures.size - 1 { " or " } else { ", " }) }
+    if at > 0 {
+      text.add(if at == figures.size - 1 { " or " } else { ", " })
+    }
+
     text.add(figure.label)
   }
 

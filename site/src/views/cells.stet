@@ -8,7 +8,7 @@ import ../rules/figures { Figure }
 import ../rules/tally { Tally, column_total }
 import ../sheet { Grouping, Line, figure_in }
 import ../words
-import ./bars { Bars }
+import ./bars { Bars, PrintedBars }
 
 pub view LineCell(line: Line, field: Str) {
   if figure_in(field) is some(figure) {
@@ -42,12 +42,50 @@ pub view GroupCell(group: Group, field: Str) {
   }
 }
 
+// Every element adds to the time that printing takes, so on paper most cells hold bare text.
+pub view PrintedLine(line: Line) {
+  tally = Tally.of([line.figures])
+  log_mark = if desk.county.precincts[line.row].log.is_empty() { "" } else { " †" }
+
+  <tr>
+    <td>"{line.name}{log_mark} " <small>{detail_of(line)}</small></td>
+    <PrintedBars tally={tally} remark={remark_on(line)}/>
+    <td class="unexplained" class.quiet={tally.balanced == 1}>{words.unexplained(tally)}</td>
+    for figure in Figure.all {
+      count = line.figures.get(figure)
+      <td>
+        if count is not none and count == desk.books.reported[line.row].get(figure) {
+          {words.count(count)}
+        } else {
+          <FigureCell line={line} figure={figure}/>
+        }
+      </td>
+    }
+    <td>{words.gap(line.paper_gap)}</td>
+    <td>{words.gap(line.voter_gap)}</td>
+  </tr>
+}
+
+pub view PrintedGroup(group: Group) {
+  <tr class="heading">
+    <td>{group.label}</td>
+    <PrintedBars tally={Tally.of(browse.members_of(group.name))}/>
+    for column in browse.table.visible_columns[2..] key column.field {
+      <td><GroupCell group={group} field={column.field}/></td>
+    }
+  </tr>
+}
+
 fn remark_on(line: Line) -> Text {
   if desk.hints_for(line.row).first() is some(hint) { return hint_words.remark(hint, desk.county) }
   if line.figures.has_blank() { "incomplete" } else { "" }
 }
 
 // Beside the name goes whatever the group's heading doesn't already say.
+fn detail_of(line: Line) -> Text {
+  if browse.grouping == :place { "{line.style} · {line.scanner}" } else { line.place }
+}
+
 view Name(line: Line) {
   <div class="precinct-name">
     <b class="precinct-number">{line.name}</b>
@@ -57,9 +95,7 @@ view Name(line: Line) {
       }
     </span>
     " "
-    <small>
-      if browse.grouping == :place { "{line.style} · {line.scanner}" } else { {line.place} }
-    </small>
+    <small>{detail_of(line)}</small>
   </div>
 }
 

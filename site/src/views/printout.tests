@@ -1,5 +1,5 @@
 import test_tabs { BrowserTab, css, open_tab }
-import ../clerk { correct, headline }
+import ../clerk { cell, correct, headline }
 import ../pike { begin_canvass, numbered_csv }
 
 with test_tabs
@@ -35,4 +35,17 @@ test "all of 2,000 precincts print, with the verdict" {
   expect printed[2500] == "P2000 Style A · Scanner 2000 1 1 1,000 601 5 5 390 605 +1 +1"
   expect printed.filter_map(row => row.cut(' ').0.strip_prefix("P")?.to_int())
     == List.filled_by(2000, at => at + 1)
+}
+
+test "after printing, the table is scrolled as it was, and the keys go to the same cell" {
+  set_time_limit(120s)
+  tab = open_tab("/")
+  tab.scroll_by(css("#returns-grid"), 0.0, 3000.0)
+  tab.click(cell(184, "scanned"))
+  before = tab.bounding_box(cell(184, "scanned"))
+  tab.set_printing(true)
+  tab.set_printing(false)
+  expect tab.bounding_box(cell(184, "scanned")) == before
+  tab.press("delete")
+  expect tab.texts(css(".outcome")) == ["Precinct 184 balanced → incomplete"]
 }

@@ -4,9 +4,10 @@ import extra/data_table
 import extra/data_table/grid
 import ../browse
 import ../desk
+import ../printing
 import ../sheet { Grouping, Showing }
 import ../sidebar
-import ./cells { FigureEditor, GroupCell, LineCell }
+import ./cells { FigureEditor, GroupCell, LineCell, PrintedGroup, PrintedLine }
 
 pub view Returns() {
   <section class="returns" aria-label="Returns">
@@ -17,6 +18,7 @@ pub view Returns() {
       label="Precincts"
       id="returns-grid"
       class="pin-first"
+      hidden={printing.is_under_way}
       on.mount={
         take_over_copying(element)
         drag_only_by_hand(element)
@@ -31,8 +33,34 @@ pub view Returns() {
       view editor(editing) { <FigureEditor editing={editing}/> }
       view subtotal(group, field) { <GroupCell group={group} field={field}/> }
     </grid.Grid>
+    if printing.is_under_way { <Printout/> }
     <Footnote/>
   </section>
+}
+
+// The grid's rows, in a plain table. The grid itself takes many times as long to lay out on paper.
+view Printout() {
+  <table class="printout">
+    <thead>
+      <tr>
+        for column in browse.table.visible_columns key column.field {
+          <th colspan={if column.field == "lean" { 2 } else { 1 }}>
+            {column.label}
+          </th>
+        }
+      </tr>
+    </thead>
+    <tbody>
+      for at, line in browse.cursor.lines key at {
+        match line {
+          :heading(place) => <PrintedGroup group={browse.cursor.groups[place]}/>
+          :row(position) => if browse.table.row_at(position) is some(row) {
+            <PrintedLine line={row.record}/>
+          }
+        }
+      }
+    </tbody>
+  </table>
 }
 
 // The grid lets no key that it uses bubble up, so this catches the keys for Copy on their way down.

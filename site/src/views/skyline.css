@@ -11,7 +11,6 @@ figcaption { display: flex; justify-content: space-between; margin: 0; font-size
 .plot {
   position: relative;
   isolation: isolate;
-  container-type: inline-size;
   flex: 1;
   border-block: 1px solid var(--rule);
   background:
@@ -25,6 +24,7 @@ figcaption { display: flex; justify-content: space-between; margin: 0; font-size
 
 /* A spike is too thin to aim at, so it also takes clicks that miss its neighbors. */
 .spike::before { content: ""; position: absolute; inset: 0 -7px; z-index: -1; }
+@media print { .spike::before { content: none; } }
 
 .side { position: absolute; inset-inline: 0; height: 50%; }
 .side > * { position: absolute; left: 0; }
@@ -32,9 +32,8 @@ figcaption { display: flex; justify-content: space-between; margin: 0; font-size
 .side.over, .short > i { top: 0; }
 .side.short, .over > i { bottom: 0; }
 
-/* A number stands outside the plot, where no spike or highlight reaches. Paper isn't measured, so
-   if the plot is narrower there, the numbers shrink with it. */
-.side > b { left: 50%; translate: -50%; margin-block: 3px; font-size: min(1em, 1000cqw / var(--room)); line-height: 1; white-space: nowrap; }
+/* A number stands outside the plot, where no spike or highlight reaches. */
+.side > b { left: 50%; translate: -50%; margin-block: 3px; font-size: inherit; line-height: 1; white-space: nowrap; }
 .over > b, .side.over::before { bottom: 100%; }
 .short > b, .side.short::before { top: 100%; }
 
@@ -43,7 +42,9 @@ figcaption { display: flex; justify-content: space-between; margin: 0; font-size
 
 .ink { background: currentColor; }
 .shadow { background: color-mix(in srgb, var(--foreground) 24%, transparent); }
-.off-scale { mask: linear-gradient(#000 40%, #0000 0 48%, #000 0); }
+
+/* A mask would draw this break too, but is slow to print. */
+.off-scale { clip-path: polygon(0 0, 100% 0, 100% 40%, 0 40%, 0 48%, 100% 48%, 100% 100%, 0 100%); }
 
 .ring { width: 7px; height: 7px; border: 1.5px solid var(--blank); border-radius: 50%; background: var(--background); }
 .spike .ring { position: absolute; top: 50%; left: 50%; translate: -50% -50%; }

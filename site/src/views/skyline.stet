@@ -2,6 +2,7 @@
 import page
 import ../browse
 import ../desk
+import ../printing
 import ../rules/figures { Figure, Figures }
 import ../rules/tally { column_total }
 import ../sidebar
@@ -9,9 +10,11 @@ import ../spike_numbers { Number, numbers_for }
 import ../words
 import ./bars { full_scale, percent_of_scale }
 
-// The plot's width, as spike_numbers counts it. A short window hides the plot but still prints it,
-// so this starts at about a page's width.
-var room: Size = 560
+// The plot's width, as spike_numbers counts it. Paper can't be measured, but there the plot spans
+// the sheet, which the table keeps at least this wide.
+const room_on_paper = 480
+var room_on_screen: Size = 0
+live room = if printing.is_under_way { room_on_paper } else { @room_on_screen }
 
 live overs = numbers_for(desk.figures.map(it => it.over()), full_scale, @room)
 live shorts = numbers_for(desk.figures.map(it => it.short()), full_scale, @room)
@@ -19,7 +22,7 @@ live shorts = numbers_for(desk.figures.map(it => it.short()), full_scale, @room)
 task follow_width {
   loop {
     await next_draw()
-    if measured_room() is some(measured) { @room = measured }
+    if measured_room() is some(measured) { @room_on_screen = measured }
     await Window.wait_for(["resize"])
   }
 }
@@ -38,7 +41,7 @@ pub view Skyline() {
         <span>"0"</span>
         <span class="short">"{full_scale} short"</span>
       </div>
-      <div class="plot" style.--room={@room}>
+      <div class="plot">
         for row, figures in desk.figures key row {
           if figures.is_balanced() and desk.books.reported[row].is_balanced() { continue }
           <Spike
