@@ -109,6 +109,18 @@ Work is saved in the browser. If a save fails, the page says so until one works.
 ## Known limits
 
 - The page can't know what's a vote. A refusal still shows votes that are under a heading that's read, in a row that isn't withheld: in a second table whose headings don't have "Precinct" under Precinct, in a row that has lost one cell and gained another, or in a cell that stray quotes have stretched along one line.
+- A refused row of an update shows only Precinct and the figures, so it lacks its polling place.
+- An old mistake that's sent again undoes a correction, with no conflict, if an update in between agreed with that correction.
+- A tab whose save failed saves nothing more once another tab has saved, and doesn't show that tab's changes. Only a reload helps, which loses its unsaved work.
+- The journal's download has no trace of an update that changed no figure, nor of her choices or reason for it.
+- A new canvass doesn't say if another tab has added to the journal since it was downloaded, so it can erase a change that's in no download.
+- A check that needs a blank has no answer, even where the other figures alone are certainly over.
+- Halls whose names differ only by a doubled space, a no-break space or a curly apostrophe are separate halls, so their mirrored precincts get no hint.
+- A download writes a name such as "007" or "3-4" bare, so a spreadsheet may change it.
+- A copy drops the "≥", so "≥7" is copied as "7".
+- A paste refuses a figure that has both a comma and a space around it, such as " 1,150 ".
+- The journal doesn't print, so paper has the corrections without their reasons. The top of the sidebar prints only after a table of under 20 rows.
+- In a very short window, as at 400% zoom, the table has little or no height.
 
 ## The rules, and how they're kept
 

@@ -1,5 +1,7 @@
 # Reviews
 
+The three bugs below have been mended, and so have the first review's questions 3 and 4. The owner settled the other questions as the page behaves, and README.md has them under "Known limits".
+
 ## 2027-01-08, of 6a191f9
 
 One small bug, in the chart. No wrong total was found, and no work was lost without a warning.

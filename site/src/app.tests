@@ -52,6 +52,7 @@ test "the guide opens and closes" {
   tab = open_tab("/")
   tab.click("Guide")
   expect tab.is_visible("The paper check.")
+  expect tab.has_text(css(".guide"), "undo your correction, unless an update in between sent")
   tab.click("Back to the returns")
   expect not tab.is_visible("The paper check.")
 }

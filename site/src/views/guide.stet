@@ -47,7 +47,8 @@ pub view Guide(on.close) {
       <p>
         <b>"Update from a file"</b>
         " takes in late and amended returns, as one step. It needs only Precinct and one figure's column. "
-        "A cell is news if it isn't blank and differs from the figure last received, so a mistake that's sent again doesn't undo your correction. "
+        "A cell is news if it isn't blank and differs from the figure last received. "
+        "So a mistake that's merely sent again doesn't undo your correction, unless an update in between sent a different count, even one that agreed with you. "
         "Where you and the file have both changed a figure, you choose which stands."
       </p>
       <shortcuts.Sheet commands={commands.all}/>
