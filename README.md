@@ -67,7 +67,7 @@ Work is saved in the browser. If a save fails, the page says so until one works.
 - A row is shown once, after the last of its listed problems. The cell of each of those is marked, by more than color.
 - No row is shown for a repeated heading, a broken quote, or a problem that names no row.
 
-**A refused row is withheld if it might hold votes,** and a sentence in its place says why. Its problems are listed all the same. That's so if any of these is:
+**A refused row is withheld if it might hold votes,** and a sentence in its place says why. Its problems are listed all the same. It might if any of these is so:
 
 - It has too many or too few cells.
 - One of the cells that would be shown has a line break inside it.
@@ -171,8 +171,7 @@ The proofs are about the page's calculations, whenever those finish. Three thing
 
 **Nothing from an ignored column is shown, saved or downloaded.**
 
-- Proved: What's shown of a refused row is the same whatever its ignored cells hold.
-- Proved, given which rows are second headings: A row is withheld just when it's at or below one, has too many or too few cells, or has a line break in a cell that would be shown. A withheld row keeps none of its text. Finding second headings, and the sentence that says why, are only tested.
+- Proved, given which rows are second headings: What's shown of a refused row is the same whatever its ignored cells hold. A row is withheld just when it's at or below one, has too many or too few cells, or has a line break in a cell that would be shown. A withheld row keeps none of its text. Finding second headings, and the sentence that says why, are only tested.
 - Only tested: That neither the columns' order nor the text in ignored cells changes what's read, and that an ignored column's votes are in no screen, save or download.
 
 **The row that's shown is the one that its problem names, and a refused file changes nothing.**
@@ -195,8 +194,12 @@ The proofs are about the page's calculations, whenever those finish. Three thing
 
 **A number that's drawn on the chart can be read in full.**
 
-- Proved, given the plot's width and a width for each character: Each number is its own precinct's, lies over its spike and within the plot, and is apart from the others on its side. No precinct has more than the largest that's drawn, unless its number is wider than the plot.
+- Proved, given the plot's width and a width for each character: Each number is its own precinct's, lies over its spike and within the plot, and is apart from the others on its side. The largest on each side is drawn, unless it's wider than the plot.
 - Only tested: Measuring the plot, that the type fits those widths, which of the smaller numbers are drawn, and that nothing else is drawn across one.
+
+**Every precinct in the table prints.**
+
+- Only tested: That paper has the verdict and the screen's rows, and how long it takes.
 
 ## The code
 
