@@ -212,6 +212,11 @@ test "a second row of headings may have any length, and needn't be a problem its
   expect refused_canvass("{with_name("Precinct")}1,Smith,,,31337,,,,,")[2..] == ["withheld"]
 }
 
+test "an ignored cell that slips under Precinct can make a second row of headings" {
+  expect refused_update("Scanned,Precinct,Note\n108,Precinct\nx,109,")
+    == ["Row 2", "withheld", "Row 3, Scanned", "withheld"]
+}
+
 test "only the word Precinct, alone and under Precinct, makes a second row of headings" {
   expect refused_update("Precinct,Scanned,Log\nPrecinct 9,5,Precinct\n108,Precinct,") == [
     "Row 2, Precinct",
@@ -275,21 +280,35 @@ test "nothing in an ignored column changes a refusal, wherever it is and whichev
   swaps: List<(u8, u8)>,
   lost: u8,
 ) {
-  var outlines = List<List<Text>>()
+  var outlines = List<List<Text>>(), precinct_at = 0, slips_into_headings = false
   for ignored in ["377", votes] {
     var out = csv.Writer.for_programs(',')
     for at, row in csv.rows(pike_csv.replace("488", "48.8").replace("354", "x"), ',') {
       var cells = copy row
       if at > 0 { cells[10] = ignored }
       for (one, other) in swaps { cells.swap(Int(one) % cells.size, Int(other) % cells.size) }
-      if at == 1 { _ = cells.remove(Int(lost) % cells.size) }
+      if at == 0 {
+        precinct_at = cells.find("Precinct") else panic("it's one of Pike's headings")
+      }
+
+      if at == 1 {
+        _ = cells.remove(Int(lost) % cells.size)
+        slips_into_headings =
+          unicode.equals_no_case(unicode.trim(cells.get(precinct_at) else ""), "precinct")
+      }
+
       out.write_row(cells)
     }
 
     outlines.push(refused_canvass(out.take_text()))
   }
 
-  expect outlines[0].size == 6 and outlines[0] == outlines[1]
+  // The one exception shows less: a "Precinct" that slips under Precinct makes a row of headings.
+  all_withheld: List<Text> = [
+    "Row 2", "withheld", "Row 3, Scanned", "withheld", "Row 4, Scanned", "withheld",
+  ]
+  expect outlines[0].size == 6
+  expect outlines[1] == if slips_into_headings { all_withheld } else { outlines[0] }
 }
 
 // What can be wrong with a row. Only the first two leave its cells safe to show.
