@@ -1,10 +1,13 @@
 import json
 import test_tabs { BrowserTab, css, open_tab }
-import ./clerk { Save, correct, give_reason, headline, open_hints, precincts_shown }
+import ./clerk {
+  Save, begin_canvass, correct, give_reason, headline, offer, open_hints, precincts_shown,
+  press_hint, sort_by, update_command,
+}
 import ./county/larkin
 import ./county/mistakes
 import ./county/precincts { first_number, true_figures }
-import ./pike { begin_canvass, choose_file, from_menu, heading_row, numbered_csv }
+import ./pike { heading_row, numbered_csv }
 import ./rules/change { Correction }
 import ./rules/ledger { Entry, Ledger }
 
@@ -69,7 +72,7 @@ test "on a phone, the sidebar is a drawer over the table" {
   expect not tab.overflows_horizontally(css("html")) and not tab.is_visible(css("#sidebar-content"))
   open_hints(tab)
   expect tab.is_visible(css("#sidebar-content"))
-  tab.click(css("[data-hint='151'] button", text: "Show in table"))
+  press_hint(tab, "151", "Show in table")
   expect not tab.is_visible(css("#sidebar-content"))
   correct(tab, 151, "scanned", "506")
   expect headline(tab) == "791 ballots unexplained"
@@ -84,13 +87,12 @@ test "a county of 2,000 precincts can be corrected, sorted and updated throughou
   tab.paste(css("[role=grid]"), "600")
   give_reason(tab, "Recounted")
   expect headline(tab) == "199 ballots unexplained"
-  for _ in 0..2 { tab.click(css("th button", text: "Unexplained")) }
+  for _ in 0..2 { sort_by(tab, "Unexplained") }
   tab.click("Undo")
   tab.scroll_by(css("#returns-grid"), 0.0, -100_000.0)
   expect precincts_shown(tab).starts_with("P10 P9 P11 P12 P20 ")
 
-  from_menu(tab, "Update from a file…")
-  choose_file(tab, numbered_csv(2000).replace(",390,", ",391,"))
+  offer(tab, update_command, numbered_csv(2000).replace(",390,", ",391,"))
   give_reason(tab, "Recounted")
   tab.click("Journal (1)")
   tab.scroll_by(css(".outcomes"), 0.0, 100_000.0)

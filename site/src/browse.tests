@@ -1,7 +1,8 @@
 import test_tabs { BrowserTab, css, open_tab }
 import extra/data_table/clipboard_text
 import ./clerk {
-  cell, correct, group_totals, headline, in_precinct, open_mid_work, precincts_shown, saved_books,
+  cell, correct, fold, group_totals, in_precinct, open_mid_work, precincts_shown, saved_books,
+  sort_by, tick_filter,
 }
 import ./rules/figures { Figure }
 
@@ -35,8 +36,8 @@ test "grouping by scanner or by style gathers small errors" {
 test "sorting brings the largest errors to the top, whichever way they go" {
   tab = open_tab("/")
   tab.type("Group by", "Nothing")
-  tab.click(css("th button", text: "Unexplained"))
-  tab.click(css("th button", text: "Unexplained"))
+  sort_by(tab, "Unexplained")
+  sort_by(tab, "Unexplained")
   expect precincts_shown(tab).starts_with("234 113 288 355 108 322 174 175")
 }
 
@@ -81,8 +82,7 @@ test "no filter alters the verdict, or makes a group look clean" {
   tab.type("Show", "Over")
   expect precincts_shown(tab) == "" and tab.texts(css(".front")) == verdict
   tab.click("Show all")
-  tab.click("Filter by Ballot style")
-  tab.click(css("label", showing: "Style M"))
+  tick_filter(tab, "Ballot style", "Style M")
   expect precincts_shown(tab) == "121 186 253 314 366" and tab.texts(css(".front")) == verdict
 }
 
@@ -100,7 +100,7 @@ test "no filter, sort or grouping touches the books, and nor does undoing a sear
     expect saved_books(tab) == books
   }
 
-  tab.click(css("th button", text: "Unexplained"))
+  sort_by(tab, "Unexplained")
   expect saved_books(tab) == books
   tab.click("Show all")
   expect saved_books(tab) == books
@@ -108,9 +108,7 @@ test "no filter, sort or grouping touches the books, and nor does undoing a sear
 
 test "a filter still applies when Show leaves it nothing" {
   tab = open_tab("/")
-  tab.click("Filter by Polling place")
-  tab.click(css("label", showing: "Armory"))
-  tab.press("escape")
+  tick_filter(tab, "Polling place", "Armory")
   tab.type("Show", "Incomplete")
   expect tab.is_visible("Showing 0 of 288 precincts.")
 }
@@ -118,9 +116,9 @@ test "a filter still applies when Show leaves it nothing" {
 test "the bars sort from the most short to the most over" {
   tab = open_tab("/")
   tab.type("Group by", "Nothing")
-  tab.click(css("th button", showing: "Short"))
+  sort_by(tab, "Short")
   expect precincts_shown(tab).starts_with("113 288 355 108 175 163")
-  tab.click(css("th button", showing: "Short"))
+  sort_by(tab, "Short")
   expect precincts_shown(tab).starts_with("234 322 174 268 379 151")
 }
 
@@ -171,8 +169,8 @@ test "every cell is copied as it's shown, and none as empty, whichever figure is
   for at, figure in Figure.all { correct(tab, 101 + at, figure.name, "") }
   tab.resize(1280, 1400)
   tab.type("Show", "Incomplete")
-  tab.click(css("th button", text: "Scanned"))
-  tab.click(css(".table-group button", text: "Creamery Hall"))
+  sort_by(tab, "Scanned")
+  fold(tab, "Creamery Hall")
 
   numbers = tab.texts(css(".precinct-number"))
   expect numbers.size == 9

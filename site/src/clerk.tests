@@ -1,6 +1,7 @@
 // Steps and questions that the page's tests share.
+import csv
 import json { Json }
-import test_tabs { BrowserTab, css, open_tab }
+import test_tabs { BrowserTab, TestFile, css, open_tab }
 import ./rules/ledger { Ledger }
 
 pub fn cell(number: Int, figure: Str) -> Text { css("[data-cell='{number}-{figure}']") }
@@ -48,7 +49,80 @@ pub fn correct(tab: BrowserTab, number: Int, figure: Str, typed: Str) {
   give_reason(tab, "Recounted")
 }
 
+pub fn sort_by(tab: BrowserTab, column: Str) { tab.click(css("th button", showing: column)) }
+
+pub fn fold(tab: BrowserTab, group: Str) { tab.click(css(".table-group button", text: group)) }
+
+pub fn tick_filter(tab: BrowserTab, column: Str, option: Str) {
+  tab.click("Filter by {column}")
+  tab.click(css(".filters label", showing: option))
+  tab.press("escape")
+}
+
 pub fn open_hints(tab: BrowserTab) { tab.click(css("[role=tab]", showing: "Hints")) }
+
+pub fn open_journal(tab: BrowserTab) { tab.click(css("[role=tab]", showing: "Journal")) }
+
+pub fn hint_button(precinct: Str, label: Str) -> Text {
+  css("[data-hint='{precinct}'] button", text: label)
+}
+
+pub fn press_hint(tab: BrowserTab, precinct: Str, label: Str) {
+  tab.click(hint_button(precinct, label))
+}
+
+pub fn accept_hint(tab: BrowserTab, precinct: Str) {
+  press_hint(tab, precinct, "Review…")
+  tab.click("Record")
+}
+
+pub fn from_menu(tab: BrowserTab, command: Str) {
+  tab.click("More")
+  tab.click(command)
+}
+
+pub fn confirm_start_over(tab: BrowserTab) {
+  from_menu(tab, "Start over…")
+  tab.click("Erase the journal")
+}
+
+pub fn download(tab: BrowserTab, command: Str) -> TestFile {
+  earlier = tab.downloads().size
+  from_menu(tab, command)
+  tab.downloads()[earlier]
+}
+
+// The file's rows, whichever of their cells the writer chose to quote.
+pub fn download_rows(tab: BrowserTab, command: Str) -> List<List<Text>> {
+  csv.rows(download(tab, command).text(), ',')
+}
+
+// The rows below its headings, with each time cut to the minute.
+pub fn journal_download(tab: BrowserTab) -> List<Text> {
+  rows = download_rows(tab, "Download the journal")
+  expect rows[0].join(",") == "Entry,Time,Kind,Precinct,Figure,From,To,Reason"
+  rows[1..].map(cells => "{cells[0]},{cells[1].first_bytes(16)},{cells[2..].join(",")}")
+}
+
+pub const canvass_command = "New canvass from a file…"
+pub const update_command = "Update from a file…"
+
+pub fn choose_file(tab: BrowserTab, contents: [u8]) {
+  tab.add_file("pike.csv", "text/csv", contents)
+  tab.type(css("input[type=file]"), "pike.csv")
+}
+
+// Opens one of those two dialogs, and gives it a file.
+pub fn offer(tab: BrowserTab, command: Str, contents: [u8]) {
+  from_menu(tab, command)
+  choose_file(tab, contents)
+}
+
+pub fn begin_canvass(tab: BrowserTab, name: Str, contents: [u8]) {
+  offer(tab, canvass_command, contents)
+  tab.type("County's name", name)
+  tab.click("Erase the journal and begin")
+}
 
 // One correction stands and another is undone, so a stray undo or redo would show.
 pub fn open_mid_work() -> BrowserTab {

@@ -1,21 +1,16 @@
-import csv
-import test_tabs { BrowserTab, css, open_tab, wait }
-import ./clerk { correct, enter, give_reason, headline, saved_books }
+import test_tabs { css, open_tab, wait }
+import ./clerk {
+  confirm_start_over, correct, download_rows, enter, from_menu, give_reason, headline,
+  journal_download, press_hint, saved_books,
+}
 
 with test_tabs
-
-// The file's rows, whichever of their cells the writer chose to quote.
-fn downloaded(tab: BrowserTab) -> List<Text> {
-  csv.rows(tab.downloads()[0].text(), ',').map(cells => cells.join(","))
-}
 
 test "the returns download has every precinct, however the table is filtered" {
   tab = open_tab("/")
   correct(tab, 108, "scanned", "580")
   tab.type("Search", "Armory")
-  tab.click("More")
-  tab.click("Download the returns")
-  lines = downloaded(tab)
+  lines = download_rows(tab, "Download the returns").map(cells => cells.join(","))
   expect lines.size == 289 and lines[0].split(',').list().size == 18
   expect lines[5]
     == "105,Alder Creek School,A,01A,incomplete,?,700,473,blank,2,212,475,700,473,blank,2,212,475"
@@ -24,29 +19,24 @@ test "the returns download has every precinct, however the table is filtered" {
 
 test "the journal download has both sides of a move, and no reason runs as a formula" {
   tab = open_tab("/")
-  tab.click(css("[data-hint='102'] button", text: "Review…"))
+  press_hint(tab, "102", "Review…")
   give_reason(tab, "Wrong bin")
   enter(tab, 102, "scanned", "800")
   give_reason(tab, "=802-2")
-  tab.click("More")
-  tab.click("Download the journal")
-  lines = downloaded(tab)
-  expect lines.map(line => line.cut(',').0)[1..] == ["1", "1", "2"]
-  expect lines[1].ends_with("Reassignment,102,Scanned,816,802,Wrong bin")
-  expect lines[2].ends_with("Reassignment,103,Scanned,666,680,Wrong bin")
-  expect lines[3].ends_with("Correction,102,Scanned,802,800,'=802-2")
+  lines = journal_download(tab)
+  expect lines.map(line => line.cut(',').0) == ["1", "1", "2"]
+  expect lines[0].ends_with("Reassignment,102,Scanned,816,802,Wrong bin")
+  expect lines[1].ends_with("Reassignment,103,Scanned,666,680,Wrong bin")
+  expect lines[2].ends_with("Correction,102,Scanned,802,800,'=802-2")
 }
 
 test "starting over asks first" {
   tab = open_tab("/")
   correct(tab, 108, "scanned", "583")
-  tab.click("More")
-  tab.click("Start over…")
+  from_menu(tab, "Start over…")
   tab.click("Cancel")
   expect headline(tab) == "769 ballots unexplained"
-  tab.click("More")
-  tab.click("Start over…")
-  tab.click("Erase the journal")
+  confirm_start_over(tab)
   expect headline(tab) == "814 ballots unexplained" and tab.is_disabled("Undo")
 }
 

@@ -1,5 +1,7 @@
 import test_tabs { BrowserTab, css, open_tab }
-import ./clerk { cell, correct, enter, give_reason, headline, open_hints, open_mid_work }
+import ./clerk {
+  cell, confirm_start_over, correct, enter, give_reason, headline, open_mid_work, press_hint,
+}
 
 with test_tabs
 
@@ -47,7 +49,7 @@ fn perform(tab: BrowserTab, deed: Deed) {
     :undo => tab.click("Undo")
     :redo => tab.click("Redo")
     :set_aside => tab.click("Set aside")
-    :start_over => for label in ["More", "Start over…", "Erase the journal"] { tab.click(label) }
+    :start_over => confirm_start_over(tab)
   }
 }
 
@@ -161,7 +163,7 @@ test "however many saves become unreadable, it's the latest that's offered" {
   for text in "a b c d e f g h i j k a".words() {
     tab.store(:unsent, "canvass", text)
     tab.reload()
-    tab.click(css("[data-hint='102'] button", text: "Set aside"))
+    press_hint(tab, "102", "Set aside")
     expect unread_download(tab) == text
   }
 

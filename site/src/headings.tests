@@ -1,9 +1,7 @@
 import test_tabs { BrowserTab, css, open_tab }
-import ./clerk { correct, named_totals, precincts_shown, read_through }
+import ./clerk { correct, fold, named_totals, precincts_shown, read_through, sort_by }
 
 with test_tabs
-
-fn sort_by(tab: BrowserTab, column: Str) { tab.click(css("th button", showing: column)) }
 
 fn all_totals(tab: BrowserTab) -> Text { read_through(tab, () => named_totals(tab)).join(", ") }
 
@@ -53,7 +51,7 @@ test "the groups go by name unless Unexplained is the first sort" {
 test "a correction moves its group, and a folded group stays folded as it moves" {
   tab = open_tab("/")
   for _ in 0..2 { sort_by(tab, "Unexplained") }
-  tab.click(css(".table-group button", text: "Elks Lodge"))
+  fold(tab, "Elks Lodge")
   correct(tab, 234, "unused", "295")
   expect named_totals(tab)[..3] == ["Elks Lodge: 76", "Ironworkers Hall: 70", "Millrace Museum: 62"]
   expect precincts_shown(tab).starts_with("234 ")

@@ -1,5 +1,6 @@
-// Files of returns that the tests share, and the steps that load them.
-import test_tabs { BrowserTab, css, open_tab }
+// Files of returns that the tests share.
+import test_tabs { BrowserTab, open_tab }
+import ./clerk { begin_canvass }
 
 pub const pike_csv = """
   Precinct,Polling place,Ballot style,Scanner,Issued,Scanned,Spoiled,Provisional,Unused,Check-ins,Votes for mayor,Log
@@ -23,30 +24,8 @@ pub fn numbered_csv(count: Int) -> Text {
   text
 }
 
-pub fn from_menu(tab: BrowserTab, command: Str) {
-  tab.click("More")
-  tab.click(command)
-}
-
-pub fn choose_file(tab: BrowserTab, contents: [u8]) {
-  tab.add_file("pike.csv", "text/csv", contents)
-  tab.type(css("input[type=file]"), "pike.csv")
-}
-
-pub fn begin_canvass(tab: BrowserTab, name: Str, contents: [u8]) {
-  from_menu(tab, "New canvass from a file…")
-  choose_file(tab, contents)
-  tab.type("County's name", name)
-  tab.click("Erase the journal and begin")
-}
-
 pub fn open_pike() -> BrowserTab {
   tab = open_tab("/")
   begin_canvass(tab, "Pike County", pike_csv)
   tab
-}
-
-pub fn accept_hint(tab: BrowserTab, precinct: Str) {
-  tab.click(css("[data-hint='{precinct}'] button", text: "Review…"))
-  tab.click("Record")
 }

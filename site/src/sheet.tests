@@ -1,7 +1,9 @@
 import test_tabs { css, open_tab }
-import ./clerk { correct, headline, named_totals, precincts_shown, read_through }
+import ./clerk {
+  begin_canvass, correct, headline, named_totals, precincts_shown, read_through, sort_by,
+}
 import ./county/larkin
-import ./pike { begin_canvass, heading_row, open_pike }
+import ./pike { heading_row, open_pike }
 
 with test_tabs
 
@@ -87,7 +89,7 @@ test "the chart and Precinct go by the file's order, and a name is found and cop
   tab = open_pike()
   tab.type("Group by", "Nothing")
   expect precincts_shown(tab) == "9 10 007 Ward 3-A"
-  tab.click(css("th button", text: "Precinct"))
+  sort_by(tab, "Precinct")
   expect precincts_shown(tab) == "Ward 3-A 007 10 9"
   lefts = ["9", "10", "007", "Ward 3-A"].map(
     name => tab.bounding_box(css(".spike[aria-label^='{name},']")).x

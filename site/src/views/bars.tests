@@ -1,6 +1,6 @@
 import test_tabs { BoundingBox, css, open_tab }
-import ../clerk { cell, correct, give_reason, in_precinct }
-import ../pike { begin_canvass, pike_csv }
+import ../clerk { begin_canvass, cell, correct, give_reason, in_precinct }
+import ../pike { pike_csv }
 
 with test_tabs
 

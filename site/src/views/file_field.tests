@@ -1,6 +1,6 @@
 import test_tabs { BrowserTab, css, open_tab }
-import ../clerk { headline }
-import ../pike { choose_file, from_menu, pike_csv }
+import ../clerk { canvass_command, choose_file, headline, offer, update_command }
+import ../pike { pike_csv }
 
 with test_tabs
 
@@ -11,16 +11,6 @@ const elm_csv = """
 
   3,Library,B,,600,354,2,1,243,lots,
   """
-
-const new_canvass = "New canvass from a file…"
-const update = "Update from a file…"
-
-fn open_with(command: Str, text: Str) -> BrowserTab {
-  tab = open_tab("/")
-  from_menu(tab, command)
-  choose_file(tab, text)
-  tab
-}
 
 // Each problem's place, and after it any row that's shown, with its marked cells.
 fn listing(tab: BrowserTab) -> List<Text> {
@@ -38,7 +28,8 @@ fn listing(tab: BrowserTab) -> List<Text> {
 
 test "a row is shown once, after its last problem, and a refused file changes nothing" {
   set_time_limit(120s)
-  tab = open_with(new_canvass, elm_csv)
+  tab = open_tab("/")
+  offer(tab, canvass_command, elm_csv)
   expect listing(tab) == [
     "Row 3, Scanned",
     "Precinct 2 | Polling place grange | Ballot style A | Scanner 2 | Issued 800 | Scanned 48.8 | Spoiled 4 | Provisional 0 | Unused 308 | Check-ins 488 | Log Jam, noon to one [Scanned 48.8]",
@@ -53,7 +44,8 @@ test "a row is shown once, after its last problem, and a refused file changes no
 
 test "the rows go away when another file is chosen" {
   set_time_limit(120s)
-  tab = open_with(new_canvass, elm_csv)
+  tab = open_tab("/")
+  offer(tab, canvass_command, elm_csv)
   expect tab.count(css(".excerpt")) == 2
   choose_file(tab, elm_csv.replace("48.8", "488").replace("B,,", "B,3,").replace("lots", "355"))
   expect tab.count(css(".problems, .excerpt")) == 0
@@ -63,7 +55,8 @@ test "the rows go away when another file is chosen" {
 
 test "an update's rows are in its file's order, and nothing can be recorded" {
   set_time_limit(120s)
-  tab = open_with(update, "Scanned,Precinct\n583,108\n 666 ,1O3\n590,108")
+  tab = open_tab("/")
+  offer(tab, update_command, "Scanned,Precinct\n583,108\n 666 ,1O3\n590,108")
   expect listing(tab) == [
     "Row 3, Precinct",
     "Scanned 666 | Precinct 1O3 [Precinct 1O3]",
@@ -78,7 +71,8 @@ test "an update's rows are in its file's order, and nothing can be recorded" {
 
 test "a short row is withheld, and a repeated heading or a broken quote shows none" {
   set_time_limit(120s)
-  tab = open_with(update, "Precinct,Scanned,Unused\n108,583")
+  tab = open_tab("/")
+  offer(tab, update_command, "Precinct,Scanned,Unused\n108,583")
   expect listing(tab) == ["Row 2"] and tab.count(css(".withheld")) == 1
   choose_file(tab, "Precinct,Scanned,Scanned\n108,583,583")
   expect listing(tab) == ["Row 1, Scanned"]
@@ -90,7 +84,8 @@ test "only the ten problems that are listed have their cells marked" {
   set_time_limit(120s)
   var text = "Precinct,Scanned,Unused\n101,x,404"
   for number in 102..=107 { text.add("\n{number},x,y") }
-  tab = open_with(update, text)
+  tab = open_tab("/")
+  offer(tab, update_command, text)
   shown = listing(tab)
   expect tab.count(css(".problem")) == 10 and tab.is_visible("And 3 more.")
   expect shown.filter(line => line.starts_with("Precinct")) == [
@@ -107,7 +102,8 @@ const awkward = "Precinct,Scanned\n108,<b>583</b>\n109,{"9".repeat(50)}"
 
 test "a cell is shown as text, and a long one is cut short" {
   set_time_limit(120s)
-  tab = open_with(update, awkward)
+  tab = open_tab("/")
+  offer(tab, update_command, awkward)
   expect tab.texts(css(".excerpt mark")) == ["<b>583</b>", "{"9".repeat(40)}…"]
 }
 
@@ -117,14 +113,13 @@ test "the rows fit a phone, and Cancel can be reached" {
   tab = open_tab("/")
   tab.resize(390, 800)
   files: List<(Text, Text)> = [
-    (new_canvass, elm_csv),
-    (update, awkward),
-    (update, "Precinct,Scanned{"\n{wide},{wide}\n{wide}".repeat(5)}"),
+    (canvass_command, elm_csv),
+    (update_command, awkward),
+    (update_command, "Precinct,Scanned{"\n{wide},{wide}\n{wide}".repeat(5)}"),
   ]
 
   for (command, text) in files {
-    from_menu(tab, command)
-    choose_file(tab, text)
+    offer(tab, command, text)
     expect tab.count(css(".excerpt")) >= 2
     expect not tab.overflows_horizontally(css("html, dialog, .problems, .excerpt, .excerpt > *"))
     expect tab.bounding_boxes(css(".excerpt > *")).all(box => box.x + box.width <= 390.0)
@@ -136,7 +131,8 @@ test "the rows fit a phone, and Cancel can be reached" {
 test "a refused file's votes aren't shown, even from a row whose cells have slipped" {
   set_time_limit(120s)
   text = pike_csv.replace("603,", "").replace("488", "48.8").replace("354", "3,54")
-  tab = open_with(each(new_canvass, update), text)
+  tab = open_tab("/")
+  offer(tab, each(canvass_command, update_command), text)
   expect tab.count(css(".withheld")) == 2 and tab.texts(css(".excerpt mark")).has("48.8")
   for votes in ["377", "281", "173", "mayor"] {
     expect not tab.texts(css("dialog")).join("").contains(votes)
@@ -149,20 +145,21 @@ fn shows_any(tab: BrowserTab, secrets: [Str]) -> Bool {
 
 test "a row with too many or too few cells is withheld, though no column is ignored" {
   set_time_limit(120s)
-  tab = open_with(update, "Precinct,Scanned\n101,583,31337")
+  tab = open_tab("/")
+  offer(tab, update_command, "Precinct,Scanned\n101,583,31337")
   expect listing(tab) == ["Row 2"] and not shows_any(tab, ["31337"])
   expect tab.texts(css(".withheld"))
     == ["The row isn't shown, since with too many or too few cells, any of them might be votes."]
   tab.click("Cancel")
-  from_menu(tab, new_canvass)
-  choose_file(tab, "Precinct\n1,Grange,A,1,1000,612,5,3,380,615,31337")
+  offer(tab, canvass_command, "Precinct\n1,Grange,A,1,1000,612,5,3,380,615,31337")
   expect tab.count(css(".withheld")) == 1 and not shows_any(tab, ["31337"])
 }
 
 test "a second table below the returns is withheld" {
   set_time_limit(120s)
   text = "Precinct,Scanned,Unused\n108,x,300\n,,\nprecinct,Smith,Jones\n108,31337,28282"
-  tab = open_with(update, text)
+  tab = open_tab("/")
+  offer(tab, update_command, text)
   expect not shows_any(tab, ["Smith", "Jones", "31337", "28282"])
   expect listing(tab) == [
     "Row 2, Scanned",
@@ -179,14 +176,14 @@ test "a second table below the returns is withheld" {
 
 test "a cell that stray quotes have stretched is withheld, but a note of two lines still loads" {
   set_time_limit(120s)
-  tab = open_with(update, "Precinct,Scanned,Votes\n108,\"583,31337\n109,590\",281")
+  tab = open_tab("/")
+  offer(tab, update_command, "Precinct,Scanned,Votes\n108,\"583,31337\n109,590\",281")
   expect listing(tab) == ["Row 2, Scanned"] and not shows_any(tab, ["31337"])
   expect tab.texts(css(".withheld")) == [
     "The row isn't shown, since a cell has a line break in it, and stray quotes might have stretched it over votes.",
   ]
 
   tab.click("Cancel")
-  from_menu(tab, new_canvass)
-  choose_file(tab, pike_csv.replace("down, ", "down,\n"))
+  offer(tab, canvass_command, pike_csv.replace("down, ", "down,\n"))
   expect tab.count(css(".problems")) == 0 and tab.is_visible("4 precincts")
 }

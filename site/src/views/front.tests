@@ -1,5 +1,5 @@
 import test_tabs { BoundingBox, BrowserTab, css, open_tab }
-import ../clerk { cell, correct, give_reason, headline, in_precinct, precincts_shown }
+import ../clerk { cell, correct, give_reason, headline, in_precinct, precincts_shown, tick_filter }
 import ../rules/figures { Figure }
 
 with test_tabs
@@ -17,16 +17,10 @@ fn apply(tab: BrowserTab, filter: Filter) {
   match filter {
     :search => tab.type("Search", "108")
     :show => tab.type("Show", "Short")
-    :place => tick(tab, "Polling place", "Armory")
-    :style => tick(tab, "Ballot style", "Style A")
-    :scanner => tick(tab, "Scanner", "Scanner 02B")
+    :place => tick_filter(tab, "Polling place", "Armory")
+    :style => tick_filter(tab, "Ballot style", "Style A")
+    :scanner => tick_filter(tab, "Scanner", "Scanner 02B")
   }
-}
-
-fn tick(tab: BrowserTab, column: Str, option: Str) {
-  tab.click("Filter by {column}")
-  tab.click(css(".filters label", showing: option))
-  tab.press("escape")
 }
 
 // The verdict's words and totals, and the place and size of every mark on its chart.

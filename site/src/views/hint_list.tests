@@ -1,11 +1,10 @@
 import test_tabs { BrowserTab, css, open_tab }
-import ../clerk { cell, correct, headline, in_precinct, open_hints, open_mid_work, saved_books }
+import ../clerk {
+  accept_hint, cell, correct, headline, hint_button, in_precinct, open_hints, open_mid_work,
+  press_hint, saved_books,
+}
 
 with test_tabs
-
-fn press(tab: BrowserTab, number: Int, button: Str) {
-  tab.click(css("[data-hint='{number}'] button", text: button))
-}
 
 fn evidence(tab: BrowserTab, number: Int) -> List<Text> {
   tab.texts(css("[data-hint='{number}'] .evidence"))
@@ -28,10 +27,10 @@ test "each kind of hint gives its evidence" {
 
 test "a hint changes nothing until it's recorded" {
   tab = open_tab("/")
-  press(tab, 102, "Review…")
+  press_hint(tab, "102", "Review…")
   tab.click("Cancel")
   expect headline(tab) == "814 ballots unexplained" and tab.stored(:unsent, "canvass") is none
-  press(tab, 102, "Review…")
+  press_hint(tab, "102", "Review…")
   expect tab.value("Reason") == "Ballots went into the wrong scanner"
   tab.click("Record")
   expect tab.texts(cell(102, "scanned")) + tab.texts(cell(103, "scanned")) == ["802", "680"]
@@ -40,7 +39,7 @@ test "a hint changes nothing until it's recorded" {
 
 test "setting a hint aside explains nothing, and it can be brought back" {
   tab = open_tab("/")
-  press(tab, 102, "Set aside")
+  press_hint(tab, "102", "Set aside")
   tab.reload()
   expect evidence(tab, 102).is_empty() and headline(tab) == "814 ballots unexplained"
   tab.click("Bring back 1 hint")
@@ -53,13 +52,13 @@ test "no hint's button touches the books, even with something to undo and to red
   books = saved_books(tab)
   for button in ["Show in table", "Set aside"] {
     open_hints(tab)
-    press(tab, 102, button)
+    press_hint(tab, "102", button)
     expect saved_books(tab) == books
   }
 
   tab.click("Bring back 1 hint")
   expect saved_books(tab) == books
-  press(tab, 102, "Review…")
+  press_hint(tab, "102", "Review…")
   tab.click("Recounted")
   expect saved_books(tab) == books and headline(tab) == "769 ballots unexplained"
   tab.click("Cancel")
@@ -68,7 +67,7 @@ test "no hint's button touches the books, even with something to undo and to red
 
 test "a double click doesn't also set aside the hint that moves up" {
   tab = open_tab("/")
-  tab.double_click(css("[data-hint='102'] button", text: "Set aside"))
+  tab.double_click(hint_button("102", "Set aside"))
   expect tab.is_visible("Bring back 1 hint")
 }
 
@@ -90,7 +89,7 @@ test "Show in table gets past a search and a folded group" {
   tab.type("Search", "344")
   tab.click(css(".table-group button"))
   tab.type("Search", "Armory")
-  press(tab, 344, "Show in table")
+  press_hint(tab, "344", "Show in table")
   expect tab.texts(css(".is-current .precinct-number")) == ["344"]
   expect tab.bounding_box(in_precinct(344, ".bars")).overlaps(tab.bounding_box(css(".data-grid")))
 }
@@ -98,8 +97,8 @@ test "Show in table gets past a search and a folded group" {
 test "a hint that's under review in two tabs moves its ballots once" {
   set_time_limit(120s)
   (first, second) = (open_tab("/"), open_tab("/"))
-  press(first, 102, "Review…")
-  press(second, 102, "Review…")
+  press_hint(first, "102", "Review…")
+  press_hint(second, "102", "Review…")
   first.click("Record")
   second.press_in("Reason", "enter")
   expect second.texts(cell(102, "scanned")) + second.texts(cell(103, "scanned")) == ["802", "680"]
@@ -109,7 +108,7 @@ test "a hint that's under review in two tabs moves its ballots once" {
 test "a hint can't be recorded once another tab has explained its precinct some other way" {
   set_time_limit(120s)
   (first, second) = (open_tab("/"), open_tab("/"))
-  press(first, 113, "Review…")
+  press_hint(first, "113", "Review…")
   correct(second, 113, "issued", "1200")
   first.press_in("Reason", "enter")
   expect headline(first) == "764 ballots unexplained"
@@ -118,11 +117,10 @@ test "a hint can't be recorded once another tab has explained its precinct some 
 
 test "a tab that slept through a hint's being recorded can't record it again" {
   tab = open_tab("/")
-  press(tab, 102, "Review…")
-  tab.click("Record")
+  accept_hint(tab, "102")
   recorded = tab.stored(:unsent, "canvass") else panic("it was just saved")
   tab.click("Undo")
-  press(tab, 102, "Review…")
+  press_hint(tab, "102", "Review…")
   tab.store(:unsent, "canvass", recorded, is_heard: false)
   tab.click("Record")
   expect saved_books(tab).journal.size == 1 and tab.has_text(css("dialog"), "another tab")
@@ -152,7 +150,7 @@ test "104 and 106 share a scanner, so it's the precinct that was wrong" {
     expect tab.texts(in_precinct(number, ".bars i")) == ["wrong precinct?"]
   }
 
-  press(tab, 104, "Review…")
+  press_hint(tab, "104", "Review…")
   expect tab.value("Reason") == "Ballots were counted under the wrong precinct"
   tab.click("Record")
   expect headline(tab) == "814 ballots unexplained"

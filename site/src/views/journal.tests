@@ -1,7 +1,9 @@
-import csv
 import json
 import test_tabs { BrowserTab, css, open_tab, wait }
-import ../clerk { cell, correct, enter, give_reason, headline, open_hints }
+import ../clerk {
+  accept_hint, cell, correct, enter, give_reason, headline, journal_download, open_hints,
+  open_journal,
+}
 import ../county/larkin
 
 with test_tabs
@@ -31,8 +33,7 @@ test "one Undo takes back both sides of a reassignment and no more, even after a
   expect tab.is_disabled("Undo") and tab.is_disabled("Redo")
   correct(tab, 108, "scanned", "583")
   open_hints(tab)
-  tab.click(css("[data-hint='102'] button", text: "Review…"))
-  tab.click("Record")
+  accept_hint(tab, "102")
   tab.reload()
   tab.click("Undo")
   expect tab.is_visible("Undone: Moved 14 scanned ballots from 102 to 103.")
@@ -99,16 +100,8 @@ test "Undo names what it took back, even in a tab that slept through another's c
 
 // Oldest first.
 fn journal(tab: BrowserTab) -> List<Text> {
-  tab.click(css("[role=tab]", showing: "Journal"))
+  open_journal(tab)
   tab.texts(css(".entry")).reversed()
-}
-
-// The download's rows, with each time cut to the minute.
-fn downloaded(tab: BrowserTab) -> List<Text> {
-  for label in ["More", "Download the journal"] { tab.click(label) }
-  rows = csv.rows(tab.downloads()[0].text(), ',')
-  expect rows[0].join(",") == "Entry,Time,Kind,Precinct,Figure,From,To,Reason"
-  rows[1..].map(cells => "{cells[0]},{cells[1].first_bytes(16)},{cells[2..].join(",")}")
 }
 
 test "an undone change keeps its number, time and reason, through a later change and a reload" {
@@ -129,7 +122,7 @@ test "an undone change keeps its number, time and reason, through a later change
     "No. 3 · Mar 1, 2027, 9:02 AM Corrected unused in 113 from 529 to 579 Recounted",
   ]
 
-  expect downloaded(tab) == [
+  expect journal_download(tab) == [
     "1,2027-03-01T09:00,Correction,108,Scanned,538,583,Recounted",
     "2,2027-03-01T09:01,Undo,108,Scanned,583,538,Undid No. 1",
     "3,2027-03-01T09:02,Correction,113,Unused,529,579,Recounted",
@@ -145,8 +138,8 @@ test "an undone change keeps its number, time and reason, through a later change
 
 test "a change that's redone is no longer marked" {
   tab = open_tab("/")
-  tab.click(css("[data-hint='102'] button", text: "Review…"))
-  for label in ["Record", "Undo", "Redo"] { tab.click(label) }
+  accept_hint(tab, "102")
+  for label in ["Undo", "Redo"] { tab.click(label) }
   tab.press("ctrl+shift+z")
   expect headline(tab) == "786 ballots unexplained"
   expect journal(tab) == [
@@ -155,7 +148,7 @@ test "a change that's redone is no longer marked" {
     "No. 3 · Mar 1, 2027, 9:00 AM Redid No. 1",
   ]
 
-  expect downloaded(tab) == [
+  expect journal_download(tab) == [
     "1,2027-03-01T09:00,Reassignment,102,Scanned,816,802,Ballots went into the wrong scanner",
     "1,2027-03-01T09:00,Reassignment,103,Scanned,666,680,Ballots went into the wrong scanner",
     "2,2027-03-01T09:00,Undo,102,Scanned,802,816,Undid No. 1",
@@ -199,7 +192,7 @@ test "an older save's undone change gets its Undo line, and can be redone" {
   expect headline(tab) == "770 ballots unexplained"
   expect journal(tab)[2..]
     == ["No. 3 · time unknown Undid No. 2", "No. 4 · Mar 1, 2027, 9:00 AM Redid No. 2"]
-  expect downloaded(tab)[2] == "3,unknown,Undo,101,Spoiled,6,5,Undid No. 2"
+  expect journal_download(tab)[2] == "3,unknown,Undo,101,Spoiled,6,5,Undid No. 2"
 }
 
 test "an older save's undone changes keep their numbers, and were undone from the latest back" {

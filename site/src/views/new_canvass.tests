@@ -1,11 +1,10 @@
 import test_tabs { BrowserTab, css, open_tab, wait }
 import ../clerk {
-  cell, correct, enter, give_reason, headline, in_precinct, named_totals, open_hints, saved_books,
+  accept_hint, begin_canvass, canvass_command, cell, choose_file, confirm_start_over, correct,
+  download, enter, fold, from_menu, headline, hint_button, in_precinct, named_totals, offer,
+  open_hints, press_hint, saved_books, tick_filter,
 }
-import ../pike {
-  accept_hint, begin_canvass, choose_file, from_menu, heading_row, numbered_csv, open_pike,
-  pike_csv,
-}
+import ../pike { heading_row, numbered_csv, open_pike, pike_csv }
 
 with test_tabs
 
@@ -64,7 +63,7 @@ test "a file that's refused changes nothing, even after a good one was chosen" {
   set_time_limit(120s)
   tab = open_tab("/")
   correct(tab, 108, "scanned", "583")
-  from_menu(tab, "New canvass from a file…")
+  from_menu(tab, canvass_command)
   tab.type("County's name", "Pike County")
   refused: List<(Text, Text)> = [
     (
@@ -95,7 +94,7 @@ fn without_unused() -> Text {
 test "ten problems are listed and the rest are counted, and a file has to be UTF-8" {
   set_time_limit(120s)
   tab = open_tab("/")
-  from_menu(tab, "New canvass from a file…")
+  from_menu(tab, canvass_command)
   for count in [10, 13] {
     choose_file(tab, numbered_csv(count).replace(",390,", ",x,"))
     expect tab.count(css(".problems li")) == 10
@@ -111,8 +110,7 @@ test "a good file shows its verdict, offers the journal, and waits for a yes" {
   set_time_limit(120s)
   tab = open_tab("/")
   correct(tab, 108, "scanned", "583")
-  from_menu(tab, "New canvass from a file…")
-  choose_file(tab, pike_csv)
+  offer(tab, canvass_command, pike_csv)
   expect tab.texts(css(".forecast :is(.kicker, h3)")) == ["4 precincts", "33 ballots unexplained"]
   expect tab.has_text(css("dialog"), "The journal for Larkin County will be erased.")
   tab.type("County's name", " ")
@@ -125,7 +123,7 @@ test "a good file shows its verdict, offers the journal, and waits for a yes" {
   tab.click("Cancel")
   expect_larkin_as_it_was(tab)
 
-  from_menu(tab, "New canvass from a file…")
+  from_menu(tab, canvass_command)
   tab.reload()
   expect tab.browser_messages() == ["Leave site?"]
 }
@@ -142,8 +140,7 @@ test "Start over keeps her county, and going back to the sample asks first" {
   expect headline(tab) == "24 ballots unexplained"
 
   tab.click("Set aside")
-  from_menu(tab, "Start over…")
-  tab.click("Erase the journal")
+  confirm_start_over(tab)
   expect headline(tab) == "33 ballots unexplained" and saved_books(tab).journal.is_empty()
   expect tab.has_text(css(".masthead"), "Pike County") and tab.is_visible("Hints (2)")
 
@@ -157,20 +154,13 @@ test "Start over keeps her county, and going back to the sample asks first" {
   expect tab.has_text(css("dialog"), "Larkin County, which is made up.")
 }
 
-fn larkin_download(tab: BrowserTab) -> List<u8> {
-  from_menu(tab, "Download the returns")
-  tab.downloads()[0].body
-}
-
 test "a new canvass clears the hints set aside, and every tab's filters" {
   set_time_limit(120s)
   (first, second) = (open_pike(), open_tab("/"))
-  first.click(css("[data-hint='007'] button", text: "Set aside"))
+  press_hint(first, "007", "Set aside")
   for tab in [first, second] {
-    tab.click(css(".table-group button", text: "Mill School"))
-    tab.click("Filter by Ballot style")
-    tab.click(css("label", showing: "Style A"))
-    tab.press("escape")
+    fold(tab, "Mill School")
+    tick_filter(tab, "Ballot style", "Style A")
     tab.type("Show", "Short")
     tab.type("Search", "Town")
     expect tab.count(css(".precinct-number")) == 1
@@ -187,7 +177,7 @@ test "a new canvass clears the hints set aside, and every tab's filters" {
 test "a correction can't be recorded in a new canvass, even one with the same figures" {
   set_time_limit(120s)
   (first, second) = (open_tab("/"), open_tab("/"))
-  returns = larkin_download(first)
+  returns = download(first, "Download the returns").body
   enter(first, 108, "scanned", "583")
   begin_canvass(second, "Copy County", returns)
   expect headline(second) == "814 ballots unexplained" and second.is_visible("Hints (19)")
@@ -202,7 +192,12 @@ test "a correction can't be recorded in a new canvass, even one with the same fi
 test "nothing half entered carries over to a new canvass, whether or not it has that precinct" {
   set_time_limit(240s)
   (first, second) = (open_tab("/"), open_tab("/"))
-  returns: List<u8> = if each(true, false) { larkin_download(first) } else { pike_csv.bytes }
+  returns: List<u8> = if each(true, false) {
+    download(first, "Download the returns").body
+  } else {
+    pike_csv.bytes
+  }
+
   for stage in ["typing", "reason", "reassigning"] {
     first.click(cell(108, "scanned"))
     if stage == "reassigning" { first.click("Reassign ballots…") } else { first.press("5") }
@@ -219,7 +214,7 @@ test "nothing half entered carries over to a new canvass, whether or not it has 
 test "a tab that slept through a new canvass does nothing to it" {
   set_time_limit(240s)
   tab = open_tab("/")
-  returns = larkin_download(tab)
+  returns = download(tab, "Download the returns").body
   var saves = List<Text>()
   for name in ["Copy County", "Later County"] {
     correct(tab, 105, "spoiled", "13")
@@ -232,8 +227,8 @@ test "a tab that slept through a new canvass does nothing to it" {
   deeds: List<List<Text>> = [
     ["Undo"],
     ["Redo"],
-    [css("[data-hint='108'] button", text: "Set aside")],
-    [css("[data-hint='108'] button", text: "Review…"), "Record", "Back to the returns"],
+    [hint_button("108", "Set aside")],
+    [hint_button("108", "Review…"), "Record", "Back to the returns"],
     ["More", "Start over…", "Erase the journal"],
   ]
 
@@ -263,8 +258,7 @@ test "a save whose precincts don't match its figures is kept as unread" {
   expect headline(open_tab("/")) == "814 ballots unexplained"
 
   // The tab that still shows her county keeps it.
-  from_menu(tab, "Start over…")
-  tab.click("Erase the journal")
+  confirm_start_over(tab)
   tab.reload()
   expect headline(tab) == "33 ballots unexplained" and tab.is_visible("Download the unread save")
 }
@@ -294,6 +288,7 @@ test "any characters will do for a name" {
   )
   tab.click(css(".precinct-number", text: name))
   expect tab.is_visible("Precinct {name} is 9 over")
-  for label in ["Review…", "Record", "More", "Download the journal"] { tab.click(label) }
-  expect headline(tab) == "24 ballots unexplained" and not tab.downloads()[0].text().contains(",=")
+  for label in ["Review…", "Record"] { tab.click(label) }
+  expect not download(tab, "Download the journal").text().contains(",=")
+  expect headline(tab) == "24 ballots unexplained"
 }

@@ -1,6 +1,6 @@
 import test_tabs { BrowserTab, css, open_tab }
-import ../clerk { cell, correct, headline }
-import ../pike { begin_canvass, numbered_csv }
+import ../clerk { begin_canvass, cell, correct, fold, headline, sort_by }
+import ../pike { numbered_csv }
 
 with test_tabs
 
@@ -15,8 +15,8 @@ test "paper has the rows that the screen has, however they're filtered, sorted, 
   tab.resize(1280, 3000)
   tab.type("Show", "Unresolved")
   tab.type("Group by", grouping)
-  tab.click(css("th button", text: "Unexplained"))
-  if grouping == "Polling place" { tab.click(css(".table-group button", text: "Elks Lodge")) }
+  sort_by(tab, "Unexplained")
+  if grouping == "Polling place" { fold(tab, "Elks Lodge") }
 
   (on_screen, verdict) = (rows(tab), tab.texts(css(".front, .footnote mark")))
   expect on_screen.size >= 40 and on_screen.any(row => row.contains(" 538 5,830 "))

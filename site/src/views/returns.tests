@@ -1,6 +1,6 @@
 import random
 import test_tabs { BoundingBox, BrowserTab, css, open_tab, wait }
-import ../clerk { cell, correct, give_reason, headline, in_precinct }
+import ../clerk { cell, correct, give_reason, headline, in_precinct, tick_filter }
 import ../rules/figures { Figure }
 
 with test_tabs
@@ -34,9 +34,7 @@ test "on a phone, Group by and the filters are in view, even with all three in u
   for (column, option) in [
     ("Polling place", "Alder Creek School"), ("Ballot style", "Style A"), ("Scanner", "01A"),
   ] {
-    tab.click("Filter by {column}")
-    tab.click(css(".filters label", showing: option))
-    tab.press("escape")
+    tick_filter(tab, column, option)
   }
 
   expect_toolbar_in_view(tab)

@@ -1,8 +1,8 @@
 import random
 import test_tabs { BoundingBox, BrowserTab, css, open_tab }
-import ../clerk { cell, correct, headline }
+import ../clerk { accept_hint, begin_canvass, cell, correct, headline }
 import ../county/larkin
-import ../pike { begin_canvass, heading_row }
+import ../pike { heading_row }
 
 with test_tabs
 
@@ -42,8 +42,7 @@ test "the county's totals add up its columns, and a reassignment leaves them alo
 
   tab = open_tab("/")
   expect tab.texts(css(".county-totals dd")) == totals
-  tab.click(css("[data-hint='102'] button", text: "Review…"))
-  tab.click("Record")
+  accept_hint(tab, "102")
   expect tab.is_visible("Journal (1)") and tab.texts(css(".county-totals dd")) == totals
 }
 

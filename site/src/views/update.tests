@@ -1,30 +1,28 @@
-import csv
 import test_tabs { BrowserTab, css, open_tab }
-import ../clerk { cell, correct, give_reason, headline, precincts_shown, saved_books }
-import ../pike { accept_hint, begin_canvass, choose_file, from_menu, open_pike, pike_csv }
+import ../clerk {
+  accept_hint, begin_canvass, cell, choose_file, confirm_start_over, correct, download,
+  download_rows, from_menu, give_reason, headline, offer, open_journal, precincts_shown,
+  saved_books, update_command,
+}
+import ../pike { open_pike, pike_csv }
 import ../rules/figures { Figure }
 
 with test_tabs
 
 const amended = "precinct,UNUSED,Scanned\n007,blank,347\n10,290,"
 
-fn offer(tab: BrowserTab, text: Str) {
-  from_menu(tab, "Update from a file…")
-  choose_file(tab, text)
-}
-
 fn news_shown(tab: BrowserTab) -> List<Text> { tab.texts(css(".news tbody tr:has(b)")) }
 
 fn forecast(tab: BrowserTab) -> Text { tab.texts(css(".forecast h3")).join("") }
 
 fn expect_nothing_new(tab: BrowserTab, text: Str) {
-  offer(tab, text)
+  offer(tab, update_command, text)
   expect tab.is_visible("Nothing new in this file") and tab.is_disabled("Record")
   tab.click("Cancel")
 }
 
 fn journal_news(tab: BrowserTab) -> List<Text> {
-  tab.click(css("[role=tab]", showing: "Journal"))
+  open_journal(tab)
   tab.texts(css(".entry li"))
 }
 
@@ -34,7 +32,7 @@ test "late returns fill in their blanks, and mistakes that are sent again stay c
   for precinct in ["9", "007"] { accept_hint(tab, precinct) }
   expect headline(tab) == "1 precinct incomplete"
   late = pike_csv.replace("500,,,,,", "500,300,3,2,190,302")
-  offer(tab, late)
+  offer(tab, update_command, late)
   expect news_shown(tab).size == 5 and news_shown(tab).all(it => it.ends_with(" Taken"))
   expect forecast(tab) == "5 ballots unexplained" and not tab.screen().contains("377")
   tab.click("Record")
@@ -46,8 +44,7 @@ test "late returns fill in their blanks, and mistakes that are sent again stay c
   expect precincts_shown(tab) == "007 9 10"
   expect tab.texts(css("[data-cell$='-scanned']")) == ["345", "600", "500"]
 
-  from_menu(tab, "Download the journal")
-  rows = csv.rows(tab.downloads()[0].text(), ',').filter(cells => cells[0] == "3")
+  rows = download_rows(tab, "Download the journal").filter(cells => cells[0] == "3")
   expect rows.size == 5
     and rows[0][2..].join(",") == "Update,Ward 3-A,Scanned,blank,300,Came in late"
   expect tab.stored(:unsent, "canvass")?.contains("377") == false
@@ -59,8 +56,7 @@ test "late returns fill in their blanks, and mistakes that are sent again stay c
   tab.click("Redo")
   expect headline(tab) == "5 ballots unexplained"
 
-  from_menu(tab, "Start over…")
-  tab.click("Erase the journal")
+  confirm_start_over(tab)
   expect headline(tab) == "33 ballots unexplained" and saved_books(tab).journal.is_empty()
 }
 
@@ -68,7 +64,7 @@ test "a conflict shows all three values, and waits for her choice" {
   set_time_limit(120s)
   tab = open_pike()
   accept_hint(tab, "007")
-  offer(tab, amended)
+  offer(tab, update_command, amended)
   shown = news_shown(tab)
   expect shown
     == ["007 Scanned 354 345 347 Keep mine Take the file's", "10 Unused 296 296 290 Taken"]
@@ -94,7 +90,7 @@ test "a conflict shows all three values, and waits for her choice" {
   expect_nothing_new(tab, amended)
   tab.click("Undo")
   expect headline(tab) == "24 ballots unexplained"
-  offer(tab, amended)
+  offer(tab, update_command, amended)
   expect news_shown(tab) == shown and tab.is_disabled("Record")
 }
 
@@ -102,18 +98,18 @@ test "a file that agrees with her is recorded, and its figure is then no longer 
   set_time_limit(120s)
   tab = open_pike()
   accept_hint(tab, "007")
-  offer(tab, "Precinct,Scanned\n007,345")
+  offer(tab, update_command, "Precinct,Scanned\n007,345")
   expect news_shown(tab) == ["007 Scanned 354 345 345 Taken"]
   give_reason(tab, "Amended")
   expect journal_news(tab) == ["scanned in 007: 354 last received, 345 both mine and the file's"]
   expect saved_books(tab).journal.size == 2 and headline(tab) == "24 ballots unexplained"
   tab.type("Show", "Corrected")
   expect tab.is_visible("Showing 0 of 4 precincts.")
-  offer(tab, "Precinct,Scanned\n007,354")
+  offer(tab, update_command, "Precinct,Scanned\n007,354")
   give_reason(tab, "Amended again")
   expect headline(tab) == "33 ballots unexplained"
 
-  offer(tab, amended)
+  offer(tab, update_command, amended)
   choose_file(tab, "Precinct,Scanned\n7,354")
   expect tab.texts(css(".problem")) == ["Row 2, Precinct: This precinct isn't in the county."]
   expect tab.is_disabled("Record")
@@ -123,7 +119,7 @@ test "a choice lapses if another tab changes that figure, and no update outlives
   set_time_limit(120s)
   (first, second) = (open_pike(), open_tab("/"))
   correct(first, 10, "unused", "295")
-  offer(first, amended)
+  offer(first, update_command, amended)
   first.click("Take the file's")
   correct(second, 9, "unused", "391")
   expect first.is_enabled("Record")
@@ -140,7 +136,7 @@ test "an update doesn't overwrite a correction that its tab slept through" {
   correct(tab, 10, "unused", "295")
   corrected = tab.stored(:unsent, "canvass")
   tab.click("Undo")
-  offer(tab, amended)
+  offer(tab, update_command, amended)
   tab.store(:unsent, "canvass", corrected, is_heard: false)
   give_reason(tab, "Amended")
   expect tab.stored(:unsent, "canvass") == corrected and tab.has_text(css("dialog"), "another tab")
@@ -153,7 +149,7 @@ test "a conflict's values and choices are all in view, on a desktop, a tablet or
   set_time_limit(120s)
   tab = open_pike()
   correct(tab, 10, "provisional", "888,888")
-  offer(tab, "Precinct,Provisional\n10,999999")
+  offer(tab, update_command, "Precinct,Provisional\n10,999999")
   tab.click("Keep mine")
   for width in [1280, 800, 390] {
     tab.resize(width, 800)
@@ -167,7 +163,7 @@ test "each of the three values is labeled wherever the table has no headings" {
   tab = open_tab("/")
   correct(tab, 108, "scanned", "583")
   tab.resize(390, 800)
-  offer(tab, "Precinct,Scanned\n108,585")
+  offer(tab, update_command, "Precinct,Scanned\n108,585")
   for width in [390, 768] {
     tab.resize(width, 800)
     expect news_shown(tab)
@@ -186,7 +182,7 @@ fn columns_missed(tab: BrowserTab) -> List<Text> {
 test "an update names the figures that its file has no column for, news or no news" {
   set_time_limit(120s)
   tab = open_tab("/")
-  offer(tab, "Precinct,Scanned,Check ins\n108,538,600")
+  offer(tab, update_command, "Precinct,Scanned,Check ins\n108,538,600")
   expect tab.is_visible("Nothing new in this file") and not tab.screen().contains("Check ins")
   expect columns_missed(tab)
     == ["This file has no column headed Issued, Spoiled, Provisional, Unused or Check-ins."]
@@ -200,15 +196,14 @@ test "an update names the figures that its file has no column for, news or no ne
   expect tab.count(css(".problem")) == 1 and columns_missed(tab).is_empty()
 
   tab.click("Cancel")
-  from_menu(tab, "Download the returns")
-  offer(tab, tab.downloads()[0].text())
+  offer(tab, update_command, download(tab, "Download the returns").text())
   expect tab.is_visible("Nothing new in this file") and columns_missed(tab).is_empty()
 }
 
 test "whichever headings are misspelled, each amended figure is either news or named as missing" {
   set_time_limit(240s)
   tab = open_pike()
-  from_menu(tab, "Update from a file…")
+  from_menu(tab, update_command)
   labels = Figure.all.map(figure => Text(figure.label))
 
   // Each bit says whether one figure's heading is right. The file has them in reverse order.
