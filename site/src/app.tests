@@ -1,8 +1,8 @@
 import json
-import test_tabs { BrowserTab, css, open_tab }
+import test_tabs { css, open_tab }
 import ./clerk {
-  Save, begin_canvass, correct, give_reason, headline, offer, open_hints, precincts_shown,
-  press_hint, sort_by, update_command,
+  Save, begin_canvass, correct, give_reason, headline, offer, open_hints, open_with_save,
+  precincts_shown, press_hint, sort_by, update_command,
 }
 import ./county/larkin
 import ./county/mistakes
@@ -23,8 +23,8 @@ test "the verdict adds overs to shorts, and owns up to the blanks" {
   ]
 }
 
-// Opens the page with every mistake put right, other than those in some precincts.
-fn open_with_only(left: [Int]) -> BrowserTab {
+// A save with every mistake put right, other than those in some precincts.
+fn save_with_only(left: [Int]) -> Text {
   var books = Ledger(larkin.reported)
   for mistake in mistakes.all {
     if left.has(mistake.number) { continue }
@@ -35,13 +35,11 @@ fn open_with_only(left: [Int]) -> BrowserTab {
     expect books.record(entry, books.figures())
   }
 
-  tab = open_tab("/")
-  tab.store(:unsent, "canvass", json.encode(Save { books }))
-  tab
+  json.encode(Save { books })
 }
 
 test "the county isn't reconciled until the last ballot is found and the last blank filled" {
-  tab = open_with_only([105, 108])
+  tab = open_with_save(save_with_only([105, 108]))
   expect tab.texts(css(".deck"))[0].starts_with("0 over and 45 short in 1 precinct. So far 286")
   correct(tab, 108, "scanned", "583")
   expect headline(tab) == "1 precinct incomplete"

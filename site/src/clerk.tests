@@ -136,6 +136,26 @@ pub fn open_mid_work() -> BrowserTab {
 pub data Save { books: Ledger }
 pub Save is Json { is_saved = true }
 
-pub fn saved_books(tab: BrowserTab) -> Ledger {
-  json.decode<Save>(tab.stored(:unsent, "canvass") else panic("nothing has been saved")).books
+pub fn saved_text(tab: BrowserTab) -> Text {
+  tab.stored(:unsent, "canvass") else panic("nothing has been saved")
+}
+
+pub fn saved_books(tab: BrowserTab) -> Ledger { json.decode<Save>(saved_text(tab)).books }
+
+// Writes the save as another tab would. A tab that doesn't hear of it has slept through the change.
+pub fn put_save(tab: BrowserTab, text: Str, is_heard: Bool = true) {
+  tab.store(:unsent, "canvass", text, is_heard: is_heard)
+}
+
+pub fn open_with_save(text: Str) -> BrowserTab {
+  tab = open_tab("/")
+  put_save(tab, text)
+  tab.reload()
+  tab
+}
+
+// Oldest first.
+pub fn journal_lines(tab: BrowserTab) -> List<Text> {
+  open_journal(tab)
+  tab.texts(css(".entry")).reversed()
 }

@@ -1,7 +1,7 @@
 import test_tabs { css, open_tab, wait }
 import ./clerk {
   confirm_start_over, correct, download_rows, enter, from_menu, give_reason, headline,
-  journal_download, press_hint, saved_books,
+  journal_download, press_hint, put_save, saved_books, saved_text,
 }
 
 with test_tabs
@@ -50,7 +50,7 @@ test "undo and redo say just what they did, however far behind the tab is" {
   // The same journal, with none, one and both of its entries standing.
   var saves = List<Text>()
   for _ in 0..3 {
-    saves.insert(0, tab.stored(:unsent, "canvass") else panic("it was just saved"))
+    saves.insert(0, saved_text(tab))
     tab.press("ctrl+z")
   }
 
@@ -58,8 +58,8 @@ test "undo and redo say just what they did, however far behind the tab is" {
     for standing, newest in saves {
       for (keys, verb, step) in [("ctrl+z", "Undone", -1), ("ctrl+shift+z", "Redone", 1)] {
         wait(10s)  // Earlier toasts go away.
-        tab.store(:unsent, "canvass", shown)
-        tab.store(:unsent, "canvass", newest, is_heard: false)
+        put_save(tab, shown)
+        put_save(tab, newest, is_heard: false)
         tab.press(keys)
         left = (standing + step).clamp(0, 2)
         expect saved_books(tab).stack().standing.size == left

@@ -1,7 +1,9 @@
-import test_tabs { BrowserTab, css, open_tab }
+import test_tabs { BrowserTab, css, open_tab, role }
 import ./clerk {
-  cell, confirm_start_over, correct, enter, give_reason, headline, open_mid_work, press_hint,
+  accept_hint, begin_canvass, cell, confirm_start_over, correct, enter, give_reason, headline,
+  journal_download, journal_lines, open_mid_work, open_with_save, press_hint, put_save, saved_text,
 }
+import ./pike { open_pike, pike_csv }
 
 with test_tabs
 
@@ -61,14 +63,14 @@ test "the page asks before it's left just when something isn't saved, and says i
   set_time_limit(240s)
   is_full = each(false, true)
   tab = open_mid_work()
-  start = tab.stored(:unsent, "canvass") else panic("it was just saved")
+  start = saved_text(tab)
   for deed in Deed.all {
-    tab.store(:unsent, "canvass", start)
+    put_save(tab, start)
     tab.set_storage_full(is_full)
     perform(tab, deed)
     expect (deed, warns_of_unsaved_work(tab)) == (deed, is_full and deed.is_finished)
 
-    is_saved = tab.stored(:unsent, "canvass") != start
+    is_saved = saved_text(tab) != start
     expect (deed, is_saved) == (deed, deed.is_finished and not is_full)
     asked_before = tab.browser_messages().size
     tab.reload()
@@ -89,14 +91,133 @@ test "once there's room, the next change saves the earlier ones too, and the war
   expect tab.is_visible("Journal (2)") and tab.browser_messages().is_empty()
 }
 
-const cut_short = `{"books":`
-
-fn open_with_save(text: Str) -> BrowserTab {
+test "a new canvass that couldn't be saved says so, and is saved with its next change" {
+  set_time_limit(120s)
   tab = open_tab("/")
-  tab.store(:unsent, "canvass", text)
+  correct(tab, 108, "scanned", "583")
+  tab.set_storage_full(true)
+  begin_canvass(tab, "Pike County", pike_csv)
+  expect tab.has_text(css("main"), "couldn't be saved")
+  tab.set_storage_full(false)
+  correct(tab, 10, "scanned", "500")
   tab.reload()
-  tab
+  expect headline(tab) == "21 ballots unexplained"
 }
+
+test "two tabs that undo, redo and record by turns leave a save that can be read" {
+  set_time_limit(120s)
+  (first, second) = (open_tab("/"), open_tab("/"))
+  correct(first, 108, "scanned", "580")
+  enter(first, 108, "scanned", "583")
+  second.click("Undo")
+  expect first.is_disabled("Record")
+  second.click("Redo")
+  give_reason(first, "Recounted")
+  second.click("Undo")
+  correct(first, 108, "scanned", "581")
+  expect second.is_disabled("Redo")
+  second.reload()
+  expect second.texts(cell(108, "scanned")) == ["581"] and second.is_visible("Journal (2)")
+}
+
+// An entry as the page saved it before the journal kept its undos.
+fn older_entry(row: Int, figure: Str, from: Int, to: Int) -> Text {
+  json.fill(
+    `{"change":{"correct":[{"row":?,"figure":?,"from":?,"to":?}]},"reason":"Recounted","at":"2027-01-05T14:30:00Z"}`,
+    row,
+    figure,
+    from,
+    to,
+  )
+}
+
+fn older_save(entries: [Text], undone: [Text]) -> Text {
+  lists = `"entries":[` + entries.join(",") + `],"undone":[` + undone.join(",") + "]"
+  ledger_json = `{"reported":` + json.encode(larkin.reported) + ",{lists}}"
+  `{"books":` + ledger_json + `,"set_aside":[]}`
+}
+
+test "an older save's undone change gets its Undo line, and can be redone" {
+  save = older_save([older_entry(7, "scanned", 538, 583)], [older_entry(0, "spoiled", 5, 6)])
+  tab = open_with_save(save)
+  expect headline(tab) == "769 ballots unexplained"
+  expect journal_lines(tab) == [
+    "No. 1 · Jan 5, 2027, 2:30 PM Corrected scanned in 108 from 538 to 583 Recounted",
+    "No. 2 · Jan 5, 2027, 2:30 PM Undone Corrected spoiled in 101 from 5 to 6 Recounted",
+    "No. 3 · time unknown Undid No. 2",
+  ]
+
+  tab.click("Redo")
+  tab.reload()
+  expect headline(tab) == "770 ballots unexplained"
+  expect journal_lines(tab)[2..]
+    == ["No. 3 · time unknown Undid No. 2", "No. 4 · Mar 1, 2027, 9:00 AM Redid No. 2"]
+  expect journal_download(tab)[2] == "3,unknown,Undo,101,Spoiled,6,5,Undid No. 2"
+}
+
+test "an older save's undone changes keep their numbers, and were undone from the latest back" {
+  undone = [older_entry(7, "scanned", 580, 583), older_entry(7, "scanned", 538, 580)]
+  tab = open_with_save(older_save([], undone))
+  tab.click("Redo")
+  tab.click("Journal (1)")
+  expect tab.texts(css(".entry b")).reversed() == [
+    "Corrected scanned in 108 from 538 to 580",
+    "Corrected scanned in 108 from 580 to 583",
+    "Undid No. 2",
+    "Undid No. 1",
+    "Redid No. 1",
+  ]
+}
+
+test "a save from before a county could be loaded opens as Larkin" {
+  ledger_json = `{"stet_version":2,"reported":` + json.encode(larkin.reported)
+  entries = `,"entries":[{"recorded":` + older_entry(7, "scanned", 538, 583) + "}]}"
+  tab = open_with_save(`{"books":` + ledger_json + entries + `,"set_aside":[]}`)
+  expect headline(tab) == "769 ballots unexplained" and tab.has_text(css(".masthead"), "Larkin")
+  tab.click("Undo")
+  expect headline(tab) == "814 ballots unexplained"
+}
+
+test "a damaged save is owned up to" {
+  tab = open_tab("/")
+  correct(tab, 108, "scanned", "583")
+  saved = saved_text(tab)
+  field = each(`"from":538`, `"scanned":816`)
+  put_save(tab, saved.replace(field, "{field}0"))
+  tab.reload()
+  expect tab.has_text(role(:alert), "couldn't be read")
+    and headline(tab) == "814 ballots unexplained"
+}
+
+test "a save whose entry has lost its reason is refused, and a copy of it is kept" {
+  tab = open_tab("/")
+  correct(tab, 108, "scanned", "583")
+  saved = saved_text(tab)
+  damaged = saved.replace("Recounted", " ")
+  put_save(tab, damaged)
+  tab.reload()
+  expect tab.has_text(role(:alert), "couldn't be read")
+  expect headline(tab) == "814 ballots unexplained"
+  correct(tab, 105, "spoiled", "13")
+  expect tab.stored(:unsent, "canvass.unread") == damaged
+}
+
+test "a save whose precincts don't match its figures is kept as unread" {
+  set_time_limit(120s)
+  tab = open_pike()
+  accept_hint(tab, "007")
+  saved = saved_text(tab)
+  extra = `"precincts":[{"name":"8","place":"Barn","style":"A","scanner":"1"},`
+  put_save(tab, saved.replace(`"precincts":[`, extra))
+  expect headline(open_tab("/")) == "814 ballots unexplained"
+
+  // The tab that still shows her county keeps it.
+  confirm_start_over(tab)
+  tab.reload()
+  expect headline(tab) == "33 ballots unexplained" and tab.is_visible("Download the unread save")
+}
+
+const cut_short = `{"books":`
 
 // What the warning's download gives, or none if there's no warning.
 fn unread_download(tab: BrowserTab) -> Text? {
@@ -115,7 +236,7 @@ test "an unread save outlasts a change and a reload, and goes only when the cler
   tab = open_with_save(cut_short)
   correct(tab, 108, "scanned", "583")
   tab.reload()
-  work = tab.stored(:unsent, "canvass")
+  work = saved_text(tab)
   expect unread_download(tab) == cut_short
   discard(tab, answer: "Cancel")
   expect unread_download(tab) == cut_short
@@ -123,7 +244,7 @@ test "an unread save outlasts a change and a reload, and goes only when the cler
   expect unread_download(tab) is none
   tab.reload()
   expect unread_download(tab) is none and headline(tab) == "769 ballots unexplained"
-  expect tab.stored(:unsent, "canvass") == work
+  expect saved_text(tab) == work
 }
 
 test "an unread save outlasts whatever is done first, even if storage is full" {
@@ -132,7 +253,7 @@ test "an unread save outlasts whatever is done first, even if storage is full" {
   tab = open_tab("/")
   for deed in [Deed.correct, :set_aside, :start_over] {
     text = " “{deed.name}”\r\n{cut_short}\n"
-    tab.store(:unsent, "canvass", text)
+    put_save(tab, text)
     tab.reload()
     tab.set_storage_full(is_full)
     perform(tab, deed)
@@ -147,7 +268,7 @@ test "the later of two unread saves is kept, and discarding it doesn't bring bac
   set_time_limit(120s)
   tab = open_with_save("earlier")
   correct(tab, 108, "scanned", "583")
-  tab.store(:unsent, "canvass", "later")
+  put_save(tab, "later")
   other = open_tab("/")
   expect unread_download(tab) == "later" and unread_download(other) == "later"
   discard(tab)
@@ -161,7 +282,7 @@ test "however many saves become unreadable, it's the latest that's offered" {
   set_time_limit(240s)
   tab = open_tab("/")
   for text in "a b c d e f g h i j k a".words() {
-    tab.store(:unsent, "canvass", text)
+    put_save(tab, text)
     tab.reload()
     press_hint(tab, "102", "Set aside")
     expect unread_download(tab) == text
@@ -175,7 +296,7 @@ test "a yes discards no save but the one that was asked about" {
   set_time_limit(120s)
   tab = open_with_save("earlier")
   tab.click("Discard it")
-  tab.store(:unsent, "canvass", "later", is_heard: each(true, false))
+  put_save(tab, "later", is_heard: each(true, false))
   tab.click("Discard")
   expect unread_download(tab) == "later"
 }
@@ -183,12 +304,12 @@ test "a yes discards no save but the one that was asked about" {
 test "discarding leaves new work that this tab hasn't heard of" {
   set_time_limit(120s)
   tab = open_mid_work()
-  work = tab.stored(:unsent, "canvass") else panic("it was just saved")
-  tab.store(:unsent, "canvass", cut_short)
+  work = saved_text(tab)
+  put_save(tab, cut_short)
   tab.store(:unsent, "canvass.unread", cut_short, is_heard: false)
-  tab.store(:unsent, "canvass", work, is_heard: false)
+  put_save(tab, work, is_heard: false)
   discard(tab)
-  expect unread_download(tab) is none and tab.stored(:unsent, "canvass") == work
+  expect unread_download(tab) is none and saved_text(tab) == work
 }
 
 test "discarding leaves new work that there was no room to save" {
@@ -204,7 +325,7 @@ test "discarding leaves new work that there was no room to save" {
 test "discarding a save that was damaged under an open tab keeps the work that the tab shows" {
   set_time_limit(120s)
   tab = open_mid_work()
-  tab.store(:unsent, "canvass", cut_short)
+  put_save(tab, cut_short)
   expect headline(tab) == "769 ballots unexplained"
   discard(tab)
   tab.reload()
@@ -214,7 +335,7 @@ test "discarding a save that was damaged under an open tab keeps the work that t
 test "a tab that slept through the damage warns of it at its next change" {
   set_time_limit(120s)
   tab = open_mid_work()
-  tab.store(:unsent, "canvass", cut_short, is_heard: false)
+  put_save(tab, cut_short, is_heard: false)
   perform(tab, each(Deed.undo, Deed.start_over))
   expect unread_download(tab) == cut_short
 }

@@ -1,4 +1,4 @@
-import test_tabs { css, open_tab, role }
+import test_tabs { css, open_tab }
 import ./clerk { cell, correct, enter, give_reason, headline, in_precinct }
 import ./words
 
@@ -84,30 +84,6 @@ test "two tabs keep each other's work, and can't both correct one figure" {
   enter(first, 108, "scanned", "500")
   correct(second, 108, "scanned", "583")
   expect first.has_text(css("dialog"), "another tab") and first.is_disabled("Record")
-}
-
-test "a damaged save is owned up to" {
-  tab = open_tab("/")
-  correct(tab, 108, "scanned", "583")
-  saved = tab.stored(:unsent, "canvass") else panic("it was just saved")
-  field = each(`"from":538`, `"scanned":816`)
-  tab.store(:unsent, "canvass", saved.replace(field, "{field}0"))
-  tab.reload()
-  expect tab.has_text(role(:alert), "couldn't be read")
-    and headline(tab) == "814 ballots unexplained"
-}
-
-test "a save whose entry has lost its reason is refused, and a copy of it is kept" {
-  tab = open_tab("/")
-  correct(tab, 108, "scanned", "583")
-  saved = tab.stored(:unsent, "canvass") else panic("it was just saved")
-  damaged = saved.replace("Recounted", " ")
-  tab.store(:unsent, "canvass", damaged)
-  tab.reload()
-  expect tab.has_text(role(:alert), "couldn't be read")
-  expect headline(tab) == "814 ballots unexplained"
-  correct(tab, 105, "spoiled", "13")
-  expect tab.stored(:unsent, "canvass.unread") == damaged
 }
 
 test "a paste can have commas, and isn't announced as a change if it's canceled" {

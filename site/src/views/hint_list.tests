@@ -1,7 +1,7 @@
 import test_tabs { BrowserTab, css, open_tab }
 import ../clerk {
   accept_hint, cell, correct, headline, hint_button, in_precinct, open_hints, open_mid_work,
-  press_hint, saved_books,
+  press_hint, put_save, saved_books, saved_text,
 }
 
 with test_tabs
@@ -118,10 +118,10 @@ test "a hint can't be recorded once another tab has explained its precinct some 
 test "a tab that slept through a hint's being recorded can't record it again" {
   tab = open_tab("/")
   accept_hint(tab, "102")
-  recorded = tab.stored(:unsent, "canvass") else panic("it was just saved")
+  recorded = saved_text(tab)
   tab.click("Undo")
   press_hint(tab, "102", "Review…")
-  tab.store(:unsent, "canvass", recorded, is_heard: false)
+  put_save(tab, recorded, is_heard: false)
   tab.click("Record")
   expect saved_books(tab).journal.size == 1 and tab.has_text(css("dialog"), "another tab")
 }

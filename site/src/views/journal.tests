@@ -1,10 +1,8 @@
-import json
-import test_tabs { BrowserTab, css, open_tab, wait }
+import test_tabs { css, open_tab, wait }
 import ../clerk {
-  accept_hint, cell, correct, enter, give_reason, headline, journal_download, open_hints,
-  open_journal,
+  accept_hint, cell, correct, enter, give_reason, headline, journal_download, journal_lines,
+  open_hints, put_save, saved_text,
 }
-import ../county/larkin
 
 with test_tabs
 
@@ -69,39 +67,17 @@ test "entries that were undone outlast a reload, and are redone in order" {
   expect tab.texts(cell(108, "scanned")) == ["583"]
 }
 
-test "two tabs that undo, redo and record by turns leave a save that can be read" {
-  set_time_limit(120s)
-  (first, second) = (open_tab("/"), open_tab("/"))
-  correct(first, 108, "scanned", "580")
-  enter(first, 108, "scanned", "583")
-  second.click("Undo")
-  expect first.is_disabled("Record")
-  second.click("Redo")
-  give_reason(first, "Recounted")
-  second.click("Undo")
-  correct(first, 108, "scanned", "581")
-  expect second.is_disabled("Redo")
-  second.reload()
-  expect second.texts(cell(108, "scanned")) == ["581"] and second.is_visible("Journal (2)")
-}
-
 test "Undo names what it took back, even in a tab that slept through another's change" {
   tab = open_tab("/")
   correct(tab, 108, "scanned", "583")
   correct(tab, 105, "spoiled", "13")
-  both = tab.stored(:unsent, "canvass") else panic("it was just saved")
+  both = saved_text(tab)
   tab.click("Undo")
   tab.reload()
-  tab.store(:unsent, "canvass", both, is_heard: false)
+  put_save(tab, both, is_heard: false)
   tab.click("Undo")
   expect tab.texts(cell(105, "spoiled")) + tab.texts(cell(108, "scanned")) == ["blank", "583"]
   expect tab.texts(css(".toasts")) == ["Undone: Corrected spoiled in 105 from blank to 13. ×"]
-}
-
-// Oldest first.
-fn journal(tab: BrowserTab) -> List<Text> {
-  open_journal(tab)
-  tab.texts(css(".entry")).reversed()
 }
 
 test "an undone change keeps its number, time and reason, through a later change and a reload" {
@@ -115,7 +91,7 @@ test "an undone change keeps its number, time and reason, through a later change
   tab.reload()
   expect headline(tab) == "764 ballots unexplained"
   expect tab.is_disabled("Redo") and tab.is_visible("Journal (1)")
-  lines = journal(tab)
+  lines = journal_lines(tab)
   expect lines == [
     "No. 1 · Mar 1, 2027, 9:00 AM Undone Corrected scanned in 108 from 538 to 583 Recounted",
     "No. 2 · Mar 1, 2027, 9:01 AM Undid No. 1",
@@ -132,7 +108,7 @@ test "an undone change keeps its number, time and reason, through a later change
   expect tab.texts(css(".entry")) == lines[..1]
   tab.click("Undo")
   tab.press("ctrl+z")
-  expect journal(tab)[3..] == ["No. 4 · Mar 1, 2027, 9:02 AM Undid No. 3"]
+  expect journal_lines(tab)[3..] == ["No. 4 · Mar 1, 2027, 9:02 AM Undid No. 3"]
   expect headline(tab) == "814 ballots unexplained" and tab.is_visible("Journal (0)")
 }
 
@@ -142,7 +118,7 @@ test "a change that's redone is no longer marked" {
   for label in ["Undo", "Redo"] { tab.click(label) }
   tab.press("ctrl+shift+z")
   expect headline(tab) == "786 ballots unexplained"
-  expect journal(tab) == [
+  expect journal_lines(tab) == [
     "No. 1 · Mar 1, 2027, 9:00 AM Moved 14 scanned ballots from 102 to 103 Ballots went into the wrong scanner",
     "No. 2 · Mar 1, 2027, 9:00 AM Undid No. 1",
     "No. 3 · Mar 1, 2027, 9:00 AM Redid No. 1",
@@ -156,68 +132,4 @@ test "a change that's redone is no longer marked" {
     "3,2027-03-01T09:00,Redo,102,Scanned,816,802,Redid No. 1",
     "3,2027-03-01T09:00,Redo,103,Scanned,666,680,Redid No. 1",
   ]
-}
-
-// An entry as the page saved it before the journal kept its undos.
-fn older_entry(row: Int, figure: Str, from: Int, to: Int) -> Text {
-  json.fill(
-    `{"change":{"correct":[{"row":?,"figure":?,"from":?,"to":?}]},"reason":"Recounted","at":"2027-01-05T14:30:00Z"}`,
-    row,
-    figure,
-    from,
-    to,
-  )
-}
-
-fn open_older_save(entries: [Text], undone: [Text]) -> BrowserTab {
-  lists = `"entries":[` + entries.join(",") + `],"undone":[` + undone.join(",") + "]"
-  books = `{"reported":` + json.encode(larkin.reported) + ",{lists}}"
-  tab = open_tab("/")
-  tab.store(:unsent, "canvass", `{"books":` + books + `,"set_aside":[]}`)
-  tab.reload()
-  tab
-}
-
-test "an older save's undone change gets its Undo line, and can be redone" {
-  tab = open_older_save([older_entry(7, "scanned", 538, 583)], [older_entry(0, "spoiled", 5, 6)])
-  expect headline(tab) == "769 ballots unexplained"
-  expect journal(tab) == [
-    "No. 1 · Jan 5, 2027, 2:30 PM Corrected scanned in 108 from 538 to 583 Recounted",
-    "No. 2 · Jan 5, 2027, 2:30 PM Undone Corrected spoiled in 101 from 5 to 6 Recounted",
-    "No. 3 · time unknown Undid No. 2",
-  ]
-
-  tab.click("Redo")
-  tab.reload()
-  expect headline(tab) == "770 ballots unexplained"
-  expect journal(tab)[2..]
-    == ["No. 3 · time unknown Undid No. 2", "No. 4 · Mar 1, 2027, 9:00 AM Redid No. 2"]
-  expect journal_download(tab)[2] == "3,unknown,Undo,101,Spoiled,6,5,Undid No. 2"
-}
-
-test "an older save's undone changes keep their numbers, and were undone from the latest back" {
-  tab = open_older_save(
-    [],
-    [older_entry(7, "scanned", 580, 583), older_entry(7, "scanned", 538, 580)],
-  )
-  tab.click("Redo")
-  tab.click("Journal (1)")
-  expect tab.texts(css(".entry b")).reversed() == [
-    "Corrected scanned in 108 from 538 to 580",
-    "Corrected scanned in 108 from 580 to 583",
-    "Undid No. 2",
-    "Undid No. 1",
-    "Redid No. 1",
-  ]
-}
-
-test "a save from before a county could be loaded opens as Larkin" {
-  books = `{"stet_version":2,"reported":` + json.encode(larkin.reported)
-  entries = `,"entries":[{"recorded":` + older_entry(7, "scanned", 538, 583) + "}]}"
-  tab = open_tab("/")
-  tab.store(:unsent, "canvass", `{"books":` + books + entries + `,"set_aside":[]}`)
-  tab.reload()
-  expect headline(tab) == "769 ballots unexplained" and tab.has_text(css(".masthead"), "Larkin")
-  tab.click("Undo")
-  expect headline(tab) == "814 ballots unexplained"
 }

@@ -2,7 +2,7 @@ import test_tabs { BrowserTab, css, open_tab, wait }
 import ../clerk {
   accept_hint, begin_canvass, canvass_command, cell, choose_file, confirm_start_over, correct,
   download, enter, fold, from_menu, headline, hint_button, in_precinct, named_totals, offer,
-  open_hints, press_hint, saved_books, tick_filter,
+  open_hints, press_hint, put_save, saved_books, saved_text, tick_filter,
 }
 import ../pike { heading_row, numbered_csv, open_pike, pike_csv }
 
@@ -220,7 +220,7 @@ test "a tab that slept through a new canvass does nothing to it" {
     correct(tab, 105, "spoiled", "13")
     correct(tab, 101, "spoiled", "6")
     tab.click("Undo")
-    saves.push(tab.stored(:unsent, "canvass") else panic("it was just saved"))
+    saves.push(saved_text(tab))
     begin_canvass(tab, name, returns)
   }
 
@@ -234,46 +234,17 @@ test "a tab that slept through a new canvass does nothing to it" {
 
   open_hints(tab)
   for clicks in deeds {
-    tab.store(:unsent, "canvass", saves[0])
-    tab.store(:unsent, "canvass", saves[1], is_heard: false)
+    put_save(tab, saves[0])
+    put_save(tab, saves[1], is_heard: false)
     for target in clicks { tab.click(target) }
-    expect tab.stored(:unsent, "canvass") == saves[1]
-      and tab.has_text(css(".masthead"), "Copy County")
+    expect saved_text(tab) == saves[1] and tab.has_text(css(".masthead"), "Copy County")
   }
 
-  tab.store(:unsent, "canvass", saves[0], is_heard: false)
+  put_save(tab, saves[0], is_heard: false)
   begin_canvass(tab, "Pike County", pike_csv)
-  expect tab.stored(:unsent, "canvass") == saves[0]
+  expect saved_text(tab) == saves[0]
   expect tab.has_text(css(".erasure"), "Another tab")
     and tab.has_text(css(".erasure"), "Larkin County")
-}
-
-test "a save whose precincts don't match its figures is kept as unread" {
-  set_time_limit(120s)
-  tab = open_pike()
-  accept_hint(tab, "007")
-  saved = tab.stored(:unsent, "canvass") else panic("it was just saved")
-  extra = `"precincts":[{"name":"8","place":"Barn","style":"A","scanner":"1"},`
-  tab.store(:unsent, "canvass", saved.replace(`"precincts":[`, extra))
-  expect headline(open_tab("/")) == "814 ballots unexplained"
-
-  // The tab that still shows her county keeps it.
-  confirm_start_over(tab)
-  tab.reload()
-  expect headline(tab) == "33 ballots unexplained" and tab.is_visible("Download the unread save")
-}
-
-test "a new canvass that couldn't be saved says so, and is saved with its next change" {
-  set_time_limit(120s)
-  tab = open_tab("/")
-  correct(tab, 108, "scanned", "583")
-  tab.set_storage_full(true)
-  begin_canvass(tab, "Pike County", pike_csv)
-  expect tab.has_text(css("main"), "couldn't be saved")
-  tab.set_storage_full(false)
-  correct(tab, 10, "scanned", "500")
-  tab.reload()
-  expect headline(tab) == "21 ballots unexplained"
 }
 
 test "any characters will do for a name" {

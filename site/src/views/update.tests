@@ -1,8 +1,8 @@
 import test_tabs { BrowserTab, css, open_tab }
 import ../clerk {
   accept_hint, begin_canvass, cell, choose_file, confirm_start_over, correct, download,
-  download_rows, from_menu, give_reason, headline, offer, open_journal, precincts_shown,
-  saved_books, update_command,
+  download_rows, from_menu, give_reason, headline, offer, open_journal, precincts_shown, put_save,
+  saved_books, saved_text, update_command,
 }
 import ../pike { open_pike, pike_csv }
 import ../rules/figures { Figure }
@@ -47,7 +47,7 @@ test "late returns fill in their blanks, and mistakes that are sent again stay c
   rows = download_rows(tab, "Download the journal").filter(cells => cells[0] == "3")
   expect rows.size == 5
     and rows[0][2..].join(",") == "Update,Ward 3-A,Scanned,blank,300,Came in late"
-  expect tab.stored(:unsent, "canvass")?.contains("377") == false
+  expect not saved_text(tab).contains("377")
 
   expect_nothing_new(tab, late)
   expect saved_books(tab).journal.size == 3
@@ -134,12 +134,12 @@ test "an update doesn't overwrite a correction that its tab slept through" {
   set_time_limit(120s)
   tab = open_pike()
   correct(tab, 10, "unused", "295")
-  corrected = tab.stored(:unsent, "canvass")
+  corrected = saved_text(tab)
   tab.click("Undo")
   offer(tab, update_command, amended)
-  tab.store(:unsent, "canvass", corrected, is_heard: false)
+  put_save(tab, corrected, is_heard: false)
   give_reason(tab, "Amended")
-  expect tab.stored(:unsent, "canvass") == corrected and tab.has_text(css("dialog"), "another tab")
+  expect saved_text(tab) == corrected and tab.has_text(css("dialog"), "another tab")
   tab.click("Keep mine")
   tab.click("Record")
   expect tab.texts(cell(10, "unused")) == ["295"] and tab.is_visible("Journal (2)")
