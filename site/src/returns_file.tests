@@ -3,9 +3,19 @@ import ./pike { heading_row, numbered_csv, pike_csv }
 import ./report
 import ./rules/ledger { Ledger }
 
-fn problems_in(text: Str?) -> List<Text> {
-  _ = read_canvass(text) catch refusal { return refusal.problems.map(it => it.sentence()) }
-  []
+// Reads it as a new canvass, or as an update of a county. A file that's read has no problems.
+fn refusal_for(text: Str, updating: County?) -> Refusal {
+  {
+    if updating is some(county) { _ = read_update(text, county) } else { _ = read_canvass(text) }
+  } catch refusal {
+    return refusal
+  }
+
+  Refusal { problems: [] }
+}
+
+fn problems_in(text: Str, updating: County? = none) -> List<Text> {
+  refusal_for(text, updating).problems.map(it => it.sentence())
 }
 
 fn with_name(name: Str) -> Text { "{heading_row}{name},Hall,A,1,,,,,,\n" }
@@ -126,12 +136,6 @@ fn pike_county() -> County {
   County { name: "Pike", precincts: read_canvass(pike_csv).precincts }
 }
 
-fn problems_in_update(text: Str) -> List<Text> {
-  pike = pike_county()
-  _ = read_update(text, pike) catch refusal { return refusal.problems.map(it => it.sentence()) }
-  []
-}
-
 test "an update may list some precincts and figures, and reads nothing else" {
   text = "Log,precinct,UNUSED,Scanner,Scanned,Scanner,Log\nx,WARD 3-a,blank,,347,,\n,10,0,,,9,"
   late = read_update(text, pike_county())
@@ -145,11 +149,12 @@ test "an update may list some precincts and figures, and reads nothing else" {
 }
 
 test "an update needs Precinct and a figure, and each of its precincts once and in the county" {
-  expect problems_in_update("Scanned\n5") == ["Precinct: This heading is missing."]
-  expect problems_in_update("Precinct,Scanned") == ["It lists no precincts."]
-  expect problems_in_update("Precinct,Scanner\n9,1")
+  pike = pike_county()
+  expect problems_in("Scanned\n5", updating: pike) == ["Precinct: This heading is missing."]
+  expect problems_in("Precinct,Scanned", updating: pike) == ["It lists no precincts."]
+  expect problems_in("Precinct,Scanner\n9,1", updating: pike)
     == ["It needs one of the headings Issued, Scanned, Spoiled, Provisional, Unused, Check-ins."]
-  expect problems_in_update("Precinct,Scanned\n7,354\n9,-1\n9,\n,1") == [
+  expect problems_in("Precinct,Scanned\n7,354\n9,-1\n9,\n,1", updating: pike) == [
     "Row 2, Precinct: This precinct isn't in the county.",
     "Row 3, Scanned: A figure is a whole number from 0 to 999,999, or blank.",
     "Row 4, Precinct: This precinct is already listed, in row 3.",
@@ -158,7 +163,8 @@ test "an update needs Precinct and a figure, and each of its precincts once and 
 }
 
 // Each listed problem's place, and after it any row that's shown, with a * on each marked cell.
-fn outline(refusal: Refusal) -> List<Text> {
+fn outline(text: Str, updating: County? = none) -> List<Text> {
+  refusal = refusal_for(text, updating)
   var lines = List<Text>()
   for at, problem in refusal.listed() {
     lines.push(problem.sentence().cut(':').0)
@@ -172,64 +178,65 @@ fn outline(refusal: Refusal) -> List<Text> {
   lines
 }
 
-fn refused_canvass(text: Str) -> List<Text> {
-  _ = read_canvass(text) catch refusal { return outline(refusal) }
-  []
-}
-
-fn refused_update(text: Str) -> List<Text> {
-  _ = read_update(text, larkin.sample) catch refusal { return outline(refusal) }
-  []
-}
-
 test "a row is shown without its ignored columns, which for an update are more" {
-  expect refused_canvass(pike_csv.replace("488", "48.8")) == [
+  expect outline(pike_csv.replace("488", "48.8")) == [
     "Row 3, Scanned",
     "Precinct=10 Polling place=town hall Ballot style=A Scanner=2 Issued=800 Scanned=48.8* Spoiled=4 Provisional=0 Unused=296 Check-ins=500 Log=Scanner down, noon to one",
   ]
 
-  expect refused_update("Votes,SCANNED,Log,,precinct,Scanner\n377, x ,Jam,281,108,1")
-    == ["Row 2, Scanned", "Scanned=x* Precinct=108"]
+  expect outline(
+    "Votes,SCANNED,Log,,precinct,Scanner\n377, x ,Jam,281,108,1",
+    updating: larkin.sample,
+  ) == ["Row 2, Scanned", "Scanned=x* Precinct=108"]
 }
 
 test "a row with too many or too few cells is withheld, with or without an ignored column" {
-  expect refused_update("Precinct,Scanned\n108,1,000,\n 109")
+  expect outline("Precinct,Scanned\n108,1,000,\n 109", updating: larkin.sample)
     == ["Row 2", "withheld", "Row 3", "withheld"]
   ignored = each("Votes", "Log", "")
-  expect refused_update("Precinct,Scanned,{ignored}\n108,377\n109,1,000,281")
+  expect outline("Precinct,Scanned,{ignored}\n108,377\n109,1,000,281", updating: larkin.sample)
     == ["Row 2", "withheld", "Row 3", "withheld"]
 }
 
 test "a second row of headings may have any length, and needn't be a problem itself" {
-  expect refused_update("Scanned,Precinct,Unused\nx,101,1\nSmith,Precinct\n31337,101,28282") == [
-    "Row 2, Scanned",
-    "Scanned=x* Precinct=101 Unused=1",
-    "Row 3",
-    "withheld",
-    "Row 4, Precinct",
-    "withheld",
-  ]
-  expect refused_canvass("{with_name("Precinct")}1,Smith,,,31337,,,,,")[2..] == ["withheld"]
+  expect outline(
+    "Scanned,Precinct,Unused\nx,101,1\nSmith,Precinct\n31337,101,28282",
+    updating: larkin.sample,
+  )
+    == [
+      "Row 2, Scanned",
+      "Scanned=x* Precinct=101 Unused=1",
+      "Row 3",
+      "withheld",
+      "Row 4, Precinct",
+      "withheld",
+    ]
+  expect outline("{with_name("Precinct")}1,Smith,,,31337,,,,,")[2..] == ["withheld"]
 }
 
 test "an ignored cell that slips under Precinct can make a second row of headings" {
-  expect refused_update("Scanned,Precinct,Note\n108,Precinct\nx,109,")
+  expect outline("Scanned,Precinct,Note\n108,Precinct\nx,109,", updating: larkin.sample)
     == ["Row 2", "withheld", "Row 3, Scanned", "withheld"]
 }
 
 test "only the word Precinct, alone and under Precinct, makes a second row of headings" {
-  expect refused_update("Precinct,Scanned,Log\nPrecinct 9,5,Precinct\n108,Precinct,") == [
-    "Row 2, Precinct",
-    "Precinct=Precinct 9* Scanned=5",
-    "Row 3, Scanned",
-    "Precinct=108 Scanned=Precinct*",
-  ]
+  expect outline(
+    "Precinct,Scanned,Log\nPrecinct 9,5,Precinct\n108,Precinct,",
+    updating: larkin.sample,
+  )
+    == [
+      "Row 2, Precinct",
+      "Precinct=Precinct 9* Scanned=5",
+      "Row 3, Scanned",
+      "Precinct=108 Scanned=Precinct*",
+    ]
 }
 
 test "the headings and a row with a broken quote aren't shown, but the rows between them are" {
-  expect refused_update("\nPrecinct,Scanned,Scanned\n108,x,y\n109,\"5,5\n110,z,z")
+  expect outline("\nPrecinct,Scanned,Scanned\n108,x,y\n109,\"5,5\n110,z,z", updating: larkin.sample)
     == ["Row 2, Scanned", "Row 3, Scanned", "Precinct=108 Scanned=x* Scanned=y", "Row 4"]
-  expect refused_update("Scanned\nx") == ["Precinct", "Row 2, Scanned", "Scanned=x*"]
+  expect outline("Scanned\nx", updating: larkin.sample)
+    == ["Precinct", "Row 2, Scanned", "Scanned=x*"]
 }
 
 type Written = good | empty | two_lines | bad_scanned | bad_unused | both_bad | short
@@ -272,7 +279,7 @@ test "each row shown is the one that its problem names, with just its listed cel
     expected.push("Unused={unused}{marks.0} Precinct={name} Scanned={scanned}{marks.1}")
   }
 
-  expect refused_update(text) == expected
+  expect outline(text, updating: larkin.sample) == expected
 }
 
 test "nothing in an ignored column changes a refusal, wherever it is and whichever cell is lost" (
@@ -300,7 +307,7 @@ test "nothing in an ignored column changes a refusal, wherever it is and whichev
       out.write_row(cells)
     }
 
-    outlines.push(refused_canvass(out.take_text()))
+    outlines.push(outline(out.take_text()))
   }
 
   // The one exception shows less: a "Precinct" that slips under Precinct makes a row of headings.
@@ -365,7 +372,7 @@ test "however votes get into a file, just the rows that might hold them are with
     expected.push(if is_plain { "shown" } else { "withheld" })
   }
 
-  listing = if is_update { refused_update(text) } else { refused_canvass(text) }
+  listing = outline(text, updating: if is_update { larkin.sample } else { none })
   expect not listing.any(line => ["31337", "Smith", "Mayor"].any(secret => line.contains(secret)))
   rows = listing.filter(line => line == "withheld" or line.contains("Scanned=x*"))
   expect rows.map(row => Text(if row == "withheld" { "withheld" } else { "shown" })) == expected
