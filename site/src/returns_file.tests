@@ -123,6 +123,19 @@ test "a name has up to 20 characters, however many bytes they take" {
     == ["Row 2, Precinct: A precinct's name has up to 20 characters."]
 }
 
+test "a name that's refused isn't also said to be listed already" {
+  text = "{heading_row}{"North Millbrook Ward 12,Hall,A,1,,,,,,\n".repeat(2)}"
+  expect problems_in(text) == [
+    "Row 2, Precinct: A precinct's name has up to 20 characters.",
+    "Row 3, Precinct: A precinct's name has up to 20 characters.",
+  ]
+
+  expect problems_in(text, updating: larkin.sample) == [
+    "Row 2, Precinct: This precinct isn't in the county.",
+    "Row 3, Precinct: This precinct isn't in the county.",
+  ]
+}
+
 test "a damaged file is read, or refused with a problem" (at: u16, cut: u8, junk: Text) {
   start = Int(at) % pike_csv.size
   text = "{pike_csv[..start]}{junk}{pike_csv[min(start + Int(cut) % 8, pike_csv.size)..]}"
@@ -230,6 +243,23 @@ test "only the word Precinct, alone and under Precinct, makes a second row of he
       "Row 3, Scanned",
       "Precinct=108 Scanned=Precinct*",
     ]
+}
+
+test "under a repeated Precinct, either cell can make a second row of headings" {
+  text = "Precinct,Scanned,Precinct\n107,x,107\n108,y,precinct\n109,z,109"
+  problems = problems_in(text, updating: larkin.sample)
+  expect problems.size == 4 and problems[0] == "Row 1, Precinct: This heading is repeated."
+  expect outline(text, updating: larkin.sample)[1..] == [
+    "Row 2, Scanned",
+    "Precinct=107 Scanned=x* Precinct=107",
+    "Row 3, Scanned",
+    "withheld",
+    "Row 4, Scanned",
+    "withheld",
+  ]
+
+  excerpts = refusal_for(text, larkin.sample).excerpts
+  expect excerpts.values()[1..] == [:withheld(:second_headings), :withheld(:second_headings)]
 }
 
 test "the headings and a row with a broken quote aren't shown, but the rows between them are" {

@@ -155,3 +155,20 @@ test "104 and 106 share a scanner, so it's the precinct that was wrong" {
   tab.click("Record")
   expect headline(tab) == "814 ballots unexplained"
 }
+
+test "a box, a poll book, digits and packs each have their own remark and suggested reason" {
+  set_time_limit(120s)
+  tab = open_tab("/")
+  for (precinct, remark, reason, left) in [
+    ("174", "Wrong box?", "Unused ballots were packed in a neighbor's box", 738),
+    ("300", "Wrong poll book?", "Voters signed a neighbor's poll book", 726),
+    ("108", "Swapped digits?", "Two digits were swapped", 681),
+    ("113", "Pack miscount?", "The packs were miscounted", 631),
+  ] {
+    expect tab.texts(css("[data-hint='{precinct}'] h3")) == [remark]
+    press_hint(tab, precinct, "Review…")
+    expect tab.value("Reason") == reason
+    tab.click("Record")
+    expect headline(tab) == "{left} ballots unexplained"
+  }
+}

@@ -263,3 +263,12 @@ test "any characters will do for a name" {
   expect not download(tab, "Download the journal").text().contains(",=")
   expect headline(tab) == "24 ballots unexplained"
 }
+
+test "a county may have one precinct, and a name of several words" {
+  set_time_limit(120s)
+  tab = open_tab("/")
+  begin_canvass(tab, "Van Buren County", "{heading_row}1,Grange,A,1,1000,612,5,3,380,615")
+  expect headline(tab) == "Every ballot accounted for"
+  expect tab.texts(css(".deck")) == ["The paper and the poll book agree in the one precinct."]
+  expect download(tab, "Download the returns").name == "van-buren-returns.csv"
+}

@@ -49,3 +49,27 @@ test "after printing, the table is scrolled as it was, and the keys go to the sa
   tab.press("delete")
   expect tab.texts(css(".outcome")) == ["Precinct 184 balanced → incomplete"]
 }
+
+test "paper strikes out a first report, counts the hidden, and has the sidebar after a short table" {
+  set_time_limit(120s)
+  tab = open_tab("/")
+  correct(tab, 105, "spoiled", "13")
+  tab.click(cell(105, "issued"))
+  tab.type("Search", "105")
+  tab.set_printing(true)
+  expect rows(tab)[1..] == [
+    "Alder Creek School 14 14 28 6,600 4,349 65 23 2,163 4,372 with 5 hidden",
+    "105 † Style A · Scanner 01A 0 700 473 blank 13 2 212 475 ✓ ✓",
+  ]
+
+  expect tab.texts(css(".printout del")) == ["blank"]
+  expect tab.texts(css(".printout .corrected")) == ["13"]
+  expect tab.is_visible(css(".sidebar"))
+  printed = tab.bounding_box(css(".printout"))
+  expect tab.bounding_box(css(".sidebar")).y >= printed.y + printed.height
+
+  tab.set_printing(false)
+  tab.click("Show all")
+  tab.set_printing(true)
+  expect rows(tab).size == 337 and not tab.is_visible(css(".sidebar"))
+}

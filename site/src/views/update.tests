@@ -1,8 +1,8 @@
 import test_tabs { BrowserTab, css, open_tab }
 import ../clerk {
   accept_hint, begin_canvass, cell, choose_file, confirm_start_over, correct, download,
-  download_rows, from_menu, give_reason, headline, offer, open_journal, precincts_shown, put_save,
-  saved_books, saved_text, update_command,
+  download_rows, from_menu, give_reason, headline, journal_download, offer, open_journal,
+  precincts_shown, put_save, saved_books, saved_text, update_command,
 }
 import ../pike { open_pike, pike_csv }
 import ../rules/figures { Figure }
@@ -225,4 +225,29 @@ test "whichever headings are misspelled, each amended figure is either news or n
 
     expect not tab.has_text(css("dialog"), "(amended)")
   }
+}
+
+test "a column isn't missing just because its cells are empty" {
+  set_time_limit(120s)
+  tab = open_tab("/")
+  offer(tab, update_command, "Precinct,Unused\n108,")
+  expect tab.is_visible("Nothing new in this file")
+  expect columns_missed(tab)
+    == ["This file has no column headed Issued, Scanned, Spoiled, Provisional or Check-ins."]
+}
+
+test "a figure that she made blank is her own, and she can keep it blank" {
+  set_time_limit(120s)
+  tab = open_tab("/")
+  correct(tab, 108, "scanned", "blank")
+  expect headline(tab) == "769 ballots unexplained"
+  offer(tab, update_command, "Precinct,Scanned\n108,583")
+  expect news_shown(tab) == ["108 Scanned 538 blank 583 Keep mine Take the file's"]
+  expect tab.is_visible("1 conflict needs your choice, on which the verdict depends.")
+  tab.click("Keep mine")
+  give_reason(tab, "The tape is torn")
+  expect headline(tab) == "769 ballots unexplained"
+  expect journal_news(tab)
+    == ["scanned in 108: 538 last received, blank mine, 583 the file's. Chose “Keep mine”"]
+  expect journal_download(tab) == ["1,2027-03-01T09:00,Correction,108,Scanned,538,blank,Recounted"]
 }

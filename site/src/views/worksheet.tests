@@ -26,3 +26,11 @@ test "a worksheet has its own precinct's changes, and no other's" {
   expect tab.texts(css(".sidebar dd"))[0] == "538 583"
   expect tab.texts(css(".entry b")) == ["Corrected scanned in 108 from 538 to 583"]
 }
+
+test "a blank that's been filled in is struck out beside its correction" {
+  tab = open_tab("/")
+  correct(tab, 105, "spoiled", "13")
+  tab.click(in_precinct(105, ".precinct-number"))
+  expect tab.texts(css(".sidebar dd del")) == ["blank"]
+  expect tab.texts(css(".sidebar dd .corrected")) == ["13"]
+}
