@@ -5,7 +5,7 @@ import page
 import storage
 import ./county/county { County }
 import ./county/larkin
-import ./returns_file { FirstReturns }
+import ./returns_file/returns_file { FirstReturns }
 import ./rules/change { Change }
 import ./rules/figures { Figures }
 import ./rules/hints { Hint }

@@ -1,8 +1,8 @@
 // Choosing a file of returns, and hearing why it was refused.
 import icons { Icon }
 import uploads
-import ../excerpt { Doubt, Excerpt }
-import ../returns_file { Refusal }
+import ../returns_file/excerpt { Doubt, Excerpt }
+import ../returns_file/refusal { Refusal }
 
 // `text` is none if the file isn't UTF-8.
 pub data Chosen { name: Text, text: Text? }

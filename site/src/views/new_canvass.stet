@@ -5,7 +5,8 @@ import ../announce
 import ../commands
 import ../county/larkin
 import ../desk { Source }
-import ../returns_file { FirstReturns, Refusal }
+import ../returns_file/refusal { Refusal }
+import ../returns_file/returns_file { FirstReturns }
 import ../rules/figures { Figures }
 import ./file_field { Chosen, FileField }
 import ./verdict { Forecast }

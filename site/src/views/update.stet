@@ -2,7 +2,8 @@
 import widgets/dialog
 import ../announce
 import ../desk
-import ../returns_file { Refusal }
+import ../returns_file/refusal { Refusal }
+import ../returns_file/returns_file
 import ../rules/change { Change }
 import ../rules/figures { Figure, Figures }
 import ../rules/ledger { Reason }

@@ -1,7 +1,8 @@
-import ./county/larkin
-import ./pike { heading_row, numbered_csv, pike_csv }
-import ./report
-import ./rules/ledger { Ledger }
+import csv
+import ../county/larkin
+import ../pike { heading_row, numbered_csv, pike_csv }
+import ../report
+import ../rules/ledger { Ledger }
 
 // Reads it as a new canvass, or as an update of a county. A file that's read has no problems.
 fn refusal_for(text: Str, updating: County?) -> Refusal {

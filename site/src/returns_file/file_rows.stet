@@ -1,0 +1,26 @@
+// Splits a CSV file into the rows that a spreadsheet would show.
+import csv
+import unicode
+import ./problems { Problem }
+
+// One of the spreadsheet's rows, with all of its cells. They aren't trimmed, since that would hide
+// a line break at either end of one.
+pub data Line { number: Int, cells: List<Text> }
+
+// Returns the rows that aren't empty, and any problem that kept the rest from being read.
+pub fn split_lines(text: Str) -> (List<Line>, Problem?) {
+  unmarked = text.strip_prefix("\u{feff}") else text
+  strict = csv.repair(unmarked, ',', leniency: csv.Leniency { trim_around_quotes: true })
+  var reader = csv.reader_with_blank_lines(strict, ',')
+  var lines = List<Line>(), number = 0
+  loop {
+    number += 1
+    has_row = reader.next() catch e {
+      return (lines, Problem { fault: :not_csv(e.kind), row: number })
+    }
+
+    if not has_row { return (lines, none) }
+    cells = reader.row.map(cell => Text(cell))
+    if cells.any(cell => not unicode.trim(cell).is_empty()) { lines.push(Line { number, cells }) }
+  }
+}
