@@ -1,5 +1,7 @@
-// What the clerk may see of a row in a file that was refused.
+// What the clerk may see of a row in a file that was refused, and when it's withheld.
 import unicode
+import ./columns { Column, Layout }
+import ./file_rows { FileRow }
 
 const max_characters = 40
 
@@ -10,32 +12,34 @@ pub type Doubt = wrong_cell_count | line_break | second_headings
 
 pub type Excerpt = headed(List<Cell>) | withheld(Doubt)
 
-// `cells` aren't trimmed yet. `headings` has none for each column that's ignored, and `at_fault`
-// has positions in the row. A second table begins at a second row of headings.
-pub fn excerpt_of(
-  cells: [Text],
-  headings: [Text?],
-  at_fault: [Size],
-  is_in_second_table: Bool,
-) -> Excerpt {
+// `body` has all the rows below the file's headings, and `at_fault` has positions in `row`.
+pub fn excerpt_of(row: FileRow, body: [FileRow], layout: Layout, at_fault: [Size]) -> Excerpt {
+  spec cells = row.cells
+  spec under = layout.columns
+
   // Nothing is shown of a row whose cells may have slipped, or been stretched over others, or be
   // another table's. Every other row is shown.
   claim (result is :headed(_))
-    == (not is_in_second_table and cells.size == headings.size and every at in 0..cells.size {
-      headings[at] is none or not (cells[at].has('\n') or cells[at].has('\r'))
-    })
+    == (not is_in_second_table(row, body, layout)
+      and cells.size == under.size
+      and every at in 0..cells.size {
+        under[at] is none or not (cells[at].has('\n') or cells[at].has('\r'))
+      })
 
   // The reason that's given is a true one.
-  claim (result is :withheld(:second_headings)) == is_in_second_table
+  claim (result is :withheld(:second_headings)) == is_in_second_table(row, body, layout)
   claim (result is :withheld(:wrong_cell_count))
-    == (not is_in_second_table and cells.size != headings.size)
+    == (not is_in_second_table(row, body, layout) and cells.size != under.size)
 
   // Each cell that's read is shown, in order, with its own heading and mark.
   claim if result is :headed(shown) {
-    shown.size == read_before(headings, headings.size) and every at in 0..cells.size {
-      if headings[at] is some(heading) {
-        shown.get(read_before(headings, at))
-          == Cell { heading, text: shortened(cells[at]), is_at_fault: at_fault.has(at) }
+    shown.size == read_before(under, under.size) and every at in 0..cells.size {
+      if under[at] is some(column) {
+        shown.get(read_before(under, at)) == Cell {
+          heading: column.heading(),
+          text: shortened(cells[at]),
+          is_at_fault: at_fault.has(at),
+        }
       }
     }
   }
@@ -43,45 +47,68 @@ pub fn excerpt_of(
   // And no other is.
   claim if result is :headed(shown) {
     every place in 0..shown.size {
-      any at in 0..cells.size {
-        headings[at] is not none and read_before(headings, at) == place
-      }
+      any at in 0..cells.size { under[at] is not none and read_before(under, at) == place }
     }
   }
 
-  if is_in_second_table { return :withheld(:second_headings) }
-  if cells.size != headings.size { return :withheld(:wrong_cell_count) }
+  if is_in_second_table(row, body, layout) { return :withheld(:second_headings) }
+  if row.cells.size != layout.columns.size { return :withheld(:wrong_cell_count) }
 
   var shown = List<Cell>()
-  for at, cell in cells {
-    heading = headings[at] else continue
+  for at, cell in row.cells {
+    column = layout.columns[at] else continue
     if cell.has('\n') or cell.has('\r') { return :withheld(:line_break) }
-    shown.push(Cell { heading, text: shortened(cell), is_at_fault: at_fault.has(at) })
+    shown.push(Cell {
+      heading: column.heading(),
+      text: shortened(cell),
+      is_at_fault: at_fault.has(at),
+    })
   }
 
   :headed(shown)
 }
 
-spec fn read_before(headings: [Text?], at: Size) -> Int {
-  headings[..at].count(heading => heading is not none)
+// Whether it's at or below a second row of headings.
+fn is_in_second_table(row: FileRow, body: [FileRow], layout: Layout) -> Bool {
+  body.any(above => above.number <= row.number and is_second_headings(above, layout))
+}
+
+// A second table needn't be as wide as the first, so this takes a row of any length. If the heading
+// Precinct is repeated, the word counts under any of them.
+fn is_second_headings(row: FileRow, layout: Layout) -> Bool {
+  for at in 0..min(row.cells.size, layout.columns.size) {
+    if layout.columns[at] is some(:precinct) and Column.precinct.is_headed(row.cells[at]) {
+      return true
+    }
+  }
+
+  false
+}
+
+spec fn read_before(under: [Column?], at: Size) -> Int {
+  under[..at].count(column => column is not none)
 }
 
 // Whatever an ignored column holds, the clerk sees the same. Unless a row has a cell for each
 // heading, any of its cells might be that column's.
 pub proof fn hides_ignored_columns(
-  one: [Text],
-  other: [Text],
-  headings: [Text?],
+  one: FileRow,
+  one_body: [FileRow],
+  other: FileRow,
+  other_body: [FileRow],
+  layout: Layout,
   at_fault: [Size],
-  is_in_second_table: Bool,
 ) {
-  require one.size == other.size
-  require if one.size == headings.size {
-    every at in 0..one.size { headings[at] is none or one[at] == other[at] }
+  require is_in_second_table(one, one_body, layout) == is_in_second_table(other, other_body, layout)
+  require one.cells.size == other.cells.size
+  require if one.cells.size == layout.columns.size {
+    every at in 0..one.cells.size {
+      layout.columns[at] is none or one.cells[at] == other.cells[at]
+    }
   }
 
-  claim excerpt_of(one, headings, at_fault, is_in_second_table)
-    == excerpt_of(other, headings, at_fault, is_in_second_table)
+  claim excerpt_of(one, one_body, layout, at_fault)
+    == excerpt_of(other, other_body, layout, at_fault)
 }
 
 fn shortened(cell: Str) -> Text {

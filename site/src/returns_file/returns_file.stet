@@ -3,8 +3,8 @@ import unicode
 import ../county/county { County, Precinct }
 import ../rules/figures { Figure, Figures, all_blank }
 import ../words
-import ./columns { Column, figure_columns, name_columns }
-import ./file_rows { Line, split_lines }
+import ./columns { Column, Layout, Purpose }
+import ./file_rows { split_rows }
 import ./problems { Fault, Problem, max_name_length, max_precincts }
 import ./refusal { Refusal, refusal_of }
 
@@ -49,9 +49,6 @@ pub fn read_update(text: Str?, county: County) -> LateReturns {
   LateReturns { sent, missing }
 }
 
-// An update has the keys of the names that it may list.
-type Purpose = canvass | update(known: Set<Text>)
-
 // A column's names, each spelled as it was first written.
 fn spelled_alike(rows: [Row], column: Column) -> List<Text> {
   var first = Map<Text, Text>(), names = List<Text>()
@@ -81,7 +78,7 @@ fn Row.figures(self) -> Figures {
 
 // Fails with the problems of the whole file, and then those of each row from left to right.
 fn read_rows(text: Str?, purpose: Purpose) -> List<Row> {
-  (lines, broken) = split_lines(text else fail Refusal { problems: [Problem { fault: :not_text }] })
+  (lines, broken) = split_rows(text else fail Refusal { problems: [Problem { fault: :not_text }] })
   header = lines.first()
     else fail Refusal { problems: [broken else Problem { fault: :no_precincts }] }
 
@@ -92,7 +89,9 @@ fn read_rows(text: Str?, purpose: Purpose) -> List<Row> {
     problems.push(Problem { fault: :too_many_precincts(listed) })
   }
 
-  positions = find_columns(header, purpose, edit problems)
+  layout = Layout.of(header.cells, purpose)
+  problems += problems_with_headings(layout, header.number, purpose)
+  cells_read = layout.cells_read()
 
   var rows = List<Row>(), first_listed = Map<Text, Int>()
   for line in lines[1..] {
@@ -104,7 +103,7 @@ fn read_rows(text: Str?, purpose: Purpose) -> List<Row> {
     }
 
     var cells = Map<Column, Text>()
-    for column, position in positions {
+    for (position, column) in cells_read {
       cell = unicode.trim(line.cells[position])
       var fault = fault_in(cell, column, purpose)
       if fault is none and column == :precinct {
@@ -123,10 +122,7 @@ fn read_rows(text: Str?, purpose: Purpose) -> List<Row> {
   }
 
   if broken is some(problem) { problems.push(problem) }
-  if not problems.is_empty() {
-    headings = header.cells.map(cell => column_under(cell, purpose).map(it => Text(it.heading())))
-    fail refusal_of(problems, lines[1..], headings, positions)
-  }
+  if not problems.is_empty() { fail refusal_of(problems, lines[1..], layout) }
 
   rows
 }
@@ -142,36 +138,12 @@ fn fault_in(cell: Str, column: Column, purpose: Purpose) -> Fault? {
   }
 }
 
-fn required_columns(purpose: Purpose) -> List<Column> {
-  if purpose is :canvass { name_columns + figure_columns } else { [:precinct] }
-}
-
-// Returns none if the column is ignored.
-fn column_under(heading: Str, purpose: Purpose) -> Column? {
-  optional: List<Column> = if purpose is :canvass { [:log] } else { figure_columns }
-  wanted = required_columns(purpose) + optional
-  wanted.first_where(it => it.is_headed(heading))
-}
-
-// Where each column that's read is, from left to right.
-fn find_columns(header: Line, purpose: Purpose, edit problems: List<Problem>) -> Map<Column, Size> {
-  var positions = Map<Column, Size>(), repeated = Set<Column>()
-  for position, heading in header.cells {
-    column = column_under(heading, purpose) else continue
-    if positions.has(column) { _ = repeated.add(column) } else { positions[column] = position }
+fn problems_with_headings(layout: Layout, row: Int, purpose: Purpose) -> List<Problem> {
+  missing = purpose.required_columns().filter(column => not layout.has(column))
+  var found = missing.map(column => Problem { fault: :missing_heading, column })
+  if purpose is :update(_) and layout.missing_figures() == Figure.all {
+    found.push(Problem { fault: :no_figures })
   }
 
-  for column in required_columns(purpose) {
-    if not positions.has(column) { problems.push(Problem { fault: :missing_heading, column }) }
-  }
-
-  if purpose is :update(_) and not figure_columns.any(column => positions.has(column)) {
-    problems.push(Problem { fault: :no_figures })
-  }
-
-  for column in repeated {
-    problems.push(Problem { fault: :repeated_heading, row: header.number, column })
-  }
-
-  positions
+  found + layout.repeated().map(column => Problem { fault: :repeated_heading, row, column })
 }
