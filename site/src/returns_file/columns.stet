@@ -23,8 +23,8 @@ pub fn Column.is_headed(self, cell: Str) -> Bool {
 const name_columns: List<Column> = [:precinct, :place, :style, :scanner]
 const figure_columns: List<Column> = Figure.all.map(figure => Column.figure(figure))
 
-// An update has the keys of the names that it may list.
-pub type Purpose = canvass | update(known: Set<Text>)
+// An update has the county's row for each precinct that it may list, by its name's key.
+pub type Purpose = canvass | update(county_rows: Map<Text, Size>)
 
 pub fn Purpose.required_columns(self) -> List<Column> {
   if self is :canvass { name_columns + figure_columns } else { [:precinct] }
