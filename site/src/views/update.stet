@@ -3,9 +3,8 @@ import widgets/dialog
 import ../announce
 import ../desk
 import ../returns_file/refusal { Refusal }
-import ../returns_file/returns_file
+import ../returns_file/returns_file { LateReturns }
 import ../rules/change { Change }
-import ../rules/figures { Figure, Figures }
 import ../rules/ledger { Reason }
 import ../rules/news { Choice, News, Update }
 import ../words
@@ -27,19 +26,18 @@ pub view UpdateDialog(on.close) {
   }
 }
 
-data Delivery { file_name: Text, sent: List<Figures>, missing: List<Figure> }
-
 // The news follows other tabs' changes. A choice is kept under all three of its conflict's values,
 // so it lapses if one of them changes.
 view UpdateForm(canvass: desk.CanvassId, on.close) {
-  var delivery: Delivery? = none
+  var file_name = ""
+  var late: LateReturns? = none
   var refusal: Refusal? = none
   var choices = Map<News, Choice>()
   var was_overtaken = false
 
-  live found = if @delivery is some(file) { desk.stack.news_in(file.sent) } else { List<News>() }
+  live found = if @late is some(file) { desk.stack.news_in(file.sent) } else { List<News>() }
   live update = Update {
-    file_name: @delivery?.file_name else "",
+    file_name: @file_name,
     news: @found.map(it => News { ..it, choice: @choices.get(it) }),
   }
 
@@ -47,17 +45,16 @@ view UpdateForm(canvass: desk.CanvassId, on.close) {
   live is_ready = not @found.is_empty() and @undecided == 0
 
   fn read_file(file: Chosen) {
-    (@delivery, @refusal, @choices, @was_overtaken) = (none, none, Map(), false)
-    late = returns_file.read_update(file.text, desk.county) catch refused {
+    (@late, @refusal, @choices, @was_overtaken) = (none, none, Map(), false)
+    @file_name = file.name
+    @late = returns_file.read_update(file.text, desk.county) catch refused {
       @refusal = refused
       return
     }
-
-    @delivery = Delivery { file_name: file.name, sent: late.sent, missing: late.missing }
   }
 
   fn record(reason: Reason) {
-    (sent, shown) = (copy @delivery?.sent else return, copy @update)
+    (sent, shown) = (copy @late?.sent else return, copy @update)
     @was_overtaken = not desk.receive(canvass, sent, shown, reason)
     if @was_overtaken { return }
     announce.show("{words.summary(:update(shown), desk.county)}.", kind: :success)
@@ -85,10 +82,10 @@ view UpdateForm(canvass: desk.CanvassId, on.close) {
     }
     if not @found.is_empty() {
       <NewsTable found={@found} choices={edit @choices}/>
-    } else if @delivery is not none {
+    } else if @late is not none {
       <p class="standfirst" role="status">"Nothing new in this file"</p>
     }
-    if @delivery is some(file) and not file.missing.is_empty() {
+    if @late is some(file) and not file.missing.is_empty() {
       <p class="warning" role="status">
         "This file has no column headed {words.any_of(file.missing)}."
       </p>
