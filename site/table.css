@@ -32,7 +32,7 @@
 .data-grid th:last-child { width: 3.25rem; }
 .data-grid th:nth-child(2) { text-align: center; }
 .data-grid td input { height: 1.6rem; min-height: 0; padding: 0; }
-.data-grid .line-cell { align-content: center; min-height: var(--row-height); }
+.data-grid .row-cell { align-content: center; min-height: var(--row-height); }
 .data-grid small { color: var(--muted-foreground); font-size: 0.72rem; }
 
 /* A column widens for a long number, which would read as another if it were cut off. A name or a

@@ -8,7 +8,7 @@ import ./desk
 import ./review
 import ./rules/change { Correction }
 import ./rules/figures { Figure, Figures }
-import ./sheet { Grouping, Line, Showing, figure_in }
+import ./sheet { Grouping, Showing, TableRow, figure_in }
 import ./sidebar
 import ./words
 
@@ -21,13 +21,13 @@ var query = data_table.Query {}
 pub live showing = Showing.from_name(@query.filter_value("showing")) else Showing.everything
 pub live is_filtered = @query.is_filtered()
 
-live columns = sheet.columns(sheet.lines_of(desk.books.reported, desk.county))
+live columns = sheet.columns(sheet.rows_of(desk.books.reported, desk.county))
 live first_sort = @query.order(default_sort)
-live lines = sheet.with_headings(sheet.lines_of(desk.figures, desk.county), @grouping, @first_sort)
+live rows = sheet.with_headings(sheet.rows_of(desk.figures, desk.county), @grouping, @first_sort)
 
 pub live table = data_table.table(
-  @lines.filter(line => @showing.includes(line, desk.received)),
-  line => line.name,
+  @rows.filter(row => @showing.includes(row, desk.received)),
+  row => row.name,
   @columns,
   query: @query,
   default_sort: default_sort,
@@ -80,7 +80,7 @@ pub fn clear_filters() { @table.show(@query.unfiltered()) }
 
 // This includes the precincts that a filter hides, so that no filter can make a group look clean.
 pub fn members_of(group: Str) -> List<Figures> {
-  sheet.members_of(@lines, @grouping, group).map(line => line.figures)
+  sheet.members_of(@rows, @grouping, group).map(row => row.figures)
 }
 
 // Puts the cursor on a precinct, first clearing any filter or fold that hides it.
@@ -88,9 +88,9 @@ pub action go_to(row: Size) {
   restart if running
 
   sidebar.set_raised(false)
-  if not @table.matching_rows().any(line => line.row == row) { clear_filters() }
+  if not @table.matching_rows().any(it => it.index == row) { clear_filters() }
 
-  name = copy @lines[row].group(@grouping)
+  name = copy @rows[row].group(@grouping)
   if @cursor.groups.first_where(group => group.name == name) is some(group) {
     @cursor.set_folded(group, false)
   }
@@ -108,7 +108,7 @@ pub action go_to(row: Size) {
 fn row_at_cursor() -> Size? { row_on(try @cursor.lines.get(try @cursor.cell?.line)) }
 
 // A group's heading has no row.
-fn row_on(line: data_table.Line) -> Size? { @table.row_at(try line.position())?.record.row }
+fn row_on(line: data_table.Line) -> Size? { @table.row_at(try line.position())?.record.index }
 
 pub fn type_figure(typed: Str) { @cursor.set_text(words.for_grid(typed)) }
 
@@ -130,19 +130,19 @@ pub action copy_block() {
   block = @cursor.block else return
   chosen = @table.visible_columns[block.left..block.right + 1]
   positions = @cursor.lines[block.top..block.bottom + 1].filter_map(line => line.position())
-  rows = @table.rows_at(positions).map(line => line.copied(chosen))
-  if rows.is_empty() { return }
+  copied = @table.rows_at(positions).map(row => row.copied(chosen))
+  if copied.is_empty() { return }
   @cursor.copy_block()
-  _ = await Clipboard.write(clipboard_text.write(rows))
+  _ = await Clipboard.write(clipboard_text.write(copied))
 }
 
-fn propose_edits(edits: [grid.Edit<Line>]) {
+fn propose_edits(edits: [grid.Edit<TableRow>]) {
   var corrections = List<Correction>()
   for it in edits {
     for figure in Figure.all {
       (from, to) = (it.before.figures.get(figure), it.after.figures.get(figure))
       if from != to {
-        corrections.push(Correction { row: it.before.row, figure, from, to })
+        corrections.push(Correction { row: it.before.index, figure, from, to })
       }
     }
   }

@@ -8,8 +8,9 @@ import ./rules/figures { Count, Figure, Figures }
 import ./rules/tally { Tally }
 
 // The table sorts, filters and edits by a record's fields, so all that it shows is spelled out.
-pub data Line {
-  row: Size,
+pub data TableRow {
+  // Its place in the county's lists.
+  index: Size,
   // The name is searched as it's written, and sorted in the county's own order.
   name: Text,
   precinct: Ranked,
@@ -25,23 +26,23 @@ pub data Line {
   heading: Ranked = Ranked {},
 }
 
-pub Line is fields.Fields
+pub TableRow is fields.Fields
 
-pub fn lines_of(rows: [Figures], county: County) -> List<Line> {
-  // Every precinct has one line, with its own figures.
-  claim result.map(line => line.figures) == rows
-  claim every row, line in result { line.row == row }
+pub fn rows_of(all: [Figures], county: County) -> List<TableRow> {
+  // Every precinct has one row, with its own figures.
+  claim result.map(row => row.figures) == all
+  claim every index, row in result { row.index == index }
 
-  List.filled_by(rows.size, row => line_of(row, rows[row], county.precincts[row]))
+  List.filled_by(all.size, index => row_of(index, all[index], county.precincts[index]))
 }
 
-fn line_of(row: Size, figures: Figures, precinct: Precinct) -> Line {
+fn row_of(index: Size, figures: Figures, precinct: Precinct) -> TableRow {
   is_unknown = figures.has_blank() and figures.unexplained() == 0
   lean = if figures.over() >= figures.short() { figures.over() } else { -figures.short() }
-  Line {
-    row,
+  TableRow {
+    index,
     name: precinct.name,
-    precinct: Ranked { name: precinct.name, rank: row },
+    precinct: Ranked { name: precinct.name, rank: index },
     place: precinct.place,
     style: "Style {precinct.style}",
     scanner: "Scanner {precinct.scanner}",
@@ -54,7 +55,7 @@ fn line_of(row: Size, figures: Figures, precinct: Precinct) -> Line {
 }
 
 // Its cells as they go to a spreadsheet, which would add up an empty one as 0.
-pub fn Line.copied(self, chosen: [Column]) -> List<Text> {
+pub fn TableRow.copied(self, chosen: [Column]) -> List<Text> {
   known = fields.values(self).filter(it => not it.text.is_empty())
   chosen.map(wanted => known.first_where(it => it.name == wanted.field)?.text else "blank")
 }
@@ -66,7 +67,7 @@ pub table Grouping | label: Str      | field: Str {
   ungrouped        | "Nothing"       | ""
 }
 
-pub fn Line.group(self, grouping: Grouping) -> Str {
+pub fn TableRow.group(self, grouping: Grouping) -> Str {
   match grouping {
     :place => @place
     :style => @style
@@ -76,67 +77,66 @@ pub fn Line.group(self, grouping: Grouping) -> Str {
 }
 
 // The precincts that a group's heading adds up.
-pub fn members_of(lines: [Line], grouping: Grouping, name: Str) -> List<Line> {
-  claim every line: Line {
-    result.has(line) == (lines.has(line) and line.group(grouping) == name)
+pub fn members_of(rows: [TableRow], grouping: Grouping, name: Str) -> List<TableRow> {
+  claim every row: TableRow {
+    result.has(row) == (rows.has(row) and row.group(grouping) == name)
   }
 
-  claim Tally.of(result.map(line => line.figures)).unexplained == share_of(lines, grouping, name)
+  claim Tally.of(result.map(row => row.figures)).unexplained == share_of(rows, grouping, name)
 
   // Without this step, the proof takes a long search.
-  proof filter_sum(lines, line => line.group(grouping) == name, line => line.figures.unexplained())
-  lines.filter(line => line.group(grouping) == name)
+  proof filter_sum(rows, row => row.group(grouping) == name, row => row.figures.unexplained())
+  rows.filter(row => row.group(grouping) == name)
 }
 
-// Gives each line its group's heading. Pass the whole county's, since a heading adds up them all.
+// Gives each row its group's heading. Pass the whole county's, since a heading adds up them all.
 pub fn with_headings(
-  take lines: List<Line>,
+  take rows: List<TableRow>,
   grouping: Grouping,
   sort: data_table.Sort,
-) -> List<Line> {
-  totals = group_names(lines, grouping).map(name => GroupTotal {
+) -> List<TableRow> {
+  totals = group_names(rows, grouping).map(name => GroupTotal {
     name,
-    tally: Tally.of(members_of(lines, grouping, name).map(line => line.figures)),
+    tally: Tally.of(members_of(rows, grouping, name).map(row => row.figures)),
   })
 
   names = headings.in_order(totals, sort).map(group => group.name)
-  for edit line in lines {
-    name = Text(line.group(grouping))
-    line.heading = Ranked { name, rank: names.find(name) else panic("every group has a total") }
+  for edit row in rows {
+    name = Text(row.group(grouping))
+    row.heading = Ranked { name, rank: names.find(name) else panic("every group has a total") }
   }
 
-  lines
+  rows
 }
 
-fn group_names(lines: [Line], grouping: Grouping) -> List<Text> {
-  Set.of(lines.map(line => Text(line.group(grouping)))).keys()
+fn group_names(rows: [TableRow], grouping: Grouping) -> List<Text> {
+  Set.of(rows.map(row => Text(row.group(grouping)))).keys()
 }
 
 // A group's share of the unexplained ballots.
-spec fn share_of(lines: [Line], grouping: Grouping, name: Str) -> Int {
-  lines.sum(line => if line.group(grouping) == name { line.figures.unexplained() } else { 0 })
+spec fn share_of(rows: [TableRow], grouping: Grouping, name: Str) -> Int {
+  rows.sum(row => if row.group(grouping) == name { row.figures.unexplained() } else { 0 })
 }
 
 // However the county is grouped, every precinct is in just one group, and the groups' unexplained
 // ballots add up to the county's. It's the grid that draws one heading for each name.
-pub proof fn groups_divide_the_county(lines: [Line], grouping: Grouping, names: [Text]) {
-  require every line in lines { names.count(name => name == line.group(grouping)) == 1 }
-  claim every line in lines {
-    names.count(name => members_of(lines, grouping, name).has(line)) == 1
+pub proof fn groups_divide_the_county(rows: [TableRow], grouping: Grouping, names: [Text]) {
+  require every row in rows { names.count(name => name == row.group(grouping)) == 1 }
+  claim every row in rows {
+    names.count(name => members_of(rows, grouping, name).has(row)) == 1
   }
 
-  claim names.sum(name => share_of(lines, grouping, name))
-    == Tally.of(lines.map(line => line.figures)).unexplained
+  claim names.sum(name => share_of(rows, grouping, name))
+    == Tally.of(rows.map(row => row.figures)).unexplained
 
-  shares_add_up(lines, grouping, names)
+  shares_add_up(rows, grouping, names)
 }
 
-proof fn shares_add_up(lines: [Line], grouping: Grouping, names: [Text]) {
-  claim names.sum(name => share_of(lines, grouping, name)) == lines.sum(
-    line => names.count(name => name == line.group(grouping)) * line.figures.unexplained()
-  )
+proof fn shares_add_up(rows: [TableRow], grouping: Grouping, names: [Text]) {
+  claim names.sum(name => share_of(rows, grouping, name))
+    == rows.sum(row => names.count(name => name == row.group(grouping)) * row.figures.unexplained())
 
-  if names.size > 0 { shares_add_up(lines, grouping, names[..names.size - 1]) }
+  if names.size > 0 { shares_add_up(rows, grouping, names[..names.size - 1]) }
 }
 
 pub table Showing | label: Str {
@@ -148,14 +148,14 @@ pub table Showing | label: Str {
   corrected       | "Corrected"
 }
 
-pub fn Showing.includes(self, line: Line, received: [Figures]) -> Bool {
+pub fn Showing.includes(self, row: TableRow, received: [Figures]) -> Bool {
   match self {
     :everything => true
-    :unresolved => not line.figures.is_balanced()
-    :over => line.figures.over() > 0
-    :short => line.figures.short() > 0
-    :incomplete => line.figures.has_blank()
-    :corrected => line.figures != received[line.row]
+    :unresolved => not row.figures.is_balanced()
+    :over => row.figures.over() > 0
+    :short => row.figures.short() > 0
+    :incomplete => row.figures.has_blank()
+    :corrected => row.figures != received[row.index]
   }
 }
 
@@ -168,8 +168,8 @@ fn figure_column(figure: Figure, width: data_table.Width) -> Column {
 
 // These are only for filtering. Their options come from the whole county, or the table would drop a
 // filter as soon as the choice under Show left it no rows.
-fn group_column(lines: [Line], grouping: Grouping) -> Column {
-  names = group_names(lines, grouping).sorted_by(name => text_order.sort_key(name))
+fn group_column(rows: [TableRow], grouping: Grouping) -> Column {
+  names = group_names(rows, grouping).sorted_by(name => text_order.sort_key(name))
   options = names.map(name => FilterOption { value: name, label: name })
   column(grouping.field, grouping.label, options: options, hidden: true)
 }
@@ -185,10 +185,10 @@ fn heading_column(groups: [Column]) -> Column {
   )
 }
 
-pub fn columns(lines: [Line]) -> List<Column> {
-  place = group_column(lines, :place)
-  style = group_column(lines, :style)
-  scanner = group_column(lines, :scanner)
+pub fn columns(rows: [TableRow]) -> List<Column> {
+  place = group_column(rows, :place)
+  style = group_column(rows, :style)
+  scanner = group_column(rows, :scanner)
   [
     column("precinct", "Precinct", width: 168, also_shows: ["name", "place", "style", "scanner"]),
     place,

@@ -6,23 +6,23 @@ import ../desk
 import ../hint_words
 import ../rules/figures { Figure }
 import ../rules/tally { Tally, column_total }
-import ../sheet { Grouping, Line, figure_in }
+import ../sheet { Grouping, TableRow, figure_in }
 import ../words
 import ./bars { Bars, PrintedBars }
 
-pub view LineCell(line: Line, field: Str) {
+pub view RowCell(row: TableRow, field: Str) {
   if figure_in(field) is some(figure) {
-    <FigureCell line={line} figure={figure}/>
+    <FigureCell row={row} figure={figure}/>
     return
   }
 
   match field {
-    "precinct" => <Name line={line}/>
-    "lean" => <Bars tally={Tally.of([line.figures])} remark={remark_on(line)}/>
-    "unexplained" => <Unexplained tally={Tally.of([line.figures])}/>
-    "paper_gap" => <Gap amount={line.paper_gap}/>
-    "voter_gap" => <Gap amount={line.voter_gap}/>
-    else => "{browse.table.cell_text(line, field)}"
+    "precinct" => <Name row={row}/>
+    "lean" => <Bars tally={Tally.of([row.figures])} remark={remark_on(row)}/>
+    "unexplained" => <Unexplained tally={Tally.of([row.figures])}/>
+    "paper_gap" => <Gap amount={row.paper_gap}/>
+    "voter_gap" => <Gap amount={row.voter_gap}/>
+    else => "{browse.table.cell_text(row, field)}"
   }
 }
 
@@ -43,26 +43,26 @@ pub view GroupCell(group: Group, field: Str) {
 }
 
 // Every element adds to the time that printing takes, so on paper most cells hold bare text.
-pub view PrintedLine(line: Line) {
-  tally = Tally.of([line.figures])
-  log_mark = if desk.county.precincts[line.row].log.is_empty() { "" } else { " †" }
+pub view PrintedRow(row: TableRow) {
+  tally = Tally.of([row.figures])
+  log_mark = if desk.county.precincts[row.index].log.is_empty() { "" } else { " †" }
 
   <tr>
-    <td>"{line.name}{log_mark} " <small>{detail_of(line)}</small></td>
-    <PrintedBars tally={tally} remark={remark_on(line)}/>
+    <td>"{row.name}{log_mark} " <small>{detail_of(row)}</small></td>
+    <PrintedBars tally={tally} remark={remark_on(row)}/>
     <td class="unexplained" class.quiet={tally.balanced == 1}>{words.unexplained(tally)}</td>
     for figure in Figure.all {
-      count = line.figures.get(figure)
+      count = row.figures.get(figure)
       <td>
-        if count is not none and count == desk.books.reported[line.row].get(figure) {
+        if count is not none and count == desk.books.reported[row.index].get(figure) {
           {words.count(count)}
         } else {
-          <FigureCell line={line} figure={figure}/>
+          <FigureCell row={row} figure={figure}/>
         }
       </td>
     }
-    <td>{words.gap(line.paper_gap)}</td>
-    <td>{words.gap(line.voter_gap)}</td>
+    <td>{words.gap(row.paper_gap)}</td>
+    <td>{words.gap(row.voter_gap)}</td>
   </tr>
 }
 
@@ -76,36 +76,36 @@ pub view PrintedGroup(group: Group) {
   </tr>
 }
 
-fn remark_on(line: Line) -> Text {
-  if desk.hints_for(line.row).first() is some(hint) { return hint_words.remark(hint, desk.county) }
-  if line.figures.has_blank() { "incomplete" } else { "" }
+fn remark_on(row: TableRow) -> Text {
+  if desk.hints_for(row.index).first() is some(hint) { return hint_words.remark(hint, desk.county) }
+  if row.figures.has_blank() { "incomplete" } else { "" }
 }
 
 // Beside the name goes whatever the group's heading doesn't already say.
-fn detail_of(line: Line) -> Text {
-  if browse.grouping == :place { "{line.style} · {line.scanner}" } else { line.place }
+fn detail_of(row: TableRow) -> Text {
+  if browse.grouping == :place { "{row.style} · {row.scanner}" } else { row.place }
 }
 
-view Name(line: Line) {
+view Name(row: TableRow) {
   <div class="precinct-name">
-    <b class="precinct-number">{line.name}</b>
+    <b class="precinct-number">{row.name}</b>
     <span class="log-mark">
-      if not desk.county.precincts[line.row].log.is_empty() {
+      if not desk.county.precincts[row.index].log.is_empty() {
         <abbr title="Has a note in the log">"†"</abbr>
       }
     </span>
     " "
-    <small>{detail_of(line)}</small>
+    <small>{detail_of(row)}</small>
   </div>
 }
 
-view FigureCell(line: Line, figure: Figure) {
-  count = line.figures.get(figure)
-  reported = desk.books.reported[line.row].get(figure)
+view FigureCell(row: TableRow, figure: Figure) {
+  count = row.figures.get(figure)
+  reported = desk.books.reported[row.index].get(figure)
 
   if count != reported { <del title="First reported">{words.count(reported)}</del> }
   <span
-    data-cell="{line.name}-{figure.name}"
+    data-cell="{row.name}-{figure.name}"
     class.blank={count is none}
     class.corrected={count != reported}
   >
@@ -114,7 +114,7 @@ view FigureCell(line: Line, figure: Figure) {
 }
 
 // The grid's own editor shows the text that it's given, so "blank" would vanish as it was typed.
-pub view FigureEditor(editing: grid.Editing<Line>) {
+pub view FigureEditor(editing: grid.Editing<TableRow>) {
   var typed = editing.text
 
   <input

@@ -7,7 +7,7 @@ import ../desk
 import ../printing
 import ../sheet { Grouping, Showing }
 import ../sidebar
-import ./cells { FigureEditor, GroupCell, LineCell, PrintedGroup, PrintedLine }
+import ./cells { FigureEditor, GroupCell, PrintedGroup, PrintedRow, RowCell }
 
 pub view Returns() {
   <section class="returns" aria-label="Returns">
@@ -25,9 +25,9 @@ pub view Returns() {
       }
       on.paste={browse.paste_plainly(event)}
     >
-      view cell(line, field) {
-        <div class="line-cell" on.pointerdown={sidebar.turn_to(:precinct)}>
-          <LineCell line={line} field={field}/>
+      view cell(row, field) {
+        <div class="row-cell" on.pointerdown={sidebar.turn_to(:precinct)}>
+          <RowCell row={row} field={field}/>
         </div>
       }
       view editor(editing) { <FigureEditor editing={editing}/> }
@@ -55,7 +55,7 @@ view Printout() {
         match line {
           :heading(place) => <PrintedGroup group={browse.cursor.groups[place]}/>
           :row(position) => if browse.table.row_at(position) is some(row) {
-            <PrintedLine line={row.record}/>
+            <PrintedRow row={row.record}/>
           }
         }
       }
