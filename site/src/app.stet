@@ -8,13 +8,14 @@ import ./desk
 import ./review
 import ./rules/ledger { Ledger }
 import ./views/changes { ChangeForm }
+import ./views/earlier_canvass { EarlierCanvassDialog }
 import ./views/front { Front }
 import ./views/masthead { Masthead }
-import ./views/new_canvass { OutlivedDialog }
+import ./views/new_canvass
 import ./views/reassign { ReassignDialog }
 import ./views/returns { Returns }
 import ./views/review_dialog { ReviewDialog }
-import ./views/side { Sidebar }
+import ./views/sidebar { Sidebar }
 import ./views/update
 
 // No hint, filter or edit can record a change by itself. Only the forms that ask for a reason do.
@@ -61,8 +62,8 @@ view Page() {
       <Front/>
       <div class="workspace" key={desk.canvass}><Returns/><Sidebar/></div>
     </main>
-    if review.is_outlived {
-      <OutlivedDialog on.close={review.abandon()}/>
+    if review.is_for_earlier_canvass {
+      <EarlierCanvassDialog on.close={review.abandon()}/>
     } else {
       if review.pending is some(proposal) { <ReviewDialog proposal={proposal}/> }
       if review.reassigning is some(row) {

@@ -9,7 +9,7 @@ import ./review
 import ./rules/change { Correction }
 import ./rules/figures { Figure, Figures }
 import ./sheet { Grouping, Showing, TableRow, figure_in }
-import ./sidebar
+import ./sidebar_state
 import ./words
 
 const default_sort = "precinct"
@@ -23,7 +23,9 @@ pub live is_filtered = @query.is_filtered()
 
 live columns = sheet.columns(sheet.rows_of(desk.books.reported, desk.county))
 live first_sort = @query.order(default_sort)
-live rows = sheet.with_headings(sheet.rows_of(desk.figures, desk.county), @grouping, @first_sort)
+
+live rows =
+  sheet.with_group_headings(sheet.rows_of(desk.figures, desk.county), @grouping, @first_sort)
 
 pub live table = data_table.table(
   @rows.filter(row => @showing.includes(row, desk.received)),
@@ -41,13 +43,13 @@ pub live cursor = grid.cursor(
   can_edit: (_, field) => figure_in(field) is not none,
   group_by: if @grouping == :ungrouped { "" } else { "heading" },
   on.edit: propose_edits(value),
-  on.open: sidebar.open(:precinct),
+  on.open: sidebar_state.open(:precinct),
 )
 
 pub live current_row = row_at_cursor()
 
 // The grid announces an edit as a change, though it's only been proposed. This takes that back.
-task retract_news {
+task retract_grid_announcement {
   run while review.pending is not none
 
   @cursor.cancel()
@@ -87,7 +89,7 @@ pub fn members_of(group: Str) -> List<Figures> {
 pub action go_to(row: Size) {
   restart if running
 
-  sidebar.set_raised(false)
+  sidebar_state.set_raised(false)
   if not @table.matching_rows().any(it => it.index == row) { clear_filters() }
 
   name = copy @rows[row].group(@grouping)

@@ -14,7 +14,7 @@ pub var reassigning: Size? = none
 var canvass: desk.CanvassId? = none
 
 pub live is_open = @pending is not none or @reassigning is not none
-pub live is_outlived = @is_open and @canvass != desk.canvass
+pub live is_for_earlier_canvass = @is_open and @canvass != desk.canvass
 
 // One tap can both finish an edit and press a button, and then the edit comes first.
 pub fn propose(take proposal: Proposal) {

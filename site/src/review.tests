@@ -123,7 +123,7 @@ test "the form says so if another tab corrected the figure while it was being ty
   expect first.has_text(css("dialog"), "another tab") and first.is_disabled("Record")
 }
 
-test "typing Blank over a figure erases it, and pasting blanks is refused" {
+test "typing Blank over a figure erases it, and pasting the word “blanks” is refused" {
   tab = open_tab("/")
   tab.click(cell(108, "scanned"))
   for key in ["shift+b", "l", "a", "n", "k"] { tab.press(key) }

@@ -3,7 +3,7 @@ import fields
 import extra/data_table { Column, FilterOption, column }
 import extra/text_order
 import ./county/county { County, Precinct }
-import ./headings { GroupTotal, Ranked }
+import ./group_order { GroupTotal, Ranked }
 import ./rules/figures { Count, Figure, Figures }
 import ./rules/tally { Tally }
 
@@ -90,7 +90,7 @@ pub fn members_of(rows: [TableRow], grouping: Grouping, name: Str) -> List<Table
 }
 
 // Gives each row its group's heading. Pass the whole county's, since a heading adds up them all.
-pub fn with_headings(
+pub fn with_group_headings(
   take rows: List<TableRow>,
   grouping: Grouping,
   sort: data_table.Sort,
@@ -100,7 +100,7 @@ pub fn with_headings(
     tally: Tally.of(members_of(rows, grouping, name).map(row => row.figures)),
   })
 
-  names = headings.in_order(totals, sort).map(group => group.name)
+  names = group_order.in_order(totals, sort).map(group => group.name)
   for edit row in rows {
     name = Text(row.group(grouping))
     row.heading = Ranked { name, rank: names.find(name) else panic("every group has a total") }

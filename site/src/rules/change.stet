@@ -244,7 +244,7 @@ pub fn Change.rows(self) -> List<Size> {
 
 // Whether one of its precincts has changed since the clerk saw it. Any figure counts, since there's
 // more than one way to mend the same discrepancy.
-pub fn Change.is_overtaken(self, seen: [Figures], today: [Figures]) -> Bool {
+pub fn Change.touches_changed_precinct(self, seen: [Figures], today: [Figures]) -> Bool {
   @rows().any(row => seen.get(row) != today.get(row))
 }
 

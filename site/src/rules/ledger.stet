@@ -163,7 +163,10 @@ pub fn Ledger.record(edit self, entry: Entry, seen: [Figures]) -> Bool {
   claim if result { @stack().redoable.is_empty() }
 
   today = @figures()
-  if entry.change.is_overtaken(seen, today) or not entry.change.fits(today) { return false }
+  if entry.change.touches_changed_precinct(seen, today) or not entry.change.fits(today) {
+    return false
+  }
+
   @journal.push(:recorded(entry))
 
   // Without this step, only the thorough search finds the proof.

@@ -40,7 +40,7 @@ type Step = correct(Row, Few?) | update((Few?, Choice?), (Few?, Choice?)) | undo
 
 data Cell { today: Count?, received: Count? }
 
-// The ticket's rule, a cell at a time. Returns none if a conflict has no choice.
+// What an update does, worked out a cell at a time. Returns none if a conflict has no choice.
 fn plainly_updated(cell: Cell, sent: Count?, choice: Choice?) -> Cell? {
   if sent is none or sent == cell.received { return cell }
   is_taken = cell.today == cell.received or cell.today == sent or (try choice) == :take_the_files

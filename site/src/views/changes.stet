@@ -23,8 +23,8 @@ pub view ChangeForm(
 ) {
   var canvass = desk.canvass
   var seen = desk.figures
-  live is_outdated = change is some(ready) and was_overtaken(ready, @seen)
-  live can_record = change is some(ready) and ready.fits(desk.figures) and not @is_outdated
+  live have_figures_changed = change is some(ready) and rests_on_old_figures(ready, @seen)
+  live can_record = change is some(ready) and ready.fits(desk.figures) and not @have_figures_changed
 
   fn record(reason: Reason) {
     if change is some(ready) and desk.record(@canvass, ready, reason, @seen) {
@@ -42,7 +42,7 @@ pub view ChangeForm(
   >
     children()
     if change is some(ready) and @can_record { <Preview change={ready}/> }
-    if @is_outdated {
+    if @have_figures_changed {
       <p class="alert danger" role="alert">
         "These figures were just changed in another tab. Cancel, and look again."
       </p>
@@ -104,8 +104,8 @@ pub view ReasonForm(
 }
 
 // A correction is typed before its form opens, so it may have stopped fitting by then.
-fn was_overtaken(change: Change, seen: [Figures]) -> Bool {
-  change.is_overtaken(seen, desk.figures)
+fn rests_on_old_figures(change: Change, seen: [Figures]) -> Bool {
+  change.touches_changed_precinct(seen, desk.figures)
     or (change is :correct(_) and not change.fits(desk.figures))
 }
 

@@ -6,7 +6,7 @@ import ../browse
 import ../desk
 import ../printing
 import ../sheet { Grouping, Showing }
-import ../sidebar
+import ../sidebar_state
 import ./cells { FigureEditor, GroupCell, PrintedGroup, PrintedRow, RowCell }
 
 pub view Returns() {
@@ -26,7 +26,7 @@ pub view Returns() {
       on.paste={browse.paste_plainly(event)}
     >
       view cell(row, field) {
-        <div class="row-cell" on.pointerdown={sidebar.turn_to(:precinct)}>
+        <div class="row-cell" on.pointerdown={sidebar_state.turn_to(:precinct)}>
           <RowCell row={row} field={field}/>
         </div>
       }

@@ -5,7 +5,7 @@ import ../desk
 import ../printing
 import ../rules/figures { Figure, Figures }
 import ../rules/tally { column_total }
-import ../sidebar
+import ../sidebar_state
 import ../spike_numbers { Number, numbers_for }
 import ../words
 import ./bars { full_scale, percent_of_scale }
@@ -96,7 +96,7 @@ view SpikeButton(row: Size, label: Str, children: view()) {
     data-tip={label}
     on.click={
       browse.go_to(row)
-      sidebar.open(:precinct)
+      sidebar_state.open(:precinct)
     }
   >
     children()

@@ -9,8 +9,8 @@ import ../rules/ledger { Reason }
 import ../rules/news { Choice, News, Update }
 import ../words
 import ./changes { ReasonForm }
+import ./earlier_canvass { EarlierCanvassDialog }
 import ./file_field { Chosen, FileField }
-import ./new_canvass { OutlivedDialog }
 import ./news_table { NewsTable }
 import ./verdict { Forecast }
 
@@ -22,7 +22,7 @@ pub view UpdateDialog(on.close) {
       <UpdateForm canvass={@canvass} on.close={on.close()}/>
     </dialog.AlertDialog>
   } else {
-    <OutlivedDialog on.close={on.close()}/>
+    <EarlierCanvassDialog on.close={on.close()}/>
   }
 }
 
@@ -33,7 +33,7 @@ view UpdateForm(canvass: desk.CanvassId, on.close) {
   var late: LateReturns? = none
   var refusal: Refusal? = none
   var choices = Map<News, Choice>()
-  var was_overtaken = false
+  var has_news_changed = false
 
   live found = if @late is some(file) { desk.stack.news_in(file.sent) } else { List<News>() }
   live update = Update {
@@ -45,7 +45,7 @@ view UpdateForm(canvass: desk.CanvassId, on.close) {
   live is_ready = not @found.is_empty() and @undecided == 0
 
   fn read_file(file: Chosen) {
-    (@late, @refusal, @choices, @was_overtaken) = (none, none, Map(), false)
+    (@late, @refusal, @choices, @has_news_changed) = (none, none, Map(), false)
     @file_name = file.name
     @late = returns_file.read_update(file.text, desk.county) catch refused {
       @refusal = refused
@@ -55,8 +55,8 @@ view UpdateForm(canvass: desk.CanvassId, on.close) {
 
   fn record(reason: Reason) {
     (sent, shown) = (copy @late?.sent else return, copy @update)
-    @was_overtaken = not desk.receive(canvass, sent, shown, reason)
-    if @was_overtaken { return }
+    @has_news_changed = not desk.receive(canvass, sent, shown, reason)
+    if @has_news_changed { return }
     announce.show("{words.summary(:update(shown), desk.county)}.", kind: :success)
     on.close()
   }
@@ -75,7 +75,7 @@ view UpdateForm(canvass: desk.CanvassId, on.close) {
       </p>
     </hgroup>
     <FileField refusal={@refusal} on.choose={read_file(value)}/>
-    if @was_overtaken {
+    if @has_news_changed {
       <p class="alert danger" role="alert">
         "These figures were just changed in another tab, so nothing was recorded. Look again."
       </p>

@@ -3,41 +3,41 @@ import icons { Icon }
 import widgets/tabs
 import ../browse
 import ../desk
-import ../sidebar { Tab }
+import ../sidebar_state { Tab }
 import ./hint_list { HintList }
 import ./journal { Journal }
 import ./worksheet { Worksheet }
 
 pub view Sidebar() {
-  <aside class="sidebar" class.raised={sidebar.is_raised} aria-label="Casework">
+  <aside class="sidebar" class.raised={sidebar_state.is_raised} aria-label="Casework">
     <tabs.Tabs
       id="casework"
       aria-label="Casework"
       items={Tab.all}
-      selected={sidebar.tab}
-      on.select={sidebar.open(value)}
+      selected={sidebar_state.tab}
+      on.select={sidebar_state.open(value)}
     >
       // The tab that's already selected sends no `on.select`, but should still raise the drawer.
       view label(tab) {
-        <span class="tab-label" role="presentation" on.click={sidebar.open(tab)}>
+        <span class="tab-label" role="presentation" on.click={sidebar_state.open(tab)}>
           {label_of(tab)}
         </span>
       }
     </tabs.Tabs>
     <button
       class="ghost icon drawer-handle"
-      aria-label={if sidebar.is_raised { "Back to the table" } else { "Open the drawer" }}
-      on.click={sidebar.set_raised(not sidebar.is_raised)}
+      aria-label={if sidebar_state.is_raised { "Back to the table" } else { "Open the drawer" }}
+      on.click={sidebar_state.set_raised(not sidebar_state.is_raised)}
     >
-      if sidebar.is_raised {
+      if sidebar_state.is_raised {
         <Icon name={icons.chevron_down}/>
       } else {
         <Icon name={icons.chevron_up}/>
       }
     </button>
     <tabs.Panel id="casework">
-      <div id="sidebar-content" tabindex="-1" key={sidebar.tab}>
-        match sidebar.tab {
+      <div id="sidebar-content" tabindex="-1" key={sidebar_state.tab}>
+        match sidebar_state.tab {
           :hints => <HintList/>
           :precinct => if browse.current_row is some(row) {
             <Worksheet row={row}/>

@@ -1,4 +1,4 @@
-// Which of the sidebar's tabs is showing.
+// Which of the sidebar's tabs is showing, and whether its drawer is raised.
 pub type Tab = hints | precinct | journal
 
 pub var tab = Tab.hints
