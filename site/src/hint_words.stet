@@ -5,15 +5,25 @@ import ./rules/figures { Figures }
 import ./rules/hints { Hint, pack_size }
 import ./words
 
-// The note beside a precinct's bar.
-pub fn remark(hint: Hint, county: County) -> Str {
+// The remark is the note beside a precinct's bar. The reason goes in the journal, unless the clerk
+// writes something better.
+pub table Kind    | remark: Str        | reason: Str {
+  wrong_precinct  | "wrong precinct?"  | "Ballots were counted under the wrong precinct"
+  wrong_scanner   | "wrong scanner?"   | "Ballots went into the wrong scanner"
+  wrong_poll_book | "wrong poll book?" | "Voters signed a neighbor's poll book"
+  wrong_box       | "wrong box?"       | "Unused ballots were packed in a neighbor's box"
+  swapped_digits  | "swapped digits?"  | "Two digits were swapped"
+  pack_miscount   | "pack miscount?"   | "The packs were miscounted"
+}
+
+pub fn kind_of(hint: Hint, county: County) -> Kind {
   match hint {
-    :mix_up(move) if move.figure == :scanned and shares_scanner(move, county) => "wrong precinct?"
-    :mix_up(move) if move.figure == :scanned => "wrong scanner?"
-    :mix_up(move) if move.figure == :check_ins => "wrong poll book?"
-    :mix_up(_) => "wrong box?"
-    :swapped_digits(_) => "swapped digits?"
-    :miscounted_packs(_) => "pack miscount?"
+    :mix_up(move) if move.figure == :scanned and shares_scanner(move, county) => :wrong_precinct
+    :mix_up(move) if move.figure == :scanned => :wrong_scanner
+    :mix_up(move) if move.figure == :check_ins => :wrong_poll_book
+    :mix_up(_) => :wrong_box
+    :swapped_digits(_) => :swapped_digits
+    :miscounted_packs(_) => :pack_miscount
   }
 }
 
@@ -43,17 +53,4 @@ fn standing(row: Size, rows: [Figures], county: County) -> Text {
 fn remedy(fix: Correction) -> Text {
   count = fix.to else panic("a blank never balances")
   "It balances with {words.amount_of(count, fix.figure)} in place of {words.count(fix.from)}."
-}
-
-// What goes in the journal, unless the clerk writes something better.
-pub fn reason(hint: Hint, county: County) -> Str {
-  match hint {
-    :mix_up(move) if move.figure == :scanned and shares_scanner(move, county) =>
-      "Ballots were counted under the wrong precinct"
-    :mix_up(move) if move.figure == :scanned => "Ballots went into the wrong scanner"
-    :mix_up(move) if move.figure == :check_ins => "Voters signed a neighbor's poll book"
-    :mix_up(_) => "Unused ballots were packed in a neighbor's box"
-    :swapped_digits(_) => "Two digits were swapped"
-    :miscounted_packs(_) => "The packs were miscounted"
-  }
 }

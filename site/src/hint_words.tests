@@ -9,7 +9,8 @@ test "a mix-up blames the scanner just when scanned ballots had another one to g
       for figure in [Figure.scanned, :unused, :check_ins] {
         hint = Hint.mix_up(Reassignment { from, to, figure, count: 9 })
         is_shared = giver.scanner == taker.scanner
-        for text in [remark(hint, larkin.sample), reason(hint, larkin.sample)] {
+        kind = kind_of(hint, larkin.sample)
+        for text in [kind.remark, kind.reason] {
           expect text.contains("wrong scanner") == (figure == :scanned and not is_shared)
           expect text.contains("wrong precinct") == (figure == :scanned and is_shared)
         }

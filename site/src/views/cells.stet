@@ -77,7 +77,10 @@ pub view PrintedGroup(group: Group) {
 }
 
 fn remark_on(row: TableRow) -> Text {
-  if desk.hints_for(row.index).first() is some(hint) { return hint_words.remark(hint, desk.county) }
+  if desk.hints_for(row.index).first() is some(hint) {
+    return hint_words.kind_of(hint, desk.county).remark
+  }
+
   if row.figures.has_blank() { "incomplete" } else { "" }
 }
 

@@ -36,20 +36,20 @@ pub view HintBriefs(all: [Hint]) {
 
 view HintBrief(hint: Hint) {
   live row = hint.change().rows()[0]
+  live kind = hint_words.kind_of(hint, desk.county)
   live rivals = desk.rivals_of(hint)
 
   fn propose() {
-    reason = hint_words.reason(hint, desk.county)
     review.propose(Proposal {
       change: hint.change(),
       origin: "sidebar-content",
-      suggested_reason: reason,
+      suggested_reason: @kind.reason,
     })
   }
 
   <article class="brief" data-hint={desk.county.name_of(@row)}>
     <p class="kicker">{desk.county.precincts[@row].place}</p>
-    <h3>{hint_words.remark(hint, desk.county)}</h3>
+    <h3>{@kind.remark}</h3>
     <p class="evidence">{hint_words.evidence(hint, desk.figures, desk.county)}</p>
     if @rivals > 0 {
       <p class="warning">"{@rivals.with_noun("other hint fits", "other hints fit")} too."</p>
