@@ -4,7 +4,7 @@ import extra/data_table/grid
 import ../browse
 import ../desk
 import ../hint_words
-import ../rules/figures { Figure }
+import ../rules/figures { Count, Figure }
 import ../rules/tally { Tally, column_total }
 import ../sheet { Grouping, TableRow, figure_in }
 import ../words
@@ -103,15 +103,19 @@ view Name(row: TableRow) {
 }
 
 view FigureCell(row: TableRow, figure: Figure) {
-  count = row.figures.get(figure)
-  reported = desk.books.reported[row.index].get(figure)
+  <RevisedFigure
+    count={row.figures.get(figure)}
+    reported={desk.books.reported[row.index].get(figure)}
+    cell_name="{row.name}-{figure.name}"
+  />
+}
 
-  if count != reported { <del title="First reported">{words.count(reported)}</del> }
-  <span
-    data-cell="{row.name}-{figure.name}"
-    class.blank={count is none}
-    class.corrected={count != reported}
-  >
+// Today's figure, after its first report struck out if the two differ.
+pub view RevisedFigure(count: Count?, reported: Count?, cell_name: Str? = none) {
+  if count != reported {
+    <del title="First reported">{words.count(reported)}</del> " "
+  }
+  <span data-cell={cell_name} class.blank={count is none} class.corrected={count != reported}>
     {words.count(count)}
   </span>
 }

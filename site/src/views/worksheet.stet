@@ -3,7 +3,7 @@ import ../desk
 import ../review
 import ../rules/figures { Figure }
 import ../words
-import ./cells { Gap }
+import ./cells { Gap, RevisedFigure }
 import ./changes { PollLog }
 import ./hint_list { HintBriefs }
 import ./journal { JournalEntry }
@@ -50,13 +50,6 @@ view Term(row: Size, figure: Figure) {
 
   <div>
     <dt>{figure.label}</dt>
-    <dd>
-      if count != reported {
-        <del title="First reported">{words.count(reported)}</del> " "
-      }
-      <span class.blank={count is none} class.corrected={count != reported}>
-        {words.count(count)}
-      </span>
-    </dd>
+    <dd><RevisedFigure count={count} reported={reported}/></dd>
   </div>
 }
