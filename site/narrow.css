@@ -33,7 +33,7 @@
   .page .data-grid table { width: 52.5rem; min-width: 0; }
   .page .data-grid th:first-child { width: var(--pinned-width); min-width: var(--pinned-width); }
   .page .data-grid th:nth-child(2) { width: 12.2rem; min-width: 12.2rem; }
-  .page :is(.data-grid, .printout) td:first-child small { display: none; }
+  .page .data-grid td:first-child small { display: none; }
   .page .data-grid .table-group .table-sort { font-size: 0.75rem; line-height: 1; }
   .page .data-grid .table-group .table-icon { display: none; }
 }

@@ -9,6 +9,7 @@
   /* Plain blocks are much quicker to split into sheets. */
   .page, .page :is(main, .front, .workspace, .returns) { display: block; height: auto; }
   .page .verdict { margin-bottom: 0.5rem; }
+  .page .plot .spike::before { content: none; }
   .page .sidebar { width: auto; height: 26rem; margin-top: 1rem; break-inside: avoid; }
 
   .printout { display: table; margin-block: 0.4rem; font-size: 0.69rem; font-variant-numeric: tabular-nums; }
@@ -21,4 +22,16 @@
   .printout .heading td:first-child { font: 700 0.8rem var(--font-heading); }
   .printout :is(small, .subtotal) { color: var(--muted-foreground); font-size: inherit; font-weight: 400; }
   .printout del { display: block; }
+
+  /* The bars, with a cell for each side of their center line. */
+  .printout td:is(.short, .over) { width: 5.6rem; padding-inline: 0; font-weight: 700; }
+  .printout td.over { border-left: 1px solid var(--foreground); text-align: left; }
+  .printout .bar { display: inline-block; min-width: 2px; height: 0.55rem; margin-inline: 0.2rem 0; background: currentColor; print-color-adjust: exact; }
+  .printout .over .bar { margin-inline: 0 0.2rem; }
+  .printout i { margin-inline: 0.2rem; padding-inline: 0.15rem; color: var(--foreground); font: italic 1em / 1.1 var(--font-heading); }
+}
+
+/* On a narrow sheet, as in a narrow window, a precinct gives up its detail. */
+@media print and (max-width: 48rem) {
+  .printout td:first-child small { display: none; }
 }

@@ -38,9 +38,3 @@ i {
   color: var(--foreground);
   font: italic 0.82rem / 1.1 var(--font-heading);
 }
-
-td.printed { width: 5.6rem; padding-inline: 0; font-weight: 700; }
-td.printed.over { border-left: 1px solid var(--foreground); box-shadow: none; text-align: left; }
-.printed .bar { display: inline-block; height: 0.55rem; margin-inline: 0.2rem 0; print-color-adjust: exact; }
-.printed.over .bar { margin-inline: 0 0.2rem; }
-.printed i { background: none; font-size: inherit; }

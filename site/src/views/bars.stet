@@ -31,29 +31,4 @@ view Bar(ballots: Int, remark: Str) {
   }
 }
 
-// The same as two cells of a printed row. Its rules and breaks are left out, since gradients and
-// masks are very slow to print.
-pub view PrintedBars(tally: Tally, remark: Str = "") {
-  (short, over) = (tally.short, tally.over)
-
-  <td class="printed short">
-    if short > 0 {
-      {short.with_commas()} <PrintedBar ballots={short}/>
-    } else if over > 0 and not remark.is_empty() {
-      <i>{remark}</i>
-    }
-  </td>
-  <td class="printed over">
-    if over > 0 {
-      <PrintedBar ballots={over}/> {over.with_commas()}
-    } else if not remark.is_empty() {
-      <i>{remark}</i>
-    }
-  </td>
-}
-
-view PrintedBar(ballots: Int) {
-  <span class="bar" style.width="{F64(percent_of_scale(ballots)) / 25.0}rem"></span>
-}
-
 pub fn percent_of_scale(ballots: Int) -> Int { min(ballots, full_scale) * 100 / full_scale }

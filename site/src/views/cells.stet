@@ -4,11 +4,11 @@ import extra/data_table/grid
 import ../browse
 import ../desk
 import ../hint_words
-import ../rules/figures { Count, Figure }
+import ../rules/figures { Count, Figure, Figures }
 import ../rules/tally { Tally, column_total }
 import ../sheet { Grouping, TableRow, figure_in }
 import ../words
-import ./bars { Bars, PrintedBars }
+import ./bars { Bars }
 
 pub view RowCell(row: TableRow, field: Str) {
   if figure_in(field) is some(figure) {
@@ -27,56 +27,21 @@ pub view RowCell(row: TableRow, field: Str) {
 }
 
 // The two checks get no subtotal, since adding up their signed gaps would let them cancel.
-pub view GroupCell(group: Group, field: Str) {
-  live members = browse.members_of(group.name)
-  live tally = Tally.of(@members)
+pub view GroupCell(group: Group, members: [Figures], field: Str) {
+  live tally = Tally.of(members)
 
   if figure_in(field) is some(figure) {
-    <span class="subtotal">{words.total(column_total(@members, figure))}</span>
+    <span class="subtotal">{words.total(column_total(members, figure))}</span>
   } else if field == "unexplained" {
     <Unexplained tally={@tally}/>
   } else if field == "lean" {
     <Bars tally={@tally}/>
-  } else if field == "voter_gap" and @members.size > group.positions.size {
-    <small class="left-out">"with {@members.size - group.positions.size} hidden"</small>
+  } else if field == "voter_gap" and members.size > group.positions.size {
+    <small class="left-out">"with {members.size - group.positions.size} hidden"</small>
   }
 }
 
-// Every element adds to the time that printing takes, so on paper most cells hold bare text.
-pub view PrintedRow(row: TableRow) {
-  tally = Tally.of([row.figures])
-  log_mark = if desk.county.precincts[row.index].log.is_empty() { "" } else { " †" }
-
-  <tr>
-    <td>"{row.name}{log_mark} " <small>{detail_of(row)}</small></td>
-    <PrintedBars tally={tally} remark={remark_on(row)}/>
-    <td class="unexplained" class.quiet={tally.balanced == 1}>{words.unexplained(tally)}</td>
-    for figure in Figure.all {
-      count = row.figures.get(figure)
-      <td>
-        if count is not none and count == desk.books.reported[row.index].get(figure) {
-          {words.count(count)}
-        } else {
-          <FigureCell row={row} figure={figure}/>
-        }
-      </td>
-    }
-    <td>{words.gap(row.paper_gap)}</td>
-    <td>{words.gap(row.voter_gap)}</td>
-  </tr>
-}
-
-pub view PrintedGroup(group: Group) {
-  <tr class="heading">
-    <td>{group.label}</td>
-    <PrintedBars tally={Tally.of(browse.members_of(group.name))}/>
-    for column in browse.table.visible_columns[2..] key column.field {
-      <td><GroupCell group={group} field={column.field}/></td>
-    }
-  </tr>
-}
-
-fn remark_on(row: TableRow) -> Text {
+pub fn remark_on(row: TableRow) -> Text {
   if desk.hints_for(row.index).first() is some(hint) {
     return hint_words.kind_of(hint, desk.county).remark
   }
@@ -85,7 +50,7 @@ fn remark_on(row: TableRow) -> Text {
 }
 
 // Beside the name goes whatever the group's heading doesn't already say.
-fn detail_of(row: TableRow) -> Text {
+pub fn detail_of(row: TableRow) -> Text {
   if browse.grouping == :place { "{row.style} · {row.scanner}" } else { row.place }
 }
 

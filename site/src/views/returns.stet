@@ -7,7 +7,8 @@ import ../desk
 import ../printing
 import ../sheet { Grouping, Showing }
 import ../sidebar_state
-import ./cells { FigureEditor, GroupCell, PrintedGroup, PrintedRow, RowCell }
+import ./cells { FigureEditor, GroupCell, RowCell }
+import ./printout { Printout }
 
 pub view Returns() {
   <section class="returns" aria-label="Returns">
@@ -31,36 +32,13 @@ pub view Returns() {
         </div>
       }
       view editor(editing) { <FigureEditor editing={editing}/> }
-      view subtotal(group, field) { <GroupCell group={group} field={field}/> }
+      view subtotal(group, field) {
+        <GroupCell group={group} members={browse.members_of(group.name)} field={field}/>
+      }
     </grid.Grid>
     if printing.is_under_way { <Printout/> }
     <Footnote/>
   </section>
-}
-
-// The grid's rows, in a plain table. The grid itself takes many times as long to lay out on paper.
-view Printout() {
-  <table class="printout">
-    <thead>
-      <tr>
-        for column in browse.table.visible_columns key column.field {
-          <th colspan={if column.field == "lean" { 2 } else { 1 }}>
-            {column.label}
-          </th>
-        }
-      </tr>
-    </thead>
-    <tbody>
-      for at, line in browse.cursor.lines key at {
-        match line {
-          :heading(place) => <PrintedGroup group={browse.cursor.groups[place]}/>
-          :row(position) => if browse.table.row_at(position) is some(row) {
-            <PrintedRow row={row.record}/>
-          }
-        }
-      }
-    </tbody>
-  </table>
 }
 
 // The grid lets no key that it uses bubble up, so this catches the keys for Copy on their way down.

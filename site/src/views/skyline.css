@@ -24,7 +24,6 @@ figcaption { display: flex; justify-content: space-between; margin: 0; font-size
 
 /* A spike is too thin to aim at, so it also takes clicks that miss its neighbors. */
 .spike::before { content: ""; position: absolute; inset: 0 -7px; z-index: -1; }
-@media print { .spike::before { content: none; } }
 
 .side { position: absolute; inset-inline: 0; height: 50%; }
 .side > * { position: absolute; left: 0; }
