@@ -8,7 +8,7 @@ limits site
   only site/src/app may use site/src/commands.press
 
   // The claims in views/front.stet name today's filters. This also covers one that's added later.
-  only site/src/views/returns, site/src/views/cells, site/src/views/printout may use site/src/browse.stet except site/src/browse.go_to, site/src/browse.current_row
-  only site/src/views/returns may use site/src/views/printout.stet
+  only site/src/views/returns, site/src/views/cells, site/src/views/grid_input, site/src/views/printout may use site/src/browse.stet except site/src/browse.go_to, site/src/browse.current_row
+  only site/src/views/returns may use site/src/views/grid_input.stet, site/src/views/printout.stet
 
 ui site/

@@ -1,16 +1,12 @@
-// How the clerk is looking at the table. It reads the desk, and never changes it.
-import router
+// How the clerk is looking at the table, and where her cursor is. It never changes the desk.
 import extra/data_table
 import extra/data_table/cells { Cell }
-import extra/data_table/clipboard_text
 import extra/data_table/grid
 import ./desk
 import ./review
-import ./rules/change { Correction }
-import ./rules/figures { Figure, Figures }
+import ./rules/figures { Figures }
 import ./sheet { Grouping, Showing, TableRow, figure_in }
 import ./sidebar_state
-import ./words
 
 const default_sort = "precinct"
 
@@ -42,24 +38,13 @@ pub live cursor = grid.cursor(
   @table,
   can_edit: (_, field) => figure_in(field) is not none,
   group_by: if @grouping == :ungrouped { "" } else { "heading" },
-  on.edit: propose_edits(value),
+  on.edit: hand_to_review(value),
   on.open: sidebar_state.open(:precinct),
 )
 
 pub live current_row = row_at_cursor()
 
-// The grid announces an edit as a change, though it's only been proposed. This takes that back.
-task retract_grid_announcement {
-  run while review.pending is not none
-
-  @cursor.cancel()
-}
-
-task guard_typed_figure {
-  run while @cursor.editing is not none
-
-  await router.ask_before_leaving("Leave, and lose the figure that you're typing?")
-}
+fn hand_to_review(edits: [grid.Edit<TableRow>]) { review.propose_edits(edits, "{@cursor.id}") }
 
 // Whichever tab begins a new canvass, nothing that was meant for the last one carries over.
 task follow_canvass {
@@ -111,45 +96,3 @@ fn row_at_cursor() -> Size? { row_on(try @cursor.lines.get(try @cursor.cell?.lin
 
 // A group's heading has no row.
 fn row_on(line: data_table.Line) -> Size? { @table.row_at(try line.position())?.record.index }
-
-pub fn type_figure(typed: Str) { @cursor.set_text(words.for_grid(typed)) }
-
-// By now the grid has refused a paste that has commas or "blank", so this offers it again without.
-pub fn paste_plainly(paste: TextEvent) {
-  if paste.in_text_field { return }
-  pasted = clipboard_text.read(paste.text)
-  plain = pasted.map(cells => cells.map(text => words.for_grid(text)))
-  if plain != pasted {
-    @cursor.paste(TextEvent { ..paste, text: clipboard_text.write(plain) })
-  }
-}
-
-// The grid copies a blank as an empty cell, and has no setting for that. So it's left to announce
-// the copy, and then this replaces its text.
-pub action copy_block() {
-  skip if running
-
-  block = @cursor.block else return
-  chosen = @table.visible_columns[block.left..block.right + 1]
-  positions = @cursor.lines[block.top..block.bottom + 1].filter_map(line => line.position())
-  copied = @table.rows_at(positions).map(row => row.copied(chosen))
-  if copied.is_empty() { return }
-  @cursor.copy_block()
-  _ = await Clipboard.write(clipboard_text.write(copied))
-}
-
-fn propose_edits(edits: [grid.Edit<TableRow>]) {
-  var corrections = List<Correction>()
-  for it in edits {
-    for figure in Figure.all {
-      (from, to) = (it.before.figures.get(figure), it.after.figures.get(figure))
-      if from != to {
-        corrections.push(Correction { row: it.before.index, figure, from, to })
-      }
-    }
-  }
-
-  if not corrections.is_empty() {
-    review.propose(review.Proposal { change: :correct(corrections), origin: "{@cursor.id}" })
-  }
-}

@@ -1,5 +1,6 @@
 import test_tabs { css, open_tab }
 import ./clerk { cell, correct, enter, give_reason, headline, in_precinct }
+import ./typed_figure
 import ./words
 
 with test_tabs
@@ -169,7 +170,7 @@ test "a file's figure is read just as the grid reads a typed one" {
   tab = open_tab("/")
   for text in ["+5", "-0", "007", "5.0", "1e3", "1 000", "1,00", "999,999", "1,000,000", "Blank"] {
     enter(tab, 108, "scanned", text)
-    expected = words.as_typed(text).map(it => "Scanned 538 → {words.count(it.count)}")
+    expected = typed_figure.parse(text).map(it => "Scanned 538 → {words.count(it.count)}")
     expect (text, tab.texts(css(".revision")).join("")) == (text, expected else "")
     tab.press("escape")
   }

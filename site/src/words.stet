@@ -1,5 +1,4 @@
 // How figures are written, wherever they appear.
-import fields
 import ./county/county { County }
 import ./rules/change { Change, Correction }
 import ./rules/figures { Count, Figure, Figures }
@@ -8,24 +7,6 @@ import ./rules/news { News }
 import ./rules/tally { ColumnTotal, Tally }
 
 pub fn count(figure: Count?) -> Text { figure?.with_commas() else "blank" }
-
-// The grid can't read a figure as `count` writes it, so this turns "blank" into "", and "1,150"
-// into "1150". It leaves "1,15" alone, which may be a slip.
-pub fn for_grid(typed: Str) -> Text {
-  if typed.trim().equals_no_case_ascii("blank") { return "" }
-  digits = typed.replace(",", "")
-  if digits.to_int()?.with_commas() == typed { digits } else { typed }
-}
-
-pub data Typed { count: Count? }
-Typed is fields.Fields
-
-// Reads a figure as the grid does, and returns none if the grid would refuse it.
-pub fn as_typed(text: Str) -> Typed? {
-  var typed = Map<Text, Text>()
-  typed["count"] = for_grid(text)
-  fields.read<Typed>(typed)
-}
 
 pub fn gap(amount: Int?) -> Text {
   known = amount else return "?"

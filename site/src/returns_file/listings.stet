@@ -1,7 +1,7 @@
 // Checks the rows below a file's headings, and keeps what each says of its precinct.
 import unicode
 import ../rules/figures { Figures, all_blank }
-import ../words
+import ../typed_figure
 import ./columns { Column, Layout, Purpose }
 import ./file_rows { FileRow }
 import ./problems { Fault, Problem, max_name_length }
@@ -65,7 +65,7 @@ fn Listing.fill_in(edit self, column: Column, cell: Str, purpose: Purpose) -> Fa
     }
     :place | :style | :scanner | :log => @texts[column] = cell
     :figure(figure) => {
-      typed = words.as_typed(cell) else return :not_a_figure
+      typed = typed_figure.parse(cell) else return :not_a_figure
       @figures = @figures.having(figure, typed.count)
     }
   }

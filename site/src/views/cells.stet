@@ -1,6 +1,5 @@
 // What's in each cell of the table.
 import extra/data_table { Group }
-import extra/data_table/grid
 import ../browse
 import ../desk
 import ../hint_words
@@ -83,21 +82,6 @@ pub view RevisedFigure(count: Count?, reported: Count?, cell_name: Str? = none) 
   <span data-cell={cell_name} class.blank={count is none} class.corrected={count != reported}>
     {words.count(count)}
   </span>
-}
-
-// The grid's own editor shows the text that it's given, so "blank" would vanish as it was typed.
-pub view FigureEditor(editing: grid.Editing<TableRow>) {
-  var typed = editing.text
-
-  <input
-    id={browse.cursor.editor_id}
-    autocomplete="off"
-    aria-label={editing.column.label}
-    aria-invalid={editing.problem is not none}
-    value={edit @typed}
-    on.input={browse.type_figure(value)}
-    on.blur={_ = browse.cursor.keep()}
-  />
 }
 
 view Unexplained(tally: Tally) {

@@ -7,7 +7,8 @@ import ../desk
 import ../printing
 import ../sheet { Grouping, Showing }
 import ../sidebar_state
-import ./cells { FigureEditor, GroupCell, RowCell }
+import ./cells { GroupCell, RowCell }
+import ./grid_input { FigureEditor }
 import ./printout { Printout }
 
 pub view Returns() {
@@ -21,10 +22,10 @@ pub view Returns() {
       class="pin-first"
       hidden={printing.is_under_way}
       on.mount={
-        take_over_copying(element)
-        drag_only_by_hand(element)
+        grid_input.take_over_copying(element)
+        grid_input.drag_only_by_hand(element)
       }
-      on.paste={browse.paste_plainly(event)}
+      on.paste={grid_input.paste_plainly(event)}
     >
       view cell(row, field) {
         <div class="row-cell" on.pointerdown={sidebar_state.turn_to(:precinct)}>
@@ -39,34 +40,6 @@ pub view Returns() {
     if printing.is_under_way { <Printout/> }
     <Footnote/>
   </section>
-}
-
-// The grid lets no key that it uses bubble up, so this catches the keys for Copy on their way down.
-fn take_over_copying(box: HTMLElement) {
-  box.on_keydown(key => {
-    is_copy = (key.ctrl_key or key.meta_key) and not key.alt_key and key.key is "c" | "C"
-    if is_copy and key.target?.as<HTMLElement>()?.get_attribute("role") == "grid" {
-      key.prevent_default()
-      key.stop_propagation()
-      browse.copy_block()
-    }
-  }, capture: true)
-}
-
-// Where the pointer went down, until it moves.
-var pressed_at: (F64, F64)? = none
-
-// The grid extends its block to any cell that a held pointer enters. A pointer that hasn't moved
-// enters one when the rows move under it, so this keeps that from the grid.
-fn drag_only_by_hand(box: HTMLElement) {
-  box.on_pointerdown(press => @pressed_at = (press.client_x, press.client_y), capture: true)
-  box.on_pointermove(move => {
-    if @pressed_at != (move.client_x, move.client_y) { @pressed_at = none }
-  }, capture: true)
-
-  box.on_pointerenter(entry => {
-    if @pressed_at == (entry.client_x, entry.client_y) { entry.stop_propagation() }
-  }, capture: true)
 }
 
 // There's no column chooser, since that could hide the unexplained ballots.
