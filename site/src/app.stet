@@ -7,6 +7,7 @@ import ./commands
 import ./desk
 import ./review
 import ./rules/ledger { Ledger }
+import ./unread_save
 import ./views/changes { ChangeForm }
 import ./views/earlier_canvass { EarlierCanvassDialog }
 import ./views/front { Front }
@@ -27,7 +28,7 @@ claim never uses Ledger.redo except [masthead.UndoAndRedo, commands.press]
 claim never uses desk.start_over except [Masthead]
 claim before desk.start_over(_) { dialog.confirm returned true }
 claim never uses desk.begin except [new_canvass.Replacement]
-claim before desk.discard_unread_save(_) { dialog.confirm returned true }
+claim before unread_save.discard(_) { dialog.confirm returned true }
 
 // And nothing can go around those to write to the saved work.
 claim never uses Storage.set except [
@@ -38,8 +39,8 @@ claim never uses Storage.set except [
   desk.start_over,
   desk.begin,
   desk.change_set_aside,
-  desk.discard_unread_save,
-  desk.drop_earlier_unread_saves,
+  unread_save.discard,
+  unread_save.drop_earlier_ones,
 ]
 
 task guard_unsaved_work {
@@ -53,7 +54,7 @@ view Page() {
   <div class="page" on.keydown={commands.press(event)}>
     <Masthead/>
     <main>
-      if desk.unread_save is some(text) { <UnreadSave text={text}/> }
+      if unread_save.kept is some(text) { <UnreadSave text={text}/> }
       if desk.has_unsaved_work {
         <p class="alert danger" role="alert">
           "Your latest changes couldn't be saved in this browser. Download the journal from the ⋯ menu before you leave."

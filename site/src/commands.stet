@@ -6,6 +6,7 @@ import widgets/shortcuts
 import ./announce
 import ./desk
 import ./report
+import ./unread_save
 import ./words
 
 pub type Shortcut = undo | redo
@@ -84,6 +85,6 @@ pub action ask_to_discard_unread_save(text: Text) {
     accept: "Discard",
     is_destructive: true,
   ) {
-    desk.discard_unread_save(text)
+    unread_save.discard(text)
   }
 }

@@ -13,11 +13,7 @@ import ./rules/ledger { Entry, Ledger, Reason }
 import ./rules/news { Update }
 import ./rules/tally { Tally, verdict_on }
 
-const save_key = "canvass"
-
-// A save that can't be read stays in place until the next one, when the slot moves it here. If
-// this is taken, it adds ".2", ".3" and so on.
-const unread_key = "canvass.unread"
+pub const save_key = "canvass"
 
 // This tells one canvass from any other, even one with the same figures. The first has no uuid.
 pub data CanvassId { uuid: Text = "" }
@@ -167,53 +163,19 @@ pub fn begin(source: Source) -> Bool {
   change_work(copy @canvass, work => work = copy fresh) is not none
 }
 
-pub var unread_save: Text? = none
+// These three are all that unread_save.stet needs of the slot.
+pub live latest_save = (@store.value, @store.is_unreadable)
 
-live other_tabs = storage.watch(save_key, on.outside_change: look_for_unread_save())
-
-// A tab that has missed another's write first meets it when it makes a change of its own.
-task follow_own_saves {
-  restart on @store.value, @store.is_unreadable
-
-  look_for_unread_save()
-}
-
-fn look_for_unread_save() {
-  drop_earlier_unread_saves()
-  @unread_save = unreadable_in_place() else last_moved()
-}
-
-// Oldest first.
-fn moved_keys() -> List<Text> {
-  keys = Storage.keys(:unsent).filter(key => key.starts_with(unread_key))
-  keys.sorted_by(key => (key.size, key[..]))
-}
-
-fn last_moved() -> Text? { Storage.get(:unsent, try moved_keys().last()) }
-
-fn drop_earlier_unread_saves() {
-  numbered = moved_keys().filter(key => key != unread_key)
-  if not numbered.is_empty() and Storage.set(:unsent, unread_key, last_moved()) {
-    for key in numbered { _ = Storage.set(:unsent, key, none) }
-  }
-}
-
-fn unreadable_in_place() -> Text? {
+pub fn unreadable_text() -> Text? {
   @store.read_again()
   if @store.is_unreadable { Storage.get(:unsent, save_key) } else { none }
 }
 
-// `text` is the one that the clerk was asked about. A later one may have taken its place since.
-pub fn discard_unread_save(text: Str) {
-  look_for_unread_save()
-  if @unread_save != text { return }
-  for key in moved_keys() { _ = Storage.set(:unsent, key, none) }
-  if unreadable_in_place() is not none {
-    // Any work that this tab shows is saved nowhere, and may need the room.
-    shown = copy @store.found
-    _ = Storage.set(:unsent, save_key, none)
-    if shown is some(work) { @store.set(work) }
-  }
+pub fn drop_unreadable_save() {
+  if unreadable_text() is none { return }
 
-  look_for_unread_save()
+  // Any work that this tab shows is saved nowhere, and may need the room.
+  shown = copy @store.found
+  _ = Storage.set(:unsent, save_key, none)
+  if shown is some(work) { @store.set(work) }
 }
