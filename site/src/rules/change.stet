@@ -1,6 +1,6 @@
 // The three ways to change the county's figures. A precinct is known by its row in the list.
 import json { Json }
-import ./figures { Count, Figure, Figures, each_figure_has_its_field, max_count }
+import ./figures { Count, Figure, Figures, max_count }
 import ./news { Update }
 import ./tally { column_total }
 

@@ -2,7 +2,7 @@
 // change, once the clerk has accepted it.
 import json { Json }
 import ./change { Change, Correction, Reassignment }
-import ./figures { Count, Figure, Figures, max_count }
+import ./figures { Count, Figure, Figures }
 
 pub const pack_size = 50
 
@@ -143,10 +143,6 @@ spec fn over_and_short(move: Reassignment) -> (Int, Int) {
 // the most. Scanned ballots win a tie.
 fn mix_up(rows: [Figures], over: Size, short: Size) -> Reassignment? {
   require over < rows.size and short < rows.size
-  claim if are_mirrored(rows[over], rows[short]) {
-    result is some(move) and move.figure == :scanned and move.count == rows[over].over()
-  }
-
   claim every move: Reassignment {
     if mends_a_mirror(move, rows) and over_and_short(move) == (over, short) { result == move }
   }
@@ -161,18 +157,6 @@ fn mix_up(rows: [Figures], over: Size, short: Size) -> Reassignment? {
   check_ins = Reassignment { from: short, to: over, figure: :check_ins, count }
   if explained_by(check_ins, rows) > explained_by(best, rows) { best = check_ins }
   if explained_by(best, rows) > 0 { best } else { none }
-}
-
-// The mark of the wrong scanner: both checks are over here by what they're both short there.
-spec fn are_mirrored(here: Figures, there: Figures) -> Bool {
-  gap = here.paper_gap() else return false
-  here.voter_gap() == gap
-    and there.paper_gap() == -gap
-    and there.voter_gap() == -gap
-    and here.scanned is some(spare)
-    and 0 < gap <= spare
-    and there.scanned is some(held)
-    and held + gap <= max_count
 }
 
 // How many fewer ballots the move would leave unexplained. It's 0 for one that can't be made, or

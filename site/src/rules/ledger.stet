@@ -326,13 +326,3 @@ pub fn Ledger.is_sound(self) -> Bool {
 
   true
 }
-
-// One undo takes back the whole of a change, such as both sides of a reassignment. The page never
-// calls this. It's here for its claim.
-pub fn record_and_undo(start: Ledger, entry: Entry) -> Ledger {
-  claim result.figures() == start.figures() and result.stack().standing == start.stack().standing
-
-  var ledger = start
-  if ledger.record(entry, start.figures()) { ledger.undo(entry.at) }
-  ledger
-}
