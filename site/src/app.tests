@@ -1,8 +1,9 @@
 import json
 import test_tabs { css, open_tab }
 import ./clerk {
-  Save, begin_canvass, correct, give_reason, headline, offer, open_hints, open_with_save,
-  precincts_shown, press_hint, sort_by, update_command,
+  Save, accept_hint, begin_canvass, correct, download, enter, give_reason, headline, in_precinct,
+  journal_lines, offer, open_hints, open_with_save, precincts_shown, press_hint, sort_by,
+  update_command,
 }
 import ./county/larkin
 import ./county/mistakes
@@ -47,6 +48,32 @@ test "the county isn't reconciled until the last ballot is found and the last bl
   expect headline(tab) == "Every ballot accounted for"
   open_hints(tab)
   expect tab.is_visible("There's nothing left to explain.")
+}
+
+const elm_csv = """
+  Precinct,Polling place,Ballot style,Scanner,Issued,Scanned,Spoiled,Provisional,Unused,Check-ins
+  1,Grange,A,1,1000,621,5,3,380,615
+  2,Grange,A,2,800,488,4,0,308,488
+  3,Library,B,3,600,345,2,3,241,357
+  """
+
+test "the first canvass in README.md runs as shown" {
+  set_time_limit(120s)
+  tab = open_tab("/")
+  begin_canvass(tab, "Elm County", elm_csv)
+  expect headline(tab) == "18 ballots unexplained"
+  expect tab.texts(css(".gap")) == ["+9", "+9", "✓", "✓", "−9", "−9"]
+
+  enter(tab, 1, "scanned", "612")
+  for label in ["Checked the scanner tape", "Record"] { tab.click(label) }
+  expect headline(tab) == "9 ballots unexplained" and tab.texts(in_precinct(1, "del")) == ["621"]
+  expect journal_lines(tab)[0].ends_with("scanned in 1 from 621 to 612 Checked the scanner tape")
+
+  open_hints(tab)
+  expect tab.texts(css("[data-hint] h3")) == ["Swapped digits?"]
+  accept_hint(tab, "3")
+  expect headline(tab) == "Every ballot accounted for"
+  expect download(tab, "Download the journal").name == "elm-journal.csv"
 }
 
 test "the guide opens and closes" {
